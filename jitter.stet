@@ -1,0 +1,3 @@
+// An adaptive jitter buffer for one singer's voice.
+
+pub module
