@@ -1,0 +1,70 @@
+// The fixed ring of slots that puts one voice's frames back in order.
+
+// A frame's place in the stream. It's a sequence number that doesn't wrap: the low 16 bits are the
+// packet's own, and the rest count the laps.
+pub type Position = Int where it >= 0
+
+// How many frames go by before a sequence number comes round again.
+pub const lap = 1 << 16
+
+// A power of two, so that a sequence number picks the same slot on every lap. Beyond half a lap, a
+// packet that's ahead couldn't be told from one that's behind.
+pub type SlotCount = Int where 4 <= it <= lap / 2 and it.is_power_of_two()
+
+// What became of a packet.
+pub type Arrival =
+  | stored     // It's waiting for its turn.
+  | duplicate  // The same frame has been stored before.
+  | late       // Its turn has passed.
+  | too_early  // It's further ahead than the ring has slots for.
+
+// A slot keeps its position after its turn, so that a repeat can be told from a late packet.
+type Slot { position: Int, samples: List<i16> }
+
+const never_filled = -1
+
+pub type Ring {
+  slots: List<Slot>,
+  pub readonly slot_count: SlotCount,
+  pub readonly next: Position = 0,          // The frame whose turn is next.
+  pub readonly newest: Int = never_filled,  // The furthest frame that has been stored.
+} where slots.size == slot_count
+
+// Returns the position with this sequence number that's nearest to another position.
+pub fn nearest_position(sequence: u16, near: Position) -> Int {
+  near + Int(i16.wrap(sequence -% u16.wrap(near)))
+}
+
+pub fn Ring.new(slot_count: SlotCount, frame_size: Size) -> Ring {
+  empty = Slot { position: never_filled, samples: List.filled(frame_size, i16(0)) }
+  Ring { slots: List.filled(slot_count, empty), slot_count }
+}
+
+fn Ring.index(self, position: Position) -> Int { position & (@slot_count - 1) }
+
+// Returns a frame that's waiting for its turn.
+pub fn Ring.frame(self, position: Position) -> [i16]? {
+  slot = @slots[@index(position)]
+  if position >= @next and slot.position == position { slot.samples[..] } else { none }
+}
+
+// Copies a frame into its slot, or else changes nothing and says why.
+pub fn Ring.store(edit self, position: Position, samples: [i16]) -> Arrival {
+  index = @index(position)
+  if @slots[index].position == position { return :duplicate }
+  if position < @next { return :late }
+  if position - @next >= @slot_count { return :too_early }
+
+  edit slot = @slots[index]
+  slot.position = position
+  slot.samples.copy_from(samples)
+  @newest = max(@newest, position)
+  :stored
+}
+
+// Ends the turn of every frame before this one.
+pub fn Ring.advance_to(edit self, position: Position) {
+  require position >= @next
+
+  @next = position
+}

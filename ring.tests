@@ -1,0 +1,55 @@
+test "a sequence number means the nearest frame that has it" {
+  expect nearest_position(7, lap + 5) == lap + 7
+  expect nearest_position(3, lap + 5) == lap + 3
+  expect nearest_position(1, 2 * lap - 2) == 2 * lap + 1
+  expect nearest_position(65_535, 2 * lap + 1) == 2 * lap - 1
+  expect nearest_position(32_767, lap) == lap + 32_767
+  expect nearest_position(32_768, lap) == lap - 32_768
+}
+
+fn ring_at(next: Position) -> Ring {
+  var ring = Ring.new(4, 1)
+  ring.advance_to(next)
+  ring
+}
+
+fn Ring.sample(self, position: Position) -> i16? { (try @frame(position))[0] }
+
+test "shuffled frames are found by position, across the wrap" {
+  var ring = ring_at(lap - 2)
+  for offset in [1, -2, 0, -1] { expect ring.store(lap + offset, [i16(offset)]) == :stored }
+  for offset in -2..=1 { expect ring.sample(lap + offset) == i16(offset) }
+  expect ring.newest == lap + 1
+}
+
+test "the first copy of a frame is kept, and a repeat is known even after its turn" {
+  var ring = ring_at(10)
+  expect ring.store(10, [1]) == :stored
+  expect ring.store(10, [2]) == :duplicate
+  expect ring.sample(10) == 1
+  ring.advance_to(11)
+  expect ring.store(10, [3]) == :duplicate
+  expect ring.sample(10) is none
+}
+
+test "a late frame doesn't overwrite the newer one in its slot" {
+  var ring = ring_at(11)
+  expect ring.store(14, [1]) == :stored
+  expect ring.store(10, [2]) == :late
+  expect ring.sample(14) == 1 and ring.sample(10) is none
+}
+
+test "a frame beyond the ring doesn't overwrite the one that's waiting in its slot" {
+  var ring = ring_at(10)
+  expect ring.store(10, [1]) == :stored
+  expect ring.store(14, [2]) == :too_early
+  expect ring.sample(10) == 1 and ring.sample(14) is none
+}
+
+test "what a slot held on the last lap isn't taken for this lap's frame" {
+  var ring = ring_at(10)
+  expect ring.store(10, [1]) == :stored
+  ring.advance_to(lap + 10)
+  expect ring.sample(lap + 10) is none
+  expect ring.store(lap + 10, [2]) == :stored
+}
