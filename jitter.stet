@@ -1,3 +1,80 @@
 // An adaptive jitter buffer for one singer's voice.
+//
+// Call `put` with each packet as it arrives, and `draw` on each tick of the sound card. Those ticks
+// are the buffer's only clock.
 
 pub module
+
+import ./ring { Position, Ring, lap, nearest_position }
+import ./settings as tuning
+
+pub type SlotCount = ring.SlotCount
+
+pub type FrameSize = tuning.FrameSize
+
+pub type SampleRate = tuning.SampleRate
+
+pub type Settings = tuning.Settings
+pub type Arrival = ring.Arrival
+
+// What a drawn frame holds. A position is a sequence number that doesn't wrap: its low 16 bits are
+// the packet's.
+pub type Drawn =
+  | received(position: Int)   // The frame that was sung.
+  | concealed(position: Int)  // A stand-in for a frame that wasn't there in time.
+  | waiting                   // Silence, since no packet has arrived yet.
+
+// A packet didn't have the settings' `frame_size` samples.
+pub data WrongSize { expected: Int, found: Int }
+
+WrongSize is Shown {
+  fn text(self) -> Text {
+    "a packet has {@found} samples, but frame_size is {@expected}"
+  }
+}
+
+pub type Buffer { pub readonly settings: Settings, ring: Ring, has_started: Bool = false }
+
+// Makes a buffer for one stream of packets. No other call allocates.
+pub fn Buffer.new(settings: Settings = Settings {}) -> Buffer {
+  Buffer { settings, ring: Ring.new(settings.slot_count, settings.frame_size) }
+}
+
+// Takes a packet that has just arrived, and says what became of it.
+pub fn Buffer.put(edit self, sequence: u16, samples: [i16]) -> ignorable Arrival fails WrongSize {
+  if samples.size != @settings.frame_size {
+    fail WrongSize { expected: @settings.frame_size, found: samples.size }
+  }
+
+  // Starting on the second lap leaves room for the positions of packets that were sung earlier.
+  if not @has_started { @start_at(lap + Int(sequence)) }
+
+  @ring.store(nearest_position(sequence, @ring.next), samples)
+}
+
+fn Buffer.start_at(edit self, position: Position) {
+  @ring.advance_to(position - @settings.starting_delay())
+  @has_started = true
+}
+
+// Fills `out` with the next frame to play, and says what it is. Call it once on every tick.
+pub fn Buffer.draw(edit self, edit out: [i16]) -> ignorable Drawn {
+  require out.size == @settings.frame_size
+
+  if not @has_started {
+    out.fill(0)
+    return :waiting
+  }
+
+  position = @ring.next
+  drawn: Drawn = if @ring.frame(position) is some(samples) {
+    out.copy_from(samples)
+    :received(position)
+  } else {
+    out.fill(0)
+    :concealed(position)
+  }
+
+  @ring.advance_to(position + 1)
+  drawn
+}

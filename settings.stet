@@ -1,0 +1,29 @@
+// What a buffer has to know about the audio that it will carry.
+import ./ring { SlotCount }
+
+// From a telephone's rate to a studio's highest.
+pub type SampleRate = Int where 8_000 <= it <= 384_000
+
+// No UDP packet has room for more samples than this.
+pub type FrameSize = Int where 1 <= it <= 32_768
+
+pub data Settings {
+  sample_rate: SampleRate = 48_000,
+
+  // The samples in each packet, and in each frame that's drawn.
+  frame_size: FrameSize = 128,
+
+  // The frames that the ring holds.
+  slot_count: SlotCount = 128,
+}
+
+// The whole number of samples that lasts at least this long.
+pub fn Settings.samples_in(self, span: Duration) -> Int {
+  (span.micros() * @sample_rate).ceil_div(1_000_000)
+}
+
+// The whole number of frames that lasts at least this long.
+pub fn Settings.frames_in(self, span: Duration) -> Int { @samples_in(span).ceil_div(@frame_size) }
+
+// How long the first packet waits, before anything is known about the link.
+pub fn Settings.starting_delay(self) -> Int { min(@frames_in(20ms), @slot_count / 2) }
