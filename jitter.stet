@@ -5,23 +5,21 @@
 
 pub module
 
+import ./conceal { Concealer }
 import ./ring { Position, Ring, lap, nearest_position }
 import ./settings as tuning
 
-pub type SlotCount = ring.SlotCount
-
-pub type FrameSize = tuning.FrameSize
-
-pub type SampleRate = tuning.SampleRate
-
 pub type Settings = tuning.Settings
+pub type SampleRate = tuning.SampleRate
+pub type FrameSize = tuning.FrameSize
+pub type SlotCount = ring.SlotCount
 pub type Arrival = ring.Arrival
 
 // What a drawn frame holds. A position is a sequence number that doesn't wrap: its low 16 bits are
 // the packet's.
 pub type Drawn =
   | received(position: Int)   // The frame that was sung.
-  | concealed(position: Int)  // A stand-in for a frame that wasn't there in time.
+  | concealed(position: Int)  // A faded continuation, for a frame that wasn't there in time.
   | waiting                   // Silence, since no packet has arrived yet.
 
 // A packet didn't have the settings' `frame_size` samples.
@@ -33,11 +31,20 @@ WrongSize is Shown {
   }
 }
 
-pub type Buffer { pub readonly settings: Settings, ring: Ring, has_started: Bool = false }
+pub type Buffer {
+  pub readonly settings: Settings,
+  ring: Ring,
+  concealer: Concealer,
+  has_started: Bool = false,
+}
 
 // Makes a buffer for one stream of packets. No other call allocates.
 pub fn Buffer.new(settings: Settings = Settings {}) -> Buffer {
-  Buffer { settings, ring: Ring.new(settings.slot_count, settings.frame_size) }
+  Buffer {
+    settings,
+    ring: Ring.new(settings.slot_count, settings.frame_size),
+    concealer: Concealer.new(settings),
+  }
 }
 
 // Takes a packet that has just arrived, and says what became of it.
@@ -68,10 +75,10 @@ pub fn Buffer.draw(edit self, edit out: [i16]) -> ignorable Drawn {
 
   position = @ring.next
   drawn: Drawn = if @ring.frame(position) is some(samples) {
-    out.copy_from(samples)
+    @concealer.play(samples, edit out)
     :received(position)
   } else {
-    out.fill(0)
+    @concealer.cover(edit out)
     :concealed(position)
   }
 

@@ -50,6 +50,14 @@ test "a packet that missed its turn never plays" {
   expect buffer.hear(40) == [2]
 }
 
+test "a missing frame is a faded continuation" {
+  var buffer = Buffer.new(small), out = [i16(0); 80]
+  for sequence in u16(0)..4 { buffer.put(sequence, sung(0)) }
+  expect buffer.hear(6) == [0, 1, 2, 3]
+  expect buffer.draw(edit out) == :concealed(lap + 4)
+  expect out[0] == 1_000 and out[79] == 753
+}
+
 test "a packet of the wrong size is refused, and doesn't start the stream" {
   var buffer = Buffer.new(small)
   size = each(0, 79, 81)

@@ -1,0 +1,165 @@
+// Covers gaps, by looping the last few cycles of the note while it fades out.
+//
+// Repeating the last frame would be simpler, but it buzzes at the frame rate whatever was being
+// sung. A loop that's a whole number of the note's periods stays in tune.
+import ./settings { Settings }
+
+// One period of 62.5 Hz, which is just below a bass's low C. Every higher note has a whole number
+// of periods between half of this and all of it, so only those lengths are tried.
+const longest_loop = 16ms
+
+// How long a gap takes to fade to silence.
+const fade_time = 40ms
+
+// How long a join is smoothed for, so that it doesn't click.
+const join_time = 1ms
+
+// The first pass of the search tries about this many lengths for each second of loop.
+const coarse_rate = 12_000
+
+// Gains are fixed-point numbers, and this is 1.
+const gain_bits = 30
+const full_gain = 1 << gain_bits
+
+pub type Concealer {
+  // What was played last, as a ring of whole frames. The oldest sample is at `oldest`.
+  history: List<i16>,
+  oldest: Size = 0,
+
+  // The history in order, as it was when the gap began. Its tail, from `loop_start`, is the loop.
+  past: List<i16>,
+  loop_start: Size = 0,
+  loop_at: Size = 0,
+
+  // It begins in a gap that has faded out, so that the first frame fades in.
+  is_in_gap: Bool = true,
+  gain: Int = 0,
+
+  fade_step: Int,
+  longest_loop_size: Size,
+  coarse_step: Int,
+  join_size: Size,
+}
+
+pub fn Concealer.new(settings: Settings) -> Concealer {
+  longest_loop_size = settings.samples_in(longest_loop)
+
+  // The search compares the last half a loop with what came up to a whole loop before it.
+  history_size = (longest_loop_size + longest_loop_size / 2).round_up(settings.frame_size)
+  Concealer {
+    history: List.filled(history_size, i16(0)),
+    past: List.filled(history_size, i16(0)),
+    fade_step: full_gain.ceil_div(settings.samples_in(fade_time)),
+    longest_loop_size,
+    coarse_step: settings.sample_rate.ceil_div(coarse_rate),
+    join_size: settings.samples_in(join_time),
+  }
+}
+
+// Whether there's a gap, and it has faded to silence.
+pub fn Concealer.has_faded_out(self) -> Bool { @is_in_gap and @gain == 0 }
+
+// Plays a frame that was received. If that ends a gap, the continuation crosses over into it.
+pub fn Concealer.play(edit self, samples: [i16], edit out: [i16]) {
+  out.copy_from(samples)
+  if @is_in_gap {
+    size = min(@join_size, out.size)
+    step = full_gain / (size + 1)
+    for i in 0..size {
+      from = Int(@continue_note())
+      out[i] = i16(from + scaled(Int(out[i]) - from, step * (i + 1)))
+    }
+
+    @is_in_gap = false
+  }
+
+  @remember(out)
+}
+
+// Plays a frame of the continuation.
+pub fn Concealer.cover(edit self, edit out: [i16]) {
+  if not @is_in_gap { @begin_gap() }
+  if @gain == 0 {
+    out.fill(0)
+  } else {
+    for edit sample in out { sample = @continue_note() }
+  }
+
+  @remember(out)
+}
+
+fn Concealer.remember(edit self, frame: [i16]) {
+  end = @oldest + frame.size
+  @history[@oldest..end].copy_from(frame)
+  @oldest = if end == @history.size { 0 } else { end }
+}
+
+fn Concealer.begin_gap(edit self) {
+  older = @history.size - @oldest
+  @past[..older].copy_from(@history[@oldest..])
+  @past[older..].copy_from(@history[..@oldest])
+
+  @loop_start = @past.size - best_loop_size(@past, @longest_loop_size, @coarse_step)
+  lead_in = @past[@loop_start - 1]
+  smooth_seam(edit @past[@loop_start..], lead_in, @join_size)
+  @loop_at = @loop_start
+  @gain = full_gain
+  @is_in_gap = true
+}
+
+inline fn Concealer.continue_note(edit self) -> i16 {
+  sample = i16(scaled(Int(@past[@loop_at]), @gain))
+  @loop_at = if @loop_at + 1 == @past.size { @loop_start } else { @loop_at + 1 }
+  @gain = max(@gain - @fade_step, 0)
+  sample
+}
+
+// Rounds toward zero, so that a gain never makes anything louder.
+fn scaled(amount: Int, gain: Int) -> Int { amount * gain / full_gain }
+
+// Finds how far back the sound was most like it is now: roughly at first, and then to the sample.
+simd fn best_loop_size(past: [i16], longest: Size, coarse_step: Int) -> Int {
+  shortest = longest / 2
+  rough = best_among(past, shortest, shortest, longest, coarse_step)
+  from = max(rough - coarse_step + 1, shortest)
+  best_among(past, shortest, from, min(rough + coarse_step - 1, longest), 1)
+}
+
+inline fn best_among(past: [i16], window: Size, from: Size, to: Size, step: Int) -> Int {
+  start = past.size - window
+  var best = from, least = u32.max_value(), size = from
+  while size <= to {
+    mismatch = distance(past[start..], past[start - size..past.size - size])
+    if mismatch < least { (best, least) = (size, mismatch) }
+    size += step
+  }
+
+  best
+}
+
+// The sum of the samples' differences. It wraps only so that it vectorizes: at the highest sample
+// rate there are 3,072 of them, each below 2^16.
+inline fn distance(a: [i16], b: [i16]) -> u32 {
+  require a.size == b.size
+
+  var total: u32 = 0
+  for i in 0..a.size { total +%= u32(u16.wrap(max(a[i], b[i]) -% min(a[i], b[i]))) }
+  total
+}
+
+// The loop's first sample used to follow `lead_in`, and will now follow the loop's last. This bends
+// the loop's start by the difference, but never beyond the levels that the loop already reaches.
+simd fn smooth_seam(edit cycle: [i16], lead_in: i16, size: Size) {
+  var lowest = cycle[0], highest = cycle[0]
+  for sample in cycle {
+    lowest = min(lowest, sample)
+    highest = max(highest, sample)
+  }
+
+  jump = Int(cycle[cycle.size - 1]) - Int(lead_in)
+  step = full_gain / (size + 1)
+  for i in 0..size {
+    bent = Int(cycle[i]) + scaled(jump, step * (size - i))
+    cycle[i] = i16(bent.clamp(Int(lowest), Int(highest)))
+  }
+}
