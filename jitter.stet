@@ -6,6 +6,7 @@
 pub module
 
 import ./conceal { Concealer }
+import ./estimate { Estimate }
 import ./ring { Position, Ring, lap, nearest_position }
 import ./settings as tuning
 
@@ -35,6 +36,8 @@ pub type Buffer {
   pub readonly settings: Settings,
   ring: Ring,
   concealer: Concealer,
+  estimate: Estimate,
+  ticks: Int = 0,  // The frames that have been drawn since the first packet.
   has_started: Bool = false,
 }
 
@@ -44,6 +47,7 @@ pub fn Buffer.new(settings: Settings = Settings {}) -> Buffer {
     settings,
     ring: Ring.new(settings.slot_count, settings.frame_size),
     concealer: Concealer.new(settings),
+    estimate: Estimate.new(settings, 0),
   }
 }
 
@@ -56,11 +60,25 @@ pub fn Buffer.put(edit self, sequence: u16, samples: [i16]) -> ignorable Arrival
   // Starting on the second lap leaves room for the positions of packets that were sung earlier.
   if not @has_started { @start_at(lap + Int(sequence)) }
 
-  @ring.store(nearest_position(sequence, @ring.next), samples)
+  position = nearest_position(sequence, @ring.next)
+  arrival = @ring.store(position, samples)
+  if @is_worth_timing(arrival, position) { @estimate.observe(@ticks - position) }
+  arrival
+}
+
+// Only a frame's first copy matters, and a straggler that no delay could have saved is as good as
+// lost.
+fn Buffer.is_worth_timing(self, arrival: Arrival, position: Int) -> Bool {
+  match arrival {
+    :stored => true
+    :late => @ring.newest - position < @settings.longest_delay()
+    :duplicate | :too_early => false
+  }
 }
 
 fn Buffer.start_at(edit self, position: Position) {
   @ring.advance_to(position - @settings.starting_delay())
+  @estimate = Estimate.new(@settings, @ticks - position)
   @has_started = true
 }
 
@@ -83,5 +101,10 @@ pub fn Buffer.draw(edit self, edit out: [i16]) -> ignorable Drawn {
   }
 
   @ring.advance_to(position + 1)
+  @ticks += 1
+  @estimate.tick()
   drawn
 }
+
+// How much later than the fastest packets the slowest have been arriving, leaving out rare stalls.
+pub fn Buffer.jitter(self) -> Duration { @settings.time_of(@estimate.slowest - @estimate.fastest) }

@@ -75,3 +75,29 @@ test "a steady voice plays every frame, lap after lap" {
     }
   }
 }
+
+test "jitter is measured from first copies, whether or not they're in time" {
+  var buffer = Buffer.new(small)
+  for number in 0..100 {
+    if number % 2 == 0 { buffer.put(u16(number), sung(number)) }
+    if number % 2 == 0 and number >= 6 { buffer.put(u16(number - 5), sung(number - 5)) }
+    _ = buffer.tick()
+  }
+
+  expect buffer.jitter() == 50ms
+}
+
+test "echoes of old packets don't count as jitter" {
+  var buffer = Buffer.new(small)
+  echo = each(5, 15, 16, 100)
+  for number in 0..1_000 {
+    buffer.put(u16(number), sung(number))
+    if number >= 200 {
+      expect buffer.put(u16(number - echo), sung(number - echo)) != :stored
+    }
+
+    _ = buffer.tick()
+  }
+
+  expect buffer.jitter() == 0ms
+}

@@ -13,7 +13,7 @@ pub data Settings {
   // The samples in each packet, and in each frame that's drawn.
   frame_size: FrameSize = 128,
 
-  // The frames that the ring holds.
+  // The frames that the ring holds. The delay is kept to half of this.
   slot_count: SlotCount = 128,
 }
 
@@ -25,5 +25,13 @@ pub fn Settings.samples_in(self, span: Duration) -> Int {
 // The whole number of frames that lasts at least this long.
 pub fn Settings.frames_in(self, span: Duration) -> Int { @samples_in(span).ceil_div(@frame_size) }
 
-// How long the first packet waits, before anything is known about the link.
-pub fn Settings.starting_delay(self) -> Int { min(@frames_in(20ms), @slot_count / 2) }
+pub fn Settings.time_of(self, frames: Int) -> Duration {
+  1s * (frames * @frame_size) / @sample_rate
+}
+
+// The most frames that the buffer chooses to hold a packet for. The other half of the ring is room
+// for packets that come sooner than expected.
+pub fn Settings.longest_delay(self) -> Int { @slot_count / 2 }
+
+// How many frames the first packet waits, before anything is known about the link.
+pub fn Settings.starting_delay(self) -> Int { min(@frames_in(20ms), @longest_delay()) }
