@@ -7,6 +7,7 @@ pub module
 
 import ./conceal { Concealer }
 import ./estimate { Estimate }
+import ./rests { Rests }
 import ./ring { Position, Ring, lap, nearest_position }
 import ./settings as tuning
 
@@ -14,6 +15,7 @@ pub type Settings = tuning.Settings
 pub type SampleRate = tuning.SampleRate
 pub type FrameSize = tuning.FrameSize
 pub type SlotCount = ring.SlotCount
+pub type RestLevel = tuning.RestLevel
 pub type Arrival = ring.Arrival
 
 // What a drawn frame holds. A position is a sequence number that doesn't wrap: its low 16 bits are
@@ -21,6 +23,7 @@ pub type Arrival = ring.Arrival
 pub type Drawn =
   | received(position: Int)   // The frame that was sung.
   | concealed(position: Int)  // A faded continuation, for a frame that wasn't there in time.
+  | stretched                 // An extra frame of a rest, which adds to the delay.
   | waiting                   // Silence, since no packet has arrived yet.
 
 // A packet didn't have the settings' `frame_size` samples.
@@ -37,6 +40,7 @@ pub type Buffer {
   ring: Ring,
   concealer: Concealer,
   estimate: Estimate,
+  rests: Rests,
   ticks: Int = 0,  // The frames that have been drawn since the first packet.
   has_started: Bool = false,
 }
@@ -48,6 +52,7 @@ pub fn Buffer.new(settings: Settings = Settings {}) -> Buffer {
     ring: Ring.new(settings.slot_count, settings.frame_size),
     concealer: Concealer.new(settings),
     estimate: Estimate.new(settings, 0),
+    rests: Rests.new(settings),
   }
 }
 
@@ -91,8 +96,33 @@ pub fn Buffer.draw(edit self, edit out: [i16]) -> ignorable Drawn {
     return :waiting
   }
 
+  drawn: Drawn = if @should_stretch() {
+    @concealer.cover(edit out)
+    :stretched
+  } else {
+    if @should_trim() { @ring.advance_to(@ring.next + 1) }
+    @play_next(edit out)
+  }
+
+  @ticks += 1
+  @estimate.tick()
+  drawn
+}
+
+// The longest transit with which a packet is in time, as things stand.
+fn Buffer.allowance(self) -> Int { @ticks - @ring.next }
+
+// A gap that has faded out is as good as a rest. When every packet is late, it's the only chance.
+fn Buffer.should_stretch(self) -> Bool {
+  @allowance() < @estimate.target() and (@rests.is_resting() or @concealer.has_faded_out())
+}
+
+fn Buffer.should_trim(self) -> Bool { @allowance() > @estimate.target() and @rests.can_trim(@ring) }
+
+fn Buffer.play_next(edit self, edit out: [i16]) -> Drawn {
   position = @ring.next
   drawn: Drawn = if @ring.frame(position) is some(samples) {
+    @rests.hear(samples)
     @concealer.play(samples, edit out)
     :received(position)
   } else {
@@ -101,9 +131,13 @@ pub fn Buffer.draw(edit self, edit out: [i16]) -> ignorable Drawn {
   }
 
   @ring.advance_to(position + 1)
-  @ticks += 1
-  @estimate.tick()
   drawn
+}
+
+// How long the fastest packets wait for their turn, which is the lag that the buffer adds. It's
+// zero if even they are late, or none has arrived.
+pub fn Buffer.delay(self) -> Duration {
+  @settings.time_of(max(@allowance() - @estimate.fastest, 0))
 }
 
 // How much later than the fastest packets the slowest have been arriving, leaving out rare stalls.

@@ -101,3 +101,100 @@ test "echoes of old packets don't count as jitter" {
 
   expect buffer.jitter() == 0ms
 }
+
+// A singer whose frames reach a buffer over a link that the test controls.
+type Session {
+  buffer: Buffer = Buffer.new(Settings { ..small, slot_count: 32 }),
+  now: Int = 0,
+  in_flight: List<Packet> = [],
+}
+
+data Packet { number: Int, is_sung: Bool, arrives: Int }
+
+// What was drawn during a passage.
+data Passage { received: Int = 0, concealed: Int = 0, stretched: Int = 0 }
+
+// Sends a frame on each tick. The frames take each of the transits in turn.
+fn Session.pass(edit self, ticks: Int, is_sung: Bool, transits: [Int]) -> ignorable Passage {
+  var passage = Passage {}
+  for _ in 0..ticks {
+    @in_flight.push(Packet {
+      number: @now,
+      is_sung,
+      arrives: @now + transits[@now % transits.size],
+    })
+
+    for packet in @in_flight.filter(packet => packet.arrives == @now) {
+      samples = if packet.is_sung { sung(packet.number) } else { [i16(9); 80] }
+      @buffer.put(u16.wrap(packet.number), samples)
+    }
+
+    now = @now
+    @in_flight.retain(packet => packet.arrives > now)
+    match @buffer.tick() {
+      :received(_) => passage.received += 1
+      :concealed(_) => passage.concealed += 1
+      :stretched => passage.stretched += 1
+      :waiting => {}
+    }
+
+    @now += 1
+  }
+
+  passage
+}
+
+fn Session.sing(edit self, ticks: Int, transits: [Int]) -> ignorable Passage {
+  @pass(ticks, true, transits)
+}
+
+fn Session.rest(edit self, ticks: Int, transits: [Int]) -> ignorable Passage {
+  @pass(ticks, false, transits)
+}
+
+test "jitter that begins during a phrase is met in the next rest" {
+  var session = Session {}
+  session.sing(10, [0])
+  expect session.sing(200, [0, 0, 0, 6]) == Passage { received: 150, concealed: 50 }
+  expect session.buffer.delay() == 20ms
+  expect session.rest(40, [0, 0, 0, 6]).stretched == 5
+  expect session.buffer.delay() == 70ms
+  expect session.sing(200, [0, 0, 0, 6]) == Passage { received: 200 }
+}
+
+test "when jitter dies down, the delay waits for a rest and then falls" {
+  var session = Session {}
+  session.rest(100, [0, 0, 0, 6])
+  expect session.sing(1_500, [0]) == Passage { received: 1_500 }
+  expect session.buffer.delay() == 70ms and session.buffer.jitter() == 0ms
+  expect session.rest(40, [0]) == Passage { received: 40 }
+  expect session.buffer.delay() == 10ms
+}
+
+test "the stops in a word aren't retuned" {
+  var session = Session {}
+  session.rest(100, [0, 0, 0, 6])
+  for _ in 0..100 {
+    session.sing(10, [0])
+    session.rest(9, [0])
+  }
+
+  expect session.buffer.delay() == 70ms
+}
+
+test "a voice whose link slows for good comes back without waiting for a rest" {
+  var session = Session {}
+  slower = each(5, 30, 300)
+  session.sing(100, [0])
+  session.sing(2 * slower + 130, [slower])
+  expect session.sing(100, [slower]) == Passage { received: 100 }
+}
+
+test "a voice is back at once after an outage, even one of more than a lap" {
+  var session = Session {}
+  session.sing(100, [0])
+  outage = each(50, 40_000, 70_000)
+  for _ in 0..outage { _ = session.buffer.tick() }
+  session.now += outage
+  expect session.sing(100, [0]) == Passage { received: 98, concealed: 2 }
+}

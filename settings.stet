@@ -7,6 +7,8 @@ pub type SampleRate = Int where 8_000 <= it <= 384_000
 // No UDP packet has room for more samples than this.
 pub type FrameSize = Int where 1 <= it <= 32_768
 
+pub type RestLevel = Int where 0 <= it <= 32_767
+
 pub data Settings {
   sample_rate: SampleRate = 48_000,
 
@@ -15,6 +17,10 @@ pub data Settings {
 
   // The frames that the ring holds. The delay is kept to half of this.
   slot_count: SlotCount = 128,
+
+  // A frame has singing in it if any sample is further from 0 than this. It should be above the
+  // room's noise and below the softest note. The default is 48 dB below full scale.
+  rest_level: RestLevel = 128,
 }
 
 // The whole number of samples that lasts at least this long.

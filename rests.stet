@@ -1,0 +1,63 @@
+// Recognizes rests, and decides which of their frames can be cut.
+//
+// The level is fixed, and applies to every sample. One that adapted to the room would sooner or
+// later take a long, soft note for the room's noise.
+import ./ring { Ring }
+import ./settings { RestLevel, Settings }
+
+// Quiet has to last this long to be a rest. That's longer than the stop before a "t" or a "k", and
+// shorter than a breath.
+const shortest_rest = 100ms
+
+// A note may begin below the rest level, so nothing is cut this close to one that has arrived.
+const lead_in = 20ms
+
+pub type Rests {
+  pub readonly level: RestLevel,
+  shortest_rest_frames: Int,
+  lead_in_frames: Int,
+
+  // The quiet frames that have been played since the last one with singing.
+  quiet_frames: Int = 0,
+}
+
+pub fn Rests.new(settings: Settings) -> Rests {
+  Rests {
+    level: settings.rest_level,
+    shortest_rest_frames: settings.frames_in(shortest_rest),
+    lead_in_frames: settings.frames_in(lead_in),
+  }
+}
+
+simd fn is_quiet(samples: [i16], level: RestLevel) -> Bool {
+  var lowest = i16(0), highest = i16(0)
+  for sample in samples {
+    lowest = min(lowest, sample)
+    highest = max(highest, sample)
+  }
+
+  -level <= lowest and highest <= level
+}
+
+// Takes account of a frame that's being played. A missing frame neither ends a rest nor counts
+// toward one.
+pub fn Rests.hear(edit self, samples: [i16]) {
+  @quiet_frames = if is_quiet(samples, @level) { @quiet_frames + 1 } else { 0 }
+}
+
+pub fn Rests.is_resting(self) -> Bool { @quiet_frames >= @shortest_rest_frames }
+
+// Whether the frame that's due can be cut. It has to have arrived, since a missing one might be
+// singing, and so does the one that would play in its place.
+pub fn Rests.can_trim(self, ring: Ring) -> Bool {
+  if not @is_resting() { return false }
+  for ahead in 0..=@lead_in_frames {
+    if ring.frame(ring.next + ahead) is some(samples) {
+      if not is_quiet(samples, @level) { return false }
+    } else if ahead <= 1 {
+      return false
+    }
+  }
+
+  true
+}
