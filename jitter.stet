@@ -35,13 +35,18 @@ WrongSize is Shown {
   }
 }
 
+// This many packets in a row have to be beyond the ring before the buffer jumps to them, so that a
+// stray can't lead it away from the voice.
+const overflows_before_jump = 3
+
 pub type Buffer {
   pub readonly settings: Settings,
   ring: Ring,
   concealer: Concealer,
   estimate: Estimate,
   rests: Rests,
-  ticks: Int = 0,  // The frames that have been drawn since the first packet.
+  ticks: Int = 0,      // The frames that have been drawn since the first packet.
+  overflows: Int = 0,  // The packets in a row that have been too early.
   has_started: Bool = false,
 }
 
@@ -66,9 +71,20 @@ pub fn Buffer.put(edit self, sequence: u16, samples: [i16]) -> ignorable Arrival
   if not @has_started { @start_at(lap + Int(sequence)) }
 
   position = nearest_position(sequence, @ring.next)
+  if @should_jump_to(position) { @start_at(position) }
   arrival = @ring.store(position, samples)
+  @overflows = if arrival == :too_early { @overflows + 1 } else { 0 }
   if @is_worth_timing(arrival, position) { @estimate.observe(@ticks - position) }
   arrival
+}
+
+// A voice that gets further ahead than the ring holds would be refused for ever. So once all that's
+// held has been played and has faded out, the buffer starts again from where the voice is.
+fn Buffer.should_jump_to(self, position: Int) -> Bool {
+  @overflows >= overflows_before_jump
+    and @ring.is_beyond(position)
+    and @ring.is_empty()
+    and @concealer.has_faded_out()
 }
 
 // Only a frame's first copy matters, and a straggler that no delay could have saved is as good as

@@ -198,3 +198,34 @@ test "a voice is back at once after an outage, even one of more than a lap" {
   session.now += outage
   expect session.sing(100, [0]) == Passage { received: 98, concealed: 2 }
 }
+
+test "a voice that overflows the ring is caught up with, after all that was held has played" {
+  var buffer = Buffer.new(small), heard = List<Int>()
+  backlog = each(20, 1_000, 30_000)
+  for number in 0..backlog { buffer.put(u16(number), sung(number)) }
+  for number in backlog..backlog + 40 {
+    buffer.put(u16(number), sung(number))
+    heard.append(buffer.hear(1))
+  }
+
+  // The ring plays for 16 ticks, and fades for 4.
+  expect heard == List.filled_by(14, i => i) + List.filled_by(18, i => backlog + 20 + i)
+  expect buffer.delay() == 20ms
+}
+
+test "a few strays from far ahead don't lead the buffer away, even in an outage" {
+  var session = Session {}
+  session.sing(100, [0])
+  session.sing(20, [1_000])
+  for number in u16(20_000)..20_003 { expect session.buffer.put(number, sung(0)) == :too_early }
+  session.sing(2, [0])
+  expect session.buffer.put(20_003, sung(0)) == :too_early
+  expect session.sing(100, [0]) == Passage { received: 100 }
+}
+
+test "a voice whose link speeds up by more than the ring comes back" {
+  var session = Session {}
+  session.sing(400, [200])
+  session.sing(250, [0])
+  expect session.sing(100, [0]) == Passage { received: 100 }
+}

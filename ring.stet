@@ -48,12 +48,16 @@ pub fn Ring.frame(self, position: Position) -> [i16]? {
   if position >= @next and slot.position == position { slot.samples[..] } else { none }
 }
 
+pub fn Ring.is_empty(self) -> Bool { @newest < @next }
+
+pub fn Ring.is_beyond(self, position: Int) -> Bool { position - @next >= @slot_count }
+
 // Copies a frame into its slot, or else changes nothing and says why.
 pub fn Ring.store(edit self, position: Position, samples: [i16]) -> Arrival {
   index = @index(position)
   if @slots[index].position == position { return :duplicate }
   if position < @next { return :late }
-  if position - @next >= @slot_count { return :too_early }
+  if @is_beyond(position) { return :too_early }
 
   edit slot = @slots[index]
   slot.position = position
