@@ -78,7 +78,7 @@ pub fn Concealer.play(edit self, samples: [i16], edit out: [i16]) {
 
 // Plays a frame of the continuation.
 pub fn Concealer.cover(edit self, edit out: [i16]) {
-  if not @is_in_gap { @begin_gap() }
+  @break_off()
   if @gain == 0 {
     out.fill(0)
   } else {
@@ -94,7 +94,10 @@ fn Concealer.remember(edit self, frame: [i16]) {
   @oldest = if end == @history.size { 0 } else { end }
 }
 
-fn Concealer.begin_gap(edit self) {
+// Begins a gap, unless it's in one. Whatever plays next doesn't follow on from what played last.
+pub fn Concealer.break_off(edit self) {
+  if @is_in_gap { return }
+
   older = @history.size - @oldest
   @past[..older].copy_from(@history[@oldest..])
   @past[older..].copy_from(@history[..@oldest])

@@ -116,6 +116,7 @@ pub fn Buffer.draw(edit self, edit out: [i16]) -> ignorable Drawn {
     @concealer.cover(edit out)
     :stretched
   } else {
+    @close_up_overflow()
     if @should_trim() { @ring.advance_to(@ring.next + 1) }
     @play_next(edit out)
   }
@@ -128,12 +129,26 @@ pub fn Buffer.draw(edit self, edit out: [i16]) -> ignorable Drawn {
 // The longest transit with which a packet is in time, as things stand.
 fn Buffer.allowance(self) -> Int { @ticks - @ring.next }
 
+fn Buffer.is_crowded(self) -> Bool { @ring.newest - @ring.next >= @settings.longest_delay() }
+
 // A gap that has faded out is as good as a rest. When every packet is late, it's the only chance.
+// The estimate trails a link that has just sped up, so the ring is asked whether there's room.
 fn Buffer.should_stretch(self) -> Bool {
-  @allowance() < @estimate.target() and (@rests.is_resting() or @concealer.has_faded_out())
+  @allowance() < @estimate.target()
+    and (@rests.is_resting() or @concealer.has_faded_out())
+    and not @is_crowded()
 }
 
 fn Buffer.should_trim(self) -> Bool { @allowance() > @estimate.target() and @rests.can_trim(@ring) }
+
+// Frames that found no room are already lost. Concealing them would leave the ring just as full, so
+// that more would be lost, and passing over them makes room.
+fn Buffer.close_up_overflow(edit self) {
+  while @is_crowded() and @ring.is_next_turned_away() {
+    @concealer.break_off()
+    @ring.advance_to(@ring.next + 1)
+  }
+}
 
 fn Buffer.play_next(edit self, edit out: [i16]) -> Drawn {
   position = @ring.next

@@ -201,7 +201,7 @@ test "a voice is back at once after an outage, even one of more than a lap" {
 
 test "a voice that overflows the ring is caught up with, after all that was held has played" {
   var buffer = Buffer.new(small), heard = List<Int>()
-  backlog = each(20, 1_000, 30_000)
+  backlog = each(20, 100, 1_000, 30_000)
   for number in 0..backlog { buffer.put(u16(number), sung(number)) }
   for number in backlog..backlog + 40 {
     buffer.put(u16(number), sung(number))
@@ -211,6 +211,16 @@ test "a voice that overflows the ring is caught up with, after all that was held
   // The ring plays for 16 ticks, and fades for 4.
   expect heard == List.filled_by(14, i => i) + List.filled_by(18, i => backlog + 20 + i)
   expect buffer.delay() == 20ms
+}
+
+test "a rest isn't stretched while the ring is half full" {
+  var session = Session {}
+  session.sing(each(100..113), [0, 0, 0, 9])
+  session.rest(8, [0])
+
+  // The link speeds up, and delivers 30 more frames of the rest at once.
+  for number in session.now..session.now + 30 { session.buffer.put(u16(number), [i16(9); 80]) }
+  for _ in 0..15 { expect session.buffer.tick() != :stretched }
 }
 
 test "a few strays from far ahead don't lead the buffer away, even in an outage" {
@@ -228,4 +238,13 @@ test "a voice whose link speeds up by more than the ring comes back" {
   session.sing(400, [200])
   session.sing(250, [0])
   expect session.sing(100, [0]) == Passage { received: 100 }
+}
+
+test "a voice comes back when it's so near the ring's end that only its slow packets fit" {
+  var session = Session {}
+  lead = each(30..38)
+  session.sing(200, [lead])
+  session.sing(300, [0, 0, 0, 6])
+  session.rest(40, [0, 0, 0, 6])
+  expect session.sing(100, [0, 0, 0, 6]) == Passage { received: 100 }
 }

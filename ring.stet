@@ -19,15 +19,21 @@ pub type Arrival =
   | too_early  // It's further ahead than the ring has slots for.
 
 // A slot keeps its position after its turn, so that a repeat can be told from a late packet.
-type Slot { position: Int, samples: List<i16> }
+type Slot {
+  position: Int,
+  samples: List<i16>,
 
-const never_filled = -1
+  // The soonest frame that has been too early for this slot.
+  turned_away: Int = no_position,
+}
+
+const no_position = -1
 
 pub type Ring {
   slots: List<Slot>,
   pub readonly slot_count: SlotCount,
-  pub readonly next: Position = 0,          // The frame whose turn is next.
-  pub readonly newest: Int = never_filled,  // The furthest frame that has been stored.
+  pub readonly next: Position = 0,         // The frame whose turn is next.
+  pub readonly newest: Int = no_position,  // The furthest frame that has been stored.
 } where slots.size == slot_count
 
 // Returns the position with this sequence number that's nearest to another position.
@@ -36,7 +42,7 @@ pub fn nearest_position(sequence: u16, near: Position) -> Int {
 }
 
 pub fn Ring.new(slot_count: SlotCount, frame_size: Size) -> Ring {
-  empty = Slot { position: never_filled, samples: List.filled(frame_size, i16(0)) }
+  empty = Slot { position: no_position, samples: List.filled(frame_size, i16(0)) }
   Ring { slots: List.filled(slot_count, empty), slot_count }
 }
 
@@ -52,14 +58,25 @@ pub fn Ring.is_empty(self) -> Bool { @newest < @next }
 
 pub fn Ring.is_beyond(self, position: Int) -> Bool { position - @next >= @slot_count }
 
-// Copies a frame into its slot, or else changes nothing and says why.
+// Whether the frame that's due is missing because there was no room for it when it came.
+pub fn Ring.is_next_turned_away(self) -> Bool {
+  slot = @slots[@index(@next)]
+  slot.turned_away == @next and slot.position != @next
+}
+
+// Copies a frame into its slot, or else says why not.
 pub fn Ring.store(edit self, position: Position, samples: [i16]) -> Arrival {
   index = @index(position)
   if @slots[index].position == position { return :duplicate }
   if position < @next { return :late }
-  if @is_beyond(position) { return :too_early }
 
+  is_beyond = @is_beyond(position)
   edit slot = @slots[index]
+  if is_beyond {
+    if slot.turned_away < @next or position < slot.turned_away { slot.turned_away = position }
+    return :too_early
+  }
+
   slot.position = position
   slot.samples.copy_from(samples)
   @newest = max(@newest, position)

@@ -53,3 +53,16 @@ test "what a slot held on the last lap isn't taken for this lap's frame" {
   expect ring.sample(lap + 10) is none
   expect ring.store(lap + 10, [2]) == :stored
 }
+
+test "a frame that was turned away is known at its turn, unless another copy got in" {
+  var ring = ring_at(10)
+  for position in [19, 14, 15, 18] { expect ring.store(position, [1]) == :too_early }
+  ring.advance_to(14)
+  expect ring.is_next_turned_away()
+  expect ring.store(14, [1]) == :stored
+  expect not ring.is_next_turned_away()
+  ring.advance_to(15)
+  expect ring.is_next_turned_away()
+  ring.advance_to(16)
+  expect not ring.is_next_turned_away()
+}
