@@ -1,0 +1,35 @@
+const small = Settings { sample_rate: 8_000, frame_size: 20 }
+
+fn song_for(settings: Settings) -> Song { Song.new(settings, :tenor, random.new(1)) }
+
+fn rehearse(settings: Settings, kind: Kind, length: Duration) -> Tally {
+  song = song_for(settings)
+  var voice = Voice.new(settings, kind, random.new(2)), out = [i16(0); 20]
+  for tick in 0..settings.frames_in(length) {
+    voice.tick(song, settings.time_of(tick).micros(), edit out)
+  }
+
+  voice.totals()
+}
+
+test "over each kind of link, no rule is broken, few packets are late and the delay is modest" {
+  kind = each(Kind.all)
+  tally = rehearse(small, kind, 3m)
+  expect tally.played > tally.sent * 95 / 100 and tally.late < tally.sent / 100
+  expect tally.trimmed > 0
+  if kind != :fiber { expect tally.stretched > 0 }
+  expect (tally.total_delay / tally.ticks).micros() < 6_000 + 12 * kind.jitter
+}
+
+test "the listener notices singing that's cut, when the rest level is set above it" {
+  expect rehearse(Settings { ..small, rest_level: 30_000 }, :fiber, 1m) fails Fault.singing_cut(_)
+}
+
+test "the listener notices a frame that's repeated or isn't what was sung" {
+  song = song_for(small)
+  var voice = Voice.new(small, :fiber, random.new(2))
+  first = Int(voice.first_sequence)
+  voice.listen(song, :received(first), song.frame(0))
+  expect voice.listen(song, :received(first), song.frame(0)) fails Fault.out_of_order(0)
+  expect voice.listen(song, :received(first + 1), song.frame(2)) fails Fault.wrong_samples(1)
+}
