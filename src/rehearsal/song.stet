@@ -25,7 +25,8 @@ pub type Song {
   is_sung: List<Bool>,
 }
 
-pub fn Song.new(settings: Settings, part: Part, take rng: random.Rng) -> Song {
+pub fn Song.new(settings: Settings, part: Part, seed: Int) -> Song {
+  var rng = random.stream(seed, Int(part))
   var song = Song { frame_size: settings.frame_size, samples: [], is_sung: [] }
   for _ in 0..phrase_count {
     for _ in 0..rng.between(4, 12) {

@@ -1,6 +1,6 @@
 const small = Settings { sample_rate: 8_000, frame_size: 20 }
 
-fn song_for(settings: Settings) -> Song { Song.new(settings, :tenor, random.new(1)) }
+fn song_for(settings: Settings) -> Song { Song.new(settings, :tenor, 1) }
 
 fn rehearse(settings: Settings, kind: Kind, length: Duration) -> Tally {
   song = song_for(settings)
