@@ -2,8 +2,9 @@
 # Rehearses 36 voices for an hour. The program itself fails if a frame breaks a rule.
 set -e
 
-# It takes about 7 s. The limit leaves room for a slow machine, but not for minutes.
-report=$(timeout 60 "$PROGRAM" --voices 36 --minutes 60)
+# This takes about 25 s in the draft build that scripts get, and 7 s in an optimized one. The limit
+# leaves room for a slow machine.
+report=$(timeout 180 "$PROGRAM" --voices 36 --minutes 60)
 echo "$report"
 echo "$report" | grep -q '^48,600,055 packets\.'
 
