@@ -35,13 +35,20 @@ pub type Ring {
   pub readonly next: Position = 0,         // The frame whose turn is next.
   pub readonly newest: Int = no_position,  // The furthest frame that has been stored.
 } where slots.size == slot_count
+  claim every slot in @slots { slot.position <= @newest }
+  claim @newest < @next + @slot_count
 
 // Returns the position with this sequence number that's nearest to another position.
 pub fn nearest_position(sequence: u16, near: Position) -> Int {
+  claim result.floor_mod(lap) == sequence
+  claim -lap / 2 <= result - near < lap / 2
+
   near + Int(i16.wrap(sequence -% u16.wrap(near)))
 }
 
 pub fn Ring.new(slot_count: SlotCount, frame_size: Size) -> Ring {
+  claim every position: Position { result.frame(position) is none }
+
   empty = Slot { position: no_position, samples: List.filled(frame_size, i16(0)) }
   Ring { slots: List.filled(slot_count, empty), slot_count }
 }
@@ -66,6 +73,17 @@ pub fn Ring.is_next_turned_away(self) -> Bool {
 
 // Copies a frame into its slot, or else says why not.
 pub fn Ring.store(edit self, position: Position, samples: [i16]) -> Arrival {
+  spec has_room = 0 <= position - (old @next) < (old @slot_count)
+
+  claim (result == :stored) == (has_room and (old self).frame(position) is none)
+  claim if result == :stored { @frame(position) is some(frame) and frame == samples }
+  claim @next == old @next and @slot_count == old @slot_count
+
+  // No other frame is touched, whichever slot it's in.
+  claim every other: Position {
+    (other == position and result == :stored) or @frame(other) == (old self).frame(other)
+  }
+
   index = @index(position)
   if @slots[index].position == position { return :duplicate }
   if position < @next { return :late }
