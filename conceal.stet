@@ -129,6 +129,8 @@ simd fn best_loop_size(past: [i16], longest: Size, coarse_step: Int) -> Int {
 }
 
 inline fn best_among(past: [i16], window: Size, from: Size, to: Size, step: Int) -> Int {
+  require step >= 1
+
   start = past.size - window
   var best = from, least = u32.max_value(), size = from
   while size <= to {

@@ -8,8 +8,10 @@ pub module
 import ./conceal { Concealer }
 import ./estimate { Estimate }
 import ./rests { Rests }
-import ./ring { Position, Ring, lap, nearest_position }
+import ./ring { Ring, lap, nearest_position }
 import ./settings as tuning
+
+pub type Position = ring.Position
 
 pub type Settings = tuning.Settings
 pub type SampleRate = tuning.SampleRate
@@ -49,9 +51,19 @@ pub type Buffer {
   overflows: Int = 0,  // The packets in a row that have been too early.
   has_started: Bool = false,
 }
+  claim @rests.level == @settings.rest_level and @ring.slot_count == @settings.slot_count
+  claim @has_started or @ring.is_empty()
+
+// The position of the frame whose turn is next. Every earlier frame has had its turn.
+pub spec fn Buffer.due(self) -> Int { @ring.next }
+
+// The samples of a frame that has been stored, and is waiting for its turn.
+pub spec fn Buffer.held(self, position: Position) -> [i16]? { @ring.frame(position) }
 
 // Makes a buffer for one stream of packets. No other call allocates.
 pub fn Buffer.new(settings: Settings = Settings {}) -> Buffer {
+  claim every position: Position { result.held(position) is none }
+
   Buffer {
     settings,
     ring: Ring.new(settings.slot_count, settings.frame_size),
@@ -63,6 +75,34 @@ pub fn Buffer.new(settings: Settings = Settings {}) -> Buffer {
 
 // Takes a packet that has just arrived, and says what became of it.
 pub fn Buffer.put(edit self, sequence: u16, samples: [i16]) -> ignorable Arrival fails WrongSize {
+  claim never allocates
+  claim never frees
+  claim terminates
+  claim fails == (samples.size != @settings.frame_size)
+  claim if fails { identical(self, old self) }
+  claim @due() >= (old self).due() and @settings == old @settings
+
+  // No packet overwrites or drops a frame that's waiting. All that it can do is add itself.
+  claim every position: Position {
+    if (old self).held(position) is some(frame) {
+      @held(position) is some(kept) and kept == frame
+    } else if @held(position) is some(frame) {
+      succeeds and result == :stored and position % lap == sequence and frame == samples
+    }
+  }
+
+  // A packet whose turn has passed is never stored, and one that's in time and has room always is.
+  claim if succeeds and old @has_started {
+    every position: Position {
+      ahead = position - (old self).due()
+      if position % lap == sequence and -lap / 2 <= ahead < 0 {
+        result != :stored
+      } else if position % lap == sequence and 0 <= ahead < @settings.slot_count {
+        @held(position) is not none
+      }
+    }
+  }
+
   if samples.size != @settings.frame_size {
     fail WrongSize { expected: @settings.frame_size, found: samples.size }
   }
@@ -107,6 +147,38 @@ fn Buffer.start_at(edit self, position: Position) {
 pub fn Buffer.draw(edit self, edit out: [i16]) -> ignorable Drawn {
   require out.size == @settings.frame_size
 
+  claim never allocates
+  claim never frees
+  claim terminates
+  claim @settings == old @settings
+
+  // A frame's turn ends when it's drawn, and only a missing frame is concealed.
+  claim match result {
+    :received(position) => (old self).due() <= position
+      and @due() == position + 1
+      and (old self).held(position) is not none
+    :concealed(position) =>
+      (old self).due() <= position and @due() == position + 1 and (old self).held(position) is none
+    :stretched | :waiting => @due() == (old self).due()
+  }
+
+  // A frame that was waiting is still waiting, or is the one that played, or had no singing in it.
+  claim every position: Position {
+    if position >= @due() {
+      @held(position) == (old self).held(position)
+    } else if (old self).held(position) is some(frame) {
+      result == :received(position)
+        or frame.all(sample => Int(sample).abs() <= @settings.rest_level)
+    }
+  }
+
+  // A frame that hasn't arrived keeps its turn, unless it has been turned away already.
+  claim every position: Position {
+    if (old self).due() <= position < @due() - 1 {
+      (old self).held(position) is not none or (old @ring).has_turned_away(position)
+    }
+  }
+
   if not @has_started {
     out.fill(0)
     return :waiting
@@ -144,7 +216,13 @@ fn Buffer.should_trim(self) -> Bool { @allowance() > @estimate.target() and @res
 // Frames that found no room are already lost. Concealing them would leave the ring just as full, so
 // that more would be lost, and passing over them makes room.
 fn Buffer.close_up_overflow(edit self) {
-  while @is_crowded() and @ring.is_next_turned_away() {
+  while @is_crowded() and @ring.has_turned_away(@ring.next) {
+    invariant every position: Position {
+      if old @ring.next <= position < @ring.next { (old @ring).has_turned_away(position) }
+    }
+
+    decreases @ring.newest - @ring.next
+
     @concealer.break_off()
     @ring.advance_to(@ring.next + 1)
   }

@@ -19,7 +19,7 @@ pub type Rests {
 
   // The quiet frames that have been played since the last one with singing.
   quiet_frames: Int = 0,
-}
+} where lead_in_frames >= 1
 
 pub fn Rests.new(settings: Settings) -> Rests {
   Rests {
@@ -30,6 +30,8 @@ pub fn Rests.new(settings: Settings) -> Rests {
 }
 
 simd fn is_quiet(samples: [i16], level: RestLevel) -> Bool {
+  claim result == every sample in samples { -level <= sample <= level }
+
   var lowest = i16(0), highest = i16(0)
   for sample in samples {
     lowest = min(lowest, sample)
@@ -50,6 +52,10 @@ pub fn Rests.is_resting(self) -> Bool { @quiet_frames >= @shortest_rest_frames }
 // Whether the frame that's due can be cut. It has to have arrived, since a missing one might be
 // singing, and so does the one that would play in its place.
 pub fn Rests.can_trim(self, ring: Ring) -> Bool {
+  claim if result {
+    ring.frame(ring.next) is some(samples) and is_quiet(samples, @level)
+  }
+
   if not @is_resting() { return false }
   for ahead in 0..=@lead_in_frames {
     if ring.frame(ring.next + ahead) is some(samples) {

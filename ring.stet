@@ -65,10 +65,10 @@ pub fn Ring.is_empty(self) -> Bool { @newest < @next }
 
 pub fn Ring.is_beyond(self, position: Int) -> Bool { position - @next >= @slot_count }
 
-// Whether the frame that's due is missing because there was no room for it when it came.
-pub fn Ring.is_next_turned_away(self) -> Bool {
-  slot = @slots[@index(@next)]
-  slot.turned_away == @next and slot.position != @next
+// Whether a frame is missing because there was no room for it when it came.
+pub fn Ring.has_turned_away(self, position: Position) -> Bool {
+  slot = @slots[@index(position)]
+  slot.turned_away == position and slot.position != position
 }
 
 // Copies a frame into its slot, or else says why not.

@@ -58,11 +58,11 @@ test "a frame that was turned away is known at its turn, unless another copy got
   var ring = ring_at(10)
   for position in [19, 14, 15, 18] { expect ring.store(position, [1]) == :too_early }
   ring.advance_to(14)
-  expect ring.is_next_turned_away()
+  expect ring.has_turned_away(ring.next)
   expect ring.store(14, [1]) == :stored
-  expect not ring.is_next_turned_away()
+  expect not ring.has_turned_away(ring.next)
   ring.advance_to(15)
-  expect ring.is_next_turned_away()
+  expect ring.has_turned_away(ring.next)
   ring.advance_to(16)
-  expect not ring.is_next_turned_away()
+  expect not ring.has_turned_away(ring.next)
 }
