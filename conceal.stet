@@ -38,7 +38,7 @@ pub type Concealer {
   fade_step: Int,
   longest_loop_size: Size,
   coarse_step: Int,
-  join_size: Size,
+  pub readonly join_size: Size,
 }
 
 pub fn Concealer.new(settings: Settings) -> Concealer {
@@ -61,6 +61,8 @@ pub fn Concealer.has_faded_out(self) -> Bool { @is_in_gap and @gain == 0 }
 
 // Plays a frame that was received. If that ends a gap, the continuation crosses over into it.
 pub fn Concealer.play(edit self, samples: [i16], edit out: [i16]) {
+  claim out.size == samples.size and every i in @join_size..out.size { out[i] == samples[i] }
+
   out.copy_from(samples)
   if @is_in_gap {
     size = min(@join_size, out.size)

@@ -52,6 +52,7 @@ pub type Buffer {
   has_started: Bool = false,
 }
   claim @rests.level == @settings.rest_level and @ring.slot_count == @settings.slot_count
+  claim @concealer.join_size == @settings.sample_rate.ceil_div(1_000)
   claim @has_started or @ring.is_empty()
 
 // The position of the frame whose turn is next. Every earlier frame has had its turn.
@@ -160,6 +161,12 @@ pub fn Buffer.draw(edit self, edit out: [i16]) -> ignorable Drawn {
     :concealed(position) =>
       (old self).due() <= position and @due() == position + 1 and (old self).held(position) is none
     :stretched | :waiting => @due() == (old self).due()
+  }
+
+  // After its first millisecond, which may be blended with a gap, a frame plays just as it came.
+  claim if result is :received(position) and (old self).held(position) is some(frame) {
+    frame.size == out.size
+      and every i in @settings.sample_rate.ceil_div(1_000)..out.size { out[i] == frame[i] }
   }
 
   // A frame that was waiting is still waiting, or is the one that played, or had no singing in it.
