@@ -248,3 +248,22 @@ test "a voice comes back when it's so near the ring's end that only its slow pac
   session.rest(40, [0, 0, 0, 6])
   expect session.sing(100, [0, 0, 0, 6]) == Passage { received: 100 }
 }
+
+test "the extremes of the settings carry a voice" {
+  settings = Settings {
+    sample_rate: each(8_000, 44_100, 384_000),
+    frame_size: each(1, 1_000),
+    slot_count: each(4, 1_024),
+    rest_level: each(0, 32_767),
+  }
+
+  var buffer = Buffer.new(settings), out = List.filled(settings.frame_size, i16(0)), received = 0
+  samples = List.filled(settings.frame_size, i16(-32_768))
+  for number in 0..600 {
+    if number % 10 != 5 { expect buffer.put(u16(number), samples) == :stored }
+    if buffer.draw(edit out) is :received(_) { received += 1 }
+  }
+
+  turns = 600 - settings.starting_delay()
+  expect received == turns - (turns + 4) / 10
+}
