@@ -2,14 +2,25 @@
 
 ## Open questions about the spec
 - **May the delay grow when nothing is arriving in time?** The spec changes it only in rests. But if a link gets slower for good, every packet is late, and no rest is ever heard. So a gap that has faded to silence may be stretched like a rest.
-- **What if a voice gets further ahead than the ring holds?** Its packets have to be refused, and would be for ever. So the buffer plays all that it holds, and then jumps to where the packets are. The frames that it jumps over may have had singing in them. We count that as loss by overflow, and not as retuning.
+- **What if a voice gets further ahead than the ring holds?** Its packets have to be refused, and would be for ever. So the buffer plays all that it holds, and then jumps to where the packets are. If the voice is only just beyond the ring, it passes over the refused frames instead. Either way, the frames that are skipped may have had singing in them. We count that as loss by overflow, and not as retuning.
 - **How late can a packet be?** Sequence numbers have 16 bits, as in RTP, so a packet is taken to be the frame with its number that's nearest to the one now due. The rules hold for packets less than 32,768 frames from it, which is 87 s by default.
 
 ## Rules that always hold
 1. I hear a singer's frames in the order they were sung, even when the sequence number wraps.
 2. I never hear a frame twice.
 3. A packet that missed its turn is never played, and never takes the place of a newer one.
-4. Changing the delay never cuts out singing, or a frame that hasn't arrived and might be singing.
+4. Retuning the delay never cuts out singing, or a frame that hasn't arrived and might be singing.
 5. I get a frame on every tick. A gap carries the note on and fades, and is never louder than the note.
 6. A voice comes back after its link has misbehaved, and the lag comes down again.
 7. Taking a packet or drawing a frame never allocates.
+
+## Other rules that a user would notice
+- The first packet waits 20 ms, or half the ring if that's less, and so does the first after a jump. The delay doesn't fall below that for the first 8 s, unless faster packets come.
+- The ticks before the first frame's turn are reported as concealed, and are silent.
+- If two copies of a frame differ, the first one plays.
+- A repeat of a stored frame is reported as a duplicate until its slot is reused, and as late after that.
+- Repeats of stored frames, and late packets that are half a ring or more behind the newest, don't count as jitter.
+- A missing frame neither ends a rest nor counts toward one.
+- A rest isn't stretched while the newest frame is half a ring or more ahead. While it is, frames that were refused as too early are passed over and not concealed, which makes room.
+- The buffer jumps to a voice beyond the ring only after refusing three such packets in a row, and once the ring is empty and the sound has faded out.
+- A sender that pauses without counting frames looks like a link that has slowed, and is heard again after about as long as it paused.

@@ -1,3 +1,72 @@
 # jitter
 
-An adaptive jitter buffer for singers who rehearse from separate homes. SPEC.md describes it, and NOTES.md has its rules.
+An adaptive jitter buffer for singers who rehearse from separate homes. It puts late, repeated and shuffled packets back in order, covers gaps, and changes its delay while the singer rests. It carries 16-bit mono samples, and uses no clock, network or other port.
+
+## Using it
+Add it to your program with `stet add PATH choir/jitter`, where PATH is this folder. Make one `Buffer` for each voice.
+
+```stet
+import choir/jitter { Buffer, Settings }
+
+fn main() {
+  var voice = Buffer.new(Settings { sample_rate: 48_000, frame_size: 128 })
+  var out = [i16(0); 128]
+  for sequence in u16(0)..20 {
+    voice.put(sequence, [i16(5_000); 128])  // Whenever a packet arrives.
+    voice.draw(edit out)                    // On every tick of the sound card. Play `out`.
+  }
+
+  Console.print("level {out[0]}, delay {voice.delay().ms()} ms")  // level 5000, delay 21 ms
+}
+```
+
+| Call | What it does |
+|-|-|
+| `Buffer.new(settings)` | Allocates all that the buffer will need. |
+| `put(sequence, samples)` | Takes a packet, and returns `:stored`, `:duplicate`, `:late` or `:too_early`. It fails with `WrongSize` unless there are `frame_size` samples. |
+| `draw(edit out)` | Fills `out`, which must have `frame_size` samples. It returns `:received(position)`, `:concealed(position)`, `:stretched`, or `:waiting` before the first packet. A position is a sequence number that doesn't wrap. |
+| `delay()`, `jitter()` | The lag that the buffer is adding, and how much arrival times vary. |
+
+| Setting | Default | Meaning |
+|-|-|-|
+| `sample_rate` | 48,000 | From 8,000 to 384,000. |
+| `frame_size` | 128 | The samples in a packet, up to 32,768. |
+| `slot_count` | 128 | The frames in the ring, a power of two from 4 to 32,768. The buffer aims for a delay of at most half of it. |
+| `rest_level` | 128 | A frame with any sample beyond this has singing in it. Set it above the room's noise, or no rest will be found, and below the softest note. |
+
+- Draws are the buffer's clock, so keep drawing even while a voice is muted. Call `put` and `draw` from one thread, as by emptying the socket before each draw.
+- The sender numbers every frame of its own time, and sends its rests too, since only a rest that has arrived can be trimmed. If it starts its numbers again, make a new buffer.
+
+demo/main.stet is a short program that shows what becomes of each packet. NOTES.md has the finer rules.
+
+## How it works
+- **Jitter.** Every 125 ms keeps its fastest and slowest packet. The delay aims to cover the third worst of the last 8 s, plus one frame, so a single stall costs no lag.
+- **Rests.** A rest is 100 ms of frames within `rest_level`. In one, the buffer adds frames or cuts every other frame, until the delay is right. It cuts nothing within 20 ms of a note that has arrived.
+- **Gaps.** It finds a whole number of the note's periods in what was just played, and loops them while fading out over 40 ms. The frame after a gap is blended in over its first millisecond.
+
+## A simulated rehearsal
+    stet build src/rehearsal/main.stet -o tmp/rehearsal
+    tmp/rehearsal --voices 36 --minutes 60 --seed 1
+
+The links jitter, shuffle, repeat, lose packets in bursts, stall, go down, change route and deliver strays up to a minute late, and the singers' clocks drift. Every frame that plays is checked against what was sung. This takes about 7 s on one core, in 15 MB:
+
+    link    voices    delay  played  concealed   lost   late  early  repeated  stretched  trimmed
+    fiber        9   4.2 ms  99.94%      0.06%  0.05%  0.01%  0.00%     0.02%      0.00%    0.00%
+    cable        9  10.0 ms  99.67%      0.32%  0.27%  0.05%  0.00%     0.09%      0.01%    0.01%
+    wifi         9  21.8 ms  98.71%      1.27%  1.10%  0.17%  0.00%     0.45%      0.02%    0.02%
+    mobile       9  43.2 ms  97.68%      2.26%  2.00%  0.26%  0.00%     0.89%      0.06%    0.06%
+    48,600,055 packets. Frames played in order and as sung, and no singing was cut.
+
+## What's proved
+These hold for any settings, and any order of packets and draws. A packet is taken to be the frame with its sequence number that's nearest to the one now due, which is right if it's less than 32,768 frames away (87 s by default).
+- Received frames play in order and at most once, across any number of wraps. After its first millisecond, each has just the samples that were stored.
+- A packet that has missed its turn is never stored or played. No packet overwrites or drops a frame that's waiting.
+- Once the stream has begun, a packet that's in time and within the ring is stored, unless its frame already is.
+- A stored frame with a sample beyond `rest_level` is never cut: its turn can't pass without it playing.
+- A draw skips a missing frame only if the ring has it marked as too early.
+- `put` and `draw` never allocate or free, and always end.
+
+## What's only tested
+- That the delay follows the jitter, changes only in rests, and lets a voice come back after an outage, a new route or an overflow. That includes when `put` may jump to a voice that's beyond the ring.
+- That a gap stays in tune, fades, doesn't click and is never louder than what was sung.
+- That nothing panics. Indexes and sums are checked at run time where they aren't proved.

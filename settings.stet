@@ -37,7 +37,7 @@ pub fn Settings.time_of(self, frames: Int) -> Duration {
 
 // The most frames that the buffer chooses to hold a packet for. The other half of the ring is room
 // for packets that come sooner than expected.
-pub fn Settings.longest_delay(self) -> Int { @slot_count / 2 }
+internal fn Settings.longest_delay(self) -> Int { @slot_count / 2 }
 
 // How many frames the first packet waits, before anything is known about the link.
-pub fn Settings.starting_delay(self) -> Int { min(@frames_in(20ms), @longest_delay()) }
+internal fn Settings.starting_delay(self) -> Int { min(@frames_in(20ms), @longest_delay()) }
