@@ -48,7 +48,7 @@ demo/main.stet is a short program that shows what becomes of each packet. NOTES.
     stet build src/rehearsal/main.stet -o tmp/rehearsal
     tmp/rehearsal --voices 36 --minutes 60 --seed 1
 
-The links jitter, shuffle, repeat, lose packets in bursts, stall, go down, change route and deliver strays up to a minute late, and the singers' clocks drift. Every frame that plays is checked against what was sung. This takes about 7 s on one core, in 15 MB:
+The links jitter, shuffle, repeat, lose packets in bursts, stall, go down, change route and deliver strays up to a minute late, and the singers' clocks drift. Every frame that plays is checked against what was sung. This takes 7 to 10 s on one core, in 15 MB:
 
     link    voices    delay  played  concealed   lost   late  early  repeated  stretched  trimmed
     fiber        9   4.2 ms  99.94%      0.06%  0.05%  0.01%  0.00%     0.02%      0.00%    0.00%
@@ -61,12 +61,13 @@ The links jitter, shuffle, repeat, lose packets in bursts, stall, go down, chang
 These hold for any settings, and any order of packets and draws. A packet is taken to be the frame with its sequence number that's nearest to the one now due, which is right if it's less than 32,768 frames away (87 s by default).
 - Received frames play in order and at most once, across any number of wraps. After its first millisecond, each has just the samples that were stored.
 - A packet that has missed its turn is never stored or played. No packet overwrites or drops a frame that's waiting.
-- Once the stream has begun, a packet that's in time and within the ring is stored, unless its frame already is.
+- After the first packet, one that's in time and within the ring is stored, unless its frame already is.
 - A stored frame with a sample beyond `rest_level` is never cut: its turn can't pass without it playing.
 - A draw skips a missing frame only if the ring has it marked as too early.
 - `put` and `draw` never allocate or free, and always end.
 
 ## What's only tested
+- That the first packet is stored, and that turns keep coming.
 - That the delay follows the jitter, changes only in rests, and lets a voice come back after an outage, a new route or an overflow. That includes when `put` may jump to a voice that's beyond the ring.
 - That a gap stays in tune, fades, doesn't click and is never louder than what was sung.
 - That nothing panics. Indexes and sums are checked at run time where they aren't proved.

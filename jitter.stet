@@ -80,7 +80,7 @@ pub fn Buffer.put(edit self, sequence: u16, samples: [i16]) -> ignorable Arrival
   claim never frees
   claim terminates
   claim fails == (samples.size != @settings.frame_size)
-  claim if fails { identical(self, old self) }
+  claim if fails { identical(self, old self) } else { @has_started }
   claim @due() >= (old self).due() and @settings == old @settings
 
   // No packet overwrites or drops a frame that's waiting. All that it can do is add itself.
@@ -151,7 +151,8 @@ pub fn Buffer.draw(edit self, edit out: [i16]) -> ignorable Drawn {
   claim never allocates
   claim never frees
   claim terminates
-  claim @settings == old @settings
+  claim @settings == old @settings and @has_started == old @has_started
+  claim (result == :waiting) == not @has_started
 
   // A frame's turn ends when it's drawn, and only a missing frame is concealed.
   claim match result {
