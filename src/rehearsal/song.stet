@@ -19,7 +19,7 @@ const room_noise = 60
 
 pub type Song {
   frame_size: Int,
-  samples: List<i16>,
+  pub readonly samples: List<i16>,
 
   // Whether each frame has any part of a note, however soft. It owes nothing to the rest level.
   is_sung: List<Bool>,
@@ -70,8 +70,11 @@ fn Song.add_note(edit self, settings: Settings, hertz: F64, loudness: F64, size:
   }
 }
 
+// Where a frame begins in `samples`.
+pub fn Song.start_of(self, number: Int) -> Int { number % @is_sung.size * @frame_size }
+
 pub fn Song.frame(self, number: Int) -> [i16] {
-  start = number % @is_sung.size * @frame_size
+  start = @start_of(number)
   @samples[start..start + @frame_size]
 }
 
