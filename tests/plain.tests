@@ -1,0 +1,295 @@
+// The buffer as it was before it was tuned, which the real one has to match sample for sample. It
+// shares no code with the real one. To change what a buffer does, change this first.
+import jitter { Arrival, Drawn, Settings }
+
+const lap = 1 << 16
+const no_position = -1
+
+fn samples_in(settings: Settings, span: Duration) -> Int {
+  (span.micros() * settings.sample_rate).ceil_div(1_000_000)
+}
+
+fn frames_in(settings: Settings, span: Duration) -> Int {
+  samples_in(settings, span).ceil_div(settings.frame_size)
+}
+
+fn time_of(settings: Settings, frames: Int) -> Duration {
+  1s * (frames * settings.frame_size) / settings.sample_rate
+}
+
+fn longest_delay(settings: Settings) -> Int { settings.slot_count / 2 }
+
+fn starting_delay(settings: Settings) -> Int {
+  min(frames_in(settings, 20ms), longest_delay(settings))
+}
+
+type Slot { position: Int = no_position, samples: List<i16> = [], turned_away: Int = no_position }
+
+pub type PlainBuffer {
+  settings: Settings,
+  slots: List<Slot>,
+  concealer: PlainConcealer,
+  estimate: Estimate,
+  pub readonly next: Int = 0,
+  newest: Int = no_position,
+  quiet_frames: Int = 0,
+  ticks: Int = 0,
+  overflows: Int = 0,
+  has_started: Bool = false,
+}
+
+pub fn PlainBuffer.new(settings: Settings) -> PlainBuffer {
+  PlainBuffer {
+    settings,
+    slots: List.filled(settings.slot_count, Slot {}),
+    concealer: PlainConcealer.new(settings),
+    estimate: Estimate.new(settings, 0),
+  }
+}
+
+pub fn PlainBuffer.put(edit self, sequence: u16, samples: [i16]) -> Arrival {
+  if not @has_started { @start_at(lap + Int(sequence)) }
+
+  position = @next + Int(i16.wrap(sequence -% u16.wrap(@next)))
+  if @overflows >= 3 and @is_beyond(position) and @newest < @next and @concealer.has_faded_out() {
+    @start_at(position)
+  }
+
+  arrival = @store(position, samples)
+  @overflows = if arrival == :too_early { @overflows + 1 } else { 0 }
+  if arrival == :stored or (arrival == :late and @newest - position < longest_delay(@settings)) {
+    @estimate.observe(@ticks - position)
+  }
+
+  arrival
+}
+
+fn PlainBuffer.start_at(edit self, position: Int) {
+  @next = position - starting_delay(@settings)
+  @estimate = Estimate.new(@settings, @ticks - position)
+  @has_started = true
+}
+
+fn PlainBuffer.is_beyond(self, position: Int) -> Bool { position - @next >= @slots.size }
+
+fn PlainBuffer.store(edit self, position: Int, samples: [i16]) -> Arrival {
+  is_beyond = @is_beyond(position)
+  edit slot = @slots[position % @settings.slot_count]
+  if slot.position == position { return :duplicate }
+  if position < @next { return :late }
+  if is_beyond {
+    if slot.turned_away < @next or position < slot.turned_away { slot.turned_away = position }
+    return :too_early
+  }
+
+  slot.position = position
+  slot.samples = copy samples
+  @newest = max(@newest, position)
+  :stored
+}
+
+fn PlainBuffer.frame(self, position: Int) -> [i16]? {
+  slot = @slots[position % @slots.size]
+  if slot.position == position { slot.samples[..] } else { none }
+}
+
+pub fn PlainBuffer.draw(edit self, edit out: [i16]) -> Drawn {
+  if not @has_started {
+    out.fill(0)
+    return :waiting
+  }
+
+  drawn: Drawn = if @should_stretch() {
+    @concealer.cover(edit out)
+    :stretched
+  } else {
+    while @is_crowded() and @was_turned_away() {
+      @concealer.break_off()
+      @next += 1
+    }
+
+    if @should_trim() { @next += 1 }
+    @play_next(edit out)
+  }
+
+  @ticks += 1
+  @estimate.tick()
+  drawn
+}
+
+fn PlainBuffer.play_next(edit self, edit out: [i16]) -> Drawn {
+  position = @next
+  @next += 1
+  if @frame(position) is some(frame) {
+    samples = copy frame
+    @quiet_frames = if @is_quiet(samples) { @quiet_frames + 1 } else { 0 }
+    @concealer.play(samples, edit out)
+    :received(position)
+  } else {
+    @concealer.cover(edit out)
+    :concealed(position)
+  }
+}
+
+fn PlainBuffer.was_turned_away(self) -> Bool {
+  @slots[@next % @slots.size].turned_away == @next and @frame(@next) is none
+}
+
+fn PlainBuffer.is_crowded(self) -> Bool { @newest - @next >= longest_delay(@settings) }
+
+fn PlainBuffer.is_resting(self) -> Bool { @quiet_frames >= frames_in(@settings, 100ms) }
+
+fn PlainBuffer.is_quiet(self, samples: [i16]) -> Bool {
+  samples.all(sample => Int(sample).abs() <= @settings.rest_level)
+}
+
+fn PlainBuffer.should_stretch(self) -> Bool {
+  @ticks - @next < @estimate.target()
+    and (@is_resting() or @concealer.has_faded_out())
+    and not @is_crowded()
+}
+
+fn PlainBuffer.should_trim(self) -> Bool {
+  if @ticks - @next <= @estimate.target() or not @is_resting() { return false }
+  for ahead in 0..=frames_in(@settings, 20ms) {
+    if @frame(@next + ahead) is some(samples) {
+      if not @is_quiet(samples) { return false }
+    } else if ahead <= 1 {
+      return false
+    }
+  }
+
+  true
+}
+
+pub fn PlainBuffer.delay(self) -> Duration {
+  time_of(@settings, max(@ticks - @next - @estimate.fastest, 0))
+}
+
+pub fn PlainBuffer.jitter(self) -> Duration {
+  time_of(@settings, @estimate.slowest - @estimate.fastest)
+}
+
+type Block { fastest: Int, slowest: Int }
+
+type Estimate {
+  settings: Settings,
+  blocks: List<Block>,  // The last 64, oldest first.
+  open_block: Block? = none,
+  ticks: Int = 0,
+  fastest: Int,
+  slowest: Int,
+}
+
+fn Estimate.new(settings: Settings, transit: Int) -> Estimate {
+  guess = Block { fastest: transit, slowest: transit + starting_delay(settings) - 1 }
+  Estimate { settings, blocks: List.filled(64, guess), fastest: transit, slowest: guess.slowest }
+}
+
+fn Estimate.target(self) -> Int { min(@slowest + 1, @fastest + longest_delay(@settings)) }
+
+fn Estimate.observe(edit self, transit: Int) {
+  block = @open_block else Block { fastest: transit, slowest: transit }
+  @open_block = Block { fastest: min(block.fastest, transit), slowest: max(block.slowest, transit) }
+}
+
+fn Estimate.tick(edit self) {
+  @ticks += 1
+  if @ticks % frames_in(@settings, 125ms) != 0 { return }
+  block = @open_block.take() else return
+  _ = @blocks.remove(0)
+  @blocks.push(block)
+  @fastest = @blocks.last_items(8).map(recent => recent.fastest).sorted()[0]
+  @slowest = max(@blocks.map(remembered => remembered.slowest).sorted()[61], @fastest)
+}
+
+const full_gain = 1 << 30
+
+fn scaled(amount: Int, gain: Int) -> Int { amount * gain / full_gain }
+
+pub type PlainConcealer {
+  settings: Settings,
+  history: List<i16>,  // What was played last, oldest first.
+  cycle: List<i16> = [0],
+  at: Int = 0,
+  is_in_gap: Bool = true,
+  gain: Int = 0,
+}
+
+pub fn PlainConcealer.new(settings: Settings) -> PlainConcealer {
+  PlainConcealer { settings, history: List.filled(2 * samples_in(settings, 16ms), i16(0)) }
+}
+
+fn PlainConcealer.has_faded_out(self) -> Bool { @is_in_gap and @gain == 0 }
+
+pub fn PlainConcealer.play(edit self, samples: [i16], edit out: [i16]) {
+  out.copy_from(samples)
+  if @is_in_gap {
+    size = min(samples_in(@settings, 1ms), out.size)
+    for i in 0..size {
+      from = Int(@continue_note())
+      out[i] = i16(from + scaled(Int(out[i]) - from, full_gain / (size + 1) * (i + 1)))
+    }
+
+    @is_in_gap = false
+  }
+
+  @remember(out)
+}
+
+pub fn PlainConcealer.cover(edit self, edit out: [i16]) {
+  @break_off()
+  for edit sample in out { sample = @continue_note() }
+  @remember(out)
+}
+
+fn PlainConcealer.remember(edit self, frame: [i16]) {
+  @history.extend(frame)
+  @history.remove_range(0, frame.size)
+}
+
+fn PlainConcealer.continue_note(edit self) -> i16 {
+  sample = i16(scaled(Int(@cycle[@at]), @gain))
+  @at = (@at + 1) % @cycle.size
+  @gain = max(@gain - full_gain.ceil_div(samples_in(@settings, 40ms)), 0)
+  sample
+}
+
+fn PlainConcealer.break_off(edit self) {
+  if @is_in_gap { return }
+
+  longest = samples_in(@settings, 16ms)
+  size = plain_loop_size(@history, longest, @settings.sample_rate.ceil_div(12_000))
+  @cycle = copy @history.last_items(size)
+  sorted = @cycle.sorted()
+  jump = Int(@cycle[size - 1]) - Int(@history[@history.size - size - 1])
+  join_size = samples_in(@settings, 1ms)
+  for i in 0..join_size {
+    bent = Int(@cycle[i]) + scaled(jump, full_gain / (join_size + 1) * (join_size - i))
+    @cycle[i] = i16(bent.clamp(Int(sorted[0]), Int(sorted[size - 1])))
+  }
+
+  (@at, @gain, @is_in_gap) = (0, full_gain, true)
+}
+
+pub fn plain_loop_size(past: [i16], longest: Int, coarse_step: Int) -> Int {
+  shortest = longest / 2
+  rough = best_among(past, shortest, shortest, longest, coarse_step)
+  from = max(rough - coarse_step + 1, shortest)
+  best_among(past, shortest, from, min(rough + coarse_step - 1, longest), 1)
+}
+
+fn best_among(past: [i16], window: Int, from: Int, to: Int, step: Int) -> Int {
+  var best = from, least = Int.max_value(), size = from
+  while size <= to {
+    var mismatch = 0
+    for i in past.size - window..past.size {
+      mismatch += (Int(past[i]) - Int(past[i - size])).abs()
+    }
+
+    if mismatch < least { (best, least) = (size, mismatch) }
+    size += step
+  }
+
+  best
+}

@@ -1,0 +1,136 @@
+// Runs the buffer beside the one in plain.tests, and compares every answer and every sample.
+import jitter { Buffer, Drawn, Settings }
+import random
+import ./plain { PlainBuffer }
+import /src/rehearsal/link { Kind, Link }
+import /src/rehearsal/song { Part, Song }
+
+type Pair { tuned: Buffer, plain: PlainBuffer }
+
+fn Pair.new(settings: Settings) -> Pair {
+  Pair { tuned: Buffer.new(settings), plain: PlainBuffer.new(settings) }
+}
+
+fn Pair.put(edit self, number: Int, samples: [i16]) {
+  expect @tuned.put(u16.wrap(number), samples) == @plain.put(u16.wrap(number), samples)
+  expect @tuned.delay() == @plain.delay() and @tuned.jitter() == @plain.jitter()
+}
+
+fn Pair.draw(edit self) -> ignorable Drawn {
+  size = @tuned.settings.frame_size
+  var out = List.filled(size, i16(1)), expected = List.filled(size, i16(2))
+  drawn: Drawn = @tuned.draw(edit out)
+  expect drawn == @plain.draw(edit expected)
+  expect out == expected
+  expect @tuned.delay() == @plain.delay() and @tuned.jitter() == @plain.jitter()
+  drawn
+}
+
+test "a song over a bad link plays just as it does in the plain version" {
+  set_time_limit(120s)
+  (settings, part) = each(
+    (Settings {}, Part.soprano),
+    (Settings { sample_rate: 44_100, frame_size: 441, slot_count: 16 }, Part.bass),
+    (Settings { sample_rate: 8_000, frame_size: 20 }, Part.alto),
+  )
+
+  song = Song.new(settings, part, 1)
+  var pair = Pair.new(settings), link = Link.new(Kind.mobile, random.new(3))
+  for tick in 0..settings.frames_in(20s) {
+    now = settings.time_of(tick).micros()
+    link.send(tick, now)
+    while link.receive(now) is some(number) { pair.put(64_000 + number, song.frame(number)) }
+    pair.draw()
+  }
+}
+
+type Sound = silence | room | ramp | noise | extremes
+
+fn frame_of(sound: Sound, number: Int, size: Int, edit rng: random.Rng) -> List<i16> {
+  List.filled_by(size, i => match sound {
+    :silence => i16(0)
+    :room => i16(rng.between(-100, 100) + Int(rng.below(20 * size) == 0))
+    :ramp => i16((number * size + i).floor_mod(97) * 600 - 29_000)
+    :noise => i16.wrap(rng.next())
+    :extremes => if rng.below(2) == 0 { i16(-32_768) } else { 32_767 }
+  })
+}
+
+// A link that keeps changing its delay and its jitter, by enough to overflow the ring.
+fn compare_on_wild_link(settings: Settings, seed: Int, ticks: Int) {
+  var rng = random.new(seed), pair = Pair.new(settings), in_flight = List<(Int, Int)>()
+  var sound = Sound.ramp, base = 0, spread = 1
+  spell = 3 * settings.frames_in(100ms)
+  for tick in 0..ticks {
+    if rng.below(spell) == 0 { sound = Sound.all[rng.below(Sound.all.size)] }
+    if rng.below(4 * spell) == 0 {
+      (base, spread) = (rng.below(2 * settings.slot_count), 1 + rng.below(settings.slot_count))
+    }
+
+    copies = if rng.below(12) == 0 { rng.below(3) } else { 1 }
+    for _ in 0..copies {
+      in_flight.push((tick + base + rng.below(spread), 65_400 + tick))
+    }
+
+    for (arrives, number) in in_flight {
+      if arrives == tick {
+        pair.put(number, frame_of(sound, number, settings.frame_size, edit rng))
+      }
+    }
+
+    in_flight.retain(packet => packet.0 > tick)
+    pair.draw()
+  }
+}
+
+test "a wild link plays just as it does in the plain version, at any settings" (seed: Int) {
+  set_time_limit(120s)
+  var rng = random.new(seed)
+  sample_rate = [8_000, 11_025, 16_000, 22_050, 32_000, 44_100, 48_000, 50_001][rng.below(8)]
+  frame_size = 1 + rng.below([40, 200, 1_300][rng.below(3)])
+  settings = Settings { sample_rate, frame_size, slot_count: 4 << rng.below(4), rest_level: 100 }
+  compare_on_wild_link(settings, seed, min(600, 20_000 / frame_size))
+}
+
+test "a long run over a wild link plays just as it does in the plain version" {
+  set_time_limit(120s)
+  settings = Settings {
+    sample_rate: 8_000,
+    frame_size: each(33, 200),
+    slot_count: each(4, 32),
+    rest_level: 100,
+  }
+
+  compare_on_wild_link(settings, 1, 4_000)
+}
+
+test "the extremes of the settings play just as they do in the plain version" {
+  set_time_limit(120s)
+  settings = each(
+    Settings { sample_rate: 8_000, frame_size: 1, slot_count: 4, rest_level: 0 },
+    Settings { sample_rate: 8_000, frame_size: 32_768, slot_count: 4, rest_level: 32_767 },
+    Settings { sample_rate: 384_000, frame_size: 1_000, slot_count: 8 },
+  )
+
+  compare_on_wild_link(settings, 2, 60)
+}
+
+// A packet's number is given by how far it's ahead of the frame that's due.
+type Step = near(Near, Sound) | anywhere(i16, Sound) | run(Near, Sound) | draw(Near)
+type Near = Int where -3 <= it <= 12
+
+test "any packets at all play just as they do in the plain version" (steps: List<Step>) {
+  var pair = Pair.new(Settings { sample_rate: 8_000, frame_size: 70, slot_count: 8 })
+  var rng = random.new(1)
+  for step in steps {
+    due = pair.plain.next
+    match step {
+      :near(ahead, sound) => pair.put(due + ahead, frame_of(sound, due, 70, edit rng))
+      :anywhere(ahead, sound) => pair.put(due + ahead, frame_of(sound, due, 70, edit rng))
+      :run(frames, sound) => for number in due..due + frames {
+        pair.put(number, frame_of(sound, number, 70, edit rng))
+      }
+      :draw(frames) => for _ in 0..frames { pair.draw() }
+    }
+  }
+}
