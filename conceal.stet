@@ -2,6 +2,7 @@
 //
 // Repeating the last frame would be simpler, but it buzzes at the frame rate whatever was being
 // sung. A loop that's a whole number of the note's periods stays in tune.
+import ./search { CoarseStep, LoopSize, best_loop_size }
 import ./settings { Settings }
 
 // One period of 62.5 Hz, which is just below a bass's low C. Every higher note has a whole number
@@ -36,8 +37,8 @@ pub type Concealer {
   gain: Int = 0,
 
   fade_step: Int,
-  longest_loop_size: Size,
-  coarse_step: Int,
+  longest_loop_size: LoopSize,
+  coarse_step: CoarseStep,
   pub readonly join_size: Size,
 }
 
@@ -121,38 +122,6 @@ inline fn Concealer.continue_note(edit self) -> i16 {
 
 // Rounds toward zero, so that a gain never makes anything louder.
 fn scaled(amount: Int, gain: Int) -> Int { amount * gain / full_gain }
-
-// Finds how far back the sound was most like it is now: roughly at first, and then to the sample.
-simd fn best_loop_size(past: [i16], longest: Size, coarse_step: Int) -> Int {
-  shortest = longest / 2
-  rough = best_among(past, shortest, shortest, longest, coarse_step)
-  from = max(rough - coarse_step + 1, shortest)
-  best_among(past, shortest, from, min(rough + coarse_step - 1, longest), 1)
-}
-
-inline fn best_among(past: [i16], window: Size, from: Size, to: Size, step: Int) -> Int {
-  require step >= 1
-
-  start = past.size - window
-  var best = from, least = u32.max_value(), size = from
-  while size <= to {
-    mismatch = distance(past[start..], past[start - size..past.size - size])
-    if mismatch < least { (best, least) = (size, mismatch) }
-    size += step
-  }
-
-  best
-}
-
-// The sum of the samples' differences. It wraps only so that it vectorizes: at the highest sample
-// rate there are 3,072 of them, each below 2^16.
-inline fn distance(a: [i16], b: [i16]) -> u32 {
-  require a.size == b.size
-
-  var total: u32 = 0
-  for i in 0..a.size { total +%= u32(u16.wrap(max(a[i], b[i]) -% min(a[i], b[i]))) }
-  total
-}
 
 // The loop's first sample used to follow `lead_in`, and will now follow the loop's last. This bends
 // the loop's start by the difference, but never beyond the levels that the loop already reaches.

@@ -97,8 +97,3 @@ test "full-scale noise is covered at the extremes of the settings" {
   for _ in 1..settings.frames_in(40ms) { concealer.cover(edit out) }
   expect concealer.has_faded_out()
 }
-
-test "the vector distance is the plain sum of differences" (pairs: List<(i16, i16)>) {
-  plain = pairs.sum(((a, b)) => (Int(a) - Int(b)).abs())
-  expect Int(distance(pairs.map(pair => pair.0), pairs.map(pair => pair.1))) == plain
-}
