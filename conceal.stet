@@ -2,6 +2,7 @@
 //
 // Repeating the last frame would be simpler, but it buzzes at the frame rate whatever was being
 // sung. A loop that's a whole number of the note's periods stays in tune.
+import ./pool { Pool }
 import ./search { CoarseStep, LoopSize, best_loop_size }
 import ./settings { Settings }
 
@@ -23,17 +24,13 @@ const gain_bits = 30
 const full_gain = 1 << gain_bits
 
 pub type Concealer {
-  // What was played last, as a ring of whole frames. The oldest sample is at `oldest`.
-  history: List<i16>,
-  oldest: Size = 0,
-
-  // The history in order, as it was when the gap began. Its tail, from `loop_start`, is the loop.
+  // What had been played last when the gap began. Its tail, from `loop_start`, is the loop.
   past: List<i16>,
   loop_start: Size = 0,
   loop_at: Size = 0,
 
   // It begins in a gap that has faded out, so that the first frame fades in.
-  is_in_gap: Bool = true,
+  pub readonly is_in_gap: Bool = true,
   gain: Int = 0,
 
   fade_step: Int,
@@ -42,16 +39,17 @@ pub type Concealer {
   pub readonly join_size: Size,
 }
 
-pub fn Concealer.new(settings: Settings) -> Concealer {
+// The search compares the last half a loop with what came up to a whole loop before it.
+pub fn history_frames(settings: Settings) -> Int {
   longest_loop_size = settings.samples_in(longest_loop)
+  (longest_loop_size + longest_loop_size / 2).ceil_div(settings.frame_size)
+}
 
-  // The search compares the last half a loop with what came up to a whole loop before it.
-  history_size = (longest_loop_size + longest_loop_size / 2).round_up(settings.frame_size)
+pub fn Concealer.new(settings: Settings) -> Concealer {
   Concealer {
-    history: List.filled(history_size, i16(0)),
-    past: List.filled(history_size, i16(0)),
+    past: List.filled(history_frames(settings) * settings.frame_size, i16(0)),
     fade_step: full_gain.ceil_div(settings.samples_in(fade_time)),
-    longest_loop_size,
+    longest_loop_size: settings.samples_in(longest_loop),
     coarse_step: settings.sample_rate.ceil_div(coarse_rate),
     join_size: settings.samples_in(join_time),
   }
@@ -60,51 +58,35 @@ pub fn Concealer.new(settings: Settings) -> Concealer {
 // Whether there's a gap, and it has faded to silence.
 pub fn Concealer.has_faded_out(self) -> Bool { @is_in_gap and @gain == 0 }
 
-// Plays a frame that was received. If that ends a gap, the continuation crosses over into it.
-pub fn Concealer.play(edit self, samples: [i16], edit out: [i16]) {
-  claim out.size == samples.size and every i in @join_size..out.size { out[i] == samples[i] }
+// Ends a gap, by crossing over from the continuation into a frame that was received.
+pub fn Concealer.rejoin(edit self, edit frame: [i16]) {
+  tested claim every i in @join_size..frame.size { frame[i] == (old frame)[i] }
 
-  out.copy_from(samples)
-  if @is_in_gap {
-    size = min(@join_size, out.size)
-    step = full_gain / (size + 1)
-    for i in 0..size {
-      from = Int(@continue_note())
-      out[i] = i16(from + scaled(Int(out[i]) - from, step * (i + 1)))
-    }
-
-    @is_in_gap = false
+  size = min(@join_size, frame.size)
+  step = full_gain / (size + 1)
+  for i in 0..size {
+    from = Int(@continue_note())
+    frame[i] = i16(from + scaled(Int(frame[i]) - from, step * (i + 1)))
   }
 
-  @remember(out)
+  @is_in_gap = false
 }
 
 // Plays a frame of the continuation.
-pub fn Concealer.cover(edit self, edit out: [i16]) {
-  @break_off()
+pub fn Concealer.cover(edit self, pool: Pool, edit out: [i16]) {
+  @break_off(pool)
   if @gain == 0 {
     out.fill(0)
   } else {
     for edit sample in out { sample = @continue_note() }
   }
-
-  @remember(out)
-}
-
-fn Concealer.remember(edit self, frame: [i16]) {
-  end = @oldest + frame.size
-  @history[@oldest..end].copy_from(frame)
-  @oldest = if end == @history.size { 0 } else { end }
 }
 
 // Begins a gap, unless it's in one. Whatever plays next doesn't follow on from what played last.
-pub fn Concealer.break_off(edit self) {
+pub fn Concealer.break_off(edit self, pool: Pool) {
   if @is_in_gap { return }
 
-  older = @history.size - @oldest
-  @past[..older].copy_from(@history[@oldest..])
-  @past[older..].copy_from(@history[..@oldest])
-
+  pool.recall(edit @past)
   @loop_start = @past.size - best_loop_size(@past, @longest_loop_size, @coarse_step)
   lead_in = @past[@loop_start - 1]
   smooth_seam(edit @past[@loop_start..], lead_in, @join_size)

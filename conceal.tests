@@ -8,17 +8,38 @@ fn note(hertz: F64, rate: Int, at: Int) -> i16 {
   i16(level.to_int() else panic("a sine is finite"))
 }
 
+// A concealer, and the history of what it has played.
+type Player { concealer: Concealer, pool: Pool }
+
+fn Player.new(settings: Settings) -> Player {
+  Player {
+    concealer: Concealer.new(settings),
+    pool: Pool.new(settings.frame_size, history_frames(settings), 0),
+  }
+}
+
+fn Player.play(edit self, samples: [i16], edit out: [i16]) {
+  out.copy_from(samples)
+  if @concealer.is_in_gap { @concealer.rejoin(edit out) }
+  @pool.remember(out)
+}
+
+fn Player.cover(edit self, edit out: [i16]) {
+  @concealer.cover(@pool, edit out)
+  @pool.remember(out)
+}
+
 // Plays the frames of a note, apart from the lost ones, and returns all that was heard.
 fn heard(settings: Settings, hertz: F64, frames: Int, is_lost: fn(Int) -> Bool) -> List<i16> {
   size = settings.frame_size
-  var concealer = Concealer.new(settings), out = List.filled(frames * size, i16(0))
+  var player = Player.new(settings), out = List.filled(frames * size, i16(0))
   for frame in 0..frames {
     start = frame * size
     if is_lost(frame) {
-      concealer.cover(edit out[start..start + size])
+      player.cover(edit out[start..start + size])
     } else {
       samples = List.filled_by(size, i => note(hertz, settings.sample_rate, start + i))
-      concealer.play(samples, edit out[start..start + size])
+      player.play(samples, edit out[start..start + size])
     }
   }
 
@@ -69,14 +90,14 @@ test "a gap changes only the first millisecond of what follows it" {
 }
 
 test "a gap is never louder than what was sung, however harsh that was" (frames: List<[i16; 24]?>) {
-  var concealer = Concealer.new(Settings { sample_rate: 8_000, frame_size: 24 })
+  var player = Player.new(Settings { sample_rate: 8_000, frame_size: 24 })
   var out = [i16(0); 24], loudest = 0
   for frame in frames {
     if frame is some(samples) {
       loudest = max(loudest, peak(samples))
-      concealer.play(samples, edit out)
+      player.play(samples, edit out)
     } else {
-      concealer.cover(edit out)
+      player.cover(edit out)
     }
 
     expect peak(out) <= loudest
@@ -86,14 +107,14 @@ test "a gap is never louder than what was sung, however harsh that was" (frames:
 test "full-scale noise is covered at the extremes of the settings" {
   settings = Settings { sample_rate: each(8_000, 384_000), frame_size: each(1, 32_768) }
   size = settings.frame_size
-  var concealer = Concealer.new(settings), out = List.filled(size, i16(0))
+  var player = Player.new(settings), out = List.filled(size, i16(0))
   for frame in 0..settings.frames_in(30ms) {
     samples = List.filled_by(size, i => if (frame + i) % 7 < 3 { i16(-32_768) } else { 32_767 })
-    concealer.play(samples, edit out)
+    player.play(samples, edit out)
   }
 
-  concealer.cover(edit out)
+  player.cover(edit out)
   expect peak(out) > 30_000
-  for _ in 1..settings.frames_in(40ms) { concealer.cover(edit out) }
-  expect concealer.has_faded_out()
+  for _ in 1..settings.frames_in(40ms) { player.cover(edit out) }
+  expect player.concealer.has_faded_out()
 }

@@ -5,7 +5,7 @@
 
 pub module
 
-import ./conceal { Concealer }
+import ./conceal { Concealer, history_frames }
 import ./estimate { Estimate }
 import ./rests { Rests }
 import ./ring { Ring, lap, nearest_position }
@@ -63,11 +63,11 @@ pub spec fn Buffer.held(self, position: Position) -> [i16]? { @ring.frame(positi
 
 // Makes a buffer for one stream of packets. No other call allocates.
 pub fn Buffer.new(settings: Settings = Settings {}) -> Buffer {
-  claim every position: Position { result.held(position) is none }
+  tested claim every position: Position { result.held(position) is none }
 
   Buffer {
     settings,
-    ring: Ring.new(settings.slot_count, settings.frame_size),
+    ring: Ring.new(settings.slot_count, settings.frame_size, history_frames(settings)),
     concealer: Concealer.new(settings),
     estimate: Estimate.new(settings, 0),
     rests: Rests.new(settings),
@@ -79,12 +79,12 @@ pub fn Buffer.put(edit self, sequence: u16, samples: [i16]) -> ignorable Arrival
   claim never allocates
   claim never frees
   claim terminates
-  claim fails == (samples.size != @settings.frame_size)
-  claim if fails { identical(self, old self) } else { @has_started }
-  claim @due() >= (old self).due() and @settings == old @settings
+  tested claim fails == (samples.size != @settings.frame_size)
+  tested claim if fails { identical(self, old self) } else { @has_started }
+  tested claim @due() >= (old self).due() and @settings == old @settings
 
   // No packet overwrites or drops a frame that's waiting. All that it can do is add itself.
-  claim every position: Position {
+  tested claim every position: Position {
     if (old self).held(position) is some(frame) {
       @held(position) is some(kept) and kept == frame
     } else if @held(position) is some(frame) {
@@ -93,7 +93,7 @@ pub fn Buffer.put(edit self, sequence: u16, samples: [i16]) -> ignorable Arrival
   }
 
   // A packet whose turn has passed is never stored, and one that's in time and has room always is.
-  claim if succeeds and old @has_started {
+  tested claim if succeeds and old @has_started {
     every position: Position {
       ahead = position - (old self).due()
       if position % lap == sequence and -lap / 2 <= ahead < 0 {
@@ -151,11 +151,11 @@ pub fn Buffer.draw(edit self, edit out: [i16]) -> ignorable Drawn {
   claim never allocates
   claim never frees
   claim terminates
-  claim @settings == old @settings and @has_started == old @has_started
-  claim (result == :waiting) == not @has_started
+  tested claim @settings == old @settings and @has_started == old @has_started
+  tested claim (result == :waiting) == not @has_started
 
   // A frame's turn ends when it's drawn, and only a missing frame is concealed.
-  claim match result {
+  tested claim match result {
     :received(position) => (old self).due() <= position
       and @due() == position + 1
       and (old self).held(position) is not none
@@ -165,13 +165,13 @@ pub fn Buffer.draw(edit self, edit out: [i16]) -> ignorable Drawn {
   }
 
   // After its first millisecond, which may be blended with a gap, a frame plays just as it came.
-  claim if result is :received(position) and (old self).held(position) is some(frame) {
+  tested claim if result is :received(position) and (old self).held(position) is some(frame) {
     frame.size == out.size
       and every i in @settings.sample_rate.ceil_div(1_000)..out.size { out[i] == frame[i] }
   }
 
   // A frame that was waiting is still waiting, or is the one that played, or had no singing in it.
-  claim every position: Position {
+  tested claim every position: Position {
     if position >= @due() {
       @held(position) == (old self).held(position)
     } else if (old self).held(position) is some(frame) {
@@ -181,7 +181,7 @@ pub fn Buffer.draw(edit self, edit out: [i16]) -> ignorable Drawn {
   }
 
   // A frame that hasn't arrived keeps its turn, unless it has been turned away already.
-  claim every position: Position {
+  tested claim every position: Position {
     if (old self).due() <= position < @due() - 1 {
       (old self).held(position) is not none or (old @ring).has_turned_away(position)
     }
@@ -193,7 +193,7 @@ pub fn Buffer.draw(edit self, edit out: [i16]) -> ignorable Drawn {
   }
 
   drawn: Drawn = if @should_stretch() {
-    @concealer.cover(edit out)
+    @cover(edit out)
     :stretched
   } else {
     @close_up_overflow()
@@ -231,24 +231,35 @@ fn Buffer.close_up_overflow(edit self) {
 
     decreases @ring.newest - @ring.next
 
-    @concealer.break_off()
+    @concealer.break_off(@ring.pool)
     @ring.advance_to(@ring.next + 1)
   }
 }
 
 fn Buffer.play_next(edit self, edit out: [i16]) -> Drawn {
   position = @ring.next
-  drawn: Drawn = if @ring.frame(position) is some(samples) {
-    @rests.hear(samples)
-    @concealer.play(samples, edit out)
-    :received(position)
-  } else {
-    @concealer.cover(edit out)
-    :concealed(position)
+  samples = @ring.frame(position) else {
+    @cover(edit out)
+    @ring.advance_to(position + 1)
+    return :concealed(position)
   }
 
-  @ring.advance_to(position + 1)
-  drawn
+  @rests.hear(samples)
+  out.copy_from(samples)
+  if @concealer.is_in_gap {
+    @concealer.rejoin(edit out)
+    @ring.remember(out)
+    @ring.advance_to(position + 1)
+  } else {
+    @ring.retire()
+  }
+
+  :received(position)
+}
+
+fn Buffer.cover(edit self, edit out: [i16]) {
+  @concealer.cover(@ring.pool, edit out)
+  @ring.remember(out)
 }
 
 // How long the fastest packets wait for their turn, which is the lag that the buffer adds. It's

@@ -30,7 +30,7 @@ pub fn Rests.new(settings: Settings) -> Rests {
 }
 
 simd fn is_quiet(samples: [i16], level: RestLevel) -> Bool {
-  claim result == every sample in samples { -level <= sample <= level }
+  tested claim result == every sample in samples { -level <= sample <= level }
 
   var lowest = i16(0), highest = i16(0)
   for sample in samples {
@@ -52,7 +52,7 @@ pub fn Rests.is_resting(self) -> Bool { @quiet_frames >= @shortest_rest_frames }
 // Whether the frame that's due can be cut. It has to have arrived, since a missing one might be
 // singing, and so does the one that would play in its place.
 pub fn Rests.can_trim(self, ring: Ring) -> Bool {
-  claim if result {
+  tested claim if result {
     ring.frame(ring.next) is some(samples) and is_quiet(samples, @level)
   }
 

@@ -9,7 +9,7 @@ fn after_quiet(frames: Int) -> Rests {
 
 // Each character is a frame that's quiet (.), has singing (S) or is missing (a space).
 fn ring_of(frames: Str) -> Ring {
-  var ring = Ring.new(8, 40)
+  var ring = Ring.new(8, 40, 1)
   for position, frame in frames.bytes {
     if frame != ' ' {
       _ = ring.store(position, [if frame == 'S' { i16(101) } else { 100 }; 40])

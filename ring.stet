@@ -1,4 +1,5 @@
 // The fixed ring of slots that puts one voice's frames back in order.
+import ./pool { Cell, Pool }
 
 // A frame's place in the stream. It's a sequence number that doesn't wrap: the low 16 bits are the
 // packet's own, and the rest count the laps.
@@ -18,23 +19,22 @@ pub type Arrival =
   | late       // Its turn has passed.
   | too_early  // It's further ahead than the ring has slots for.
 
-// A slot keeps its position after its turn, so that a repeat can be told from a late packet.
-type Slot {
-  position: Int,
-  samples: List<i16>,
-
-  // The soonest frame that has been too early for this slot.
-  turned_away: Int = no_position,
-}
+// A slot keeps its position after its turn, so that a repeat can be told from a late packet. The
+// cell is only its own until then.
+type Slot { position: Int, cell: Cell }
 
 const no_position = -1
 
 pub type Ring {
   slots: List<Slot>,
+  pub readonly pool: Pool,
   pub readonly slot_count: SlotCount,
   pub readonly next: Position = 0,         // The frame whose turn is next.
   pub readonly newest: Int = no_position,  // The furthest frame that has been stored.
-} where slots.size == slot_count
+
+  // For each slot, the soonest frame that has been too early for it.
+  turned_away: List<Int>,
+} where slots.size == slot_count and turned_away.size == slot_count
   claim every slot in @slots { slot.position <= @newest }
   claim @newest < @next + @slot_count
 
@@ -46,11 +46,15 @@ pub fn nearest_position(sequence: u16, near: Position) -> Int {
   near + Int(i16.wrap(sequence -% u16.wrap(near)))
 }
 
-pub fn Ring.new(slot_count: SlotCount, frame_size: Size) -> Ring {
-  claim every position: Position { result.frame(position) is none }
+pub fn Ring.new(slot_count: SlotCount, frame_size: Size, history_frames: Size) -> Ring {
+  tested claim every position: Position { result.frame(position) is none }
 
-  empty = Slot { position: no_position, samples: List.filled(frame_size, i16(0)) }
-  Ring { slots: List.filled(slot_count, empty), slot_count }
+  Ring {
+    slots: List.filled(slot_count, Slot { position: no_position, cell: 0 }),
+    pool: Pool.new(frame_size, history_frames, slot_count),
+    slot_count,
+    turned_away: List.filled(slot_count, no_position),
+  }
 }
 
 fn Ring.index(self, position: Position) -> Int { position & (@slot_count - 1) }
@@ -58,7 +62,7 @@ fn Ring.index(self, position: Position) -> Int { position & (@slot_count - 1) }
 // Returns a frame that's waiting for its turn.
 pub fn Ring.frame(self, position: Position) -> [i16]? {
   slot = @slots[@index(position)]
-  if position >= @next and slot.position == position { slot.samples[..] } else { none }
+  if position >= @next and slot.position == position { @pool.frame(slot.cell) } else { none }
 }
 
 pub fn Ring.is_empty(self) -> Bool { @newest < @next }
@@ -67,20 +71,20 @@ pub fn Ring.is_beyond(self, position: Int) -> Bool { position - @next >= @slot_c
 
 // Whether a frame is missing because there was no room for it when it came.
 pub fn Ring.has_turned_away(self, position: Position) -> Bool {
-  slot = @slots[@index(position)]
-  slot.turned_away == position and slot.position != position
+  index = @index(position)
+  @turned_away[index] == position and @slots[index].position != position
 }
 
 // Copies a frame into its slot, or else says why not.
 pub fn Ring.store(edit self, position: Position, samples: [i16]) -> Arrival {
   spec has_room = 0 <= position - (old @next) < (old @slot_count)
 
-  claim (result == :stored) == (has_room and (old self).frame(position) is none)
-  claim if result == :stored { @frame(position) is some(frame) and frame == samples }
-  claim @next == old @next and @slot_count == old @slot_count
+  tested claim (result == :stored) == (has_room and (old self).frame(position) is none)
+  tested claim if result == :stored { @frame(position) is some(frame) and frame == samples }
+  tested claim @next == old @next and @slot_count == old @slot_count
 
   // No other frame is touched, whichever slot it's in.
-  claim every other: Position {
+  tested claim every other: Position {
     (other == position and result == :stored) or @frame(other) == (old self).frame(other)
   }
 
@@ -88,15 +92,13 @@ pub fn Ring.store(edit self, position: Position, samples: [i16]) -> Arrival {
   if @slots[index].position == position { return :duplicate }
   if position < @next { return :late }
 
-  is_beyond = @is_beyond(position)
-  edit slot = @slots[index]
-  if is_beyond {
-    if slot.turned_away < @next or position < slot.turned_away { slot.turned_away = position }
+  if @is_beyond(position) {
+    soonest = @turned_away[index]
+    if soonest < @next or position < soonest { @turned_away[index] = position }
     return :too_early
   }
 
-  slot.position = position
-  slot.samples.copy_from(samples)
+  @slots[index] = Slot { position, cell: @pool.add(samples) }
   @newest = max(@newest, position)
   :stored
 }
@@ -105,5 +107,20 @@ pub fn Ring.store(edit self, position: Position, samples: [i16]) -> Arrival {
 pub fn Ring.advance_to(edit self, position: Position) {
   require position >= @next
 
+  for passed in @next..min(position, @newest + 1) {
+    slot = @slots[@index(passed)]
+    if slot.position == passed { @pool.release(slot.cell) }
+  }
+
   @next = position
 }
+
+// Ends the turn of the frame that's due, which has been played just as it came.
+pub fn Ring.retire(edit self) {
+  slot = @slots[@index(@next)]
+  @pool.retire(slot.cell)
+  @next += 1
+}
+
+// Adds a frame to the history that isn't as any packet had it.
+pub fn Ring.remember(edit self, played: [i16]) { @pool.remember(played) }

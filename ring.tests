@@ -8,7 +8,7 @@ test "a sequence number means the nearest frame that has it" {
 }
 
 fn ring_at(next: Position) -> Ring {
-  var ring = Ring.new(4, 1)
+  var ring = Ring.new(4, 1, 1)
   ring.advance_to(next)
   ring
 }

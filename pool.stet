@@ -1,0 +1,87 @@
+// The memory for one voice's frames, and the record of what was played last.
+//
+// A frame stays in one cell from its arrival until it has dropped out of that record, so playing it
+// copies nothing but the output. The cell that was freed last is used first, so a voice keeps to
+// the few cells that its delay needs, and a whole choir's stay in the processor's cache.
+
+// The largest ring and the longest history come to 41,984 cells.
+pub type Cell = u16
+
+pub type Pool {
+  samples: List<i16>,
+
+  // First the history, which is a ring that begins at `oldest`, and then a stack of the spare
+  // cells, which ends at `top`.
+  cells: List<Cell>,
+  history_frames: Cell,
+  oldest: Cell = 0,
+  top: Cell,
+  pub readonly frame_size: u16,
+}
+
+// Makes a pool whose history is silent.
+pub fn Pool.new(frame_size: Size, history_frames: Size, spare_frames: Size) -> Pool {
+  count = history_frames + spare_frames
+  Pool {
+    samples: List.filled(count * frame_size, i16(0)),
+    cells: List.filled_by(count, i => {
+      u16(if i < history_frames { i } else { count - 1 - (i - history_frames) })
+    }),
+    history_frames: u16(history_frames),
+    top: u16(count),
+    frame_size: u16(frame_size),
+  }
+}
+
+pub inline fn Pool.frame(self, cell: Cell) -> [i16] {
+  start = Int(cell) * Int(@frame_size)
+  @samples[start..start + @frame_size]
+}
+
+inline fn Pool.write(edit self, cell: Cell, frame: [i16]) {
+  start = Int(cell) * Int(@frame_size)
+  @samples[start..start + @frame_size].copy_from(frame)
+}
+
+// Copies a frame into a spare cell, which is the caller's until it's released or retired.
+pub inline fn Pool.add(edit self, frame: [i16]) -> Cell {
+  require @top > @history_frames
+
+  @top -= 1
+  cell = @cells[@top]
+  @write(cell, frame)
+  cell
+}
+
+pub inline fn Pool.release(edit self, cell: Cell) {
+  @cells[@top] = cell
+  @top += 1
+}
+
+// Makes a cell's frame the newest in the history.
+pub inline fn Pool.retire(edit self, cell: Cell) {
+  @release(replace(edit @cells[@oldest], cell))
+  @age()
+}
+
+// Copies a frame that has no cell into the history.
+pub fn Pool.remember(edit self, frame: [i16]) {
+  @write(@cells[@oldest], frame)
+  @age()
+}
+
+inline fn Pool.age(edit self) {
+  @oldest = if @oldest + 1 == @history_frames { 0 } else { @oldest + 1 }
+}
+
+// Copies out the history, from its oldest sample to its newest.
+pub fn Pool.recall(self, edit past: [i16]) {
+  require past.size == Int(@history_frames) * Int(@frame_size)
+
+  var index = @oldest
+  for age in 0..Int(@history_frames) {
+    start = age * @frame_size
+    past[start..start + @frame_size].copy_from(@frame(@cells[index]))
+    index = if index + 1 == @history_frames { 0 } else { index + 1 }
+  }
+}
