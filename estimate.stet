@@ -6,6 +6,7 @@
 // Time is cut into blocks, and each keeps just its fastest and slowest transits. Unlike a running
 // average, that follows the peaks, which are what a listener hears as gaps, and forgets a stall
 // entirely however long it was.
+import hint
 import ./settings { Settings }
 
 const block_time = 125ms
@@ -22,69 +23,121 @@ const recent_blocks = 8
 // An extra frame of delay, for the clocks' drift during a phrase and for a slightly worse peak.
 const margin = 1
 
-type Block { fastest: Int, slowest: Int }
+// The open block's fastest transit until it has a packet, and the negative of its slowest.
+const no_transit = Int.max_value()
 
 pub type Estimate {
-  blocks: [Block; block_count],
-  latest: Int = 0,
-  open_block: Block? = none,
-  ticks_in_block: Int = 0,
-  ticks_per_block: Int,
-  longest_delay: Int,
+  // The longest transit that should still be in time.
+  pub readonly target: Int,
 
   // The transits of the fastest packets, and of the slowest that are worth waiting for.
   pub readonly fastest: Int,
   pub readonly slowest: Int,
+
+  open_fastest: Int = no_transit,
+  open_slowest: Int = -no_transit,
+  ticks_left: u16,  // In the open block.
+  ticks_per_block: u16,
+  longest_delay: u16,
+  blocks: Box<Blocks>,
+}
+
+// The blocks that have closed, in rings whose newest item is at `latest`.
+type Blocks {
+  latest: Int = 0,
+
+  // The worst of `slowest` that isn't ignored, and how many are worse and how many are the same.
+  // Those counts say when it has to be looked for again, which is seldom.
+  peak: Int,
+  worse: Int = 0,
+  same: Int = block_count,
+
+  fastest: [Int; recent_blocks],
+  slowest: [Int; block_count],
 } where 0 <= latest < block_count
+
+pub fn Estimate.new(settings: Settings, transit: Int) -> Estimate {
+  var estimate = Estimate {
+    target: 0,
+    fastest: 0,
+    slowest: 0,
+    ticks_left: 0,
+    ticks_per_block: u16(settings.frames_in(block_time)),
+    longest_delay: u16(settings.longest_delay()),
+    blocks: Box.of(Blocks.filled(0, 0)),
+  }
+
+  estimate.restart(settings, transit)
+  estimate
+}
 
 // Starts from one packet's transit. Until there are real blocks to replace them, it remembers ones
 // that call for the starting delay.
-pub fn Estimate.new(settings: Settings, transit: Int) -> Estimate {
-  guess = Block { fastest: transit, slowest: transit + settings.starting_delay() - margin }
-  Estimate {
-    blocks: [guess; block_count],
-    ticks_per_block: settings.frames_in(block_time),
-    longest_delay: settings.longest_delay(),
-    fastest: guess.fastest,
-    slowest: guess.slowest,
-  }
+pub fn Estimate.restart(edit self, settings: Settings, transit: Int) {
+  slowest = transit + settings.starting_delay() - margin
+  @blocks.value = Blocks.filled(transit, slowest)
+  @settle(transit, slowest)
+  @ticks_left = @ticks_per_block
 }
 
-// The longest transit that should still be in time.
-pub fn Estimate.target(self) -> Int { min(@slowest + margin, @fastest + @longest_delay) }
-
-pub fn Estimate.observe(edit self, transit: Int) {
-  @open_block = if @open_block is some(block) {
-    Block { fastest: min(block.fastest, transit), slowest: max(block.slowest, transit) }
-  } else {
-    Block { fastest: transit, slowest: transit }
-  }
+// Takes up a new estimate, and opens an empty block.
+fn Estimate.settle(edit self, fastest: Int, slowest: Int) {
+  (@fastest, @slowest) = (fastest, slowest)
+  @target = min(slowest + margin, fastest + @longest_delay)
+  (@open_fastest, @open_slowest) = (no_transit, -no_transit)
 }
 
-pub fn Estimate.tick(edit self) {
-  @ticks_in_block += 1
-  if @ticks_in_block < @ticks_per_block { return }
-  @ticks_in_block = 0
+pub inline fn Estimate.observe(edit self, transit: Int) {
+  @open_fastest = min(@open_fastest, transit)
+  @open_slowest = max(@open_slowest, transit)
+}
+
+pub inline fn Estimate.tick(edit self) {
+  @ticks_left -= 1
+  if @ticks_left == 0 { @close_block() }
+}
+
+fn Estimate.close_block(edit self) {
+  hint.no_inline()
+  @ticks_left = @ticks_per_block
 
   // A block with no packets says nothing about the link, so the estimate outlasts an outage.
-  if @open_block.take() is some(block) { @add(block) }
+  if @open_fastest > @open_slowest { return }
+
+  edit blocks = @blocks.value
+  blocks.add(@open_fastest, @open_slowest)
+  var fastest = blocks.fastest[0]
+  for transit in blocks.fastest { fastest = min(fastest, transit) }
+  @settle(fastest, max(blocks.peak, fastest))
 }
 
-fn Estimate.add(edit self, block: Block) {
+fn Blocks.filled(fastest: Int, slowest: Int) -> Blocks {
+  Blocks { peak: slowest, fastest: [fastest; recent_blocks], slowest: [slowest; block_count] }
+}
+
+fn Blocks.add(edit self, fastest: Int, slowest: Int) {
   @latest = (@latest + 1) % block_count
-  @blocks[@latest] = block
+  @fastest[@latest % recent_blocks] = fastest
+  forgotten = replace(edit @slowest[@latest], slowest)
+  @worse += Int(slowest > @peak) - Int(forgotten > @peak)
+  @same += Int(slowest == @peak) - Int(forgotten == @peak)
+  if @worse > ignored_blocks or @worse + @same <= ignored_blocks { @find_peak() }
+}
 
-  @fastest = block.fastest
-  for age in 1..recent_blocks {
-    @fastest = min(@fastest, @blocks[(@latest + block_count - age) % block_count].fastest)
+// One block has changed, so the peak moves to the next transit above it or the next below.
+simd fn Blocks.find_peak(edit self) {
+  var above = no_transit, below = -no_transit
+  for transit in @slowest {
+    above = min(above, if transit > @peak { transit } else { no_transit })
+    below = max(below, if transit < @peak { transit } else { -no_transit })
   }
 
-  // Each transit sinks through the worst so far, which are in falling order.
-  var worst = [Int.min_value(); ignored_blocks + 1]
-  for remembered in @blocks {
-    var transit = remembered.slowest
-    for edit kept in worst { (kept, transit) = (max(kept, transit), min(kept, transit)) }
+  peak = if @worse > ignored_blocks { above } else { below }
+  var worse = 0, same = 0
+  for transit in @slowest {
+    worse += Int(transit > peak)
+    same += Int(transit == peak)
   }
 
-  @slowest = max(worst[ignored_blocks], @fastest)
+  (@peak, @worse, @same) = (peak, worse, same)
 }

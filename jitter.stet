@@ -140,7 +140,7 @@ fn Buffer.is_worth_timing(self, arrival: Arrival, position: Int) -> Bool {
 
 fn Buffer.start_at(edit self, position: Position) {
   @ring.advance_to(position - @settings.starting_delay())
-  @estimate = Estimate.new(@settings, @ticks - position)
+  @estimate.restart(@settings, @ticks - position)
   @has_started = true
 }
 
@@ -214,12 +214,12 @@ fn Buffer.is_crowded(self) -> Bool { @ring.newest - @ring.next >= @settings.long
 // A gap that has faded out is as good as a rest. When every packet is late, it's the only chance.
 // The estimate trails a link that has just sped up, so the ring is asked whether there's room.
 fn Buffer.should_stretch(self) -> Bool {
-  @allowance() < @estimate.target()
+  @allowance() < @estimate.target
     and (@rests.is_resting() or @concealer.has_faded_out())
     and not @is_crowded()
 }
 
-fn Buffer.should_trim(self) -> Bool { @allowance() > @estimate.target() and @rests.can_trim(@ring) }
+fn Buffer.should_trim(self) -> Bool { @allowance() > @estimate.target and @rests.can_trim(@ring) }
 
 // Frames that found no room are already lost. Concealing them would leave the ring just as full, so
 // that more would be lost, and passing over them makes room.
