@@ -6,7 +6,6 @@
 // Time is cut into blocks, and each keeps just its fastest and slowest transits. Unlike a running
 // average, that follows the peaks, which are what a listener hears as gaps, and forgets a stall
 // entirely however long it was.
-import hint
 import ./settings { Settings }
 
 const block_time = 125ms
@@ -27,6 +26,11 @@ const margin = 1
 const no_transit = Int.max_value()
 
 pub type Estimate {
+  // The block that's open, and the tick that ends it.
+  open_fastest: Int = no_transit,
+  open_slowest: Int = -no_transit,
+  pub readonly closes_at: Int,
+
   // The longest transit that should still be in time.
   pub readonly target: Int,
 
@@ -34,9 +38,6 @@ pub type Estimate {
   pub readonly fastest: Int,
   pub readonly slowest: Int,
 
-  open_fastest: Int = no_transit,
-  open_slowest: Int = -no_transit,
-  ticks_left: u16,  // In the open block.
   ticks_per_block: u16,
   longest_delay: u16,
   blocks: Box<Blocks>,
@@ -61,23 +62,23 @@ pub fn Estimate.new(settings: Settings, transit: Int) -> Estimate {
     target: 0,
     fastest: 0,
     slowest: 0,
-    ticks_left: 0,
+    closes_at: 0,
     ticks_per_block: u16(settings.frames_in(block_time)),
     longest_delay: u16(settings.longest_delay()),
     blocks: Box.of(Blocks.filled(0, 0)),
   }
 
-  estimate.restart(settings, transit)
+  estimate.restart(settings, 0, transit)
   estimate
 }
 
 // Starts from one packet's transit. Until there are real blocks to replace them, it remembers ones
 // that call for the starting delay.
-pub fn Estimate.restart(edit self, settings: Settings, transit: Int) {
+pub fn Estimate.restart(edit self, settings: Settings, now: Int, transit: Int) {
   slowest = transit + settings.starting_delay() - margin
   @blocks.value = Blocks.filled(transit, slowest)
   @settle(transit, slowest)
-  @ticks_left = @ticks_per_block
+  @closes_at = now + @ticks_per_block
 }
 
 // Takes up a new estimate, and opens an empty block.
@@ -92,14 +93,10 @@ pub inline fn Estimate.observe(edit self, transit: Int) {
   @open_slowest = max(@open_slowest, transit)
 }
 
-pub inline fn Estimate.tick(edit self) {
-  @ticks_left -= 1
-  if @ticks_left == 0 { @close_block() }
-}
-
-fn Estimate.close_block(edit self) {
-  hint.no_inline()
-  @ticks_left = @ticks_per_block
+// Closes the open block if it's time to. Only the tick that does so has to be reported.
+pub fn Estimate.reach(edit self, now: Int) {
+  if now < @closes_at { return }
+  @closes_at += @ticks_per_block
 
   // A block with no packets says nothing about the link, so the estimate outlasts an outage.
   if @open_fastest > @open_slowest { return }

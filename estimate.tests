@@ -4,7 +4,7 @@ const slow_ticks = Settings { sample_rate: 8_000, frame_size: 200, slot_count: 6
 fn Estimate.run(edit self, blocks: Int, transits: [Int]) {
   for _ in 0..blocks {
     for transit in transits { @observe(transit) }
-    for _ in 0..5 { @tick() }
+    @reach(@closes_at)
   }
 }
 
@@ -13,7 +13,7 @@ test "the starting delay lasts until a steady link has been watched for 8 s" {
   for tick in 0..3_000 {
     if tick < 2_800 { expect estimate.target == 108 }
     estimate.observe(100)
-    estimate.tick()
+    estimate.reach(tick + 1)
   }
 
   expect estimate.target == 101

@@ -5,6 +5,7 @@
 
 pub module
 
+import hint
 import ./conceal { Concealer, history_frames }
 import ./estimate { Estimate }
 import ./rests { Rests }
@@ -43,16 +44,30 @@ const overflows_before_jump = 3
 
 pub type Buffer {
   pub readonly settings: Settings,
-  ring: Ring,
   concealer: Concealer,
-  estimate: Estimate,
-  rests: Rests,
-  ticks: Int = 0,      // The frames that have been drawn since the first packet.
-  overflows: Int = 0,  // The packets in a row that have been too early.
+
+  // What each packet and each draw needs is kept together from here, in a few cache lines.
+  ring: Ring,
+
+  // The longest transit with which a packet is in time. Only retuning changes it.
+  allowance: Int = 0,
+
+  // Until this position, a frame that has arrived just plays, since there's nothing to decide.
+  calm_until: Int = 0,
+
+  // What `delay` returns, which can't change until then either.
+  lag: Duration = 0s,
+
+  // The packets in a row that have been too early.
+  overflows: Int = 0,
+
   has_started: Bool = false,
+  rests: Rests,
+  estimate: Estimate,
 }
   claim @rests.level == @settings.rest_level and @ring.slot_count == @settings.slot_count
   claim @concealer.join_size == @settings.sample_rate.ceil_div(1_000)
+  claim @ring.pool.frame_size == @settings.frame_size
   claim @has_started or @ring.is_empty()
 
 // The position of the frame whose turn is next. Every earlier frame has had its turn.
@@ -75,7 +90,8 @@ pub fn Buffer.new(settings: Settings = Settings {}) -> Buffer {
 }
 
 // Takes a packet that has just arrived, and says what became of it.
-pub fn Buffer.put(edit self, sequence: u16, samples: [i16]) -> ignorable Arrival fails WrongSize {
+pub simd fn Buffer.put(edit self, sequence: u16, samples: [i16]) -> ignorable Arrival
+    fails WrongSize {
   claim never allocates
   claim never frees
   claim terminates
@@ -104,9 +120,25 @@ pub fn Buffer.put(edit self, sequence: u16, samples: [i16]) -> ignorable Arrival
     }
   }
 
-  if samples.size != @settings.frame_size {
+  if samples.size != @ring.pool.frame_size {
     fail WrongSize { expected: @settings.frame_size, found: samples.size }
   }
+
+  // Nearly every packet is in time and within the ring.
+  ahead = sequence -% u16.wrap(@ring.next)
+  if @has_started and ahead < @ring.slot_count {
+    @overflows = 0
+    if @ring.store_ahead(ahead, samples) == :duplicate { return :duplicate }
+    @estimate.observe(@allowance - ahead)
+    return :stored
+  }
+
+  @put_outside_ring(sequence, samples)
+}
+
+// Takes the first packet, or one that's late or too early.
+fn Buffer.put_outside_ring(edit self, sequence: u16, samples: [i16]) -> Arrival {
+  hint.no_inline()
 
   // Starting on the second lap leaves room for the positions of packets that were sung earlier.
   if not @has_started { @start_at(lap + Int(sequence)) }
@@ -115,7 +147,7 @@ pub fn Buffer.put(edit self, sequence: u16, samples: [i16]) -> ignorable Arrival
   if @should_jump_to(position) { @start_at(position) }
   arrival = @ring.store(position, samples)
   @overflows = if arrival == :too_early { @overflows + 1 } else { 0 }
-  if @is_worth_timing(arrival, position) { @estimate.observe(@ticks - position) }
+  if @is_worth_timing(arrival, position) { @estimate.observe(@now() - position) }
   arrival
 }
 
@@ -140,12 +172,14 @@ fn Buffer.is_worth_timing(self, arrival: Arrival, position: Int) -> Bool {
 
 fn Buffer.start_at(edit self, position: Position) {
   @ring.advance_to(position - @settings.starting_delay())
-  @estimate.restart(@settings, @ticks - position)
+  @allowance = @settings.starting_delay()
+  @estimate.restart(@settings, @now(), 0)
   @has_started = true
+  @plan()
 }
 
 // Fills `out` with the next frame to play, and says what it is. Call it once on every tick.
-pub fn Buffer.draw(edit self, edit out: [i16]) -> ignorable Drawn {
+pub simd fn Buffer.draw(edit self, edit out: [i16]) -> ignorable Drawn {
   require out.size == @settings.frame_size
 
   claim never allocates
@@ -187,6 +221,20 @@ pub fn Buffer.draw(edit self, edit out: [i16]) -> ignorable Drawn {
     }
   }
 
+  position = @ring.next
+  if position < @calm_until and @ring.frame(position) is some(samples) {
+    @rests.play(samples, edit out)
+    @ring.retire()
+    return :received(position)
+  }
+
+  @draw_with_care(edit out)
+}
+
+// Draws a frame when there may be something to decide.
+simd fn Buffer.draw_with_care(edit self, edit out: [i16]) -> Drawn {
+  hint.no_inline()
+
   if not @has_started {
     out.fill(0)
     return :waiting
@@ -194,32 +242,42 @@ pub fn Buffer.draw(edit self, edit out: [i16]) -> ignorable Drawn {
 
   drawn: Drawn = if @should_stretch() {
     @cover(edit out)
+    @allowance += 1
     :stretched
   } else {
     @close_up_overflow()
-    if @should_trim() { @ring.advance_to(@ring.next + 1) }
+    if @should_trim() { @skip() }
     @play_next(edit out)
   }
 
-  @ticks += 1
-  @estimate.tick()
+  @estimate.reach(@now())
+  @plan()
   drawn
 }
 
-// The longest transit with which a packet is in time, as things stand.
-fn Buffer.allowance(self) -> Int { @ticks - @ring.next }
+// Works out how many draws can go by before one has to end a gap, close a block of the estimate,
+// or perhaps retune.
+fn Buffer.plan(edit self) {
+  var calm = if @concealer.is_in_gap { 0 } else { @estimate.closes_at - @now() - 1 }
+  if @allowance != @estimate.target { calm = min(calm, @rests.frames_to_rest()) }
+  @calm_until = @ring.next + calm
+  @lag = @settings.time_of(max(@allowance - @estimate.fastest, 0))
+}
+
+// The buffer's clock, which goes up by one with each draw.
+fn Buffer.now(self) -> Int { @ring.next + @allowance }
 
 fn Buffer.is_crowded(self) -> Bool { @ring.newest - @ring.next >= @settings.longest_delay() }
 
 // A gap that has faded out is as good as a rest. When every packet is late, it's the only chance.
 // The estimate trails a link that has just sped up, so the ring is asked whether there's room.
 fn Buffer.should_stretch(self) -> Bool {
-  @allowance() < @estimate.target
+  @allowance < @estimate.target
     and (@rests.is_resting() or @concealer.has_faded_out())
     and not @is_crowded()
 }
 
-fn Buffer.should_trim(self) -> Bool { @allowance() > @estimate.target and @rests.can_trim(@ring) }
+fn Buffer.should_trim(self) -> Bool { @allowance > @estimate.target and @rests.can_trim(@ring) }
 
 // Frames that found no room are already lost. Concealing them would leave the ring just as full, so
 // that more would be lost, and passing over them makes room.
@@ -232,11 +290,17 @@ fn Buffer.close_up_overflow(edit self) {
     decreases @ring.newest - @ring.next
 
     @concealer.break_off(@ring.pool)
-    @ring.advance_to(@ring.next + 1)
+    @skip()
   }
 }
 
-fn Buffer.play_next(edit self, edit out: [i16]) -> Drawn {
+// Passes over the frame that's due, which takes a frame off the delay.
+fn Buffer.skip(edit self) {
+  @ring.advance_to(@ring.next + 1)
+  @allowance -= 1
+}
+
+inline fn Buffer.play_next(edit self, edit out: [i16]) -> Drawn {
   position = @ring.next
   samples = @ring.frame(position) else {
     @cover(edit out)
@@ -244,8 +308,7 @@ fn Buffer.play_next(edit self, edit out: [i16]) -> Drawn {
     return :concealed(position)
   }
 
-  @rests.hear(samples)
-  out.copy_from(samples)
+  @rests.play(samples, edit out)
   if @concealer.is_in_gap {
     @concealer.rejoin(edit out)
     @ring.remember(out)
@@ -264,9 +327,7 @@ fn Buffer.cover(edit self, edit out: [i16]) {
 
 // How long the fastest packets wait for their turn, which is the lag that the buffer adds. It's
 // zero if even they are late, or none has arrived.
-pub fn Buffer.delay(self) -> Duration {
-  @settings.time_of(max(@allowance() - @estimate.fastest, 0))
-}
+pub fn Buffer.delay(self) -> Duration { @lag }
 
 // How much later than the fastest packets the slowest have been arriving, leaving out rare stalls.
 pub fn Buffer.jitter(self) -> Duration { @settings.time_of(@estimate.slowest - @estimate.fastest) }

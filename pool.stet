@@ -3,6 +3,7 @@
 // A frame stays in one cell from its arrival until it has dropped out of that record, so playing it
 // copies nothing but the output. The cell that was freed last is used first, so a voice keeps to
 // the few cells that its delay needs, and a whole choir's stay in the processor's cache.
+import ./frames { copy_frame }
 
 // The largest ring and the longest history come to 41,984 cells.
 pub type Cell = u16
@@ -17,7 +18,7 @@ pub type Pool {
   oldest: Cell = 0,
   top: Cell,
   pub readonly frame_size: u16,
-}
+} where oldest < history_frames <= top <= cells.size <= 65_535 and frame_size >= 1
 
 // Makes a pool whose history is silent.
 pub fn Pool.new(frame_size: Size, history_frames: Size, spare_frames: Size) -> Pool {
@@ -40,7 +41,7 @@ pub inline fn Pool.frame(self, cell: Cell) -> [i16] {
 
 inline fn Pool.write(edit self, cell: Cell, frame: [i16]) {
   start = Int(cell) * Int(@frame_size)
-  @samples[start..start + @frame_size].copy_from(frame)
+  copy_frame(frame, edit @samples[start..start + @frame_size])
 }
 
 // Copies a frame into a spare cell, which is the caller's until it's released or retired.
@@ -65,7 +66,7 @@ pub inline fn Pool.retire(edit self, cell: Cell) {
 }
 
 // Copies a frame that has no cell into the history.
-pub fn Pool.remember(edit self, frame: [i16]) {
+pub inline fn Pool.remember(edit self, frame: [i16]) {
   @write(@cells[@oldest], frame)
   @age()
 }
@@ -75,13 +76,13 @@ inline fn Pool.age(edit self) {
 }
 
 // Copies out the history, from its oldest sample to its newest.
-pub fn Pool.recall(self, edit past: [i16]) {
+pub inline fn Pool.recall(self, edit past: [i16]) {
   require past.size == Int(@history_frames) * Int(@frame_size)
 
   var index = @oldest
   for age in 0..Int(@history_frames) {
     start = age * @frame_size
-    past[start..start + @frame_size].copy_from(@frame(@cells[index]))
+    copy_frame(@frame(@cells[index]), edit past[start..start + @frame_size])
     index = if index + 1 == @history_frames { 0 } else { index + 1 }
   }
 }

@@ -2,6 +2,7 @@
 //
 // The level is fixed, and applies to every sample. One that adapted to the room would sooner or
 // later take a long, soft note for the room's noise.
+import ./frames { copy_and_check }
 import ./ring { Ring }
 import ./settings { RestLevel, Settings }
 
@@ -41,11 +42,14 @@ simd fn is_quiet(samples: [i16], level: RestLevel) -> Bool {
   -level <= lowest and highest <= level
 }
 
-// Takes account of a frame that's being played. A missing frame neither ends a rest nor counts
-// toward one.
-pub fn Rests.hear(edit self, samples: [i16]) {
-  @quiet_frames = if is_quiet(samples, @level) { @quiet_frames + 1 } else { 0 }
+// Copies a frame to the output, and takes account of it. A missing frame neither ends a rest nor
+// counts toward one.
+pub inline fn Rests.play(edit self, samples: [i16], edit out: [i16]) {
+  @quiet_frames = (@quiet_frames + 1) * Int(copy_and_check(samples, edit out, u16(@level)))
 }
+
+// The fewest frames that could be played before a rest has begun.
+pub fn Rests.frames_to_rest(self) -> Int { max(@shortest_rest_frames - @quiet_frames, 0) }
 
 pub fn Rests.is_resting(self) -> Bool { @quiet_frames >= @shortest_rest_frames }
 

@@ -1,6 +1,11 @@
 // Frames of 5 ms, so a rest takes 20 of them, and a lead-in 4.
 const brief = Settings { sample_rate: 8_000, frame_size: 40, slot_count: 8, rest_level: 100 }
 
+fn Rests.hear(edit self, samples: [i16; 40]) {
+  var out = [i16(0); 40]
+  @play(samples, edit out)
+}
+
 fn after_quiet(frames: Int) -> Rests {
   var rests = Rests.new(brief)
   for _ in 0..frames { rests.hear([i16(-100); 40]) }

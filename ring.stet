@@ -26,14 +26,14 @@ type Slot { position: Int, cell: Cell }
 const no_position = -1
 
 pub type Ring {
+  // For each slot, the soonest frame that has been too early for it.
+  turned_away: List<Int>,
+
   slots: List<Slot>,
   pub readonly pool: Pool,
   pub readonly slot_count: SlotCount,
   pub readonly next: Position = 0,         // The frame whose turn is next.
   pub readonly newest: Int = no_position,  // The furthest frame that has been stored.
-
-  // For each slot, the soonest frame that has been too early for it.
-  turned_away: List<Int>,
 } where slots.size == slot_count and turned_away.size == slot_count
   claim every slot in @slots { slot.position <= @newest }
   claim @newest < @next + @slot_count
@@ -60,7 +60,7 @@ pub fn Ring.new(slot_count: SlotCount, frame_size: Size, history_frames: Size) -
 fn Ring.index(self, position: Position) -> Int { position & (@slot_count - 1) }
 
 // Returns a frame that's waiting for its turn.
-pub fn Ring.frame(self, position: Position) -> [i16]? {
+pub inline fn Ring.frame(self, position: Position) -> [i16]? {
   slot = @slots[@index(position)]
   if position >= @next and slot.position == position { @pool.frame(slot.cell) } else { none }
 }
@@ -98,6 +98,17 @@ pub fn Ring.store(edit self, position: Position, samples: [i16]) -> Arrival {
     return :too_early
   }
 
+  @store_ahead(position - @next, samples)
+}
+
+// Does the same for a frame that's known to be in time and within the ring.
+pub inline fn Ring.store_ahead(edit self, ahead: Size, samples: [i16]) -> Arrival {
+  require ahead < @slot_count
+
+  position = @next + ahead
+  index = @index(position)
+  if @slots[index].position == position { return :duplicate }
+
   @slots[index] = Slot { position, cell: @pool.add(samples) }
   @newest = max(@newest, position)
   :stored
@@ -116,11 +127,11 @@ pub fn Ring.advance_to(edit self, position: Position) {
 }
 
 // Ends the turn of the frame that's due, which has been played just as it came.
-pub fn Ring.retire(edit self) {
+pub inline fn Ring.retire(edit self) {
   slot = @slots[@index(@next)]
   @pool.retire(slot.cell)
   @next += 1
 }
 
 // Adds a frame to the history that isn't as any packet had it.
-pub fn Ring.remember(edit self, played: [i16]) { @pool.remember(played) }
+pub inline fn Ring.remember(edit self, played: [i16]) { @pool.remember(played) }
