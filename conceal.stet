@@ -23,6 +23,13 @@ const coarse_rate = 12_000
 const gain_bits = 30
 const full_gain = 1 << gain_bits
 
+type Gain = Int where 0 <= it <= full_gain
+
+// These cover the sample rates from 8,000 to 384,000.
+const longest_join = 384
+type JoinSize = Int where 8 <= it <= longest_join
+type FadeStep = Int where 1 <= it <= full_gain / 256
+
 pub type Concealer {
   // What had been played last when the gap began. Its tail, from `loop_start`, is the loop.
   past: List<i16>,
@@ -31,12 +38,12 @@ pub type Concealer {
 
   // It begins in a gap that has faded out, so that the first frame fades in.
   pub readonly is_in_gap: Bool = true,
-  gain: Int = 0,
+  gain: Gain = 0,
 
-  fade_step: Int,
+  fade_step: FadeStep,
   longest_loop_size: LoopSize,
   coarse_step: CoarseStep,
-  pub readonly join_size: Size,
+  pub readonly join_size: JoinSize,
 }
 
 // The search compares the last half a loop with what came up to a whole loop before it.
@@ -59,31 +66,29 @@ pub fn Concealer.new(settings: Settings) -> Concealer {
 pub fn Concealer.has_faded_out(self) -> Bool { @is_in_gap and @gain == 0 }
 
 // Ends a gap, by crossing over from the continuation into a frame that was received.
-pub fn Concealer.rejoin(edit self, edit frame: [i16]) {
+pub simd fn Concealer.rejoin(edit self, edit frame: [i16]) {
   tested claim every i in @join_size..frame.size { frame[i] == (old frame)[i] }
 
   size = min(@join_size, frame.size)
-  step = full_gain / (size + 1)
+  var note = [i16(0); longest_join]
+  @continue_note(edit note[..size])
+  step = i32(full_gain) / i32(size + 1)
   for i in 0..size {
-    from = Int(@continue_note())
-    frame[i] = i16(from + scaled(Int(frame[i]) - from, step * (i + 1)))
+    from = i32(note[i])
+    frame[i] = i16(from + scaled(i32(frame[i]) - from, step * i32(i + 1)))
   }
 
   @is_in_gap = false
 }
 
 // Plays a frame of the continuation.
-pub fn Concealer.cover(edit self, pool: Pool, edit out: [i16]) {
+pub simd fn Concealer.cover(edit self, pool: Pool, edit out: [i16]) {
   @break_off(pool)
-  if @gain == 0 {
-    out.fill(0)
-  } else {
-    for edit sample in out { sample = @continue_note() }
-  }
+  @continue_note(edit out)
 }
 
 // Begins a gap, unless it's in one. Whatever plays next doesn't follow on from what played last.
-pub fn Concealer.break_off(edit self, pool: Pool) {
+pub simd fn Concealer.break_off(edit self, pool: Pool) {
   if @is_in_gap { return }
 
   pool.recall(edit @past)
@@ -95,29 +100,52 @@ pub fn Concealer.break_off(edit self, pool: Pool) {
   @is_in_gap = true
 }
 
-inline fn Concealer.continue_note(edit self) -> i16 {
-  sample = i16(scaled(Int(@past[@loop_at]), @gain))
-  @loop_at = if @loop_at + 1 == @past.size { @loop_start } else { @loop_at + 1 }
-  @gain = max(@gain - @fade_step, 0)
-  sample
+// Goes round the loop in runs that end where it does, until the gain has run out.
+inline fn Concealer.continue_note(edit self, edit out: [i16]) {
+  var done: Size = 0
+  while done < out.size and @gain > 0 {
+    size = min(out.size - done, @past.size - @loop_at)
+    fade(@past[@loop_at..@loop_at + size], edit out[done..done + size], @gain, @fade_step)
+    @loop_at = if @loop_at + size == @past.size { @loop_start } else { @loop_at + size }
+    @gain = max(@gain - @fade_step * size, 0)
+    done += size
+  }
+
+  out[done..].fill(0)
 }
 
-// Rounds toward zero, so that a gain never makes anything louder.
-fn scaled(amount: Int, gain: Int) -> Int { amount * gain / full_gain }
+inline fn fade(note: [i16], edit out: [i16], gain: Gain, step: FadeStep) {
+  require note.size == out.size, note.size <= 6_144, step * note.size <= full_gain
+
+  for i in 0..note.size {
+    out[i] = i16(scaled(i32(note[i]), max(i32(gain) - i32(step) * i32(i), 0)))
+  }
+}
+
+// Returns `amount * gain / full_gain`. That rounds toward zero, so a gain never makes anything
+// louder. The gain is taken in two halves, so that the products fit a vector's 32-bit lanes.
+inline fn scaled(amount: i32, gain: i32) -> i32 {
+  require -65_535 <= amount <= 65_535, 0 <= gain <= full_gain
+
+  rounding = if amount < 0 { i32(full_gain - 1) } else { 0 }
+  (amount * (gain >> 15) + ((amount * (gain & 0x7fff) + rounding) >> 15)) >> 15
+}
 
 // The loop's first sample used to follow `lead_in`, and will now follow the loop's last. This bends
 // the loop's start by the difference, but never beyond the levels that the loop already reaches.
-simd fn smooth_seam(edit cycle: [i16], lead_in: i16, size: Size) {
+inline fn smooth_seam(edit cycle: [i16], lead_in: i16, size: JoinSize) {
+  require size <= cycle.size
+
   var lowest = cycle[0], highest = cycle[0]
   for sample in cycle {
     lowest = min(lowest, sample)
     highest = max(highest, sample)
   }
 
-  jump = Int(cycle[cycle.size - 1]) - Int(lead_in)
-  step = full_gain / (size + 1)
+  jump = i32(cycle[cycle.size - 1]) - i32(lead_in)
+  step = i32(full_gain) / i32(size + 1)
   for i in 0..size {
-    bent = Int(cycle[i]) + scaled(jump, step * (size - i))
-    cycle[i] = i16(bent.clamp(Int(lowest), Int(highest)))
+    bent = i32(cycle[i]) + scaled(jump, step * i32(size - i))
+    cycle[i] = i16(bent.clamp(i32(lowest), i32(highest)))
   }
 }

@@ -118,3 +118,9 @@ test "full-scale noise is covered at the extremes of the settings" {
   for _ in 1..settings.frames_in(40ms) { player.cover(edit out) }
   expect player.concealer.has_faded_out()
 }
+
+test "a gain in two halves scales as a whole one does" (a: i16, b: i16, bits: u32) {
+  amount = each(Int(a) - Int(b), -65_535, -1, 65_535)
+  gain = each(Int(bits) % full_gain, 0, 1, full_gain - 1, full_gain)
+  expect scaled(i32(amount), i32(gain)) == amount * gain / full_gain
+}
