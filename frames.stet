@@ -12,6 +12,8 @@ pub inline fn copy_frame(from: [i16], edit to: [i16]) {
 
   if from.size % block != 0 { return to.copy_from(from) }
   for at in 0..from.size by block {
+    // Stores wait for the cache one after another, but these fetch their lines all at once.
+    for first in 0..block by row { to.prefetch(at + first) }
     for first in 0..block by row {
       for k in 0..row { to[at + first + k] = from[at + first + k] }
     }
