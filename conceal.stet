@@ -45,6 +45,7 @@ pub type Concealer {
   coarse_step: CoarseStep,
   pub readonly join_size: JoinSize,
 }
+  claim @loop_start < @past.size and @loop_at < @past.size
 
 // The search compares the last half a loop with what came up to a whole loop before it.
 pub fn history_frames(settings: Settings) -> Int {
@@ -67,7 +68,7 @@ pub fn Concealer.has_faded_out(self) -> Bool { @is_in_gap and @gain == 0 }
 
 // Ends a gap, by crossing over from the continuation into a frame that was received.
 pub simd fn Concealer.rejoin(edit self, edit frame: [i16]) {
-  tested claim every i in @join_size..frame.size { frame[i] == (old frame)[i] }
+  claim every i in @join_size..frame.size { frame[i] == (old frame)[i] }
 
   size = min(@join_size, frame.size)
   var note = [i16(0); longest_join]

@@ -10,8 +10,12 @@ const block = 4 * row
 pub inline fn copy_frame(from: [i16], edit to: [i16]) {
   require from.size == to.size
 
+  claim to == from
+
   if from.size % block != 0 { return to.copy_from(from) }
   for at in 0..from.size by block {
+    invariant every i in 0..min(at, from.size) { to[i] == from[i] }
+
     // Stores wait for the cache one after another, but these fetch their lines all at once.
     for first in 0..block by row { to.prefetch(at + first) }
     for first in 0..block by row {
@@ -24,22 +28,52 @@ pub inline fn copy_frame(from: [i16], edit to: [i16]) {
 pub inline fn copy_and_check(from: [i16], edit to: [i16], level: u16) -> Bool {
   require from.size == to.size
 
+  claim to == from
+  claim result == every sample in from { sample.abs() <= level }
+
   if from.size % block != 0 { return copy_and_check_any(from, edit to, level) }
-  var peaks = [u16(0); row]
-  for at in 0..from.size by block {
+  var peaks = [u16(0); row], at: Size = 0
+  while at < from.size {
+    invariant at % block == 0 and at <= from.size and every i in 0..at { to[i] == from[i] }
+    invariant is_within(peaks, level) == every i in 0..at { from[i].abs() <= level }
+
     for first in 0..block by row {
-      var samples = [i16(0); row]
-      for k in 0..row { samples[k] = from[at + first + k] }
-      for k in 0..row { to[at + first + k] = samples[k] }
-      for k in 0..row { peaks[k] = max(peaks[k], samples[k].abs()) }
+      invariant every i in 0..at + first { to[i] == from[i] }
+      invariant is_within(peaks, level) == every i in 0..at + first { from[i].abs() <= level }
+
+      copy_row(from, edit to, at + first, edit peaks)
     }
+
+    at += block
   }
 
   masks.bitmask_x32(k => peaks[k] > level) == 0
 }
 
+spec fn is_within(peaks: [u16; row], level: u16) -> Bool {
+  every k in 0..row { peaks[k] <= level }
+}
+
+inline fn copy_row(from: [i16], edit to: [i16], at: Size, edit peaks: [u16; row]) {
+  require from.size == to.size, at + row <= from.size
+
+  claim every i in 0..at + row {
+    to[i] == if i < at { (old to)[i] } else { from[i] }
+  }
+
+  claim every k in 0..row { peaks[k] == max((old peaks)[k], from[at + k].abs()) }
+
+  var samples = [i16(0); row]
+  for k in 0..row { samples[k] = from[at + k] }
+  for k in 0..row { to[at + k] = samples[k] }
+  for k in 0..row { peaks[k] = max(peaks[k], samples[k].abs()) }
+}
+
 simd fn copy_and_check_any(from: [i16], edit to: [i16], level: u16) -> Bool {
   require from.size == to.size
+
+  claim to == from
+  claim result == every sample in from { sample.abs() <= level }
 
   hint.no_inline()
   var peak: u16 = 0

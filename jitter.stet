@@ -78,7 +78,7 @@ pub spec fn Buffer.held(self, position: Position) -> [i16]? { @ring.frame(positi
 
 // Makes a buffer for one stream of packets. No other call allocates.
 pub fn Buffer.new(settings: Settings = Settings {}) -> Buffer {
-  tested claim every position: Position { result.held(position) is none }
+  claim every position: Position { result.held(position) is none }
 
   Buffer {
     settings,
@@ -95,12 +95,12 @@ pub simd fn Buffer.put(edit self, sequence: u16, samples: [i16]) -> ignorable Ar
   claim never allocates
   claim never frees
   claim terminates
-  tested claim fails == (samples.size != @settings.frame_size)
-  tested claim if fails { identical(self, old self) } else { @has_started }
-  tested claim @due() >= (old self).due() and @settings == old @settings
+  claim fails == (samples.size != @settings.frame_size)
+  claim if fails { identical(self, old self) } else { @has_started }
+  claim @due() >= (old self).due() and @settings == old @settings
 
   // No packet overwrites or drops a frame that's waiting. All that it can do is add itself.
-  tested claim every position: Position {
+  claim every position: Position {
     if (old self).held(position) is some(frame) {
       @held(position) is some(kept) and kept == frame
     } else if @held(position) is some(frame) {
@@ -109,7 +109,7 @@ pub simd fn Buffer.put(edit self, sequence: u16, samples: [i16]) -> ignorable Ar
   }
 
   // A packet whose turn has passed is never stored, and one that's in time and has room always is.
-  tested claim if succeeds and old @has_started {
+  claim if succeeds and old @has_started {
     every position: Position {
       ahead = position - (old self).due()
       if position % lap == sequence and -lap / 2 <= ahead < 0 {
@@ -171,7 +171,7 @@ fn Buffer.is_worth_timing(self, arrival: Arrival, position: Int) -> Bool {
 }
 
 fn Buffer.start_at(edit self, position: Position) {
-  @ring.advance_to(position - @settings.starting_delay())
+  @ring.jump_to(position - @settings.starting_delay())
   @allowance = @settings.starting_delay()
   @estimate.restart(@settings, @now(), 0)
   @has_started = true
@@ -185,11 +185,11 @@ pub simd fn Buffer.draw(edit self, edit out: [i16]) -> ignorable Drawn {
   claim never allocates
   claim never frees
   claim terminates
-  tested claim @settings == old @settings and @has_started == old @has_started
-  tested claim (result == :waiting) == not @has_started
+  claim @settings == old @settings and @has_started == old @has_started
+  claim (result == :waiting) == not @has_started
 
   // A frame's turn ends when it's drawn, and only a missing frame is concealed.
-  tested claim match result {
+  claim match result {
     :received(position) => (old self).due() <= position
       and @due() == position + 1
       and (old self).held(position) is not none
@@ -199,13 +199,13 @@ pub simd fn Buffer.draw(edit self, edit out: [i16]) -> ignorable Drawn {
   }
 
   // After its first millisecond, which may be blended with a gap, a frame plays just as it came.
-  tested claim if result is :received(position) and (old self).held(position) is some(frame) {
+  claim if result is :received(position) and (old self).held(position) is some(frame) {
     frame.size == out.size
       and every i in @settings.sample_rate.ceil_div(1_000)..out.size { out[i] == frame[i] }
   }
 
   // A frame that was waiting is still waiting, or is the one that played, or had no singing in it.
-  tested claim every position: Position {
+  claim every position: Position {
     if position >= @due() {
       @held(position) == (old self).held(position)
     } else if (old self).held(position) is some(frame) {
@@ -215,7 +215,7 @@ pub simd fn Buffer.draw(edit self, edit out: [i16]) -> ignorable Drawn {
   }
 
   // A frame that hasn't arrived keeps its turn, unless it has been turned away already.
-  tested claim every position: Position {
+  claim every position: Position {
     if (old self).due() <= position < @due() - 1 {
       (old self).held(position) is not none or (old @ring).has_turned_away(position)
     }
@@ -296,7 +296,7 @@ fn Buffer.close_up_overflow(edit self) {
 
 // Passes over the frame that's due, which takes a frame off the delay.
 fn Buffer.skip(edit self) {
-  @ring.advance_to(@ring.next + 1)
+  @ring.skip()
   @allowance -= 1
 }
 
@@ -304,7 +304,7 @@ inline fn Buffer.play_next(edit self, edit out: [i16]) -> Drawn {
   position = @ring.next
   samples = @ring.frame(position) else {
     @cover(edit out)
-    @ring.advance_to(position + 1)
+    @ring.skip()
     return :concealed(position)
   }
 
@@ -312,7 +312,7 @@ inline fn Buffer.play_next(edit self, edit out: [i16]) -> Drawn {
   if @concealer.is_in_gap {
     @concealer.rejoin(edit out)
     @ring.remember(out)
-    @ring.advance_to(position + 1)
+    @ring.skip()
   } else {
     @ring.retire()
   }

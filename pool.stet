@@ -19,9 +19,32 @@ pub type Pool {
   top: Cell,
   pub readonly frame_size: u16,
 } where oldest < history_frames <= top <= cells.size <= 65_535 and frame_size >= 1
+  claim @samples.size == @cells.size * @frame_size
+  claim every i in 0..@top { @cells[i] < @cells.size }
+
+  // No cell is spare twice, or spare and in the history.
+  claim every i in 0..@top {
+    every j in 0..i { @cells[i] != @cells[j] }
+  }
+
+// Whether a cell is the caller's, so that the pool won't write to it.
+pub spec fn Pool.has_lent(self, cell: Cell) -> Bool {
+  cell < @cells.size and every i in 0..@top { @cells[i] != cell }
+}
+
+// Whether a cell that an earlier pool had lent is still lent, with the same frame in it.
+pub spec fn Pool.has_kept(self, cell: Cell, earlier: Pool) -> Bool {
+  if earlier.has_lent(cell) {
+    @has_lent(cell) and @frame(cell) == earlier.frame(cell)
+  } else {
+    true
+  }
+}
 
 // Makes a pool whose history is silent.
 pub fn Pool.new(frame_size: Size, history_frames: Size, spare_frames: Size) -> Pool {
+  require 1 <= frame_size <= 65_535, history_frames >= 1, history_frames + spare_frames <= 65_535
+
   count = history_frames + spare_frames
   Pool {
     samples: List.filled(count * frame_size, i16(0)),
@@ -40,6 +63,11 @@ pub inline fn Pool.frame(self, cell: Cell) -> [i16] {
 }
 
 inline fn Pool.write(edit self, cell: Cell, frame: [i16]) {
+  claim @frame(cell) == frame
+  claim every other: Cell {
+    if other != cell and other < @cells.size { @frame(other) == (old self).frame(other) }
+  }
+
   start = Int(cell) * Int(@frame_size)
   copy_frame(frame, edit @samples[start..start + @frame_size])
 }
@@ -48,6 +76,9 @@ inline fn Pool.write(edit self, cell: Cell, frame: [i16]) {
 pub inline fn Pool.add(edit self, frame: [i16]) -> Cell {
   require @top > @history_frames
 
+  claim not (old self).has_lent(result) and @has_lent(result) and @frame(result) == frame
+  claim every other: Cell { @has_kept(other, old self) }
+
   @top -= 1
   cell = @cells[@top]
   @write(cell, frame)
@@ -55,18 +86,28 @@ pub inline fn Pool.add(edit self, frame: [i16]) -> Cell {
 }
 
 pub inline fn Pool.release(edit self, cell: Cell) {
+  proved require @has_lent(cell)
+
+  claim every other: Cell { other == cell or @has_kept(other, old self) }
+
   @cells[@top] = cell
   @top += 1
 }
 
 // Makes a cell's frame the newest in the history.
 pub inline fn Pool.retire(edit self, cell: Cell) {
+  proved require @has_lent(cell)
+
+  claim every other: Cell { other == cell or @has_kept(other, old self) }
+
   @release(replace(edit @cells[@oldest], cell))
   @age()
 }
 
 // Copies a frame that has no cell into the history.
 pub inline fn Pool.remember(edit self, frame: [i16]) {
+  claim every cell: Cell { @has_kept(cell, old self) }
+
   @write(@cells[@oldest], frame)
   @age()
 }

@@ -31,7 +31,7 @@ pub fn Rests.new(settings: Settings) -> Rests {
 }
 
 simd fn is_quiet(samples: [i16], level: RestLevel) -> Bool {
-  tested claim result == every sample in samples { -level <= sample <= level }
+  claim result == every sample in samples { -level <= sample <= level }
 
   var lowest = i16(0), highest = i16(0)
   for sample in samples {
@@ -56,7 +56,7 @@ pub fn Rests.is_resting(self) -> Bool { @quiet_frames >= @shortest_rest_frames }
 // Whether the frame that's due can be cut. It has to have arrived, since a missing one might be
 // singing, and so does the one that would play in its place.
 pub fn Rests.can_trim(self, ring: Ring) -> Bool {
-  tested claim if result {
+  claim if result {
     ring.frame(ring.next) is some(samples) and is_quiet(samples, @level)
   }
 

@@ -38,6 +38,16 @@ pub type Ring {
   claim every slot in @slots { slot.position <= @newest }
   claim @newest < @next + @slot_count
 
+  // Each frame that's waiting has a cell to itself.
+  claim every slot in @slots {
+    if slot.position >= @next { @pool.has_lent(slot.cell) }
+  }
+  claim every i, a in @slots {
+    every j, b in @slots {
+      if i != j and a.position >= @next and b.position >= @next { a.cell != b.cell }
+    }
+  }
+
 // Returns the position with this sequence number that's nearest to another position.
 pub fn nearest_position(sequence: u16, near: Position) -> Int {
   claim result.floor_mod(lap) == sequence
@@ -47,7 +57,9 @@ pub fn nearest_position(sequence: u16, near: Position) -> Int {
 }
 
 pub fn Ring.new(slot_count: SlotCount, frame_size: Size, history_frames: Size) -> Ring {
-  tested claim every position: Position { result.frame(position) is none }
+  require 1 <= frame_size <= 65_535, 1 <= history_frames < lap / 2
+
+  claim every position: Position { result.frame(position) is none }
 
   Ring {
     slots: List.filled(slot_count, Slot { position: no_position, cell: 0 }),
@@ -79,12 +91,12 @@ pub fn Ring.has_turned_away(self, position: Position) -> Bool {
 pub fn Ring.store(edit self, position: Position, samples: [i16]) -> Arrival {
   spec has_room = 0 <= position - (old @next) < (old @slot_count)
 
-  tested claim (result == :stored) == (has_room and (old self).frame(position) is none)
-  tested claim if result == :stored { @frame(position) is some(frame) and frame == samples }
-  tested claim @next == old @next and @slot_count == old @slot_count
+  claim (result == :stored) == (has_room and (old self).frame(position) is none)
+  claim if result == :stored { @frame(position) is some(frame) and frame == samples }
+  claim @next == old @next and @slot_count == old @slot_count
 
   // No other frame is touched, whichever slot it's in.
-  tested claim every other: Position {
+  claim every other: Position {
     (other == position and result == :stored) or @frame(other) == (old self).frame(other)
   }
 
@@ -105,6 +117,14 @@ pub fn Ring.store(edit self, position: Position, samples: [i16]) -> Arrival {
 pub inline fn Ring.store_ahead(edit self, ahead: Size, samples: [i16]) -> Arrival {
   require ahead < @slot_count
 
+  spec place = (old @next) + ahead
+
+  claim result == if (old self).frame(place) is none { Arrival.stored } else { :duplicate }
+  claim if result == :stored { @frame(place) is some(frame) and frame == samples }
+  claim every other: Position {
+    (other == place and result == :stored) or @frame(other) == (old self).frame(other)
+  }
+
   position = @next + ahead
   index = @index(position)
   if @slots[index].position == position { return :duplicate }
@@ -114,24 +134,42 @@ pub inline fn Ring.store_ahead(edit self, ahead: Size, samples: [i16]) -> Arriva
   :stored
 }
 
-// Ends the turn of every frame before this one.
-pub fn Ring.advance_to(edit self, position: Position) {
-  require position >= @next
+// Ends the turn of the frame that's due, which has been played just as it came.
+pub inline fn Ring.retire(edit self) {
+  proved require @frame(@next) is not none
 
-  for passed in @next..min(position, @newest + 1) {
-    slot = @slots[@index(passed)]
-    if slot.position == passed { @pool.release(slot.cell) }
-  }
+  claim @next == old @next + 1 and @has_kept_frames(old self)
+
+  @pool.retire(@slots[@index(@next)].cell)
+  @next += 1
+}
+
+// Ends the turn of the frame that's due, and drops it if it has arrived.
+pub fn Ring.skip(edit self) {
+  claim @next == old @next + 1 and @has_kept_frames(old self)
+
+  slot = @slots[@index(@next)]
+  if slot.position == @next { @pool.release(slot.cell) }
+  @next += 1
+}
+
+// Ends the turn of every frame before this one.
+pub fn Ring.jump_to(edit self, position: Position) {
+  require position >= @next, @is_empty()
 
   @next = position
 }
 
-// Ends the turn of the frame that's due, which has been played just as it came.
-pub inline fn Ring.retire(edit self) {
-  slot = @slots[@index(@next)]
-  @pool.retire(slot.cell)
-  @next += 1
+// Adds a frame to the history that isn't as any packet had it.
+pub inline fn Ring.remember(edit self, played: [i16]) {
+  claim @has_kept_frames(old self)
+
+  @pool.remember(played)
 }
 
-// Adds a frame to the history that isn't as any packet had it.
-pub inline fn Ring.remember(edit self, played: [i16]) { @pool.remember(played) }
+// Whether the frames whose turn is still to come are as they were in an earlier ring.
+spec fn Ring.has_kept_frames(self, earlier: Ring) -> Bool {
+  every position: Position {
+    if position >= @next { @frame(position) == earlier.frame(position) }
+  }
+}

@@ -7,9 +7,13 @@ test "a sequence number means the nearest frame that has it" {
   expect nearest_position(32_768, lap) == lap - 32_768
 }
 
+fn Ring.advance_to(edit self, position: Position) {
+  while @next < position { @skip() }
+}
+
 fn ring_at(next: Position) -> Ring {
   var ring = Ring.new(4, 1, 1)
-  ring.advance_to(next)
+  ring.jump_to(next)
   ring
 }
 

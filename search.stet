@@ -46,6 +46,8 @@ pub simd fn best_loop_size(past: [i16], longest: LoopSize, step: CoarseStep) -> 
   for half in [0, 64] {
     var left = floors_within(floors, half, best.0)
     while left != 0 {
+      decreases left
+
       index = half + masks.first_set_bit(left)
       left = masks.clear_first_set_bit(left)
       size = coarsest - index * step
@@ -150,7 +152,7 @@ inline fn distance(a: [i16], b: [i16]) -> i32 {
   // A difference is moved down to fit an i16, since a vector can add those in pairs.
   var totals = [i32(0); 16], at: Size = 0
   while at + 32 <= a.size {
-    invariant every k in 0..16 { -2_048 * at <= totals[k] <= 2_048 * at }
+    invariant at <= a.size and every k in 0..16 { -2_048 * at <= totals[k] <= 2_048 * at }
 
     var row = [i16(0); 32]
     for k in 0..32 {
@@ -161,6 +163,7 @@ inline fn distance(a: [i16], b: [i16]) -> i32 {
     at += 32
   }
 
+  prove every k in 0..16 { -(1 << 23) <= totals[k] <= 1 << 23 }
   var total: i32 = 0
   for k in 0..16 {
     invariant -k * (1 << 23) <= total <= k * (1 << 23)
