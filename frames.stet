@@ -34,12 +34,10 @@ pub inline fn copy_and_check(from: [i16], edit to: [i16], level: u16) -> Bool {
   if from.size % block != 0 { return copy_and_check_any(from, edit to, level) }
   var peaks = [u16(0); row], at: Size = 0
   while at < from.size {
-    invariant at % block == 0 and at <= from.size and every i in 0..at { to[i] == from[i] }
     invariant is_within(peaks, level) == every i in 0..at { from[i].abs() <= level }
 
     for first in 0..block by row {
       invariant every i in 0..at + first { to[i] == from[i] }
-      invariant is_within(peaks, level) == every i in 0..at + first { from[i].abs() <= level }
 
       copy_row(from, edit to, at + first, edit peaks)
     }

@@ -283,6 +283,7 @@ fn Buffer.should_trim(self) -> Bool { @allowance > @estimate.target and @rests.c
 // that more would be lost, and passing over them makes room.
 fn Buffer.close_up_overflow(edit self) {
   while @is_crowded() and @ring.has_turned_away(@ring.next) {
+    // Only frames that were turned away are passed over.
     invariant every position: Position {
       if old @ring.next <= position < @ring.next { (old @ring).has_turned_away(position) }
     }

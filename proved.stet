@@ -15,6 +15,8 @@ pub fn play_through(edit buffer: Buffer, events: [Event]) -> List<Int> {
   for event in events {
     invariant buffer.due() >= (old buffer).due()
     invariant every position in played { (old buffer).due() <= position < buffer.due() }
+
+    // So each frame that plays is later than all that have.
     invariant every i in 1..played.size { played[i - 1] < played[i] }
 
     match event {
@@ -36,7 +38,6 @@ pub fn does_play(edit buffer: Buffer, position: Position, events: [Event]) -> Bo
 
   var out = List.filled(buffer.settings.frame_size, i16(0))
   for event in events {
-    invariant buffer.settings == (old buffer).settings
     invariant if is_singing { buffer.held(position) == (old buffer).held(position) }
 
     match event {

@@ -88,6 +88,7 @@ inline fn mismatch_floors(past: [i16], window: Size, step: CoarseStep, steps: Si
 
   var totals = [i32(0); length_room]
   for block in 0..blocks {
+    // This shows that the sums below can't overflow, so that their vectors need no guards.
     invariant every n in 0..length_room { 0 <= totals[n] <= block * (1 << 24) }
 
     at = block * block_groups
