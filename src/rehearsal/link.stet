@@ -22,9 +22,6 @@ type Trouble =
 
 const second = 1_000_000
 
-// Packets that have been delivered are cleared away once there are this many.
-const tidy_after = 32
-
 // Evenly spaced quantiles of an exponential wait with a mean of 1,024.
 const waits: List<Int> = List.filled_by(1_024, i => {
   (-1_024.0 * ((F64(i) + 0.5) / 1_024.0).ln()).to_int() else panic("the logarithm is finite")
@@ -32,14 +29,12 @@ const waits: List<Int> = List.filled_by(1_024, i => {
 
 type Packet { arrives: Int, number: Int }
 
+fn is_sooner(a: Packet, b: Packet) -> Bool { a.arrives < b.arrives }
+
 pub type Link {
   kind: Kind,
   rng: random.Rng,
-
-  // In the order that they'll arrive. Those before `delivered` already have.
-  in_flight: List<Packet> = [],
-  delivered: Size = 0,
-
+  in_flight: Heap<Packet>,
   latency: Int,
   next_trouble: Int,
   stalled_until: Int = 0,
@@ -50,10 +45,10 @@ pub type Link {
 }
 
 pub fn Link.new(kind: Kind, take rng: random.Rng) -> Link {
-  var link = Link { kind, rng, latency: kind.latency, next_trouble: 0 }
-
-  // This is more than a stall holds, so that sending doesn't allocate.
-  link.in_flight.reserve(320)
+  // This is several times what a stall holds, so that sending doesn't allocate.
+  var in_flight = Heap<Packet>()
+  in_flight.reserve(1_024)
+  var link = Link { kind, rng, in_flight, latency: kind.latency, next_trouble: 0 }
   link.plan_trouble(0)
   link
 }
@@ -80,32 +75,13 @@ pub fn Link.send(edit self, number: Int, now: Int) {
 fn Link.launch(edit self, number: Int, now: Int, wait: Int) {
   jitter = if now < @congested_until { 3 * @kind.jitter } else { @kind.jitter }
   arrives = max(now, @stalled_until) + @latency + jitter * wait / 1_024
-  @carry(Packet { arrives, number })
-}
-
-// A packet overtakes only a few others, so its place is found from the back.
-inline fn Link.carry(edit self, packet: Packet) {
-  if @delivered >= tidy_after and 2 * @delivered >= @in_flight.size {
-    @in_flight.remove_range(0, @delivered)
-    @delivered = 0
-  }
-
-  var at = @in_flight.size
-  @in_flight.push(packet)
-  while at > @delivered and @in_flight[at - 1].arrives > packet.arrives {
-    @in_flight[at] = @in_flight[at - 1]
-    at -= 1
-  }
-
-  @in_flight[at] = packet
+  @in_flight.push(Packet { arrives, number }, is_sooner)
 }
 
 // Returns the next frame that has arrived by now.
 pub fn Link.receive(edit self, now: Int) -> Int? {
-  packet = try @in_flight.get(@delivered)
-  if packet.arrives > now { return none }
-  @delivered += 1
-  packet.number
+  if (try @in_flight.peek()).arrives > now { return none }
+  @in_flight.pop(is_sooner)?.number
 }
 
 fn Link.plan_trouble(edit self, now: Int) {
@@ -118,7 +94,8 @@ fn Link.make_trouble(edit self, number: Int, now: Int) {
     :outage => @down_until = now + @rng.below(2 * second)
     :congestion => @congested_until = now + @rng.below(20 * second)
     :new_route => @latency = @rng.between(@kind.latency, 3 * @kind.latency)
-    :straggler => @carry(Packet { arrives: now + @rng.below(60 * second), number })
+    :straggler =>
+      @in_flight.push(Packet { arrives: now + @rng.below(60 * second), number }, is_sooner)
   }
 
   @plan_trouble(now)

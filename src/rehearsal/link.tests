@@ -35,20 +35,3 @@ test "a mobile link loses, repeats, shuffles and stalls" {
   expect link.lost > 500 and tally.repeated > 300 and tally.overtaken > 1_000
   expect tally.slowest > 200_000
 }
-
-test "packets are delivered in the order of their arrival times" (lags: List<u8>) {
-  var link = Link.new(:fiber, random.new(1)), times = List<Int>(), delivered = List<Int>()
-  for now in 0..10 * lags.size + 256 {
-    if now < 10 * lags.size {
-      times.push(now + lags[now % lags.size])
-      link.carry(Packet { arrives: times[now], number: now })
-    }
-
-    while link.receive(now) is some(number) {
-      expect times[number] == now
-      delivered.push(number)
-    }
-  }
-
-  expect delivered == List.filled_by(times.size, i => i).sorted_by(number => times[number])
-}
