@@ -43,12 +43,13 @@ demo/main.stet is a short program that shows what becomes of each packet. NOTES.
 - **Jitter.** Every 125 ms keeps its fastest and slowest packet. The delay aims to cover the third worst of the last 8 s, plus one frame, so a single stall costs no lag.
 - **Rests.** A rest is 100 ms of frames within `rest_level`. In one, the buffer adds frames or cuts every other frame, until the delay is right. It cuts nothing within 20 ms of a note that has arrived.
 - **Gaps.** It finds a whole number of the note's periods in what was just played, and loops them while fading out over 40 ms. The frame after a gap is blended in over its first millisecond.
+- **Speed.** A frame is copied once on its way in and once on its way out. Frames share a pool, so a voice keeps to the little memory that its delay needs, and a choir stays in the cache. The search for a gap's loop rules out most lengths by their block sums. A buffer holds about 41 KB by default, of which 32 KB is room for a full ring.
 
 ## A simulated rehearsal
     stet build src/rehearsal/main.stet -o tmp/rehearsal
     tmp/rehearsal --voices 36 --minutes 60 --seed 1
 
-The links jitter, shuffle, repeat, lose packets in bursts, stall, go down, change route and deliver strays up to a minute late, and the singers' clocks drift. Every frame that plays is checked against what was sung. This takes 7 to 10 s on one core, in 15 MB:
+The links jitter, shuffle, repeat, lose packets in bursts, stall, go down, change route and deliver strays up to a minute late, and the singers' clocks drift. Every frame that plays is checked against what was sung. This takes about 6 s on one core, in 14 MB, most of which is the songs:
 
     link    voices    delay  played  concealed   lost   late  early  repeated  stretched  trimmed
     fiber        9   4.2 ms  99.94%      0.06%  0.05%  0.01%  0.00%     0.02%      0.00%    0.00%
@@ -56,6 +57,8 @@ The links jitter, shuffle, repeat, lose packets in bursts, stall, go down, chang
     wifi         9  21.8 ms  98.71%      1.27%  1.10%  0.17%  0.00%     0.45%      0.02%    0.02%
     mobile       9  43.2 ms  97.68%      2.26%  2.00%  0.26%  0.00%     0.89%      0.06%    0.06%
     48,600,055 packets. Frames played in order and as sung, and no singing was cut.
+
+Much of that time goes on simulating and checking. bench/main.stet times the buffers alone on the same songs and links, and they take 2 to 3 s for the hour, or about 50 ns to put and draw a frame.
 
 ## What's proved
 These hold for any settings, and any order of packets and draws. A packet is taken to be the frame with its sequence number that's nearest to the one now due, which is right if it's less than 32,768 frames away (87 s by default).
@@ -70,4 +73,5 @@ These hold for any settings, and any order of packets and draws. A packet is tak
 - That the first packet is stored, and that turns keep coming.
 - That the delay follows the jitter, changes only in rests, and lets a voice come back after an outage, a new route or an overflow. That includes when `put` may jump to a voice that's beyond the ring.
 - That a gap stays in tune, fades, doesn't click and is never louder than what was sung.
-- That nothing panics. Indexes and sums are checked at run time where they aren't proved.
+- That every answer and sample is the same as from the untuned buffer in tests/plain.tests. That includes which loop a gap gets, and that the short path through `draw` misses no chance to retune.
+- That nothing panics, as it would if the pool ran out of cells. Indexes and sums are checked at run time where they aren't proved.

@@ -221,6 +221,7 @@ pub simd fn Buffer.draw(edit self, edit out: [i16]) -> ignorable Drawn {
     }
   }
 
+  // Nearly every draw just plays the next frame.
   position = @ring.next
   if position < @calm_until and @ring.frame(position) is some(samples) {
     @rests.play(samples, edit out)

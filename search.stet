@@ -2,7 +2,7 @@
 //
 // The answer is the one that trying every length would give, but few are tried. Two stretches of
 // sound differ by at least as much as their sums do, so comparing the sums of a few blocks puts a
-// floor under each length's mismatch. In a note, that rules out all but two or three.
+// floor under each length's mismatch. In a note, that rules out nearly all of them.
 import masks
 
 // These cover the sample rates from 8,000 to 384,000.
@@ -33,6 +33,8 @@ pub simd fn best_loop_size(past: [i16], longest: LoopSize, step: CoarseStep) -> 
   shortest = longest / 2
   steps = (longest - shortest) / step
   coarsest = shortest + steps * step
+
+  // These run from the longest length to the shortest, and are searched in two halves of 64.
   floors = mismatch_floors(past.last_items(shortest + coarsest), shortest, step, steps)
 
   // The lowest floor is usually the winner's, so trying that first rules out the most.

@@ -2,7 +2,7 @@
 # Rehearses 36 voices for an hour. The program itself fails if a frame breaks a rule.
 set -e
 
-# This takes about 25 s in a draft build, and 7 to 10 s in an optimized one. The limit
+# This takes about 6 s in an optimized build, and several times that in a draft. The limit
 # leaves room for a slow machine.
 report=$(timeout 180 "$PROGRAM" --voices 36 --minutes 60)
 echo "$report"

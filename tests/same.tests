@@ -134,3 +134,15 @@ test "any packets at all play just as they do in the plain version" (steps: List
     }
   }
 }
+
+test "a copy of a buffer carries on by itself" {
+  var pair = Pair.new(Settings {}), rng = random.new(1)
+  for number in 0..20 { pair.put(number, frame_of(:ramp, number, 128, edit rng)) }
+  var other = copy pair
+  for number in 20..400 {
+    other.put(number, frame_of(:noise, number, 128, edit rng))
+    other.draw()
+  }
+
+  for _ in 0..100 { pair.draw() }
+}
