@@ -1,6 +1,5 @@
 // Copies frames a vector at a time. A frame is only a few vectors long, so a call would take as
 // long as the work, and these are inlined.
-import hint
 import masks
 
 // The samples in the widest vector, and in the four that one pass of a loop copies.
@@ -73,7 +72,6 @@ simd fn copy_and_check_any(from: [i16], edit to: [i16], level: u16) -> Bool {
   claim to == from
   claim result == every sample in from { sample.abs() <= level }
 
-  hint.no_inline()
   var peak: u16 = 0
   for i in 0..from.size {
     to[i] = from[i]

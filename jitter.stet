@@ -5,7 +5,6 @@
 
 pub module
 
-import hint
 import ./conceal { Concealer, history_frames }
 import ./estimate { Estimate }
 import ./rests { Rests }
@@ -124,24 +123,26 @@ pub simd fn Buffer.put(edit self, sequence: u16, samples: [i16]) -> ignorable Ar
     fail WrongSize { expected: @settings.frame_size, found: samples.size }
   }
 
-  // Nearly every packet is in time and within the ring.
-  ahead = sequence -% u16.wrap(@ring.next)
-  if @has_started and ahead < @ring.slot_count {
-    @overflows = 0
-    if @ring.store_ahead(ahead, samples) == :duplicate { return :duplicate }
-    @estimate.observe(@allowance - ahead)
-    return :stored
+  // Starting on the second lap leaves room for the positions of packets that were sung earlier.
+  if not @has_started {
+    @start_at(lap + Int(sequence))
+    return @put_with_care(sequence, samples)
   }
 
-  @put_outside_ring(sequence, samples)
+  // Nearly every packet is in time and within the ring.
+  ahead = sequence -% u16.wrap(@ring.next)
+  if ahead >= @ring.slot_count { return @put_with_care(sequence, samples) }
+
+  @overflows = 0
+  if @ring.store_ahead(ahead, samples) == :duplicate { return :duplicate }
+  @estimate.observe(@allowance - ahead)
+  :stored
 }
 
-// Takes the first packet, or one that's late or too early.
-fn Buffer.put_outside_ring(edit self, sequence: u16, samples: [i16]) -> Arrival {
-  hint.no_inline()
-
-  // Starting on the second lap leaves room for the positions of packets that were sung earlier.
-  if not @has_started { @start_at(lap + Int(sequence)) }
+// Takes a packet that may be late or too early. With two callers it isn't inlined, which keeps
+// `put` short.
+fn Buffer.put_with_care(edit self, sequence: u16, samples: [i16]) -> Arrival {
+  proved require @has_started
 
   position = nearest_position(sequence, @ring.next)
   if @should_jump_to(position) { @start_at(position) }
@@ -234,8 +235,6 @@ pub simd fn Buffer.draw(edit self, edit out: [i16]) -> ignorable Drawn {
 
 // Draws a frame when there may be something to decide.
 simd fn Buffer.draw_with_care(edit self, edit out: [i16]) -> Drawn {
-  hint.no_inline()
-
   if not @has_started {
     out.fill(0)
     return :waiting

@@ -1,7 +1,6 @@
 // Times the buffers alone, on the rehearsal's songs and links. The links are simulated ahead for a
 // batch of ticks, off the clock, so that only `put`, `draw` and `delay` are timed.
 import cli
-import hint
 import jitter { Buffer, FrameSize, SampleRate, Settings, SlotCount }
 import random
 import /src/rehearsal/link { Kind, Link }
@@ -56,7 +55,6 @@ fn Singer.tick(edit self, song: Song, now: Int, edit batch: Batch) {
 
 // Returns a checksum of what was played, which two builds have to agree on.
 fn play(edit buffers: [Buffer], songs: [[i16]], batch: Batch, edit out: [i16]) -> Int {
-  hint.no_inline()  // So that a profile lists it apart from the links.
   var checksum = 0, at = 0
   for counts in batch.counts.chunks(buffers.size) {
     for voice, edit buffer in buffers {
