@@ -30,6 +30,9 @@ type BlockSum = i32 where -(1 << 23) <= it <= 1 << 23
 pub simd fn best_loop_size(past: [i16], longest: LoopSize, step: CoarseStep) -> Int {
   require past.size >= longest + longest / 2, longest <= 2 * most_groups * step
 
+  claim never panics
+  claim longest / 2 <= result <= longest
+
   shortest = longest / 2
   steps = (longest - shortest) / step
   coarsest = shortest + steps * step
@@ -39,15 +42,35 @@ pub simd fn best_loop_size(past: [i16], longest: LoopSize, step: CoarseStep) -> 
 
   // The lowest floor is usually the winner's, so trying that first rules out the most.
   var lowest = ruled_out
-  for floor in floors { lowest = min(lowest, floor) }
+  for at, floor in floors {
+    invariant if at > 0 {
+      lowest < ruled_out and any n in 0..=steps { floors[n] == lowest }
+    }
+
+    invariant if at == 0 { lowest == ruled_out }
+
+    lowest = min(lowest, floor)
+  }
+
   (longer, shorter) = (floors_within(floors, 0, lowest), floors_within(floors, 64, lowest))
   first = if shorter != 0 { 63 + shorter.bit_width() } else { longer.bit_width() - 1 }
+  proof top_bit_is_set(longer)
+  proof top_bit_is_set(shorter)
+  prove longer != 0 or shorter != 0
+  prove 0 <= first <= steps
   likeliest = coarsest - first * step
   var best = (mismatch(past, shortest, likeliest), likeliest)
 
   for half in [0, 64] {
+    invariant best.0 < ruled_out and shortest <= best.1 <= longest
+
     var left = floors_within(floors, half, best.0)
     while left != 0 {
+      invariant best.0 < ruled_out and shortest <= best.1 <= longest
+      invariant every k in 0..64 {
+        if has_bit(left, k) { half + k <= steps }
+      }
+
       decreases left
 
       index = half + masks.first_set_bit(left)
@@ -61,11 +84,15 @@ pub simd fn best_loop_size(past: [i16], longest: LoopSize, step: CoarseStep) -> 
 
   rough = best.1
   for size in max(rough - step + 1, shortest)..min(rough + step, longest + 1) {
+    invariant shortest <= best.1 <= longest
+
     if size != rough { best = better(best, mismatch(past, shortest, size), size) }
   }
 
   best.1
 }
+
+proof fn top_bit_is_set(mask: u64) { claim mask == 0 or has_bit(mask, mask.bit_width() - 1) }
 
 inline fn better(best: (i32, Int), mismatch: i32, size: Int) -> (i32, Int) {
   if (mismatch, size) < best { (mismatch, size) } else { best }
@@ -74,12 +101,21 @@ inline fn better(best: (i32, Int), mismatch: i32, size: Int) -> (i32, Int) {
 inline fn floors_within(floors: [i32; 128], from: Int, limit: i32) -> u64 {
   require 0 <= from <= 64
 
+  claim every k in 0..64 { has_bit(result, k) == (floors[from + k] <= limit) }
+
   masks.bitmask_x64(k => floors[from + k] <= limit)
 }
 
 // Item `n` is at most the distance between the last `window` samples, and as many that begin `n`
 // steps from the start. After `steps`, the items are `ruled_out`.
 inline fn mismatch_floors(past: [i16], window: Size, step: CoarseStep, steps: Size) -> [i32; 128] {
+  require window <= most_groups * step, steps <= most_groups, window + steps * step <= past.size
+
+  claim never panics
+  claim every n in 0..128 {
+    if n <= steps { result[n] < ruled_out } else { result[n] == ruled_out }
+  }
+
   blocks = window / (block_groups * step)
   var recent = [GroupSum(0); most_groups], earlier = [GroupSum(0); block_room + block_groups]
   sum_groups(past.last_items(window), step, edit recent[..blocks * block_groups])
@@ -151,6 +187,9 @@ inline fn mismatch(past: [i16], window: Size, size: Size) -> i32 {
 // The sum of the samples' differences.
 inline fn distance(a: [i16], b: [i16]) -> i32 {
   require a.size == b.size, a.size <= 3_072
+
+  claim never panics
+  claim result < ruled_out
 
   // A difference is moved down to fit an i16, since a vector can add those in pairs.
   var totals = [i32(0); 16], at: Size = 0
