@@ -27,6 +27,10 @@ pub type Pool {
     every j in 0..i { @cells[i] != @cells[j] }
   }
 
+// How many cells can be lent at once, and how many are.
+pub spec fn Pool.capacity(self) -> Int { @cells.size - @history_frames }
+pub spec fn Pool.lent_count(self) -> Int { @cells.size - @top }
+
 // Whether a cell is the caller's, so that the pool won't write to it.
 pub spec fn Pool.has_lent(self, cell: Cell) -> Bool {
   cell < @cells.size and every i in 0..@top { @cells[i] != cell }
@@ -44,6 +48,9 @@ pub spec fn Pool.has_kept(self, cell: Cell, earlier: Pool) -> Bool {
 // Makes a pool whose history is silent.
 pub fn Pool.new(frame_size: Size, history_frames: Size, spare_frames: Size) -> Pool {
   require 1 <= frame_size <= 65_535, history_frames >= 1, history_frames + spare_frames <= 65_535
+
+  claim never panics
+  claim result.capacity() == spare_frames and result.lent_count() == 0
 
   count = history_frames + spare_frames
   Pool {
@@ -75,7 +82,9 @@ inline fn Pool.write(edit self, cell: Cell, frame: [i16]) {
 // Copies a frame into a spare cell, which is the caller's until it's released or retired.
 pub inline fn Pool.add(edit self, frame: [i16]) -> Cell {
   require @top > @history_frames
+  proved require @lent_count() < @capacity()
 
+  claim @lent_count() == (old self).lent_count() + 1
   claim not (old self).has_lent(result) and @has_lent(result) and @frame(result) == frame
   claim every other: Cell { @has_kept(other, old self) }
 
@@ -86,8 +95,9 @@ pub inline fn Pool.add(edit self, frame: [i16]) -> Cell {
 }
 
 pub inline fn Pool.release(edit self, cell: Cell) {
-  proved require @has_lent(cell)
+  proved require @has_lent(cell) and @lent_count() > 0
 
+  claim @lent_count() == (old self).lent_count() - 1
   claim every other: Cell { other == cell or @has_kept(other, old self) }
 
   @cells[@top] = cell
@@ -96,8 +106,9 @@ pub inline fn Pool.release(edit self, cell: Cell) {
 
 // Makes a cell's frame the newest in the history.
 pub inline fn Pool.retire(edit self, cell: Cell) {
-  proved require @has_lent(cell)
+  proved require @has_lent(cell) and @lent_count() > 0
 
+  claim @lent_count() == (old self).lent_count() - 1
   claim every other: Cell { other == cell or @has_kept(other, old self) }
 
   @release(replace(edit @cells[@oldest], cell))

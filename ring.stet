@@ -36,7 +36,12 @@ pub type Ring {
   pub readonly newest: Int = no_position,  // The furthest frame that has been stored.
 } where slots.size == slot_count and turned_away.size == slot_count
   claim every slot in @slots { slot.position <= @newest }
-  claim @newest < @next + @slot_count
+  claim no_position <= @newest < @next + @slot_count
+  claim every i, slot in @slots { slot.position < @next or @index(slot.position) == i }
+
+  // No cell is lost, so there's a spare one for each slot that's free.
+  claim @pool.capacity() == @slot_count
+  claim @pool.lent_count() == @slots.count(slot => slot.position >= @next)
 
   // Each frame that's waiting has a cell to itself.
   claim every slot in @slots {
@@ -59,6 +64,7 @@ pub fn nearest_position(sequence: u16, near: Position) -> Int {
 pub fn Ring.new(slot_count: SlotCount, frame_size: Size, history_frames: Size) -> Ring {
   require 1 <= frame_size <= 65_535, 1 <= history_frames < lap / 2
 
+  claim never panics
   claim every position: Position { result.frame(position) is none }
 
   Ring {
