@@ -3,7 +3,7 @@
 // Repeating the last frame would be simpler, but it buzzes at the frame rate whatever was being
 // sung. A loop that's a whole number of the note's periods stays in tune.
 import ./pool { Pool }
-import ./search { CoarseStep, LoopSize, best_loop_size }
+import ./search { CoarseStep, LoopSize, best_loop_size, most_groups }
 import ./settings { Settings }
 
 // One period of 62.5 Hz, which is just below a bass's low C. Every higher note has a whole number
@@ -45,7 +45,16 @@ pub type Concealer {
   coarse_step: CoarseStep,
   pub readonly join_size: JoinSize,
 }
-  claim @loop_start < @past.size and @loop_at < @past.size
+  claim @loop_start <= @loop_at < @past.size
+  claim @gain == 0 or @past.size - @loop_start <= @longest_loop_size
+
+  // The history is long enough to search, and a loop outlasts a join but not a fade.
+  claim @past.size >= @longest_loop_size + @longest_loop_size / 2
+  claim @longest_loop_size <= 2 * most_groups * @coarse_step
+  claim @join_size <= @longest_loop_size / 2 and @fade_step * @longest_loop_size <= full_gain
+
+// Whether a pool's history is the size that this expects.
+pub spec fn Concealer.fits(self, pool: Pool) -> Bool { @past.size == pool.history_size() }
 
 // The search compares the last half a loop with what came up to a whole loop before it.
 pub fn history_frames(settings: Settings) -> Int {
@@ -54,6 +63,8 @@ pub fn history_frames(settings: Settings) -> Int {
 }
 
 pub fn Concealer.new(settings: Settings) -> Concealer {
+  claim never panics
+
   Concealer {
     past: List.filled(history_frames(settings) * settings.frame_size, i16(0)),
     fade_step: full_gain.ceil_div(settings.samples_in(fade_time)),
@@ -68,6 +79,7 @@ pub fn Concealer.has_faded_out(self) -> Bool { @is_in_gap and @gain == 0 }
 
 // Ends a gap, by crossing over from the continuation into a frame that was received.
 pub simd fn Concealer.rejoin(edit self, edit frame: [i16]) {
+  claim never panics
   claim every i in @join_size..frame.size { frame[i] == (old frame)[i] }
 
   size = min(@join_size, frame.size)
@@ -84,12 +96,20 @@ pub simd fn Concealer.rejoin(edit self, edit frame: [i16]) {
 
 // Plays a frame of the continuation.
 pub simd fn Concealer.cover(edit self, pool: Pool, edit out: [i16]) {
+  proved require @fits(pool)
+
+  claim never panics
+
   @break_off(pool)
   @continue_note(edit out)
 }
 
 // Begins a gap, unless it's in one. Whatever plays next doesn't follow on from what played last.
 pub simd fn Concealer.break_off(edit self, pool: Pool) {
+  proved require @fits(pool)
+
+  claim never panics
+
   if @is_in_gap { return }
 
   pool.recall(edit @past)

@@ -66,7 +66,7 @@ pub type Buffer {
 }
   claim @rests.level == @settings.rest_level and @ring.slot_count == @settings.slot_count
   claim @concealer.join_size == @settings.sample_rate.ceil_div(1_000)
-  claim @ring.pool.frame_size == @settings.frame_size
+  claim @ring.pool.frame_size == @settings.frame_size and @concealer.fits(@ring.pool)
   claim @has_started or @ring.is_empty()
 
 // The position of the frame whose turn is next. Every earlier frame has had its turn.

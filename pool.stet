@@ -31,6 +31,9 @@ pub type Pool {
 pub spec fn Pool.capacity(self) -> Int { @cells.size - @history_frames }
 pub spec fn Pool.lent_count(self) -> Int { @cells.size - @top }
 
+// How many samples the history holds.
+pub spec fn Pool.history_size(self) -> Int { Int(@history_frames) * Int(@frame_size) }
+
 // Whether a cell is the caller's, so that the pool won't write to it.
 pub spec fn Pool.has_lent(self, cell: Cell) -> Bool {
   cell < @cells.size and every i in 0..@top { @cells[i] != cell }
@@ -130,6 +133,8 @@ inline fn Pool.age(edit self) {
 // Copies out the history, from its oldest sample to its newest.
 pub inline fn Pool.recall(self, edit past: [i16]) {
   require past.size == Int(@history_frames) * Int(@frame_size)
+
+  claim never panics
 
   var index = @oldest
   for age in 0..Int(@history_frames) {

@@ -10,7 +10,7 @@ pub type LoopSize = Int where 128 <= it <= 6_144
 pub type CoarseStep = Int where 1 <= it <= 32
 
 // A group is as many samples as the coarse step, and half a loop has at most this many.
-const most_groups = 96
+pub const most_groups = 96
 
 // A block is about 2/3 ms, which is short enough to follow a soprano's wave.
 const block_groups = 8
