@@ -22,6 +22,9 @@ const recent_blocks = 8
 // An extra frame of delay, for the clocks' drift during a phrase and for a slightly worse peak.
 const margin = 1
 
+// Far wider than any stream needs, and narrow enough that the difference of two fits an Int.
+pub type Transit = Int where -(1 << 61) <= it <= 1 << 61
+
 // The open block's fastest transit until it has a packet, and the negative of its slowest.
 const no_transit = Int.max_value()
 
@@ -35,13 +38,14 @@ pub type Estimate {
   pub readonly target: Int,
 
   // The transits of the fastest packets, and of the slowest that are worth waiting for.
-  pub readonly fastest: Int,
-  pub readonly slowest: Int,
+  pub readonly fastest: Transit,
+  pub readonly slowest: Transit,
 
   ticks_per_block: u16,
   longest_delay: u16,
   blocks: Box<Blocks>,
 }
+  claim @blocks.value.has_counted() and @blocks.value.is_at_peak()
 
 // The blocks that have closed, in rings whose newest item is at `latest`.
 type Blocks {
@@ -49,13 +53,21 @@ type Blocks {
 
   // The worst of `slowest` that isn't ignored, and how many are worse and how many are the same.
   // Those counts say when it has to be looked for again, which is seldom.
-  peak: Int,
+  peak: Transit,
   worse: Int = 0,
   same: Int = block_count,
 
-  fastest: [Int; recent_blocks],
-  slowest: [Int; block_count],
+  fastest: [Transit; recent_blocks],
+  slowest: [Transit; block_count],
 } where 0 <= latest < block_count
+
+spec fn Blocks.has_counted(self) -> Bool {
+  @worse == @slowest.count(transit => transit > @peak)
+    and @worse + @same == @slowest.count(transit => transit >= @peak)
+}
+
+// Whether `peak` is what sorting the blocks would give, if the counts are right.
+spec fn Blocks.is_at_peak(self) -> Bool { @worse <= ignored_blocks < @worse + @same }
 
 pub fn Estimate.new(settings: Settings, transit: Int) -> Estimate {
   var estimate = Estimate {
@@ -82,7 +94,7 @@ pub fn Estimate.restart(edit self, settings: Settings, now: Int, transit: Int) {
 }
 
 // Takes up a new estimate, and opens an empty block.
-fn Estimate.settle(edit self, fastest: Int, slowest: Int) {
+fn Estimate.settle(edit self, fastest: Transit, slowest: Transit) {
   (@fastest, @slowest) = (fastest, slowest)
   @target = min(slowest + margin, fastest + @longest_delay)
   (@open_fastest, @open_slowest) = (no_transit, -no_transit)
@@ -108,11 +120,18 @@ pub fn Estimate.reach(edit self, now: Int) {
   @settle(fastest, max(blocks.peak, fastest))
 }
 
-fn Blocks.filled(fastest: Int, slowest: Int) -> Blocks {
+fn Blocks.filled(fastest: Transit, slowest: Transit) -> Blocks {
+  claim result.has_counted() and result.is_at_peak()
+
   Blocks { peak: slowest, fastest: [fastest; recent_blocks], slowest: [slowest; block_count] }
 }
 
-fn Blocks.add(edit self, fastest: Int, slowest: Int) {
+fn Blocks.add(edit self, fastest: Transit, slowest: Transit) {
+  proved require @has_counted() and @is_at_peak()
+
+  claim never panics
+  claim @has_counted() and @is_at_peak()
+
   @latest = (@latest + 1) % block_count
   @fastest[@latest % recent_blocks] = fastest
   forgotten = replace(edit @slowest[@latest], slowest)
@@ -123,15 +142,29 @@ fn Blocks.add(edit self, fastest: Int, slowest: Int) {
 
 // One block has changed, so the peak moves to the next transit above it or the next below.
 simd fn Blocks.find_peak(edit self) {
+  proved require @has_counted()
+  proved require @worse == ignored_blocks + 1 or @worse + @same == ignored_blocks
+
+  claim never panics
+  claim @has_counted() and @is_at_peak()
+
   var above = no_transit, below = -no_transit
-  for transit in @slowest {
+  for at, transit in @slowest {
+    invariant above > @peak and every i in 0..at { @slowest[i] <= @peak or @slowest[i] >= above }
+    invariant below < @peak and every i in 0..at { @slowest[i] >= @peak or @slowest[i] <= below }
+    invariant above == no_transit or @slowest.has(above)
+    invariant below == -no_transit or @slowest.has(below)
+
     above = min(above, if transit > @peak { transit } else { no_transit })
     below = max(below, if transit < @peak { transit } else { -no_transit })
   }
 
   peak = if @worse > ignored_blocks { above } else { below }
   var worse = 0, same = 0
-  for transit in @slowest {
+  for at, transit in @slowest {
+    invariant worse == @slowest[..at].count(each => each > peak)
+    invariant worse + same == @slowest[..at].count(each => each >= peak)
+
     worse += Int(transit > peak)
     same += Int(transit == peak)
   }
