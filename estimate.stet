@@ -25,6 +25,8 @@ const margin = 1
 // Far wider than any stream needs, and narrow enough that the difference of two fits an Int.
 pub type Transit = Int where -(1 << 61) <= it <= 1 << 61
 
+type Tick = Int where 0 <= it <= 1 << 62
+
 // The open block's fastest transit until it has a packet, and the negative of its slowest.
 const no_transit = Int.max_value()
 
@@ -32,7 +34,7 @@ pub type Estimate {
   // The block that's open, and the tick that ends it.
   open_fastest: Int = no_transit,
   open_slowest: Int = -no_transit,
-  pub readonly closes_at: Int,
+  pub readonly closes_at: Tick,
 
   // The longest transit that should still be in time.
   pub readonly target: Int,
@@ -46,6 +48,10 @@ pub type Estimate {
   blocks: Box<Blocks>,
 }
   claim @blocks.value.has_counted() and @blocks.value.is_at_peak()
+  claim (@open_fastest == no_transit and @open_slowest == -no_transit)
+    or (is_transit(@open_fastest) and is_transit(@open_slowest))
+
+spec fn is_transit(transit: Int) -> Bool { Transit.of(transit) is not none }
 
 // The blocks that have closed, in rings whose newest item is at `latest`.
 type Blocks {
@@ -101,12 +107,18 @@ fn Estimate.settle(edit self, fastest: Transit, slowest: Transit) {
 }
 
 pub inline fn Estimate.observe(edit self, transit: Int) {
+  proved require is_transit(transit)
+
   @open_fastest = min(@open_fastest, transit)
   @open_slowest = max(@open_slowest, transit)
 }
 
 // Closes the open block if it's time to. Only the tick that does so has to be reported.
 pub fn Estimate.reach(edit self, now: Int) {
+  proved require now <= 3 << 60
+
+  claim never panics
+
   if now < @closes_at { return }
   @closes_at += @ticks_per_block
 

@@ -41,6 +41,10 @@ WrongSize is Shown {
 // stray can't lead it away from the voice.
 const overflows_before_jump = 3
 
+// Positions and the allowance are counted up to this, so that sums of them fit an Int. No stream
+// gets near it, whatever packets it has.
+const count_limit = 1 << 60
+
 pub type Buffer {
   pub readonly settings: Settings,
   concealer: Concealer,
@@ -57,7 +61,7 @@ pub type Buffer {
   // What `delay` returns, which can't change until then either.
   lag: Duration = 0s,
 
-  // The packets in a row that have been too early.
+  // The packets in a row that have been too early, up to as many as a jump needs.
   overflows: Int = 0,
 
   has_started: Bool = false,
@@ -67,7 +71,9 @@ pub type Buffer {
   claim @rests.level == @settings.rest_level and @ring.slot_count == @settings.slot_count
   claim @concealer.join_size == @settings.sample_rate.ceil_div(1_000)
   claim @ring.pool.frame_size == @settings.frame_size and @concealer.fits(@ring.pool)
-  claim @has_started or @ring.is_empty()
+  claim if @has_started { @ring.next >= lap / 2 } else { @ring.is_empty() and @ring.next == 0 }
+  claim @ring.next + @allowance >= 0 and @rests.quiet_frames <= @ring.next
+  claim 0 <= @overflows <= overflows_before_jump
 
 // The position of the frame whose turn is next. Every earlier frame has had its turn.
 pub spec fn Buffer.due(self) -> Int { @ring.next }
@@ -75,8 +81,14 @@ pub spec fn Buffer.due(self) -> Int { @ring.next }
 // The samples of a frame that has been stored, and is waiting for its turn.
 pub spec fn Buffer.held(self, position: Position) -> [i16]? { @ring.frame(position) }
 
+// Whether the buffer's counts have run out, which takes more than ten trillion draws.
+pub inline fn Buffer.is_worn_out(self) -> Bool {
+  @ring.next > count_limit or @allowance > count_limit
+}
+
 // Makes a buffer for one stream of packets. No other call allocates.
 pub fn Buffer.new(settings: Settings = Settings {}) -> Buffer {
+  claim never panics
   claim every position: Position { result.held(position) is none }
 
   Buffer {
@@ -91,6 +103,9 @@ pub fn Buffer.new(settings: Settings = Settings {}) -> Buffer {
 // Takes a packet that has just arrived, and says what became of it.
 pub simd fn Buffer.put(edit self, sequence: u16, samples: [i16]) -> ignorable Arrival
     fails WrongSize {
+  require not @is_worn_out()
+
+  claim never panics
   claim never allocates
   claim never frees
   claim terminates
@@ -142,12 +157,14 @@ pub simd fn Buffer.put(edit self, sequence: u16, samples: [i16]) -> ignorable Ar
 // Takes a packet that may be late or too early. With two callers it isn't inlined, which keeps
 // `put` short.
 fn Buffer.put_with_care(edit self, sequence: u16, samples: [i16]) -> Arrival {
-  proved require @has_started
+  proved require @has_started and samples.size == @settings.frame_size and not @is_worn_out()
+
+  claim never panics
 
   position = nearest_position(sequence, @ring.next)
   if @should_jump_to(position) { @start_at(position) }
   arrival = @ring.store(position, samples)
-  @overflows = if arrival == :too_early { @overflows + 1 } else { 0 }
+  @overflows = if arrival == :too_early { min(@overflows + 1, overflows_before_jump) } else { 0 }
   if @is_worth_timing(arrival, position) { @estimate.observe(@now() - position) }
   arrival
 }
@@ -172,17 +189,24 @@ fn Buffer.is_worth_timing(self, arrival: Arrival, position: Int) -> Bool {
 }
 
 fn Buffer.start_at(edit self, position: Position) {
+  proved require @ring.is_empty() and position <= count_limit + lap
+  proved require position - @settings.starting_delay() >= max(@ring.next, lap / 2)
+
+  claim never panics
+  claim @has_started and @due() == position - @settings.starting_delay() and @now() == position
+
+  @has_started = true
   @ring.jump_to(position - @settings.starting_delay())
   @allowance = @settings.starting_delay()
   @estimate.restart(@settings, @now(), 0)
-  @has_started = true
   @plan()
 }
 
 // Fills `out` with the next frame to play, and says what it is. Call it once on every tick.
 pub simd fn Buffer.draw(edit self, edit out: [i16]) -> ignorable Drawn {
-  require out.size == @settings.frame_size
+  require out.size == @settings.frame_size, not @is_worn_out()
 
+  claim never panics
   claim never allocates
   claim never frees
   claim terminates
@@ -235,6 +259,10 @@ pub simd fn Buffer.draw(edit self, edit out: [i16]) -> ignorable Drawn {
 
 // Draws a frame when there may be something to decide.
 simd fn Buffer.draw_with_care(edit self, edit out: [i16]) -> Drawn {
+  proved require out.size == @settings.frame_size and not @is_worn_out()
+
+  claim never panics
+
   if not @has_started {
     out.fill(0)
     return :waiting
@@ -282,12 +310,17 @@ fn Buffer.should_trim(self) -> Bool { @allowance > @estimate.target and @rests.c
 // Frames that found no room are already lost. Concealing them would leave the ring just as full, so
 // that more would be lost, and passing over them makes room.
 fn Buffer.close_up_overflow(edit self) {
+  proved require @has_started
+
+  claim @now() == (old self).now() and @ring.next <= max(old @ring.next, @ring.newest)
+
   while @is_crowded() and @ring.has_turned_away(@ring.next) {
     // Only frames that were turned away are passed over.
     invariant every position: Position {
       if old @ring.next <= position < @ring.next { (old @ring).has_turned_away(position) }
     }
 
+    invariant @now() == (old self).now()
     decreases @ring.newest - @ring.next
 
     @concealer.break_off(@ring.pool)
@@ -297,11 +330,15 @@ fn Buffer.close_up_overflow(edit self) {
 
 // Passes over the frame that's due, which takes a frame off the delay.
 fn Buffer.skip(edit self) {
+  proved require @has_started
+
   @ring.skip()
   @allowance -= 1
 }
 
 inline fn Buffer.play_next(edit self, edit out: [i16]) -> Drawn {
+  proved require @has_started
+
   position = @ring.next
   samples = @ring.frame(position) else {
     @cover(edit out)
@@ -331,4 +368,8 @@ fn Buffer.cover(edit self, edit out: [i16]) {
 pub fn Buffer.delay(self) -> Duration { @lag }
 
 // How much later than the fastest packets the slowest have been arriving, leaving out rare stalls.
-pub fn Buffer.jitter(self) -> Duration { @settings.time_of(@estimate.slowest - @estimate.fastest) }
+pub fn Buffer.jitter(self) -> Duration {
+  claim never panics
+
+  @settings.time_of(@estimate.slowest - @estimate.fastest)
+}

@@ -267,3 +267,12 @@ test "the extremes of the settings carry a voice" {
   turns = 600 - settings.starting_delay()
   expect received == turns - (turns + 4) / 10
 }
+
+test "a voice plays right up to the limit of the counts" {
+  var buffer = Buffer.new(small)
+  first = count_limit - 20
+  buffer.start_at(first)
+  for number in first..count_limit { expect buffer.put(u16.wrap(number), sung(0)) != :late }
+  expect buffer.hear(23) == List.filled_by(14, i => lap - 20 + i)
+  expect buffer.is_worn_out()
+}

@@ -15,12 +15,13 @@ const lead_in = 20ms
 
 pub type Rests {
   pub readonly level: RestLevel,
-  shortest_rest_frames: Int,
-  lead_in_frames: Int,
+  shortest_rest_frames: Size,
+  lead_in_frames: Size,
 
   // The quiet frames that have been played since the last one with singing.
-  quiet_frames: Int = 0,
+  pub readonly quiet_frames: Int = 0,
 } where lead_in_frames >= 1
+  claim @quiet_frames >= 0
 
 pub fn Rests.new(settings: Settings) -> Rests {
   Rests {

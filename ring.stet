@@ -95,6 +95,8 @@ pub fn Ring.has_turned_away(self, position: Position) -> Bool {
 
 // Copies a frame into its slot, or else says why not.
 pub fn Ring.store(edit self, position: Position, samples: [i16]) -> Arrival {
+  proved require samples.size == @pool.frame_size
+
   spec has_room = 0 <= position - (old @next) < (old @slot_count)
 
   claim (result == :stored) == (has_room and (old self).frame(position) is none)
@@ -122,9 +124,11 @@ pub fn Ring.store(edit self, position: Position, samples: [i16]) -> Arrival {
 // Does the same for a frame that's known to be in time and within the ring.
 pub inline fn Ring.store_ahead(edit self, ahead: Size, samples: [i16]) -> Arrival {
   require ahead < @slot_count
+  proved require samples.size == @pool.frame_size and @next + ahead <= Int.max_value()
 
   spec place = (old @next) + ahead
 
+  claim never panics
   claim result == if (old self).frame(place) is none { Arrival.stored } else { :duplicate }
   claim if result == :stored { @frame(place) is some(frame) and frame == samples }
   claim every other: Position {

@@ -31,13 +31,16 @@ pub fn Settings.samples_in(self, span: Duration) -> Int {
 // The whole number of frames that lasts at least this long.
 pub fn Settings.frames_in(self, span: Duration) -> Int { @samples_in(span).ceil_div(@frame_size) }
 
-pub fn Settings.time_of(self, frames: Int) -> Duration {
-  1s * (frames * @frame_size) / @sample_rate
-}
+pub fn Settings.time_of(self, frames: Int) -> Duration { 1s * frames * @frame_size / @sample_rate }
 
 // The most frames that the buffer chooses to hold a packet for. The other half of the ring is room
 // for packets that come sooner than expected.
 internal fn Settings.longest_delay(self) -> Int { @slot_count / 2 }
 
 // How many frames the first packet waits, before anything is known about the link.
-internal fn Settings.starting_delay(self) -> Int { min(@frames_in(20ms), @longest_delay()) }
+internal fn Settings.starting_delay(self) -> Int {
+  claim never panics
+  claim 1 <= result <= @slot_count / 2
+
+  min(@frames_in(20ms), @longest_delay())
+}
