@@ -74,12 +74,31 @@ pub type Buffer {
   claim if @has_started { @ring.next >= lap / 2 } else { @ring.is_empty() and @ring.next == 0 }
   claim @ring.next + @allowance >= 0 and @rests.quiet_frames <= @ring.next
   claim 0 <= @overflows <= overflows_before_jump
+  claim @has_started or @concealer.is_in_gap
+
+  // The short path through `draw` never has a gap to end.
+  claim @ring.next >= @calm_until or not @concealer.is_in_gap
 
 // The position of the frame whose turn is next. Every earlier frame has had its turn.
 pub spec fn Buffer.due(self) -> Int { @ring.next }
 
 // The samples of a frame that has been stored, and is waiting for its turn.
 pub spec fn Buffer.held(self, position: Position) -> [i16]? { @ring.frame(position) }
+
+// Whether the last frame that was drawn wasn't a received one, or none has been drawn.
+pub spec fn Buffer.is_in_gap(self) -> Bool { @concealer.is_in_gap }
+
+// Whether the next draw follows a gap, or has to begin one because the frame that's due is missing.
+pub spec fn Buffer.meets_gap(self) -> Bool { @is_in_gap() or @held(@ring.next) is none }
+
+// Whether the next draw may give `out` for a frame.
+pub spec fn Buffer.plays_as_sung(self, frame: [i16], out: [i16]) -> Bool {
+  blended = if @meets_gap() { @settings.sample_rate.ceil_div(1_000) } else { 0 }
+  frame.size == out.size and every i in blended..out.size { out[i] == frame[i] }
+}
+
+// Whether a draw has left the short path, and hasn't yet planned when to take it again.
+spec fn Buffer.is_deciding(self) -> Bool { @has_started and @calm_until == 0 }
 
 // Whether the buffer's counts have run out, which takes more than ten trillion draws.
 pub inline fn Buffer.is_worn_out(self) -> Bool {
@@ -90,6 +109,7 @@ pub inline fn Buffer.is_worn_out(self) -> Bool {
 pub fn Buffer.new(settings: Settings = Settings {}) -> Buffer {
   claim never panics
   claim every position: Position { result.held(position) is none }
+  claim result.is_in_gap()
 
   Buffer {
     settings,
@@ -112,6 +132,7 @@ pub simd fn Buffer.put(edit self, sequence: u16, samples: [i16]) -> ignorable Ar
   claim fails == (samples.size != @settings.frame_size)
   claim if fails { identical(self, old self) } else { @has_started }
   claim @due() >= (old self).due() and @settings == old @settings
+  claim @is_in_gap() == (old self).is_in_gap()
 
   // No packet overwrites or drops a frame that's waiting. All that it can do is add itself.
   claim every position: Position {
@@ -223,10 +244,10 @@ pub simd fn Buffer.draw(edit self, edit out: [i16]) -> ignorable Drawn {
     :stretched | :waiting => @due() == (old self).due()
   }
 
-  // After its first millisecond, which may be blended with a gap, a frame plays just as it came.
+  // A frame plays just as it came, except that its first millisecond is blended with a gap.
+  claim @is_in_gap() == (result is not :received(_))
   claim if result is :received(position) and (old self).held(position) is some(frame) {
-    frame.size == out.size
-      and every i in @settings.sample_rate.ceil_div(1_000)..out.size { out[i] == frame[i] }
+    (old self).plays_as_sung(frame, out)
   }
 
   // A frame that was waiting is still waiting, or is the one that played, or had no singing in it.
@@ -262,12 +283,17 @@ simd fn Buffer.draw_with_care(edit self, edit out: [i16]) -> Drawn {
   proved require out.size == @settings.frame_size and not @is_worn_out()
 
   claim never panics
+  claim @is_in_gap() == (result is not :received(_))
+  claim if result is :received(position) and (old self).held(position) is some(frame) {
+    (old self).plays_as_sung(frame, out)
+  }
 
   if not @has_started {
     out.fill(0)
     return :waiting
   }
 
+  @calm_until = 0
   drawn: Drawn = if @should_stretch() {
     @cover(edit out)
     @allowance += 1
@@ -310,9 +336,11 @@ fn Buffer.should_trim(self) -> Bool { @allowance > @estimate.target and @rests.c
 // Frames that found no room are already lost. Concealing them would leave the ring just as full, so
 // that more would be lost, and passing over them makes room.
 fn Buffer.close_up_overflow(edit self) {
-  proved require @has_started
+  proved require @is_deciding()
 
   claim @now() == (old self).now() and @ring.next <= max(old @ring.next, @ring.newest)
+  claim @ring.has_kept_frames(old @ring)
+  claim if not (old self).meets_gap() { not @is_in_gap() }
 
   while @is_crowded() and @ring.has_turned_away(@ring.next) {
     // Only frames that were turned away are passed over.
@@ -321,6 +349,7 @@ fn Buffer.close_up_overflow(edit self) {
     }
 
     invariant @now() == (old self).now()
+    invariant if not (old self).meets_gap() { not @meets_gap() }
     decreases @ring.newest - @ring.next
 
     @concealer.break_off(@ring.pool)
@@ -330,14 +359,14 @@ fn Buffer.close_up_overflow(edit self) {
 
 // Passes over the frame that's due, which takes a frame off the delay.
 fn Buffer.skip(edit self) {
-  proved require @has_started
+  proved require @is_deciding()
 
   @ring.skip()
   @allowance -= 1
 }
 
 inline fn Buffer.play_next(edit self, edit out: [i16]) -> Drawn {
-  proved require @has_started
+  proved require @is_deciding()
 
   position = @ring.next
   samples = @ring.frame(position) else {
@@ -359,6 +388,8 @@ inline fn Buffer.play_next(edit self, edit out: [i16]) -> Drawn {
 }
 
 fn Buffer.cover(edit self, edit out: [i16]) {
+  proved require @is_deciding()
+
   @concealer.cover(@ring.pool, edit out)
   @ring.remember(out)
 }

@@ -178,7 +178,7 @@ pub inline fn Ring.remember(edit self, played: [i16]) {
 }
 
 // Whether the frames whose turn is still to come are as they were in an earlier ring.
-spec fn Ring.has_kept_frames(self, earlier: Ring) -> Bool {
+pub spec fn Ring.has_kept_frames(self, earlier: Ring) -> Bool {
   every position: Position {
     if position >= @next { @frame(position) == earlier.frame(position) }
   }

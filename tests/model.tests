@@ -46,9 +46,10 @@ fn Model.draw(edit self, edit buffer: Buffer) {
   expect drawn != :waiting
   match drawn {
     :received(number) => {
+      blended = if @gap_frames > 0 or not @held.has(@due) { 8 } else { 0 }
       @pass_over_to(number)
       level = @held.swap_remove(number) else panic("frame {number} played, and wasn't held")
-      expect out[8..].all(sample => sample == level)
+      expect out[blended..].all(sample => sample == level)
       @quiet_frames = if level.abs() <= 100 { @quiet_frames + 1 } else { 0 }
       @gap_frames = 0
     }
