@@ -56,6 +56,14 @@ pub type Concealer {
 // Whether a pool's history is the size that this expects.
 pub spec fn Concealer.fits(self, pool: Pool) -> Bool { @past.size == pool.history_size() }
 
+// How many samples a fade takes.
+pub spec fn Concealer.fade_size(self) -> Int { full_gain.ceil_div(@fade_step) }
+
+// How many samples of the continuation could be played before it's silent.
+pub spec fn Concealer.fade_left(self) -> Int {
+  if @is_in_gap { @gain.ceil_div(@fade_step) } else { @fade_size() }
+}
+
 // The search compares the last half a loop with what came up to a whole loop before it.
 pub fn history_frames(settings: Settings) -> Int {
   longest_loop_size = settings.samples_in(longest_loop)
@@ -64,6 +72,7 @@ pub fn history_frames(settings: Settings) -> Int {
 
 pub fn Concealer.new(settings: Settings) -> Concealer {
   claim never panics
+  claim result.fade_size() == settings.sample_rate.ceil_div(25)
 
   Concealer {
     past: List.filled(history_frames(settings) * settings.frame_size, i16(0)),
@@ -75,7 +84,11 @@ pub fn Concealer.new(settings: Settings) -> Concealer {
 }
 
 // Whether there's a gap, and it has faded to silence.
-pub fn Concealer.has_faded_out(self) -> Bool { @is_in_gap and @gain == 0 }
+pub fn Concealer.has_faded_out(self) -> Bool {
+  claim result == (@fade_left() == 0)
+
+  @is_in_gap and @gain == 0
+}
 
 // Ends a gap, by crossing over from the continuation into a frame that was received.
 pub simd fn Concealer.rejoin(edit self, edit frame: [i16]) {
@@ -99,6 +112,8 @@ pub simd fn Concealer.cover(edit self, pool: Pool, edit out: [i16]) {
   proved require @fits(pool)
 
   claim never panics
+  claim @fade_left() == max((old self).fade_left() - out.size, 0)
+  claim every i in (old self).fade_left()..out.size { out[i] == 0 }
 
   @break_off(pool)
   @continue_note(edit out)
@@ -109,6 +124,7 @@ pub simd fn Concealer.break_off(edit self, pool: Pool) {
   proved require @fits(pool)
 
   claim never panics
+  claim @is_in_gap and @fade_left() == (old self).fade_left()
 
   if @is_in_gap { return }
 
@@ -123,8 +139,14 @@ pub simd fn Concealer.break_off(edit self, pool: Pool) {
 
 // Goes round the loop in runs that end where it does, until the gain has run out.
 inline fn Concealer.continue_note(edit self, edit out: [i16]) {
+  claim @gain == max((old @gain) - @fade_step * out.size, 0)
+  claim every i in (old @gain).ceil_div(@fade_step)..out.size { out[i] == 0 }
+
   var done: Size = 0
   while done < out.size and @gain > 0 {
+    invariant done <= out.size and @gain == max((old @gain) - @fade_step * done, 0)
+    invariant every i in (old @gain).ceil_div(@fade_step)..done { out[i] == 0 }
+
     size = min(out.size - done, @past.size - @loop_at)
     fade(@past[@loop_at..@loop_at + size], edit out[done..done + size], @gain, @fade_step)
     @loop_at = if @loop_at + size == @past.size { @loop_start } else { @loop_at + size }
@@ -138,6 +160,8 @@ inline fn Concealer.continue_note(edit self, edit out: [i16]) {
 inline fn fade(note: [i16], edit out: [i16], gain: Gain, step: FadeStep) {
   require note.size == out.size, note.size <= 6_144, step * note.size <= full_gain
 
+  claim every i in gain.ceil_div(step)..out.size { out[i] == 0 }
+
   for i in 0..note.size {
     out[i] = i16(scaled(i32(note[i]), max(i32(gain) - i32(step) * i32(i), 0)))
   }
@@ -147,6 +171,8 @@ inline fn fade(note: [i16], edit out: [i16], gain: Gain, step: FadeStep) {
 // louder. The gain is taken in two halves, so that the products fit a vector's 32-bit lanes.
 inline fn scaled(amount: i32, gain: i32) -> i32 {
   require -65_535 <= amount <= 65_535, 0 <= gain <= full_gain
+
+  claim result == Int(amount) * gain / full_gain
 
   rounding = if amount < 0 { i32(full_gain - 1) } else { 0 }
   (amount * (gain >> 15) + ((amount * (gain & 0x7fff) + rounding) >> 15)) >> 15

@@ -70,11 +70,12 @@ pub type Buffer {
 }
   claim @rests.level == @settings.rest_level and @ring.slot_count == @settings.slot_count
   claim @concealer.join_size == @settings.sample_rate.ceil_div(1_000)
+  claim @concealer.fade_size() == @settings.sample_rate.ceil_div(25)
   claim @ring.pool.frame_size == @settings.frame_size and @concealer.fits(@ring.pool)
   claim if @has_started { @ring.next >= lap / 2 } else { @ring.is_empty() and @ring.next == 0 }
   claim @ring.next + @allowance >= 0 and @rests.quiet_frames <= @ring.next
   claim 0 <= @overflows <= overflows_before_jump
-  claim @has_started or @concealer.is_in_gap
+  claim @has_started or @concealer.fade_left() == 0
 
   // The short path through `draw` never has a gap to end.
   claim @ring.next >= @calm_until or not @concealer.is_in_gap
@@ -87,6 +88,9 @@ pub spec fn Buffer.held(self, position: Position) -> [i16]? { @ring.frame(positi
 
 // Whether the last frame that was drawn wasn't a received one, or none has been drawn.
 pub spec fn Buffer.is_in_gap(self) -> Bool { @concealer.is_in_gap }
+
+// How many more samples a gap could last before it had faded to silence.
+pub spec fn Buffer.fade_left(self) -> Int { @concealer.fade_left() }
 
 // Whether the next draw follows a gap, or has to begin one because the frame that's due is missing.
 pub spec fn Buffer.meets_gap(self) -> Bool { @is_in_gap() or @held(@ring.next) is none }
@@ -109,7 +113,7 @@ pub inline fn Buffer.is_worn_out(self) -> Bool {
 pub fn Buffer.new(settings: Settings = Settings {}) -> Buffer {
   claim never panics
   claim every position: Position { result.held(position) is none }
-  claim result.is_in_gap()
+  claim result.is_in_gap() and result.fade_left() == 0
 
   Buffer {
     settings,
@@ -132,7 +136,7 @@ pub simd fn Buffer.put(edit self, sequence: u16, samples: [i16]) -> ignorable Ar
   claim fails == (samples.size != @settings.frame_size)
   claim if fails { identical(self, old self) } else { @has_started }
   claim @due() >= (old self).due() and @settings == old @settings
-  claim @is_in_gap() == (old self).is_in_gap()
+  claim @is_in_gap() == (old self).is_in_gap() and @fade_left() == (old self).fade_left()
 
   // No packet overwrites or drops a frame that's waiting. All that it can do is add itself.
   claim every position: Position {
@@ -250,6 +254,14 @@ pub simd fn Buffer.draw(edit self, edit out: [i16]) -> ignorable Drawn {
     (old self).plays_as_sung(frame, out)
   }
 
+  // A gap is silent once it has lasted for 40 ms.
+  claim if result is :received(_) {
+    @fade_left() == @settings.sample_rate.ceil_div(25)
+  } else {
+    @fade_left() == max((old self).fade_left() - out.size, 0)
+      and every i in (old self).fade_left()..out.size { out[i] == 0 }
+  }
+
   // A frame that was waiting is still waiting, or is the one that played, or had no singing in it.
   claim every position: Position {
     if position >= @due() {
@@ -341,6 +353,7 @@ fn Buffer.close_up_overflow(edit self) {
   claim @now() == (old self).now() and @ring.next <= max(old @ring.next, @ring.newest)
   claim @ring.has_kept_frames(old @ring)
   claim if not (old self).meets_gap() { not @is_in_gap() }
+  claim @fade_left() == (old self).fade_left()
 
   while @is_crowded() and @ring.has_turned_away(@ring.next) {
     // Only frames that were turned away are passed over.
@@ -348,7 +361,7 @@ fn Buffer.close_up_overflow(edit self) {
       if old @ring.next <= position < @ring.next { (old @ring).has_turned_away(position) }
     }
 
-    invariant @now() == (old self).now()
+    invariant @now() == (old self).now() and @fade_left() == (old self).fade_left()
     invariant if not (old self).meets_gap() { not @meets_gap() }
     decreases @ring.newest - @ring.next
 
