@@ -5,6 +5,8 @@
 
 pub module
 
+part rules
+
 import ./conceal { Concealer, history_frames }
 import ./estimate { Estimate }
 import ./rests { Rests }
@@ -94,12 +96,6 @@ pub spec fn Buffer.fade_left(self) -> Int { @concealer.fade_left() }
 
 // Whether the next draw follows a gap, or has to begin one because the frame that's due is missing.
 pub spec fn Buffer.meets_gap(self) -> Bool { @is_in_gap() or @held(@ring.next) is none }
-
-// Whether the next draw may give `out` for a frame.
-pub spec fn Buffer.plays_as_sung(self, frame: [i16], out: [i16]) -> Bool {
-  blended = if @meets_gap() { @settings.sample_rate.ceil_div(1_000) } else { 0 }
-  frame.size == out.size and every i in blended..out.size { out[i] == frame[i] }
-}
 
 // Whether a draw has left the short path, and hasn't yet planned when to take it again.
 spec fn Buffer.is_deciding(self) -> Bool { @has_started and @calm_until == 0 }
@@ -237,47 +233,11 @@ pub simd fn Buffer.draw(edit self, edit out: [i16]) -> ignorable Drawn {
   claim terminates
   claim @settings == old @settings and @has_started == old @has_started
   claim (result == :waiting) == not @has_started
-
-  // A frame's turn ends when it's drawn, and only a missing frame is concealed.
-  claim match result {
-    :received(position) => (old self).due() <= position
-      and @due() == position + 1
-      and (old self).held(position) is not none
-    :concealed(position) =>
-      (old self).due() <= position and @due() == position + 1 and (old self).held(position) is none
-    :stretched | :waiting => @due() == (old self).due()
-  }
-
-  // A frame plays just as it came, except that its first millisecond is blended with a gap.
-  claim @is_in_gap() == (result is not :received(_))
-  claim if result is :received(position) and (old self).held(position) is some(frame) {
-    (old self).plays_as_sung(frame, out)
-  }
-
-  // A gap is silent once it has lasted for 40 ms.
-  claim if result is :received(_) {
-    @fade_left() == @settings.sample_rate.ceil_div(25)
-  } else {
-    @fade_left() == max((old self).fade_left() - out.size, 0)
-      and every i in (old self).fade_left()..out.size { out[i] == 0 }
-  }
-
-  // A frame that was waiting is still waiting, or is the one that played, or had no singing in it.
-  claim every position: Position {
-    if position >= @due() {
-      @held(position) == (old self).held(position)
-    } else if (old self).held(position) is some(frame) {
-      result == :received(position)
-        or frame.all(sample => Int(sample).abs() <= @settings.rest_level)
-    }
-  }
-
-  // A frame that hasn't arrived keeps its turn, unless it has been turned away already.
-  claim every position: Position {
-    if (old self).due() <= position < @due() - 1 {
-      (old self).held(position) is not none or (old @ring).has_turned_away(position)
-    }
-  }
+  claim ends_turn(old self, self, result)
+  claim plays_as_sung(old self, result, out)
+  claim cuts_no_singing(old self, self, result)
+  claim waits_for_missing(old self, self)
+  claim fades_out(old self, self, result, out)
 
   // Nearly every draw just plays the next frame.
   position = @ring.next
@@ -295,10 +255,12 @@ simd fn Buffer.draw_with_care(edit self, edit out: [i16]) -> Drawn {
   proved require out.size == @settings.frame_size and not @is_worn_out()
 
   claim never panics
-  claim @is_in_gap() == (result is not :received(_))
-  claim if result is :received(position) and (old self).held(position) is some(frame) {
-    (old self).plays_as_sung(frame, out)
-  }
+  claim (result == :waiting) == not (old @has_started) and @has_started == old @has_started
+  claim ends_turn(old self, self, result)
+  claim plays_as_sung(old self, result, out)
+  claim cuts_no_singing(old self, self, result)
+  claim waits_for_missing(old self, self)
+  claim fades_out(old self, self, result, out)
 
   if not @has_started {
     out.fill(0)
@@ -343,15 +305,25 @@ fn Buffer.should_stretch(self) -> Bool {
     and not @is_crowded()
 }
 
-fn Buffer.should_trim(self) -> Bool { @allowance > @estimate.target and @rests.can_trim(@ring) }
+fn Buffer.should_trim(self) -> Bool {
+  proved require @ring.next <= count_limit + lap
+
+  @allowance > @estimate.target and @rests.can_trim(@ring)
+}
 
 // Frames that found no room are already lost. Concealing them would leave the ring just as full, so
 // that more would be lost, and passing over them makes room.
 fn Buffer.close_up_overflow(edit self) {
-  proved require @is_deciding()
+  proved require @is_deciding() and not @is_worn_out()
 
-  claim @now() == (old self).now() and @ring.next <= max(old @ring.next, @ring.newest)
+  claim never panics
+  claim @now() == (old self).now()
+  claim old @ring.next <= @ring.next <= max(old @ring.next, @ring.newest)
   claim @ring.has_kept_frames(old @ring)
+  claim every position: Position {
+    if old @ring.next <= position < @ring.next { (old @ring).has_turned_away(position) }
+  }
+
   claim if not (old self).meets_gap() { not @is_in_gap() }
   claim @fade_left() == (old self).fade_left()
 
@@ -379,7 +351,15 @@ fn Buffer.skip(edit self) {
 }
 
 inline fn Buffer.play_next(edit self, edit out: [i16]) -> Drawn {
-  proved require @is_deciding()
+  proved require @is_deciding() and out.size == @settings.frame_size
+  proved require @ring.next <= count_limit + lap
+
+  claim never panics
+  claim @due() == (old self).due() + 1 and @ring.has_kept_frames(old @ring)
+  claim result is :received(_) or result is :concealed(_)
+  claim ends_turn(old self, self, result)
+  claim plays_as_sung(old self, result, out)
+  claim fades_out(old self, self, result, out)
 
   position = @ring.next
   samples = @ring.frame(position) else {
@@ -401,7 +381,11 @@ inline fn Buffer.play_next(edit self, edit out: [i16]) -> Drawn {
 }
 
 fn Buffer.cover(edit self, edit out: [i16]) {
-  proved require @is_deciding()
+  proved require @is_deciding() and out.size == @settings.frame_size
+
+  claim never panics
+  claim @ring.has_kept_frames(old @ring)
+  claim fades_out(old self, self, :stretched, out)
 
   @concealer.cover(@ring.pool, edit out)
   @ring.remember(out)

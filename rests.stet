@@ -57,6 +57,9 @@ pub fn Rests.is_resting(self) -> Bool { @quiet_frames >= @shortest_rest_frames }
 // Whether the frame that's due can be cut. It has to have arrived, since a missing one might be
 // singing, and so does the one that would play in its place.
 pub fn Rests.can_trim(self, ring: Ring) -> Bool {
+  proved require ring.next <= 1 << 62
+
+  claim never panics
   claim if result {
     ring.frame(ring.next) is some(samples) and is_quiet(samples, @level)
   }

@@ -1,0 +1,55 @@
+// The rules of a draw, which `draw` claims. Each compares the buffer before it and after it.
+part of jitter
+
+// A frame's turn ends when it's drawn, and only a missing frame is concealed.
+spec fn ends_turn(before: Buffer, after: Buffer, drawn: Drawn) -> Bool {
+  match drawn {
+    :received(position) =>
+      before.due() <= position and after.due() == position + 1 and before.held(position) is not none
+    :concealed(position) =>
+      before.due() <= position and after.due() == position + 1 and before.held(position) is none
+    :stretched | :waiting => after.due() == before.due()
+  }
+}
+
+// A frame plays just as it came, except that its first millisecond is blended with a gap.
+spec fn plays_as_sung(before: Buffer, drawn: Drawn, out: [i16]) -> Bool {
+  if drawn is :received(position) and before.held(position) is some(frame) {
+    blended = if before.meets_gap() { before.settings.sample_rate.ceil_div(1_000) } else { 0 }
+    frame.size == out.size and every i in blended..out.size { out[i] == frame[i] }
+  } else {
+    true
+  }
+}
+
+// A frame that was waiting is still waiting, or is the one that played, or had no singing in it.
+spec fn cuts_no_singing(before: Buffer, after: Buffer, drawn: Drawn) -> Bool {
+  every position: Position {
+    if position >= after.due() {
+      after.held(position) == before.held(position)
+    } else if before.held(position) is some(frame) {
+      drawn == :received(position)
+        or frame.all(sample => Int(sample).abs() <= before.settings.rest_level)
+    }
+  }
+}
+
+// A frame that hasn't arrived keeps its turn, unless it has been turned away already.
+spec fn waits_for_missing(before: Buffer, after: Buffer) -> Bool {
+  every position: Position {
+    if before.due() <= position < after.due() - 1 {
+      before.held(position) is not none or before.ring.has_turned_away(position)
+    }
+  }
+}
+
+// A gap is silent once it has lasted for 40 ms.
+spec fn fades_out(before: Buffer, after: Buffer, drawn: Drawn, out: [i16]) -> Bool {
+  if drawn is :received(_) {
+    not after.is_in_gap() and after.fade_left() == before.settings.sample_rate.ceil_div(25)
+  } else {
+    after.is_in_gap()
+      and after.fade_left() == max(before.fade_left() - out.size, 0)
+      and every i in before.fade_left()..out.size { out[i] == 0 }
+  }
+}
