@@ -133,6 +133,7 @@ pub simd fn Buffer.put(edit self, sequence: u16, samples: [i16]) -> ignorable Ar
   claim if fails { identical(self, old self) } else { @has_started }
   claim @due() >= (old self).due() and @settings == old @settings
   claim @is_in_gap() == (old self).is_in_gap() and @fade_left() == (old self).fade_left()
+  claim @ring.pool.has_same_history(old @ring.pool)
 
   // No packet overwrites or drops a frame that's waiting. All that it can do is add itself.
   claim every position: Position {
@@ -238,6 +239,7 @@ pub simd fn Buffer.draw(edit self, edit out: [i16]) -> ignorable Drawn {
   claim cuts_no_singing(old self, self, result)
   claim waits_for_missing(old self, self)
   claim fades_out(old self, self, result, out)
+  claim is_remembered(old self, self, result, out)
 
   // Nearly every draw just plays the next frame.
   position = @ring.next
@@ -261,6 +263,7 @@ simd fn Buffer.draw_with_care(edit self, edit out: [i16]) -> Drawn {
   claim cuts_no_singing(old self, self, result)
   claim waits_for_missing(old self, self)
   claim fades_out(old self, self, result, out)
+  claim is_remembered(old self, self, result, out)
 
   if not @has_started {
     out.fill(0)
@@ -286,6 +289,11 @@ simd fn Buffer.draw_with_care(edit self, edit out: [i16]) -> Drawn {
 // Works out how many draws can go by before one has to end a gap, close a block of the estimate,
 // or perhaps retune.
 fn Buffer.plan(edit self) {
+  proved require max(@ring.next, @allowance) <= count_limit + 2 * lap
+
+  claim never panics
+  claim identical(self, Buffer { ..old self, calm_until: @calm_until, lag: @lag })
+
   var calm = if @concealer.is_in_gap { 0 } else { @estimate.closes_at - @now() - 1 }
   if @allowance != @estimate.target { calm = min(calm, @rests.frames_to_rest()) }
   @calm_until = @ring.next + calm
@@ -326,6 +334,7 @@ fn Buffer.close_up_overflow(edit self) {
 
   claim if not (old self).meets_gap() { not @is_in_gap() }
   claim @fade_left() == (old self).fade_left()
+  claim @ring.pool.has_same_history(old @ring.pool)
 
   while @is_crowded() and @ring.has_turned_away(@ring.next) {
     // Only frames that were turned away are passed over.
@@ -334,6 +343,7 @@ fn Buffer.close_up_overflow(edit self) {
     }
 
     invariant @now() == (old self).now() and @fade_left() == (old self).fade_left()
+    invariant @ring.pool.has_same_history(old @ring.pool)
     invariant if not (old self).meets_gap() { not @meets_gap() }
     decreases @ring.newest - @ring.next
 
@@ -344,7 +354,11 @@ fn Buffer.close_up_overflow(edit self) {
 
 // Passes over the frame that's due, which takes a frame off the delay.
 fn Buffer.skip(edit self) {
-  proved require @is_deciding()
+  proved require @is_deciding() and @ring.next <= count_limit + lap
+
+  claim never panics
+  claim @due() == (old self).due() + 1 and @allowance == old @allowance - 1
+  claim @ring.has_kept_frames(old @ring) and @ring.pool.has_same_history(old @ring.pool)
 
   @ring.skip()
   @allowance -= 1
@@ -360,6 +374,7 @@ inline fn Buffer.play_next(edit self, edit out: [i16]) -> Drawn {
   claim ends_turn(old self, self, result)
   claim plays_as_sung(old self, result, out)
   claim fades_out(old self, self, result, out)
+  claim is_remembered(old self, self, result, out)
 
   position = @ring.next
   samples = @ring.frame(position) else {
@@ -386,6 +401,7 @@ fn Buffer.cover(edit self, edit out: [i16]) {
   claim never panics
   claim @ring.has_kept_frames(old @ring)
   claim fades_out(old self, self, :stretched, out)
+  claim is_remembered(old self, self, :stretched, out)
 
   @concealer.cover(@ring.pool, edit out)
   @ring.remember(out)

@@ -14,7 +14,7 @@ pub type Pool {
   // First the history, which is a ring that begins at `oldest`, and then a stack of the spare
   // cells, which ends at `top`.
   cells: List<Cell>,
-  history_frames: Cell,
+  pub readonly history_frames: Cell,
   oldest: Cell = 0,
   top: Cell,
   pub readonly frame_size: u16,
@@ -33,6 +33,29 @@ pub spec fn Pool.lent_count(self) -> Int { @cells.size - @top }
 
 // How many samples the history holds.
 pub spec fn Pool.history_size(self) -> Int { Int(@history_frames) * Int(@frame_size) }
+
+// A frame of the history, where the newest has an age of 0.
+pub spec fn Pool.played(self, age: Int) -> [i16] {
+  opaque
+
+  index = Int(@oldest) - 1 - age
+  if 0 <= age < @history_frames {
+    @frame(@cells[if index < 0 { index + @history_frames } else { index }])
+  } else {
+    []
+  }
+}
+
+// Whether the history is as it was in an earlier pool.
+pub spec fn Pool.has_same_history(self, earlier: Pool) -> Bool {
+  every age in 0..@history_frames { @played(age) == earlier.played(age) }
+}
+
+// Whether the history is an earlier pool's, with a frame added and the oldest forgotten.
+pub spec fn Pool.has_added(self, frame: [i16], earlier: Pool) -> Bool {
+  @played(0) == frame
+    and every age in 1..@history_frames { @played(age) == earlier.played(age - 1) }
+}
 
 // Whether a cell is the caller's, so that the pool won't write to it.
 pub spec fn Pool.has_lent(self, cell: Cell) -> Bool {
@@ -87,7 +110,7 @@ pub inline fn Pool.add(edit self, frame: [i16]) -> Cell {
   require @top > @history_frames
   proved require @lent_count() < @capacity()
 
-  claim @lent_count() == (old self).lent_count() + 1
+  claim @lent_count() == (old self).lent_count() + 1 and @has_same_history(old self)
   claim not (old self).has_lent(result) and @has_lent(result) and @frame(result) == frame
   claim every other: Cell { @has_kept(other, old self) }
 
@@ -100,7 +123,7 @@ pub inline fn Pool.add(edit self, frame: [i16]) -> Cell {
 pub inline fn Pool.release(edit self, cell: Cell) {
   proved require @has_lent(cell) and @lent_count() > 0
 
-  claim @lent_count() == (old self).lent_count() - 1
+  claim @lent_count() == (old self).lent_count() - 1 and @has_same_history(old self)
   claim every other: Cell { other == cell or @has_kept(other, old self) }
 
   @cells[@top] = cell
@@ -112,6 +135,7 @@ pub inline fn Pool.retire(edit self, cell: Cell) {
   proved require @has_lent(cell) and @lent_count() > 0
 
   claim @lent_count() == (old self).lent_count() - 1
+  claim @has_added((old self).frame(cell), old self)
   claim every other: Cell { other == cell or @has_kept(other, old self) }
 
   @release(replace(edit @cells[@oldest], cell))
@@ -120,6 +144,7 @@ pub inline fn Pool.retire(edit self, cell: Cell) {
 
 // Copies a frame that has no cell into the history.
 pub inline fn Pool.remember(edit self, frame: [i16]) {
+  claim @has_added(frame, old self)
   claim every cell: Cell { @has_kept(cell, old self) }
 
   @write(@cells[@oldest], frame)

@@ -102,6 +102,7 @@ pub fn Ring.store(edit self, position: Position, samples: [i16]) -> Arrival {
   claim (result == :stored) == (has_room and (old self).frame(position) is none)
   claim if result == :stored { @frame(position) is some(frame) and frame == samples }
   claim @next == old @next and @slot_count == old @slot_count
+  claim @pool.has_same_history(old @pool)
 
   // No other frame is touched, whichever slot it's in.
   claim every other: Position {
@@ -129,6 +130,7 @@ pub inline fn Ring.store_ahead(edit self, ahead: Size, samples: [i16]) -> Arriva
   spec place = (old @next) + ahead
 
   claim never panics
+  claim @pool.has_same_history(old @pool)
   claim result == if (old self).frame(place) is none { Arrival.stored } else { :duplicate }
   claim if result == :stored { @frame(place) is some(frame) and frame == samples }
   claim every other: Position {
@@ -146,9 +148,11 @@ pub inline fn Ring.store_ahead(edit self, ahead: Size, samples: [i16]) -> Arriva
 
 // Ends the turn of the frame that's due, which has been played just as it came.
 pub inline fn Ring.retire(edit self) {
-  proved require @frame(@next) is not none
+  proved require @frame(@next) is not none and @next < Int.max_value()
 
+  claim never panics
   claim @next == old @next + 1 and @has_kept_frames(old self)
+  claim (old self).frame(old @next) is some(frame) and @pool.has_added(frame, old @pool)
 
   @pool.retire(@slots[@index(@next)].cell)
   @next += 1
@@ -157,6 +161,7 @@ pub inline fn Ring.retire(edit self) {
 // Ends the turn of the frame that's due, and drops it if it has arrived.
 pub fn Ring.skip(edit self) {
   claim @next == old @next + 1 and @has_kept_frames(old self)
+  claim @pool.has_same_history(old @pool)
 
   slot = @slots[@index(@next)]
   if slot.position == @next { @pool.release(slot.cell) }
@@ -172,7 +177,7 @@ pub fn Ring.jump_to(edit self, position: Position) {
 
 // Adds a frame to the history that isn't as any packet had it.
 pub inline fn Ring.remember(edit self, played: [i16]) {
-  claim @has_kept_frames(old self)
+  claim @has_kept_frames(old self) and @pool.has_added(played, old @pool)
 
   @pool.remember(played)
 }

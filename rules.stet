@@ -53,3 +53,12 @@ spec fn fades_out(before: Buffer, after: Buffer, drawn: Drawn, out: [i16]) -> Bo
       and every i in before.fade_left()..out.size { out[i] == 0 }
   }
 }
+
+// The history that a gap carries on from is just what was drawn.
+spec fn is_remembered(before: Buffer, after: Buffer, drawn: Drawn, out: [i16]) -> Bool {
+  if drawn == :waiting {
+    after.ring.pool.has_same_history(before.ring.pool)
+  } else {
+    after.ring.pool.has_added(out, before.ring.pool)
+  }
+}
