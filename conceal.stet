@@ -2,6 +2,7 @@
 //
 // Repeating the last frame would be simpler, but it buzzes at the frame rate whatever was being
 // sung. A loop that's a whole number of the note's periods stays in tune.
+import ./frames { stays_within }
 import ./pool { Pool }
 import ./search { CoarseStep, LoopSize, best_loop_size, most_groups }
 import ./settings { Settings }
@@ -64,6 +65,19 @@ pub spec fn Concealer.fade_left(self) -> Int {
   if @is_in_gap { @gain.ceil_div(@fade_step) } else { @fade_size() }
 }
 
+// Whether what a gap would carry on is within a level. That's the history until a gap has begun.
+pub spec fn Concealer.note_is_within(self, pool: Pool, level: Int) -> Bool {
+  if @is_in_gap {
+    @loop_is_within(level)
+  } else {
+    pool.has_played_within(level, pool.history_frames)
+  }
+}
+
+spec fn Concealer.loop_is_within(self, level: Int) -> Bool {
+  @gain == 0 or stays_within(@past, level)
+}
+
 // The search compares the last half a loop with what came up to a whole loop before it.
 pub fn history_frames(settings: Settings) -> Int {
   longest_loop_size = settings.samples_in(longest_loop)
@@ -94,12 +108,22 @@ pub fn Concealer.has_faded_out(self) -> Bool {
 pub simd fn Concealer.rejoin(edit self, edit frame: [i16]) {
   claim never panics
   claim every i in @join_size..frame.size { frame[i] == (old frame)[i] }
+  claim every level: Size {
+    if (old self).loop_is_within(level) {
+      every i in 0..frame.size { frame[i].abs() <= max(level, (old frame)[i].abs()) }
+    }
+  }
 
   size = min(@join_size, frame.size)
   var note = [i16(0); longest_join]
   @continue_note(edit note[..size])
   step = i32(full_gain) / i32(size + 1)
   for i in 0..size {
+    invariant every k in i..frame.size { frame[k] == (old frame)[k] }
+    invariant every k in 0..i {
+      min(note[k], (old frame)[k]) <= frame[k] <= max(note[k], (old frame)[k])
+    }
+
     from = i32(note[i])
     frame[i] = i16(from + scaled(i32(frame[i]) - from, step * i32(i + 1)))
   }
@@ -114,6 +138,11 @@ pub simd fn Concealer.cover(edit self, pool: Pool, edit out: [i16]) {
   claim never panics
   claim @fade_left() == max((old self).fade_left() - out.size, 0)
   claim every i in (old self).fade_left()..out.size { out[i] == 0 }
+  claim every level: Size {
+    if (old self).note_is_within(pool, level) {
+      stays_within(out, level) and @loop_is_within(level)
+    }
+  }
 
   @break_off(pool)
   @continue_note(edit out)
@@ -125,6 +154,9 @@ pub simd fn Concealer.break_off(edit self, pool: Pool) {
 
   claim never panics
   claim @is_in_gap and @fade_left() == (old self).fade_left()
+  claim every level: Size {
+    if (old self).note_is_within(pool, level) { @loop_is_within(level) }
+  }
 
   if @is_in_gap { return }
 
@@ -141,11 +173,17 @@ pub simd fn Concealer.break_off(edit self, pool: Pool) {
 inline fn Concealer.continue_note(edit self, edit out: [i16]) {
   claim @gain == max((old @gain) - @fade_step * out.size, 0)
   claim every i in (old @gain).ceil_div(@fade_step)..out.size { out[i] == 0 }
+  claim every level: Size {
+    if (old self).loop_is_within(level) { stays_within(out, level) }
+  }
 
   var done: Size = 0
   while done < out.size and @gain > 0 {
     invariant done <= out.size and @gain == max((old @gain) - @fade_step * done, 0)
     invariant every i in (old @gain).ceil_div(@fade_step)..done { out[i] == 0 }
+    invariant every level: Size {
+      if (old self).loop_is_within(level) { stays_within(out[..done], level) }
+    }
 
     size = min(out.size - done, @past.size - @loop_at)
     fade(@past[@loop_at..@loop_at + size], edit out[done..done + size], @gain, @fade_step)
@@ -161,6 +199,7 @@ inline fn fade(note: [i16], edit out: [i16], gain: Gain, step: FadeStep) {
   require note.size == out.size, note.size <= 6_144, step * note.size <= full_gain
 
   claim every i in gain.ceil_div(step)..out.size { out[i] == 0 }
+  claim every i in 0..out.size { out[i].abs() <= note[i].abs() }
 
   for i in 0..note.size {
     out[i] = i16(scaled(i32(note[i]), max(i32(gain) - i32(step) * i32(i), 0)))
@@ -173,6 +212,7 @@ inline fn scaled(amount: i32, gain: i32) -> i32 {
   require -65_535 <= amount <= 65_535, 0 <= gain <= full_gain
 
   claim result == Int(amount) * gain / full_gain
+  claim min(amount, 0) <= result <= max(amount, 0)
 
   rounding = if amount < 0 { i32(full_gain - 1) } else { 0 }
   (amount * (gain >> 15) + ((amount * (gain & 0x7fff) + rounding) >> 15)) >> 15
@@ -183,8 +223,14 @@ inline fn scaled(amount: i32, gain: i32) -> i32 {
 inline fn smooth_seam(edit cycle: [i16], lead_in: i16, size: JoinSize) {
   require size <= cycle.size
 
+  claim every level: Size {
+    if stays_within(old cycle, level) { stays_within(cycle, level) }
+  }
+
   var lowest = cycle[0], highest = cycle[0]
   for sample in cycle {
+    invariant lowest <= highest and cycle.has(lowest) and cycle.has(highest)
+
     lowest = min(lowest, sample)
     highest = max(highest, sample)
   }
@@ -192,6 +238,10 @@ inline fn smooth_seam(edit cycle: [i16], lead_in: i16, size: JoinSize) {
   jump = i32(cycle[cycle.size - 1]) - i32(lead_in)
   step = i32(full_gain) / i32(size + 1)
   for i in 0..size {
+    invariant every k in 0..cycle.size {
+      cycle[k] == (old cycle)[k] or lowest <= cycle[k] <= highest
+    }
+
     bent = i32(cycle[i]) + scaled(jump, step * i32(size - i))
     cycle[i] = i16(bent.clamp(i32(lowest), i32(highest)))
   }

@@ -6,6 +6,11 @@ import masks
 const row = 32
 const block = 4 * row
 
+// Whether no sample is further from 0 than a level.
+pub spec fn stays_within(samples: [i16], level: Int) -> Bool {
+  every sample in samples { -level <= sample <= level }
+}
+
 pub inline fn copy_frame(from: [i16], edit to: [i16]) {
   require from.size == to.size
 

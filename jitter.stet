@@ -9,6 +9,7 @@ part rules
 
 import ./conceal { Concealer, history_frames }
 import ./estimate { Estimate }
+import ./frames { stays_within }
 import ./rests { Rests }
 import ./ring { Ring, lap, nearest_position }
 import ./settings as tuning
@@ -79,6 +80,9 @@ pub type Buffer {
   claim 0 <= @overflows <= overflows_before_jump
   claim @has_started or @concealer.fade_left() == 0
 
+  // The history has no frame that ended as much as 25 ms ago.
+  claim (@ring.pool.history_frames - 1) * @settings.frame_size < @settings.sample_rate.ceil_div(40)
+
   // The short path through `draw` never has a gap to end.
   claim @ring.next >= @calm_until or not @concealer.is_in_gap
 
@@ -93,6 +97,16 @@ pub spec fn Buffer.is_in_gap(self) -> Bool { @concealer.is_in_gap }
 
 // How many more samples a gap could last before it had faded to silence.
 pub spec fn Buffer.fade_left(self) -> Int { @concealer.fade_left() }
+
+// Whether the last frames that were drawn are within a level, as far back as the history goes.
+pub spec fn Buffer.has_played_within(self, level: Int, frames: Int) -> Bool {
+  @ring.pool.has_played_within(level, frames)
+}
+
+// Whether what a gap would carry on is within a level.
+pub spec fn Buffer.note_is_within(self, level: Int) -> Bool {
+  @concealer.note_is_within(@ring.pool, level)
+}
 
 // Whether the next draw follows a gap, or has to begin one because the frame that's due is missing.
 pub spec fn Buffer.meets_gap(self) -> Bool { @is_in_gap() or @held(@ring.next) is none }
@@ -110,6 +124,7 @@ pub fn Buffer.new(settings: Settings = Settings {}) -> Buffer {
   claim never panics
   claim every position: Position { result.held(position) is none }
   claim result.is_in_gap() and result.fade_left() == 0
+  claim result.has_played_within(0, lap) and result.settings == settings
 
   Buffer {
     settings,
@@ -133,7 +148,7 @@ pub simd fn Buffer.put(edit self, sequence: u16, samples: [i16]) -> ignorable Ar
   claim if fails { identical(self, old self) } else { @has_started }
   claim @due() >= (old self).due() and @settings == old @settings
   claim @is_in_gap() == (old self).is_in_gap() and @fade_left() == (old self).fade_left()
-  claim @ring.pool.has_same_history(old @ring.pool)
+  claim @ring.pool.has_same_history(old @ring.pool) and identical(@concealer, old @concealer)
 
   // No packet overwrites or drops a frame that's waiting. All that it can do is add itself.
   claim every position: Position {
@@ -240,6 +255,7 @@ pub simd fn Buffer.draw(edit self, edit out: [i16]) -> ignorable Drawn {
   claim waits_for_missing(old self, self)
   claim fades_out(old self, self, result, out)
   claim is_remembered(old self, self, result, out)
+  claim is_no_louder(old self, self, result, out)
 
   // Nearly every draw just plays the next frame.
   position = @ring.next
@@ -264,6 +280,7 @@ simd fn Buffer.draw_with_care(edit self, edit out: [i16]) -> Drawn {
   claim waits_for_missing(old self, self)
   claim fades_out(old self, self, result, out)
   claim is_remembered(old self, self, result, out)
+  claim is_no_louder(old self, self, result, out)
 
   if not @has_started {
     out.fill(0)
@@ -335,6 +352,9 @@ fn Buffer.close_up_overflow(edit self) {
   claim if not (old self).meets_gap() { not @is_in_gap() }
   claim @fade_left() == (old self).fade_left()
   claim @ring.pool.has_same_history(old @ring.pool)
+  claim every level: Size {
+    if (old self).note_is_within(level) { @note_is_within(level) }
+  }
 
   while @is_crowded() and @ring.has_turned_away(@ring.next) {
     // Only frames that were turned away are passed over.
@@ -344,6 +364,10 @@ fn Buffer.close_up_overflow(edit self) {
 
     invariant @now() == (old self).now() and @fade_left() == (old self).fade_left()
     invariant @ring.pool.has_same_history(old @ring.pool)
+    invariant every level: Size {
+      if (old self).note_is_within(level) { @note_is_within(level) }
+    }
+
     invariant if not (old self).meets_gap() { not @meets_gap() }
     decreases @ring.newest - @ring.next
 
@@ -375,6 +399,7 @@ inline fn Buffer.play_next(edit self, edit out: [i16]) -> Drawn {
   claim plays_as_sung(old self, result, out)
   claim fades_out(old self, self, result, out)
   claim is_remembered(old self, self, result, out)
+  claim is_no_louder(old self, self, result, out)
 
   position = @ring.next
   samples = @ring.frame(position) else {
@@ -402,6 +427,7 @@ fn Buffer.cover(edit self, edit out: [i16]) {
   claim @ring.has_kept_frames(old @ring)
   claim fades_out(old self, self, :stretched, out)
   claim is_remembered(old self, self, :stretched, out)
+  claim is_no_louder(old self, self, :stretched, out)
 
   @concealer.cover(@ring.pool, edit out)
   @ring.remember(out)

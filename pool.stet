@@ -3,7 +3,7 @@
 // A frame stays in one cell from its arrival until it has dropped out of that record, so playing it
 // copies nothing but the output. The cell that was freed last is used first, so a voice keeps to
 // the few cells that its delay needs, and a whole choir's stay in the processor's cache.
-import ./frames { copy_frame }
+import ./frames { copy_frame, stays_within }
 
 // The largest ring and the longest history come to 41,984 cells.
 pub type Cell = u16
@@ -46,6 +46,11 @@ pub spec fn Pool.played(self, age: Int) -> [i16] {
   }
 }
 
+// Whether the newest frames of the history are all within a level.
+pub spec fn Pool.has_played_within(self, level: Int, frames: Int) -> Bool {
+  every age in 0..min(frames, Int(@history_frames)) { stays_within(@played(age), level) }
+}
+
 // Whether the history is as it was in an earlier pool.
 pub spec fn Pool.has_same_history(self, earlier: Pool) -> Bool {
   every age in 0..@history_frames { @played(age) == earlier.played(age) }
@@ -77,6 +82,7 @@ pub fn Pool.new(frame_size: Size, history_frames: Size, spare_frames: Size) -> P
 
   claim never panics
   claim result.capacity() == spare_frames and result.lent_count() == 0
+  claim result.has_played_within(0, history_frames)
 
   count = history_frames + spare_frames
   Pool {
@@ -160,10 +166,22 @@ pub inline fn Pool.recall(self, edit past: [i16]) {
   require past.size == Int(@history_frames) * Int(@frame_size)
 
   claim never panics
+  claim every level: Size {
+    if @has_played_within(level, @history_frames) { stays_within(past, level) }
+  }
 
   var index = @oldest
-  for age in 0..Int(@history_frames) {
-    start = age * @frame_size
+  for done in 0..Int(@history_frames) {
+    invariant index
+      == @oldest + done - if @oldest + done < @history_frames { 0 } else { Int(@history_frames) }
+    invariant every level: Size {
+      if @has_played_within(level, @history_frames) {
+        stays_within(past[..done * @frame_size], level)
+      }
+    }
+
+    prove @played(@history_frames - 1 - done) == @frame(@cells[index])
+    start = done * @frame_size
     copy_frame(@frame(@cells[index]), edit past[start..start + @frame_size])
     index = if index + 1 == @history_frames { 0 } else { index + 1 }
   }

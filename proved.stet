@@ -1,5 +1,7 @@
 // Rules about a buffer's whole life. This file is only here for its proofs.
-import ./jitter { Buffer, Position }
+import ./frames { stays_within }
+import ./jitter { Buffer, Position, Settings }
+import ./ring { lap }
 
 pub type Event = packet(sequence: u16, samples: List<i16>) | tick
 
@@ -43,6 +45,60 @@ pub fn does_play(edit buffer: Buffer, position: Position, events: [Event]) -> Bo
     match event {
       :packet(sequence, samples) => _ = buffer.put(sequence, samples) catch _ { continue }
       :tick => if buffer.draw(edit out) == :received(position) { return true }
+    }
+  }
+
+  false
+}
+
+// Returns whether a gap goes beyond a level that the 25 ms before it kept within.
+pub fn has_loud_gap(edit buffer: Buffer, level: Size, events: [Event]) -> Bool {
+  claim not result
+
+  settings = buffer.settings
+  var out = List.filled(settings.frame_size, i16(0)), soft_frames = 0, was_note_soft = false
+  for event in events {
+    invariant buffer.settings == settings and buffer.has_played_within(level, soft_frames)
+    invariant soft_frames >= 0 and if was_note_soft { buffer.note_is_within(level) }
+
+    match event {
+      :packet(sequence, samples) => _ = buffer.put(sequence, samples) catch _ { continue }
+      :tick => {
+        drawn = buffer.draw(edit out)
+        is_soft = out.all(sample => Int(sample).abs() <= level)
+        soft_frames = if is_soft and drawn != :waiting { soft_frames + 1 } else { 0 }
+        if drawn is :received(_) {
+          was_note_soft = soft_frames * settings.frame_size >= settings.sample_rate.ceil_div(40)
+        } else if was_note_soft and not is_soft {
+          return true
+        }
+      }
+    }
+  }
+
+  false
+}
+
+// Returns whether anything that plays goes beyond a level that every packet kept within.
+pub fn is_ever_louder(settings: Settings, level: Size, events: [Event]) -> Bool {
+  claim not result
+
+  var buffer = Buffer.new(settings), out = List.filled(settings.frame_size, i16(0))
+  for event in events {
+    invariant buffer.note_is_within(level) and buffer.has_played_within(level, lap)
+    invariant every position: Position {
+      if buffer.held(position) is some(frame) { stays_within(frame, level) }
+    }
+
+    match event {
+      :packet(sequence, samples) => {
+        if samples.any(sample => Int(sample).abs() > level) { return false }
+        _ = buffer.put(sequence, samples) catch _ { continue }
+      }
+      :tick => {
+        buffer.draw(edit out)
+        if out.any(sample => Int(sample).abs() > level) { return true }
+      }
     }
   }
 

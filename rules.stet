@@ -62,3 +62,18 @@ spec fn is_remembered(before: Buffer, after: Buffer, drawn: Drawn, out: [i16]) -
     after.ring.pool.has_added(out, before.ring.pool)
   }
 }
+
+// A gap is never louder than the note that it carries on, and nor is its blend with a frame, unless
+// the frame is.
+spec fn is_no_louder(before: Buffer, after: Buffer, drawn: Drawn, out: [i16]) -> Bool {
+  every level: Size {
+    if before.note_is_within(level) {
+      if drawn is :received(position) and before.held(position) is some(frame) {
+        frame.size == out.size
+          and every i in 0..out.size { out[i].abs() <= max(level, frame[i].abs()) }
+      } else {
+        stays_within(out, level) and after.note_is_within(level)
+      }
+    }
+  }
+}
