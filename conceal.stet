@@ -78,6 +78,43 @@ spec fn Concealer.loop_is_within(self, level: Int) -> Bool {
   @gain == 0 or stays_within(@past, level)
 }
 
+// Whether the first `size` samples cross over to a frame from something that's within a level. Each
+// is right to within 2, which is left by rounding.
+pub spec fn is_blend(out: [i16], frame: [i16], size: Int, level: Int) -> Bool {
+  size <= out.size == frame.size
+    and every i in 0..size { is_mix(out[i], frame[i], i + 1, size + 1, level) }
+}
+
+// Whether `mixed` has `share` parts in `whole` of a sample, and the rest is within a level.
+spec fn is_mix(mixed: Int, sample: Int, share: Int, whole: Int, level: Int) -> Bool {
+  opaque
+
+  (mixed * whole - sample * share).abs() <= level * (whole - share) + 2 * whole
+}
+
+proof fn mixing_is_exact(from: i16, sample: i16, share: Int, whole: Int) {
+  require 0 < share < whole <= longest_join + 1
+
+  spec amount = Int(sample) - Int(from)
+  spec gain = full_gain / whole * share
+  spec change = amount * gain / full_gain
+
+  claim every level: Size {
+    if -level <= from <= level { is_mix(from + change, sample, share, whole, level) }
+  }
+
+  // Both the gain and the change are rounded, and neither by enough to move the change by 1.
+  spec gain_error = full_gain * share - gain * whole
+  spec change_error = amount * gain - change * full_gain
+  prove gain_error == full_gain % whole * share
+  prove 0 <= gain_error <= longest_join * whole
+  prove (amount * gain_error).abs() <= full_gain * whole
+  prove change_error.abs() < full_gain
+  prove (change_error * whole).abs() <= full_gain * whole
+  prove (amount * share - change * whole) * full_gain == amount * gain_error + change_error * whole
+  prove (change * whole - amount * share).abs() <= 2 * whole
+}
+
 // The search compares the last half a loop with what came up to a whole loop before it.
 pub fn history_frames(settings: Settings) -> Int {
   longest_loop_size = settings.samples_in(longest_loop)
@@ -111,6 +148,7 @@ pub simd fn Concealer.rejoin(edit self, edit frame: [i16]) {
   claim every level: Size {
     if (old self).loop_is_within(level) {
       every i in 0..frame.size { frame[i].abs() <= max(level, (old frame)[i].abs()) }
+        and is_blend(frame, old frame, min(@join_size, frame.size), level)
     }
   }
 
@@ -124,6 +162,13 @@ pub simd fn Concealer.rejoin(edit self, edit frame: [i16]) {
       min(note[k], (old frame)[k]) <= frame[k] <= max(note[k], (old frame)[k])
     }
 
+    invariant every level: Size {
+      if stays_within(note[..size], level) {
+        every k in 0..i { is_mix(frame[k], (old frame)[k], k + 1, size + 1, level) }
+      }
+    }
+
+    proof mixing_is_exact(note[i], frame[i], i + 1, size + 1)
     from = i32(note[i])
     frame[i] = i16(from + scaled(i32(frame[i]) - from, step * i32(i + 1)))
   }

@@ -7,7 +7,7 @@ pub module
 
 part rules
 
-import ./conceal { Concealer, history_frames }
+import ./conceal { Concealer, history_frames, is_blend }
 import ./estimate { Estimate }
 import ./frames { stays_within }
 import ./rests { Rests }
@@ -256,6 +256,7 @@ pub simd fn Buffer.draw(edit self, edit out: [i16]) -> ignorable Drawn {
   claim fades_out(old self, self, result, out)
   claim is_remembered(old self, self, result, out)
   claim is_no_louder(old self, self, result, out)
+  claim fades_in(old self, result, out)
 
   // Nearly every draw just plays the next frame.
   position = @ring.next
@@ -281,6 +282,7 @@ simd fn Buffer.draw_with_care(edit self, edit out: [i16]) -> Drawn {
   claim fades_out(old self, self, result, out)
   claim is_remembered(old self, self, result, out)
   claim is_no_louder(old self, self, result, out)
+  claim fades_in(old self, result, out)
 
   if not @has_started {
     out.fill(0)
@@ -349,7 +351,8 @@ fn Buffer.close_up_overflow(edit self) {
     if old @ring.next <= position < @ring.next { (old @ring).has_turned_away(position) }
   }
 
-  claim if not (old self).meets_gap() { not @is_in_gap() }
+  claim @is_in_gap() == ((old self).is_in_gap() or @due() > (old self).due())
+  claim (old self).held(old @ring.next) is none or @due() == (old self).due()
   claim @fade_left() == (old self).fade_left()
   claim @ring.pool.has_same_history(old @ring.pool)
   claim every level: Size {
@@ -368,7 +371,7 @@ fn Buffer.close_up_overflow(edit self) {
       if (old self).note_is_within(level) { @note_is_within(level) }
     }
 
-    invariant if not (old self).meets_gap() { not @meets_gap() }
+    invariant @is_in_gap() == ((old self).is_in_gap() or @due() > (old self).due())
     decreases @ring.newest - @ring.next
 
     @concealer.break_off(@ring.pool)
@@ -400,6 +403,7 @@ inline fn Buffer.play_next(edit self, edit out: [i16]) -> Drawn {
   claim fades_out(old self, self, result, out)
   claim is_remembered(old self, self, result, out)
   claim is_no_louder(old self, self, result, out)
+  claim fades_in(old self, result, out)
 
   position = @ring.next
   samples = @ring.frame(position) else {

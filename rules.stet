@@ -77,3 +77,15 @@ spec fn is_no_louder(before: Buffer, after: Buffer, drawn: Drawn, out: [i16]) ->
     }
   }
 }
+
+// After a gap, a frame's share of its first millisecond rises in even steps.
+spec fn fades_in(before: Buffer, drawn: Drawn, out: [i16]) -> Bool {
+  size = min(before.settings.sample_rate.ceil_div(1_000), out.size)
+  if before.meets_gap() and drawn is :received(position) and before.held(position) is some(frame) {
+    every level: Size {
+      if before.note_is_within(level) { is_blend(out, frame, size, level) }
+    }
+  } else {
+    true
+  }
+}
