@@ -92,6 +92,9 @@ pub spec fn Buffer.due(self) -> Int { @ring.next }
 // The samples of a frame that has been stored, and is waiting for its turn.
 pub spec fn Buffer.held(self, position: Position) -> [i16]? { @ring.frame(position) }
 
+// Whether the buffer remembers that a packet with this frame was too early.
+pub spec fn Buffer.has_refused(self, position: Position) -> Bool { @ring.has_refused(position) }
+
 // Whether the last frame that was drawn wasn't a received one, or none has been drawn.
 pub spec fn Buffer.is_in_gap(self) -> Bool { @concealer.is_in_gap }
 
@@ -123,6 +126,7 @@ pub inline fn Buffer.is_worn_out(self) -> Bool {
 pub fn Buffer.new(settings: Settings = Settings {}) -> Buffer {
   claim never panics
   claim every position: Position { result.held(position) is none }
+  claim every position: Position { not result.has_refused(position) }
   claim result.is_in_gap() and result.fade_left() == 0
   claim result.has_played_within(0, lap) and result.settings == settings
 
@@ -149,6 +153,8 @@ pub simd fn Buffer.put(edit self, sequence: u16, samples: [i16]) -> ignorable Ar
   claim @due() >= (old self).due() and @settings == old @settings
   claim @is_in_gap() == (old self).is_in_gap() and @fade_left() == (old self).fade_left()
   claim @ring.pool.has_same_history(old @ring.pool) and identical(@concealer, old @concealer)
+  claim if succeeds { moves_only_to_start(old self, self, sequence, result) }
+  claim if succeeds { counts_refusals(old self, self, sequence, result) }
 
   // No packet overwrites or drops a frame that's waiting. All that it can do is add itself.
   claim every position: Position {
@@ -197,6 +203,8 @@ fn Buffer.put_with_care(edit self, sequence: u16, samples: [i16]) -> Arrival {
   proved require @has_started and samples.size == @settings.frame_size and not @is_worn_out()
 
   claim never panics
+  claim moves_only_to_start(old self, self, sequence, result)
+  claim counts_refusals(old self, self, sequence, result)
 
   position = nearest_position(sequence, @ring.next)
   if @should_jump_to(position) { @start_at(position) }
@@ -230,7 +238,8 @@ fn Buffer.start_at(edit self, position: Position) {
   proved require position - @settings.starting_delay() >= max(@ring.next, lap / 2)
 
   claim never panics
-  claim @has_started and @due() == position - @settings.starting_delay() and @now() == position
+  claim @has_started and @due() == position - @settings.starting_delay()
+  claim @allowance == @settings.starting_delay()
 
   @has_started = true
   @ring.jump_to(position - @settings.starting_delay())

@@ -37,6 +37,7 @@ pub type Ring {
 } where slots.size == slot_count and turned_away.size == slot_count
   claim every slot in @slots { slot.position <= @newest }
   claim no_position <= @newest < @next + @slot_count
+  claim @newest < @next or @slots[@index(@newest)].position == @newest
   claim every i, slot in @slots { slot.position < @next or @index(slot.position) == i }
 
   // No cell is lost, so there's a spare one for each slot that's free.
@@ -66,6 +67,7 @@ pub fn Ring.new(slot_count: SlotCount, frame_size: Size, history_frames: Size) -
 
   claim never panics
   claim every position: Position { result.frame(position) is none }
+  claim every position: Position { not result.has_refused(position) }
 
   Ring {
     slots: List.filled(slot_count, Slot { position: no_position, cell: 0 }),
@@ -83,9 +85,19 @@ pub inline fn Ring.frame(self, position: Position) -> [i16]? {
   if position >= @next and slot.position == position { @pool.frame(slot.cell) } else { none }
 }
 
-pub fn Ring.is_empty(self) -> Bool { @newest < @next }
+pub fn Ring.is_empty(self) -> Bool {
+  claim result == every position: Position { @frame(position) is none }
+
+  prove @newest < @next or @frame(@newest) is not none
+  @newest < @next
+}
 
 pub fn Ring.is_beyond(self, position: Int) -> Bool { position - @next >= @slot_count }
+
+// Whether the ring remembers that a packet with this frame was too early.
+pub spec fn Ring.has_refused(self, position: Position) -> Bool {
+  @turned_away[@index(position)] == position
+}
 
 // Whether a frame is missing because there was no room for it when it came.
 pub fn Ring.has_turned_away(self, position: Position) -> Bool {
@@ -101,7 +113,15 @@ pub fn Ring.store(edit self, position: Position, samples: [i16]) -> Arrival {
 
   claim (result == :stored) == (has_room and (old self).frame(position) is none)
   claim if result == :stored { @frame(position) is some(frame) and frame == samples }
+  claim (result == :too_early) == (position - @next >= @slot_count)
   claim @next == old @next and @slot_count == old @slot_count
+  claim @newest == if result == :stored { max(old @newest, position) } else { old @newest }
+  claim every other: Position {
+    if @has_refused(other) and not (old self).has_refused(other) {
+      other == position and result == :too_early
+    }
+  }
+
   claim @pool.has_same_history(old @pool)
 
   // No other frame is touched, whichever slot it's in.

@@ -1,4 +1,4 @@
-// The rules of a draw, which `draw` claims. Each compares the buffer before it and after it.
+// The rules that `draw` and `put` claim. Each compares the buffer before a call and after it.
 part of jitter
 
 // A frame's turn ends when it's drawn, and only a missing frame is concealed.
@@ -34,13 +34,16 @@ spec fn cuts_no_singing(before: Buffer, after: Buffer, drawn: Drawn) -> Bool {
   }
 }
 
-// A frame that hasn't arrived keeps its turn, unless it has been turned away already.
+// A frame that hasn't arrived keeps its turn, unless it has been turned away already. A draw turns
+// nothing away.
 spec fn waits_for_missing(before: Buffer, after: Buffer) -> Bool {
   every position: Position {
     if before.due() <= position < after.due() - 1 {
-      before.held(position) is not none or before.ring.has_turned_away(position)
+      before.held(position) is not none or before.has_refused(position)
     }
   }
+    and after.overflows == before.overflows
+    and every position: Position { after.has_refused(position) == before.has_refused(position) }
 }
 
 // A gap is silent once it has lasted for 40 ms.
@@ -88,4 +91,54 @@ spec fn fades_in(before: Buffer, drawn: Drawn, out: [i16]) -> Bool {
   } else {
     true
   }
+}
+
+// The frame that a packet is taken to be. That's the nearest to the one that's due, or for the
+// first packet, one on the second lap.
+pub spec fn Buffer.position_of(self, sequence: u16) -> Int {
+  if not @has_started { return lap + sequence }
+  @due() + (sequence - @due() + lap / 2).floor_mod(lap) - lap / 2
+}
+
+// The stream starts from the first packet. It starts again only from one that's beyond the ring,
+// after three others in a row, and once there's nothing left to hear.
+pub spec fn Buffer.starts_from(self, sequence: u16) -> Bool {
+  not @has_started
+    or (@position_of(sequence) - @due() >= @settings.slot_count
+      and @overflows == 3
+      and @ring.is_empty()
+      and @fade_left() == 0)
+}
+
+// A packet that starts the stream is stored, and waits for the starting delay. No other packet
+// changes whose turn it is, or is too early unless it's beyond the ring.
+spec fn moves_only_to_start(
+  before: Buffer,
+  after: Buffer,
+  sequence: u16,
+  arrival: Arrival,
+) -> Bool {
+  position = before.position_of(sequence)
+  if before.starts_from(sequence) {
+    arrival == :stored
+      and after.ring.newest == position
+      and after.due() == position - before.settings.starting_delay()
+      and after.allowance == before.settings.starting_delay()
+  } else {
+    (arrival == :too_early) == (position - before.due() >= before.settings.slot_count)
+      and after.ring.newest
+        == if arrival == :stored { max(before.ring.newest, position) } else { before.ring.newest }
+      and after.due() == before.due()
+      and after.allowance == before.allowance
+  }
+}
+
+// Only a packet that was too early counts toward a jump, or lets its frame be passed over.
+spec fn counts_refusals(before: Buffer, after: Buffer, sequence: u16, arrival: Arrival) -> Bool {
+  after.overflows == (if arrival == :too_early { min(before.overflows + 1, 3) } else { 0 })
+    and every position: Position {
+      if after.has_refused(position) and not before.has_refused(position) {
+        arrival == :too_early and position == before.position_of(sequence)
+      }
+    }
 }

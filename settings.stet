@@ -41,6 +41,7 @@ internal fn Settings.longest_delay(self) -> Int { @slot_count / 2 }
 internal fn Settings.starting_delay(self) -> Int {
   claim never panics
   claim 1 <= result <= @slot_count / 2
+  claim result == min(@sample_rate.ceil_div(50).ceil_div(@frame_size), @slot_count / 2)
 
   min(@frames_in(20ms), @longest_delay())
 }
