@@ -10,7 +10,7 @@ part rules
 import ./conceal { Concealer, history_frames, is_blend }
 import ./estimate { Estimate }
 import ./frames { stays_within }
-import ./rests { Rests }
+import ./rests { Rests, has_singing }
 import ./ring { Ring, lap, nearest_position }
 import ./settings as tuning
 
@@ -83,14 +83,36 @@ pub type Buffer {
   // The history has no frame that ended as much as 25 ms ago.
   claim (@ring.pool.history_frames - 1) * @settings.frame_size < @settings.sample_rate.ceil_div(40)
 
-  // The short path through `draw` never has a gap to end.
-  claim @ring.next >= @calm_until or not @concealer.is_in_gap
+  // A rest takes 100 ms, and a lead-in 20.
+  claim @rests.shortest_rest_frames
+    == @settings.sample_rate.ceil_div(10).ceil_div(@settings.frame_size)
+  claim @rests.lead_in_frames == @settings.sample_rate.ceil_div(50).ceil_div(@settings.frame_size)
+
+  // The short path through `draw` never has a gap to end, or a chance to retune.
+  claim if @ring.next < @calm_until {
+    not @concealer.is_in_gap
+      and (@allowance == @estimate.target
+        or @rests.quiet_frames + @calm_until - @ring.next <= @rests.shortest_rest_frames)
+  }
 
 // The position of the frame whose turn is next. Every earlier frame has had its turn.
 pub spec fn Buffer.due(self) -> Int { @ring.next }
 
 // The samples of a frame that has been stored, and is waiting for its turn.
 pub spec fn Buffer.held(self, position: Position) -> [i16]? { @ring.frame(position) }
+
+// Whether a frame is waiting, and has a sample beyond `rest_level`.
+pub spec fn Buffer.holds_singing(self, position: Position) -> Bool {
+  has_singing(@ring, position, @settings.rest_level)
+}
+
+// The received frames that have played since the last one with singing.
+pub spec fn Buffer.quiet_frames(self) -> Int { @rests.quiet_frames }
+
+// Whether those have lasted for 100 ms.
+pub spec fn Buffer.is_in_rest(self) -> Bool {
+  @quiet_frames() >= @settings.sample_rate.ceil_div(10).ceil_div(@settings.frame_size)
+}
 
 // Whether the buffer remembers that a packet with this frame was too early.
 pub spec fn Buffer.has_refused(self, position: Position) -> Bool { @ring.has_refused(position) }
@@ -127,7 +149,7 @@ pub fn Buffer.new(settings: Settings = Settings {}) -> Buffer {
   claim never panics
   claim every position: Position { result.held(position) is none }
   claim every position: Position { not result.has_refused(position) }
-  claim result.is_in_gap() and result.fade_left() == 0
+  claim result.is_in_gap() and result.fade_left() == 0 and result.quiet_frames() == 0
   claim result.has_played_within(0, lap) and result.settings == settings
 
   Buffer {
@@ -151,8 +173,11 @@ pub simd fn Buffer.put(edit self, sequence: u16, samples: [i16]) -> ignorable Ar
   claim fails == (samples.size != @settings.frame_size)
   claim if fails { identical(self, old self) } else { @has_started }
   claim @due() >= (old self).due() and @settings == old @settings
-  claim @is_in_gap() == (old self).is_in_gap() and @fade_left() == (old self).fade_left()
-  claim @ring.pool.has_same_history(old @ring.pool) and identical(@concealer, old @concealer)
+
+  // Only a draw changes the gap, the rest or the history.
+  claim identical(@concealer, old @concealer) and identical(@rests, old @rests)
+  claim @ring.pool.has_same_history(old @ring.pool)
+
   claim if succeeds { moves_only_to_start(old self, self, sequence, result) }
   claim if succeeds { counts_refusals(old self, self, sequence, result) }
 
@@ -234,7 +259,7 @@ fn Buffer.is_worth_timing(self, arrival: Arrival, position: Int) -> Bool {
 }
 
 fn Buffer.start_at(edit self, position: Position) {
-  proved require @ring.is_empty() and position <= count_limit + lap
+  proved require @ring.is_empty() and @is_in_gap() and position <= count_limit + lap
   proved require position - @settings.starting_delay() >= max(@ring.next, lap / 2)
 
   claim never panics
@@ -266,6 +291,10 @@ pub simd fn Buffer.draw(edit self, edit out: [i16]) -> ignorable Drawn {
   claim is_remembered(old self, self, result, out)
   claim is_no_louder(old self, self, result, out)
   claim fades_in(old self, result, out)
+  claim counts_quiet(old self, self, result)
+  claim stretches_in_silence(old self, self, result)
+  claim cuts_only_spare(old self, self, result)
+  claim cuts_when_spare(old self, self)
 
   // Nearly every draw just plays the next frame.
   position = @ring.next
@@ -292,6 +321,10 @@ simd fn Buffer.draw_with_care(edit self, edit out: [i16]) -> Drawn {
   claim is_remembered(old self, self, result, out)
   claim is_no_louder(old self, self, result, out)
   claim fades_in(old self, result, out)
+  claim counts_quiet(old self, self, result)
+  claim stretches_in_silence(old self, self, result)
+  claim cuts_only_spare(old self, self, result)
+  claim cuts_when_spare(old self, self)
 
   if not @has_started {
     out.fill(0)
@@ -357,7 +390,9 @@ fn Buffer.close_up_overflow(edit self) {
   claim old @ring.next <= @ring.next <= max(old @ring.next, @ring.newest)
   claim @ring.has_kept_frames(old @ring)
   claim every position: Position {
-    if old @ring.next <= position < @ring.next { (old @ring).has_turned_away(position) }
+    if old @ring.next <= position < @ring.next {
+      (old @ring).has_turned_away(position) and @ring.newest - position >= @settings.slot_count / 2
+    }
   }
 
   claim @is_in_gap() == ((old self).is_in_gap() or @due() > (old self).due())
@@ -371,7 +406,10 @@ fn Buffer.close_up_overflow(edit self) {
   while @is_crowded() and @ring.has_turned_away(@ring.next) {
     // Only frames that were turned away are passed over.
     invariant every position: Position {
-      if old @ring.next <= position < @ring.next { (old @ring).has_turned_away(position) }
+      if old @ring.next <= position < @ring.next {
+        (old @ring).has_turned_away(position)
+          and @ring.newest - position >= @settings.slot_count / 2
+      }
     }
 
     invariant @now() == (old self).now() and @fade_left() == (old self).fade_left()
@@ -413,6 +451,7 @@ inline fn Buffer.play_next(edit self, edit out: [i16]) -> Drawn {
   claim is_remembered(old self, self, result, out)
   claim is_no_louder(old self, self, result, out)
   claim fades_in(old self, result, out)
+  claim counts_quiet(old self, self, result)
 
   position = @ring.next
   samples = @ring.frame(position) else {

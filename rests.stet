@@ -2,8 +2,8 @@
 //
 // The level is fixed, and applies to every sample. One that adapted to the room would sooner or
 // later take a long, soft note for the room's noise.
-import ./frames { copy_and_check }
-import ./ring { Ring }
+import ./frames { copy_and_check, stays_within }
+import ./ring { Position, Ring }
 import ./settings { RestLevel, Settings }
 
 // Quiet has to last this long to be a rest. That's longer than the stop before a "t" or a "k", and
@@ -15,8 +15,8 @@ const lead_in = 20ms
 
 pub type Rests {
   pub readonly level: RestLevel,
-  shortest_rest_frames: Size,
-  lead_in_frames: Size,
+  pub readonly shortest_rest_frames: Size,
+  pub readonly lead_in_frames: Size,
 
   // The quiet frames that have been played since the last one with singing.
   pub readonly quiet_frames: Int = 0,
@@ -29,6 +29,11 @@ pub fn Rests.new(settings: Settings) -> Rests {
     shortest_rest_frames: settings.frames_in(shortest_rest),
     lead_in_frames: settings.frames_in(lead_in),
   }
+}
+
+// Whether a frame is waiting, and has a sample beyond the level.
+pub spec fn has_singing(ring: Ring, position: Position, level: RestLevel) -> Bool {
+  ring.frame(position) is some(frame) and not stays_within(frame, level)
 }
 
 simd fn is_quiet(samples: [i16], level: RestLevel) -> Bool {
@@ -46,6 +51,9 @@ simd fn is_quiet(samples: [i16], level: RestLevel) -> Bool {
 // Copies a frame to the output, and takes account of it. A missing frame neither ends a rest nor
 // counts toward one.
 pub inline fn Rests.play(edit self, samples: [i16], edit out: [i16]) {
+  claim out == samples
+  claim @quiet_frames == if stays_within(samples, @level) { old @quiet_frames + 1 } else { 0 }
+
   @quiet_frames = (@quiet_frames + 1) * Int(copy_and_check(samples, edit out, u16(@level)))
 }
 
@@ -60,12 +68,25 @@ pub fn Rests.can_trim(self, ring: Ring) -> Bool {
   proved require ring.next <= 1 << 62
 
   claim never panics
-  claim if result {
-    ring.frame(ring.next) is some(samples) and is_quiet(samples, @level)
-  }
+  claim result
+    == (@is_resting()
+      and ring.frame(ring.next) is not none
+      and ring.frame(ring.next + 1) is not none
+      and every near: Position {
+        if ring.next <= near <= ring.next + @lead_in_frames { not has_singing(ring, near, @level) }
+      })
 
   if not @is_resting() { return false }
   for ahead in 0..=@lead_in_frames {
+    invariant every near: Position {
+      if ring.next <= near < ring.next + ahead {
+        not has_singing(ring, near, @level)
+          and (near > ring.next + 1 or ring.frame(near) is not none)
+      }
+    }
+
+    prove has_singing(ring, ring.next + ahead, @level)
+      == (ring.frame(ring.next + ahead) is some(samples) and not is_quiet(samples, @level))
     if ring.frame(ring.next + ahead) is some(samples) {
       if not is_quiet(samples, @level) { return false }
     } else if ahead <= 1 {

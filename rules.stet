@@ -93,6 +93,59 @@ spec fn fades_in(before: Buffer, drawn: Drawn, out: [i16]) -> Bool {
   }
 }
 
+// Only received frames count toward a rest, and any singing ends one.
+spec fn counts_quiet(before: Buffer, after: Buffer, drawn: Drawn) -> Bool {
+  after.quiet_frames()
+    == if drawn is :received(position) {
+      if before.holds_singing(position) { 0 } else { before.quiet_frames() + 1 }
+    } else {
+      before.quiet_frames()
+    }
+}
+
+// The delay grows just when it's too short, in a rest or a gap that has faded out, and while the
+// ring is less than half full. It goes up by the frame that's added, and down by any that are cut.
+spec fn stretches_in_silence(before: Buffer, after: Buffer, drawn: Drawn) -> Bool {
+  is_needed = before.has_started and before.allowance < before.estimate.target
+  is_silent = before.is_in_rest() or before.fade_left() == 0
+  has_room = before.ring.newest - before.due() < before.settings.slot_count / 2
+  (drawn == :stretched) == (is_needed and is_silent and has_room)
+    and after.allowance - before.allowance == Int(drawn != :waiting) - (after.due() - before.due())
+}
+
+// A stored frame is cut only if it's spare, and then the next one plays in its place. A missing one
+// is passed over only to make room in a ring that's half full.
+spec fn cuts_only_spare(before: Buffer, after: Buffer, drawn: Drawn) -> Bool {
+  after.due() <= max(before.due(), before.ring.newest) + 1 and every position: Position {
+    if before.due() <= position < after.due() - 1 {
+      if before.held(position) is none {
+        before.ring.newest - position >= before.settings.slot_count / 2
+      } else {
+        before.is_spare(position) and drawn == :received(position + 1)
+      }
+    }
+  }
+}
+
+// No chance to bring the delay down is missed.
+spec fn cuts_when_spare(before: Buffer, after: Buffer) -> Bool {
+  if before.is_spare(before.due()) { after.due() == before.due() + 2 } else { true }
+}
+
+// Whether the delay is still too long on reaching a frame, and it's in a rest, with the next one
+// here and no singing that has arrived within 20 ms.
+spec fn Buffer.is_spare(self, position: Position) -> Bool {
+  lead_in = @settings.sample_rate.ceil_div(50).ceil_div(@settings.frame_size)
+  @allowance - (position - @due()) > @estimate.target
+    and @is_in_rest()
+    and @held(position) is not none
+    and position < @ring.newest
+    and @held(position + 1) is not none
+    and every near: Position {
+      if position <= near <= position + lead_in { not @holds_singing(near) }
+    }
+}
+
 // The frame that a packet is taken to be. That's the nearest to the one that's due, or for the
 // first packet, one on the second lap.
 pub spec fn Buffer.position_of(self, sequence: u16) -> Int {
