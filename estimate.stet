@@ -49,7 +49,19 @@ pub type Estimate {
 }
   claim @blocks.value.has_counted() and @blocks.value.is_at_peak()
   claim (@open_fastest == no_transit and @open_slowest == -no_transit)
-    or (is_transit(@open_fastest) and is_transit(@open_slowest))
+    or (is_transit(@open_fastest) and is_transit(@open_slowest) and @open_fastest <= @open_slowest)
+
+// Whether every transit that's remembered is below a limit, so that the target can't go beyond it
+// until a slower packet comes.
+pub spec fn Estimate.stays_within(self, limit: Int) -> Bool {
+  @target <= limit
+    and (@open_fastest > @open_slowest or @open_slowest < limit)
+    and @blocks.value.stays_below(limit)
+}
+
+spec fn Blocks.stays_below(self, limit: Int) -> Bool {
+  @fastest.all(transit => transit < limit) and @slowest.all(transit => transit < limit)
+}
 
 spec fn is_transit(transit: Int) -> Bool { Transit.of(transit) is not none }
 
@@ -93,6 +105,10 @@ pub fn Estimate.new(settings: Settings, transit: Int) -> Estimate {
 // Starts from one packet's transit. Until there are real blocks to replace them, it remembers ones
 // that call for the starting delay.
 pub fn Estimate.restart(edit self, settings: Settings, now: Int, transit: Int) {
+  claim every limit: Int {
+    if limit >= transit + settings.starting_delay() { @stays_within(limit) }
+  }
+
   slowest = transit + settings.starting_delay() - margin
   @blocks.value = Blocks.filled(transit, slowest)
   @settle(transit, slowest)
@@ -109,6 +125,10 @@ fn Estimate.settle(edit self, fastest: Transit, slowest: Transit) {
 pub inline fn Estimate.observe(edit self, transit: Int) {
   proved require is_transit(transit)
 
+  claim every limit: Int {
+    if (old self).stays_within(limit) and transit < limit { @stays_within(limit) }
+  }
+
   @open_fastest = min(@open_fastest, transit)
   @open_slowest = max(@open_slowest, transit)
 }
@@ -118,6 +138,9 @@ pub fn Estimate.reach(edit self, now: Int) {
   proved require now <= 3 << 60
 
   claim never panics
+  claim every limit: Int {
+    if (old self).stays_within(limit) { @stays_within(limit) }
+  }
 
   if now < @closes_at { return }
   @closes_at += @ticks_per_block
@@ -128,7 +151,13 @@ pub fn Estimate.reach(edit self, now: Int) {
   edit blocks = @blocks.value
   blocks.add(@open_fastest, @open_slowest)
   var fastest = blocks.fastest[0]
-  for transit in blocks.fastest { fastest = min(fastest, transit) }
+  for transit in blocks.fastest {
+    invariant fastest <= blocks.fastest[0]
+
+    fastest = min(fastest, transit)
+  }
+
+  prove any transit in blocks.slowest { transit >= blocks.peak }
   @settle(fastest, max(blocks.peak, fastest))
 }
 
@@ -143,6 +172,9 @@ fn Blocks.add(edit self, fastest: Transit, slowest: Transit) {
 
   claim never panics
   claim @has_counted() and @is_at_peak()
+  claim every limit: Int {
+    if (old self).stays_below(limit) and max(fastest, slowest) < limit { @stays_below(limit) }
+  }
 
   @latest = (@latest + 1) % block_count
   @fastest[@latest % recent_blocks] = fastest

@@ -114,6 +114,12 @@ pub spec fn Buffer.is_in_rest(self) -> Bool {
   @quiet_frames() >= @settings.sample_rate.ceil_div(10).ceil_div(@settings.frame_size)
 }
 
+// The frames of delay that the stream started with, plus those added since and less those cut.
+pub spec fn Buffer.added_delay(self) -> Int { @allowance }
+
+// Whether no packet that the buffer remembers calls for more of that delay than a limit.
+pub spec fn Buffer.wants_at_most(self, limit: Int) -> Bool { @estimate.stays_within(limit) }
+
 // Whether the buffer remembers that a packet with this frame was too early.
 pub spec fn Buffer.has_refused(self, position: Position) -> Bool { @ring.has_refused(position) }
 
@@ -180,6 +186,7 @@ pub simd fn Buffer.put(edit self, sequence: u16, samples: [i16]) -> ignorable Ar
 
   claim if succeeds { moves_only_to_start(old self, self, sequence, result) }
   claim if succeeds { counts_refusals(old self, self, sequence, result) }
+  claim if succeeds { wants_what_is_needed(old self, self, sequence, result) }
 
   // No packet overwrites or drops a frame that's waiting. All that it can do is add itself.
   claim every position: Position {
@@ -230,6 +237,7 @@ fn Buffer.put_with_care(edit self, sequence: u16, samples: [i16]) -> Arrival {
   claim never panics
   claim moves_only_to_start(old self, self, sequence, result)
   claim counts_refusals(old self, self, sequence, result)
+  claim wants_what_is_needed(old self, self, sequence, result)
 
   position = nearest_position(sequence, @ring.next)
   if @should_jump_to(position) { @start_at(position) }
@@ -295,6 +303,7 @@ pub simd fn Buffer.draw(edit self, edit out: [i16]) -> ignorable Drawn {
   claim stretches_in_silence(old self, self, result)
   claim cuts_only_spare(old self, self, result)
   claim cuts_when_spare(old self, self)
+  claim wants_no_more(old self, self)
 
   // Nearly every draw just plays the next frame.
   position = @ring.next
@@ -325,6 +334,7 @@ simd fn Buffer.draw_with_care(edit self, edit out: [i16]) -> Drawn {
   claim stretches_in_silence(old self, self, result)
   claim cuts_only_spare(old self, self, result)
   claim cuts_when_spare(old self, self)
+  claim wants_no_more(old self, self)
 
   if not @has_started {
     out.fill(0)

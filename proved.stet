@@ -104,3 +104,64 @@ pub fn is_ever_louder(settings: Settings, level: Size, events: [Event]) -> Bool 
 
   false
 }
+
+// Returns whether a listener hears a stretch with neither 100 ms of quiet nor 40 ms of gap before
+// it, since the last singing.
+pub fn stretches_a_note(settings: Settings, events: [Event]) -> Bool {
+  claim not result
+
+  (rate, size) = (settings.sample_rate, settings.frame_size)
+  var buffer = Buffer.new(settings), out = List.filled(size, i16(0))
+  var quiet_frames = 0, fade_left = 0
+  for event in events {
+    invariant buffer.settings == settings
+    invariant quiet_frames >= buffer.quiet_frames() and fade_left == buffer.fade_left()
+
+    match event {
+      :packet(sequence, samples) => _ = buffer.put(sequence, samples) catch _ { continue }
+      :tick => {
+        drawn = buffer.draw(edit out)
+        if drawn == :stretched and fade_left > 0 and quiet_frames * size * 10 < rate { return true }
+        if drawn is :received(_) {
+          // The first millisecond may be partly a gap's.
+          sung = out[min(rate.ceil_div(1_000), size)..]
+          is_quiet = sung.all(sample => Int(sample).abs() <= settings.rest_level)
+          quiet_frames = if is_quiet { quiet_frames + 1 } else { 0 }
+          fade_left = rate.ceil_div(25)
+        } else {
+          fade_left = max(fade_left - size, 0)
+        }
+      }
+    }
+  }
+
+  false
+}
+
+// Returns whether the delay ends up no longer than the starting delay, or than the slowest packet
+// since the stream started needed. So however many ticks there are, only so many can be stretched.
+pub fn delays_only_as_needed(settings: Settings, events: [Event]) -> ProofOnly<Bool> {
+  claim result
+
+  var buffer = Buffer.new(settings), out = List.filled(settings.frame_size, i16(0))
+  spec var needed = settings.starting_delay()
+  for event in events {
+    invariant buffer.settings == settings and settings.starting_delay() <= needed <= Int.max_value()
+    invariant buffer.added_delay() <= needed and buffer.wants_at_most(needed)
+
+    match event {
+      :packet(sequence, samples) => {
+        spec before = buffer
+        _ = buffer.put(sequence, samples) catch _ { continue }
+        spec needed = if before.starts_from(sequence) {
+          settings.starting_delay()
+        } else {
+          max(needed, before.delay_for(sequence))
+        }
+      }
+      :tick => buffer.draw(edit out)
+    }
+  }
+
+  proof_only(buffer.added_delay() <= needed)
+}

@@ -127,6 +127,13 @@ spec fn cuts_only_spare(before: Buffer, after: Buffer, drawn: Drawn) -> Bool {
   }
 }
 
+// Time alone never makes the buffer want more delay.
+spec fn wants_no_more(before: Buffer, after: Buffer) -> Bool {
+  every limit: Int {
+    if before.wants_at_most(limit) { after.wants_at_most(limit) }
+  }
+}
+
 // No chance to bring the delay down is missed.
 spec fn cuts_when_spare(before: Buffer, after: Buffer) -> Bool {
   if before.is_spare(before.due()) { after.due() == before.due() + 2 } else { true }
@@ -194,4 +201,27 @@ spec fn counts_refusals(before: Buffer, after: Buffer, sequence: u16, arrival: A
         arrival == :too_early and position == before.position_of(sequence)
       }
     }
+}
+
+// A packet can make the buffer want no more delay than would have given it a frame to spare.
+spec fn wants_what_is_needed(
+  before: Buffer,
+  after: Buffer,
+  sequence: u16,
+  arrival: Arrival,
+) -> Bool {
+  needed = before.delay_for(sequence)
+  every limit: Int {
+    if before.starts_from(sequence) {
+      limit < before.settings.starting_delay() or after.wants_at_most(limit)
+    } else if before.wants_at_most(limit)
+        and (needed <= limit or arrival is :duplicate | :too_early) {
+      after.wants_at_most(limit)
+    }
+  }
+}
+
+// The delay with which a packet that arrived now would have had a frame to spare.
+pub spec fn Buffer.delay_for(self, sequence: u16) -> Int {
+  @added_delay() + 1 - (@position_of(sequence) - @due())
 }
