@@ -45,7 +45,7 @@ WrongSize is Shown {
 const overflows_before_jump = 3
 
 // Positions and the allowance are counted up to this, so that sums of them fit an Int. No stream
-// gets near it, whatever packets it has.
+// gets near it, whatever packets it has: see `lifetime` in proved.stet.
 const count_limit = 1 << 60
 
 pub type Buffer {
@@ -120,6 +120,12 @@ pub spec fn Buffer.added_delay(self) -> Int { @allowance }
 // Whether no packet that the buffer remembers calls for more of that delay than a limit.
 pub spec fn Buffer.wants_at_most(self, limit: Int) -> Bool { @estimate.stays_within(limit) }
 
+// Whether no frame is waiting.
+pub spec fn Buffer.is_empty(self) -> Bool { @ring.is_empty() }
+
+// How many packets in a row have been too early, up to three.
+pub spec fn Buffer.refusals(self) -> Int { @overflows }
+
 // Whether the buffer remembers that a packet with this frame was too early.
 pub spec fn Buffer.has_refused(self, position: Position) -> Bool { @ring.has_refused(position) }
 
@@ -155,6 +161,7 @@ pub fn Buffer.new(settings: Settings = Settings {}) -> Buffer {
   claim never panics
   claim every position: Position { result.held(position) is none }
   claim every position: Position { not result.has_refused(position) }
+  claim not result.has_started and result.refusals() == 0 and result.added_delay() == 0
   claim result.is_in_gap() and result.fade_left() == 0 and result.quiet_frames() == 0
   claim result.has_played_within(0, lap) and result.settings == settings
 

@@ -120,6 +120,9 @@ pub fn stretches_a_note(settings: Settings, events: [Event]) -> Bool {
     match event {
       :packet(sequence, samples) => _ = buffer.put(sequence, samples) catch _ { continue }
       :tick => {
+        // A rest's frames come to 100 ms or more.
+        prove if buffer.is_in_rest() { quiet_frames * size * 10 >= rate }
+
         drawn = buffer.draw(edit out)
         if drawn == :stretched and fade_left > 0 and quiet_frames * size * 10 < rate { return true }
         if drawn is :received(_) {
@@ -164,4 +167,65 @@ pub fn delays_only_as_needed(settings: Settings, events: [Event]) -> ProofOnly<B
   }
 
   proof_only(buffer.added_delay() <= needed)
+}
+
+// Returns whether two turns in a row are ever passed over, or any before one that's concealed,
+// though no packet has been too early.
+pub fn loses_turns(settings: Settings, events: [Event]) -> Bool {
+  claim not result
+
+  var buffer = Buffer.new(settings), out = List.filled(settings.frame_size, i16(0))
+  var due: Int? = none
+  for event in events {
+    invariant buffer.refusals() == 0
+      and every position: Position { not buffer.has_refused(position) }
+    invariant if due is some(position) { position == buffer.due() and position > 0 }
+
+    match event {
+      :packet(sequence, samples) => {
+        arrival = buffer.put(sequence, samples) catch _ { continue }
+        if arrival == :too_early { return false }
+      }
+      :tick => match buffer.draw(edit out) {
+        :received(position) => {
+          if position - (due else position) > 1 { return true }
+          due = position + 1
+        }
+        :concealed(position) => {
+          if position != (due else position) { return true }
+          due = position + 1
+        }
+        :stretched | :waiting => {}
+      }
+    }
+  }
+
+  false
+}
+
+// That's 845 years at the default settings.
+const most_ticks = 10_000_000_000_000
+
+// Runs a new buffer until the events or the ticks run out. No packets can wear it out sooner, so
+// every call meets what `put` and `draw` require.
+pub fn lifetime(settings: Settings, events: [Event]) {
+  claim never panics
+
+  var buffer = Buffer.new(settings), out = List.filled(settings.frame_size, i16(0)), ticks = 0
+  for event in events {
+    // A draw moves on by at most half a lap. So does a jump, which leaves a frame in the ring, so
+    // that there's at most one for each draw.
+    invariant buffer.due() + (if buffer.is_empty() { lap / 2 } else { 0 }) <= (ticks + 3) * lap
+    invariant buffer.added_delay() <= lap + ticks and 0 <= ticks <= most_ticks
+    invariant buffer.settings == settings
+
+    match event {
+      :packet(sequence, samples) => _ = buffer.put(sequence, samples) catch _ { continue }
+      :tick => {
+        if ticks == most_ticks { return }
+        buffer.draw(edit out)
+        ticks += 1
+      }
+    }
+  }
 }

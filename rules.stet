@@ -42,7 +42,7 @@ spec fn waits_for_missing(before: Buffer, after: Buffer) -> Bool {
       before.held(position) is not none or before.has_refused(position)
     }
   }
-    and after.overflows == before.overflows
+    and after.refusals() == before.refusals()
     and every position: Position { after.has_refused(position) == before.has_refused(position) }
 }
 
@@ -165,8 +165,8 @@ pub spec fn Buffer.position_of(self, sequence: u16) -> Int {
 pub spec fn Buffer.starts_from(self, sequence: u16) -> Bool {
   not @has_started
     or (@position_of(sequence) - @due() >= @settings.slot_count
-      and @overflows == 3
-      and @ring.is_empty()
+      and @refusals() == 3
+      and @is_empty()
       and @fade_left() == 0)
 }
 
@@ -195,7 +195,7 @@ spec fn moves_only_to_start(
 
 // Only a packet that was too early counts toward a jump, or lets its frame be passed over.
 spec fn counts_refusals(before: Buffer, after: Buffer, sequence: u16, arrival: Arrival) -> Bool {
-  after.overflows == (if arrival == :too_early { min(before.overflows + 1, 3) } else { 0 })
+  after.refusals() == (if arrival == :too_early { min(before.refusals() + 1, 3) } else { 0 })
     and every position: Position {
       if after.has_refused(position) and not before.has_refused(position) {
         arrival == :too_early and position == before.position_of(sequence)
