@@ -101,53 +101,6 @@ pub spec fn Buffer.due(self) -> Int { @ring.next }
 // The samples of a frame that has been stored, and is waiting for its turn.
 pub spec fn Buffer.held(self, position: Position) -> [i16]? { @ring.frame(position) }
 
-// Whether a frame is waiting, and has a sample beyond `rest_level`.
-pub spec fn Buffer.holds_singing(self, position: Position) -> Bool {
-  has_singing(@ring, position, @settings.rest_level)
-}
-
-// The received frames that have played since the last one with singing.
-pub spec fn Buffer.quiet_frames(self) -> Int { @rests.quiet_frames }
-
-// Whether those have lasted for 100 ms.
-pub spec fn Buffer.is_in_rest(self) -> Bool {
-  @quiet_frames() >= @settings.sample_rate.ceil_div(10).ceil_div(@settings.frame_size)
-}
-
-// The frames of delay that the stream started with, plus those added since and less those cut.
-pub spec fn Buffer.added_delay(self) -> Int { @allowance }
-
-// Whether no packet that the buffer remembers calls for more of that delay than a limit.
-pub spec fn Buffer.wants_at_most(self, limit: Int) -> Bool { @estimate.stays_within(limit) }
-
-// Whether no frame is waiting.
-pub spec fn Buffer.is_empty(self) -> Bool { @ring.is_empty() }
-
-// How many packets in a row have been too early, up to three.
-pub spec fn Buffer.refusals(self) -> Int { @overflows }
-
-// Whether the buffer remembers that a packet with this frame was too early.
-pub spec fn Buffer.has_refused(self, position: Position) -> Bool { @ring.has_refused(position) }
-
-// Whether the last frame that was drawn wasn't a received one, or none has been drawn.
-pub spec fn Buffer.is_in_gap(self) -> Bool { @concealer.is_in_gap }
-
-// How many more samples a gap could last before it had faded to silence.
-pub spec fn Buffer.fade_left(self) -> Int { @concealer.fade_left() }
-
-// Whether the last frames that were drawn are within a level, as far back as the history goes.
-pub spec fn Buffer.has_played_within(self, level: Int, frames: Int) -> Bool {
-  @ring.pool.has_played_within(level, frames)
-}
-
-// Whether what a gap would carry on is within a level.
-pub spec fn Buffer.note_is_within(self, level: Int) -> Bool {
-  @concealer.note_is_within(@ring.pool, level)
-}
-
-// Whether the next draw follows a gap, or has to begin one because the frame that's due is missing.
-pub spec fn Buffer.meets_gap(self) -> Bool { @is_in_gap() or @held(@ring.next) is none }
-
 // Whether a draw has left the short path, and hasn't yet planned when to take it again.
 spec fn Buffer.is_deciding(self) -> Bool { @has_started and @calm_until == 0 }
 
@@ -191,6 +144,8 @@ pub simd fn Buffer.put(edit self, sequence: u16, samples: [i16]) -> ignorable Ar
   claim identical(@concealer, old @concealer) and identical(@rests, old @rests)
   claim @ring.pool.has_same_history(old @ring.pool)
 
+  // These rules are in rules.stet.
+  claim if succeeds { answers_truly(old self, self, sequence, result) }
   claim if succeeds { moves_only_to_start(old self, self, sequence, result) }
   claim if succeeds { counts_refusals(old self, self, sequence, result) }
   claim if succeeds { wants_what_is_needed(old self, self, sequence, result) }
@@ -242,6 +197,7 @@ fn Buffer.put_with_care(edit self, sequence: u16, samples: [i16]) -> Arrival {
   proved require @has_started and samples.size == @settings.frame_size and not @is_worn_out()
 
   claim never panics
+  claim answers_truly(old self, self, sequence, result)
   claim moves_only_to_start(old self, self, sequence, result)
   claim counts_refusals(old self, self, sequence, result)
   claim wants_what_is_needed(old self, self, sequence, result)
@@ -298,6 +254,8 @@ pub simd fn Buffer.draw(edit self, edit out: [i16]) -> ignorable Drawn {
   claim terminates
   claim @settings == old @settings and @has_started == old @has_started
   claim (result == :waiting) == not @has_started
+
+  // These rules are in rules.stet.
   claim ends_turn(old self, self, result)
   claim plays_as_sung(old self, result, out)
   claim cuts_no_singing(old self, self, result)

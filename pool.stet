@@ -97,6 +97,10 @@ pub fn Pool.new(frame_size: Size, history_frames: Size, spare_frames: Size) -> P
 }
 
 pub inline fn Pool.frame(self, cell: Cell) -> [i16] {
+  proved require cell < @cells.size
+
+  claim never panics
+
   start = Int(cell) * Int(@frame_size)
   @samples[start..start + @frame_size]
 }

@@ -1,5 +1,53 @@
-// The rules that `draw` and `put` claim. Each compares the buffer before a call and after it.
+// The rules that `draw` and `put` claim, after the terms that they're stated in. Each rule compares
+// the buffer before a call and after it.
 part of jitter
+
+// Whether a frame is waiting, and has a sample beyond `rest_level`.
+pub spec fn Buffer.holds_singing(self, position: Position) -> Bool {
+  has_singing(@ring, position, @settings.rest_level)
+}
+
+// The received frames that have played since the last one with singing.
+pub spec fn Buffer.quiet_frames(self) -> Int { @rests.quiet_frames }
+
+// Whether those have lasted for 100 ms.
+pub spec fn Buffer.is_in_rest(self) -> Bool {
+  @quiet_frames() >= @settings.sample_rate.ceil_div(10).ceil_div(@settings.frame_size)
+}
+
+// The frames of delay that the stream started with, plus those added since and less those cut.
+pub spec fn Buffer.added_delay(self) -> Int { @allowance }
+
+// Whether no packet that the buffer remembers calls for more of that delay than a limit.
+pub spec fn Buffer.wants_at_most(self, limit: Int) -> Bool { @estimate.stays_within(limit) }
+
+// Whether no frame is waiting.
+pub spec fn Buffer.is_empty(self) -> Bool { @ring.is_empty() }
+
+// How many packets in a row have been too early, up to three.
+pub spec fn Buffer.refusals(self) -> Int { @overflows }
+
+// Whether the buffer remembers that a packet with this frame was too early.
+pub spec fn Buffer.has_refused(self, position: Position) -> Bool { @ring.has_refused(position) }
+
+// Whether the last frame that was drawn wasn't a received one, or none has been drawn.
+pub spec fn Buffer.is_in_gap(self) -> Bool { @concealer.is_in_gap }
+
+// How many more samples a gap could last before it had faded to silence.
+pub spec fn Buffer.fade_left(self) -> Int { @concealer.fade_left() }
+
+// Whether the last frames that were drawn are within a level, as far back as the history goes.
+pub spec fn Buffer.has_played_within(self, level: Int, frames: Int) -> Bool {
+  @ring.pool.has_played_within(level, frames)
+}
+
+// Whether what a gap would carry on is within a level.
+pub spec fn Buffer.note_is_within(self, level: Int) -> Bool {
+  @concealer.note_is_within(@ring.pool, level)
+}
+
+// Whether the next draw follows a gap, or has to begin one because the frame that's due is missing.
+pub spec fn Buffer.meets_gap(self) -> Bool { @is_in_gap() or @held(@ring.next) is none }
 
 // A frame's turn ends when it's drawn, and only a missing frame is concealed.
 spec fn ends_turn(before: Buffer, after: Buffer, drawn: Drawn) -> Bool {
@@ -190,6 +238,21 @@ spec fn moves_only_to_start(
         == if arrival == :stored { max(before.ring.newest, position) } else { before.ring.newest }
       and after.due() == before.due()
       and after.allowance == before.allowance
+  }
+}
+
+// The answer says what became of the packet. Either answer may be given for a repeat whose turn has
+// passed.
+spec fn answers_truly(before: Buffer, after: Buffer, sequence: u16, arrival: Arrival) -> Bool {
+  every position: Position {
+    if position == before.position_of(sequence) {
+      match arrival {
+        :stored => before.held(position) is none and after.held(position) is not none
+        :duplicate => before.held(position) is not none or position < before.due()
+        :late => position < before.due()
+        :too_early => position - before.due() >= before.settings.slot_count
+      }
+    }
   }
 }
 
