@@ -3,6 +3,7 @@
 ## Open questions about the spec
 - **May the delay grow when nothing is arriving in time?** The spec changes it only in rests. But if a link gets slower for good, every packet is late, and no rest is ever heard. So a gap that has faded to silence may be stretched like a rest.
 - **What if a voice gets further ahead than the ring holds?** Its packets have to be refused, and would be for ever. So the buffer plays all that it holds, and then jumps to where the packets are. If the voice is only just beyond the ring, it passes over the refused frames instead. Either way, the frames that are skipped may have had singing in them. We count that as loss by overflow, and not as retuning.
+- **Should a jump need more evidence?** Any four packets in a row from beyond the ring cause one once the sound has faded, whether or not they're near each other. If the last was a stray, the voice is then silent for twice as long as the stray was ahead, which is up to 3 minutes by default. Jumping back would break rule 1. Asking that the four be close together would make this rarer, but wouldn't stop forged packets.
 - **How late can a packet be?** Sequence numbers have 16 bits, as in RTP, so a packet is taken to be the frame with its number that's nearest to the one now due. The rules hold for packets less than 32,768 frames from it, which is 87 s by default.
 
 ## Rules that always hold

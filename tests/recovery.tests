@@ -1,0 +1,112 @@
+// However a link has misbehaved, the voice comes back once it's steady, and the lag comes down.
+import jitter { Buffer, Settings }
+
+// Frames of 25 ms, so there are 40 ticks to a second.
+const frame_size = 200
+
+type Ahead = Int where -40 <= it <= 40
+type Count = Int where 0 <= it <= 60
+
+// Packets are numbered by how far they're ahead of the voice.
+type Trouble =
+  | stray(i16)
+  | burst(Ahead, Count)   // Many packets at once.
+  | echo(Ahead, Count)    // The same packet on every tick.
+  | detour(Ahead, Count)  // A packet on every tick, by another route.
+  | outage(Count)
+
+type Troubles = List<Trouble> where it.size <= 12
+
+type Voice { buffer: Buffer, now: Int = 0 }
+
+fn Voice.send(edit self, number: Int, level: i16) {
+  @buffer.put(u16.wrap(number), [level; frame_size])
+}
+
+// Returns whether a received frame played.
+fn Voice.tick(edit self) -> ignorable Bool {
+  var out = [i16(0); frame_size]
+  @now += 1
+  @buffer.draw(edit out) is :received(_)
+}
+
+// Sends a frame on each tick, and returns how many played.
+fn Voice.carry(edit self, ahead: Int, ticks: Int, level: i16) -> ignorable Int {
+  var received = 0
+  for _ in 0..ticks {
+    @send(@now + ahead, level)
+    received += Int(@tick())
+  }
+
+  received
+}
+
+fn Voice.suffer(edit self, trouble: Trouble, level: i16) {
+  first = @now
+  match trouble {
+    :stray(ahead) => @send(first + ahead, level)
+    :burst(ahead, count) => for number in first..first + count { @send(number + ahead, level) }
+    :echo(ahead, count) => for _ in 0..count {
+      @send(first + ahead, level)
+      @tick()
+    }
+    :detour(ahead, count) => @carry(ahead, count, level)
+    :outage(count) => for _ in 0..count { @tick() }
+  }
+}
+
+test "a voice comes back after any trouble, and the lag comes down" (
+  troubles: Troubles,
+  is_sung: Bool,
+  route: Ahead,
+) {
+  set_time_limit(120s)
+  settings = Settings { sample_rate: 8_000, frame_size, slot_count: each(4, 16, 128) }
+  var voice = Voice { buffer: Buffer.new(settings) }
+  voice.carry(0, 10, 5_000)
+  for trouble in troubles {
+    voice.suffer(trouble, if is_sung { 5_000 } else { 0 })
+  }
+
+  // If the buffer has jumped to a stray, the voice has to get there, and then be waited for. A
+  // stray from about half a lap behind looks as if it's as far ahead.
+  var lead = 0
+  for trouble in troubles {
+    if trouble is :stray(ahead) {
+      lead = max(lead, if ahead < -30_000 { Int(ahead) + 65_536 } else { Int(ahead) })
+    }
+  }
+
+  voice.carry(route, 2 * lead + 400, 5_000)
+  expect voice.carry(route, 40, 5_000) == 40
+
+  voice.carry(route, 400, 0)
+  expect voice.carry(route, 40, 5_000) == 40
+  expect voice.buffer.delay() == 25ms and voice.buffer.jitter() == 0ms
+}
+
+test "a jump to a stray silences the voice for twice as long as the stray was ahead" {
+  var voice = Voice {
+    buffer: Buffer.new(Settings { sample_rate: 8_000, frame_size, slot_count: 4 }),
+  }
+
+  lead = each(182, 30_000)
+  voice.carry(0, 10, 5_000)
+  for trouble in [Trouble.burst(0, 6), :outage(6), :stray(i16(lead))] { voice.suffer(trouble, 0) }
+
+  // Only the stray plays at first.
+  expect voice.carry(0, 2 * lead, 5_000) == 1
+  voice.carry(0, 40, 5_000)
+  expect voice.carry(0, 40, 5_000) == 40
+}
+
+test "a voice comes back from a stray that's half a lap behind" {
+  var voice = Voice {
+    buffer: Buffer.new(Settings { sample_rate: 8_000, frame_size, slot_count: 16 }),
+  }
+
+  voice.carry(0, 10, 5_000)
+  for trouble in [Trouble.burst(0, 18), :outage(13), :stray(-32_767)] { voice.suffer(trouble, 0) }
+  voice.carry(0, 65_536 + 400, 5_000)
+  expect voice.carry(0, 40, 5_000) == 40
+}
