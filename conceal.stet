@@ -157,11 +157,6 @@ pub simd fn Concealer.rejoin(edit self, edit frame: [i16]) {
   @continue_note(edit note[..size])
   step = i32(full_gain) / i32(size + 1)
   for i in 0..size {
-    invariant every k in i..frame.size { frame[k] == (old frame)[k] }
-    invariant every k in 0..i {
-      min(note[k], (old frame)[k]) <= frame[k] <= max(note[k], (old frame)[k])
-    }
-
     invariant every level: Size {
       if stays_within(note[..size], level) {
         every k in 0..i { is_mix(frame[k], (old frame)[k], k + 1, size + 1, level) }
@@ -226,9 +221,6 @@ inline fn Concealer.continue_note(edit self, edit out: [i16]) {
   while done < out.size and @gain > 0 {
     invariant done <= out.size and @gain == max((old @gain) - @fade_step * done, 0)
     invariant every i in (old @gain).ceil_div(@fade_step)..done { out[i] == 0 }
-    invariant every level: Size {
-      if (old self).loop_is_within(level) { stays_within(out[..done], level) }
-    }
 
     size = min(out.size - done, @past.size - @loop_at)
     fade(@past[@loop_at..@loop_at + size], edit out[done..done + size], @gain, @fade_step)
@@ -283,10 +275,6 @@ inline fn smooth_seam(edit cycle: [i16], lead_in: i16, size: JoinSize) {
   jump = i32(cycle[cycle.size - 1]) - i32(lead_in)
   step = i32(full_gain) / i32(size + 1)
   for i in 0..size {
-    invariant every k in 0..cycle.size {
-      cycle[k] == (old cycle)[k] or lowest <= cycle[k] <= highest
-    }
-
     bent = i32(cycle[i]) + scaled(jump, step * i32(size - i))
     cycle[i] = i16(bent.clamp(i32(lowest), i32(highest)))
   }

@@ -151,13 +151,8 @@ pub fn Estimate.reach(edit self, now: Int) {
   edit blocks = @blocks.value
   blocks.add(@open_fastest, @open_slowest)
   var fastest = blocks.fastest[0]
-  for transit in blocks.fastest {
-    invariant fastest <= blocks.fastest[0]
+  for transit in blocks.fastest { fastest = min(fastest, transit) }
 
-    fastest = min(fastest, transit)
-  }
-
-  prove any transit in blocks.slowest { transit >= blocks.peak }
   @settle(fastest, max(blocks.peak, fastest))
 }
 

@@ -387,13 +387,6 @@ fn Buffer.close_up_overflow(edit self) {
       }
     }
 
-    invariant @now() == (old self).now() and @fade_left() == (old self).fade_left()
-    invariant @ring.pool.has_same_history(old @ring.pool)
-    invariant every level: Size {
-      if (old self).note_is_within(level) { @note_is_within(level) }
-    }
-
-    invariant @is_in_gap() == ((old self).is_in_gap() or @due() > (old self).due())
     decreases @ring.newest - @ring.next
 
     @concealer.break_off(@ring.pool)

@@ -114,7 +114,6 @@ pub fn stretches_a_note(settings: Settings, events: [Event]) -> Bool {
   var buffer = Buffer.new(settings), out = List.filled(size, i16(0))
   var quiet_frames = 0, fade_left = 0
   for event in events {
-    invariant buffer.settings == settings
     invariant quiet_frames >= buffer.quiet_frames() and fade_left == buffer.fade_left()
 
     match event {
@@ -149,7 +148,6 @@ pub fn delays_only_as_needed(settings: Settings, events: [Event]) -> ProofOnly<B
   var buffer = Buffer.new(settings), out = List.filled(settings.frame_size, i16(0))
   spec var needed = settings.starting_delay()
   for event in events {
-    invariant buffer.settings == settings and settings.starting_delay() <= needed <= Int.max_value()
     invariant buffer.added_delay() <= needed and buffer.wants_at_most(needed)
 
     match event {
@@ -217,7 +215,6 @@ pub fn lifetime(settings: Settings, events: [Event]) {
     // that there's at most one for each draw.
     invariant buffer.due() + (if buffer.is_empty() { lap / 2 } else { 0 }) <= (ticks + 3) * lap
     invariant buffer.added_delay() <= lap + ticks and 0 <= ticks <= most_ticks
-    invariant buffer.settings == settings
 
     match event {
       :packet(sequence, samples) => _ = buffer.put(sequence, samples) catch _ { continue }

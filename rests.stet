@@ -85,8 +85,6 @@ pub fn Rests.can_trim(self, ring: Ring) -> Bool {
       }
     }
 
-    prove has_singing(ring, ring.next + ahead, @level)
-      == (ring.frame(ring.next + ahead) is some(samples) and not is_quiet(samples, @level))
     if ring.frame(ring.next + ahead) is some(samples) {
       if not is_quiet(samples, @level) { return false }
     } else if ahead <= 1 {

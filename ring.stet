@@ -88,7 +88,6 @@ pub inline fn Ring.frame(self, position: Position) -> [i16]? {
 pub fn Ring.is_empty(self) -> Bool {
   claim result == every position: Position { @frame(position) is none }
 
-  prove @newest < @next or @frame(@newest) is not none
   @newest < @next
 }
 

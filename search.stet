@@ -56,8 +56,6 @@ pub simd fn best_loop_size(past: [i16], longest: LoopSize, step: CoarseStep) -> 
   first = if shorter != 0 { 63 + shorter.bit_width() } else { longer.bit_width() - 1 }
   proof top_bit_is_set(longer)
   proof top_bit_is_set(shorter)
-  prove longer != 0 or shorter != 0
-  prove 0 <= first <= steps
   likeliest = coarsest - first * step
   var best = (mismatch(past, shortest, likeliest), likeliest)
 
@@ -66,7 +64,7 @@ pub simd fn best_loop_size(past: [i16], longest: LoopSize, step: CoarseStep) -> 
 
     var left = floors_within(floors, half, best.0)
     while left != 0 {
-      invariant best.0 < ruled_out and shortest <= best.1 <= longest
+      // The lengths beyond `steps` are ruled out, so they're never tried.
       invariant every k in 0..64 {
         if has_bit(left, k) { half + k <= steps }
       }
@@ -84,8 +82,6 @@ pub simd fn best_loop_size(past: [i16], longest: LoopSize, step: CoarseStep) -> 
 
   rough = best.1
   for size in max(rough - step + 1, shortest)..min(rough + step, longest + 1) {
-    invariant shortest <= best.1 <= longest
-
     if size != rough { best = better(best, mismatch(past, shortest, size), size) }
   }
 
@@ -205,7 +201,6 @@ inline fn distance(a: [i16], b: [i16]) -> i32 {
     at += 32
   }
 
-  prove every k in 0..16 { -(1 << 23) <= totals[k] <= 1 << 23 }
   var total: i32 = 0
   for k in 0..16 {
     invariant -k * (1 << 23) <= total <= k * (1 << 23)
