@@ -14,6 +14,7 @@
 5. I get a frame on every tick. A gap carries the note on and fades, and is never louder than the note.
 6. A voice comes back after its link has misbehaved, and the lag comes down again.
 7. Taking a packet or drawing a frame never allocates.
+8. No packet can make the buffer panic.
 
 ## Other rules that a user would notice
 - The first packet waits 20 ms, or half the ring if that's less, and so does the first after a jump. The delay doesn't fall below that for the first 8 s, unless faster packets come.

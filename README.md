@@ -26,6 +26,7 @@ fn main() {
 | `put(sequence, samples)` | Takes a packet, and returns `:stored`, `:duplicate`, `:late` or `:too_early`. It fails with `WrongSize` unless there are `frame_size` samples. |
 | `draw(edit out)` | Fills `out`, which must have `frame_size` samples. It returns `:received(position)`, `:concealed(position)`, `:stretched`, or `:waiting` before the first packet. A position is a sequence number that doesn't wrap. |
 | `delay()`, `jitter()` | The lag that the buffer is adding, and how much arrival times vary. |
+| `is_worn_out()` | Whether the buffer's counts have run out, so that it can take no more calls. That takes over ten trillion draws. |
 
 | Setting | Default | Meaning |
 |-|-|-|
@@ -61,17 +62,35 @@ The links jitter, shuffle, repeat, lose packets in bursts, stall, go down, chang
 Much of that time goes on simulating and checking. bench/main.stet times the buffers alone on the same songs and links, and they take 2 to 3 s for the hour, or about 50 ns to put and draw a frame.
 
 ## What's proved
-These hold for any settings, and any order of packets and draws. A packet is taken to be the frame with its sequence number that's nearest to the one now due, which is right if it's less than 32,768 frames away (87 s by default).
-- Received frames play in order and at most once, across any number of wraps. After its first millisecond, each has just the samples that were stored.
-- A packet that has missed its turn is never stored or played. No packet overwrites or drops a frame that's waiting.
-- After the first packet, one that's in time and within the ring is stored, unless its frame already is.
-- A stored frame with a sample beyond `rest_level` is never cut: its turn can't pass without it playing.
-- A draw skips a missing frame only if the ring has it marked as too early.
+These hold for any settings, and any order of packets and draws. A packet is taken to be the frame with its sequence number that's nearest to the one now due, which is right if it's less than 32,768 frames away (87 s by default). The claims are on `put` and `draw`, with their rules in rules.stet, and proved.stet has those about a whole stream.
+
+**It keeps running.**
+- No packets can make `put` or `draw` panic in a buffer's first ten trillion draws, which is 845 years by default. That includes the pool never running out of cells.
 - `put` and `draw` never allocate or free, and always end.
 
+**Packets.**
+- The first packet is stored. After it, one that's in time and within the ring is stored, unless its frame already is.
+- A packet that has missed its turn is never stored or played. No packet overwrites or drops a frame that's waiting.
+- `put` says `:stored` only of a frame that it has just stored, `:late` only of one whose turn has passed, and `:too_early` only of one that's beyond the ring.
+- `put` jumps just when a packet is beyond the ring, the three before it were too early, no frame is waiting and the sound has faded out. That packet is stored, and waits for the starting delay, as the first does. No other packet changes whose turn it is.
+
+**What plays.**
+- Received frames play in order and at most once, across any number of wraps.
+- Each has just the samples that were stored, unless it follows a gap, a stretch, the opening silence or frames lost to overflow. Then its first millisecond, or all of a shorter frame, is a crossfade in which its share rises in even steps.
+- A gap is never louder than the 25 ms that played before it, rounded up to whole frames, and is silent after 40 ms. Nothing that plays is louder than the loudest packet.
+
+**Retuning.** The buffer aims for a delay, and these say how it gets there.
+- A draw is stretched just when the delay is short of that aim, the newest frame is less than half a ring ahead, and either the last 100 ms of received frames were within `rest_level` or a gap has faded out.
+- The delay never grows beyond the starting delay, or what would have given the slowest packet a frame to spare, whichever is more. So stretches can't go on unless slower and slower packets keep coming.
+- A stored frame is cut only when the delay is too long, in such a rest, with the next frame there to play and no singing stored within 20 ms ahead. If the frame that's due is like that, it is cut.
+- A stored frame with a sample beyond `rest_level` is never cut: its turn can't pass without it playing.
+- A draw passes over a missing frame only if `put` refused it as too early, and the newest frame is half a ring or more ahead of it.
+
+## What's checked at run time
+`draw` panics unless `out` has `frame_size` samples. `put` and `draw` panic once `is_worn_out()`, when a position or the delay has passed 2^60 frames, which the proof above puts out of reach.
+
 ## What's only tested
-- That the first packet is stored, and that turns keep coming.
-- That the delay follows the jitter, changes only in rests, and lets a voice come back after an outage, a new route or an overflow. That includes when `put` may jump to a voice that's beyond the ring.
-- That a gap stays in tune, fades, doesn't click and is never louder than what was sung.
-- That every answer and sample is the same as from the untuned buffer in tests/plain.tests. That includes which loop a gap gets, and that the short path through `draw` misses no chance to retune.
-- That nothing panics, as it would if the pool ran out of cells. Indexes and sums are checked at run time where they aren't proved.
+- That the aim follows the jitter, and what `delay()` and `jitter()` return. The proofs limit the aim from above, and show that the peak is the third worst of the blocks that are kept. Which packets count, and when blocks open and are forgotten, is only tested.
+- That a voice comes back after an outage, a new route, an overflow or strays, and that its lag comes down again. That includes when refused frames have to be passed over.
+- That a gap carries the note on in tune, fades evenly and doesn't click. A gap of plain silence would meet the claims.
+- That every answer and sample is the same as from the untuned buffer in tests/plain.tests. That includes which loop a gap gets.
