@@ -233,6 +233,15 @@ test "a few strays from far ahead don't lead the buffer away, even in an outage"
   expect session.sing(100, [0]) == Passage { received: 100 }
 }
 
+test "nor does one stray that's repeated, or several that are far apart" {
+  var session = Session {}
+  session.sing(100, [0])
+  session.sing(20, [1_000])
+  strays = each([u16(30_000); 4], [u16(9_000), 30_000, 17_000, 24_000])
+  for number in strays { session.buffer.put(number, sung(0)) }
+  expect session.sing(100, [0]) == Passage { received: 98, concealed: 2 }
+}
+
 test "a voice whose link speeds up by more than the ring comes back" {
   var session = Session {}
   session.sing(400, [200])
