@@ -6,10 +6,11 @@ const frame_size = 200
 
 type Ahead = Int where -40 <= it <= 40
 type Count = Int where 0 <= it <= 60
+type Copies = Int where 1 <= it <= 5
 
 // Packets are numbered by how far they're ahead of the voice.
 type Trouble =
-  | stray(i16)
+  | stray(i16, Copies)
   | burst(Ahead, Count)   // Many packets at once.
   | echo(Ahead, Count)    // The same packet on every tick.
   | detour(Ahead, Count)  // A packet on every tick, by another route.
@@ -17,7 +18,9 @@ type Trouble =
 
 type Troubles = List<Trouble> where it.size <= 12
 
-type Voice { buffer: Buffer, now: Int = 0 }
+data Stray { sequence: u16, ahead: Int }
+
+type Voice { buffer: Buffer, now: Int = 0, strays: List<Stray> = [] }
 
 fn Voice.send(edit self, number: Int, level: i16) {
   @buffer.put(u16.wrap(number), [level; frame_size])
@@ -44,7 +47,10 @@ fn Voice.carry(edit self, ahead: Int, ticks: Int, level: i16) -> ignorable Int {
 fn Voice.suffer(edit self, trouble: Trouble, level: i16) {
   first = @now
   match trouble {
-    :stray(ahead) => @send(first + ahead, level)
+    :stray(ahead, copies) => {
+      for _ in 0..copies { @send(first + ahead, level) }
+      @strays.push(Stray { sequence: u16.wrap(first + ahead), ahead })
+    }
     :burst(ahead, count) => for number in first..first + count { @send(number + ahead, level) }
     :echo(ahead, count) => for _ in 0..count {
       @send(first + ahead, level)
@@ -53,6 +59,19 @@ fn Voice.suffer(edit self, trouble: Trouble, level: i16) {
     :detour(ahead, count) => @carry(ahead, count, level)
     :outage(count) => for _ in 0..count { @tick() }
   }
+}
+
+// How far ahead the strays were that could pass for a voice, being different frames that are close
+// together. One from about half a lap behind looks as if it's as far ahead.
+fn Voice.false_lead(self) -> Int {
+  var lead = 0
+  for stray in @strays {
+    if @strays.any(other => 1 <= i16.wrap(other.sequence -% stray.sequence).abs() <= 16) {
+      lead = max(lead, if stray.ahead < -30_000 { stray.ahead + 65_536 } else { stray.ahead })
+    }
+  }
+
+  lead
 }
 
 test "a voice comes back after any trouble, and the lag comes down" (
@@ -68,16 +87,8 @@ test "a voice comes back after any trouble, and the lag comes down" (
     voice.suffer(trouble, if is_sung { 5_000 } else { 0 })
   }
 
-  // If the buffer has jumped to a stray, the voice has to get there, and then be waited for. A
-  // stray from about half a lap behind looks as if it's as far ahead.
-  var lead = 0
-  for trouble in troubles {
-    if trouble is :stray(ahead) {
-      lead = max(lead, if ahead < -30_000 { Int(ahead) + 65_536 } else { Int(ahead) })
-    }
-  }
-
-  voice.carry(route, 2 * lead + 400, 5_000)
+  // If the buffer has jumped to strays, the voice has to get there, and then be waited for.
+  voice.carry(route, 2 * voice.false_lead() + 400, 5_000)
   expect voice.carry(route, 40, 5_000) == 40
 
   voice.carry(route, 400, 0)
@@ -92,7 +103,9 @@ test "a jump to a stray silences the voice for twice as long as the stray was ah
 
   lead = each(182, 30_000)
   voice.carry(0, 10, 5_000)
-  for trouble in [Trouble.burst(0, 6), :outage(6), :stray(i16(lead))] { voice.suffer(trouble, 0) }
+  for trouble in [Trouble.burst(0, 6), :outage(6), :stray(i16(lead), 1)] {
+    voice.suffer(trouble, 0)
+  }
 
   // Only the stray plays at first.
   expect voice.carry(0, 2 * lead, 5_000) == 1
@@ -106,7 +119,10 @@ test "a voice comes back from a stray that's half a lap behind" {
   }
 
   voice.carry(0, 10, 5_000)
-  for trouble in [Trouble.burst(0, 18), :outage(13), :stray(-32_767)] { voice.suffer(trouble, 0) }
+  for trouble in [Trouble.burst(0, 18), :outage(13), :stray(-32_767, 1)] {
+    voice.suffer(trouble, 0)
+  }
+
   voice.carry(0, 65_536 + 400, 5_000)
   expect voice.carry(0, 40, 5_000) == 40
 }
