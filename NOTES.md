@@ -3,7 +3,7 @@
 ## Open questions about the spec
 - **May the delay grow when nothing is arriving in time?** The spec changes it only in rests. But if a link gets slower for good, every packet is late, and no rest is ever heard. So a gap that has faded to silence may be stretched like a rest.
 - **What if a voice gets further ahead than the ring holds?** Its packets have to be refused, and would be for ever. So the buffer plays all that it holds, and then jumps to where the packets are. If the voice is only just beyond the ring, it passes over the refused frames instead. Either way, the frames that are skipped may have had singing in them. We count that as loss by overflow, and not as retuning.
-- **Should a jump need more evidence?** Any four packets in a row from beyond the ring cause one once the sound has faded, whether or not they're near each other. If the last was a stray, the voice is then silent for twice as long as the stray was ahead, which is up to 3 minutes by default. Jumping back would break rule 1. Asking that the four be close together would make this rarer, but wouldn't stop forged packets.
+- **Can packets be forged?** We assume not. Four in a row from beyond the ring, with the last near one of the others, look just like a voice, so the buffer jumps to them once the sound has faded. The real voice is then silent for twice as long as they were ahead, which is up to 3 minutes by default. Jumping back would break rule 1, so a program on an open network has to check who sent each packet.
 - **How late can a packet be?** Sequence numbers have 16 bits, as in RTP, so a packet is taken to be the frame with its number that's nearest to the one now due. The rules hold for packets less than 32,768 frames from it, which is 87 s by default.
 
 ## Rules that always hold
@@ -15,6 +15,7 @@
 6. A voice comes back after its link has misbehaved, and the lag comes down again.
 7. Taking a packet or drawing a frame never allocates.
 8. No packet can make the buffer panic.
+9. A lone stray from beyond the ring never leads the buffer away, however often it comes.
 
 ## Other rules that a user would notice
 - The first packet waits 20 ms, or half the ring if that's less, and so does the first after a jump. The delay doesn't fall below that for the first 8 s, unless faster packets come.
@@ -24,5 +25,4 @@
 - Repeats of stored frames, and late packets that are half a ring or more behind the newest, don't count as jitter.
 - A missing frame neither ends a rest nor counts toward one.
 - A rest isn't stretched while the newest frame is half a ring or more ahead. While it is, frames that were refused as too early are passed over and not concealed, which makes room.
-- The buffer jumps to a voice beyond the ring only after refusing three such packets in a row, and once the ring is empty and the sound has faded out.
 - A sender that pauses without counting frames looks like a link that has slowed, and is heard again after about as long as it paused.

@@ -72,7 +72,8 @@ These hold for any settings, and any order of packets and draws. A packet is tak
 - The first packet is stored. After it, one that's in time and within the ring is stored, unless its frame already is.
 - A packet that has missed its turn is never stored or played. No packet overwrites or drops a frame that's waiting.
 - `put` says `:stored` only of a frame that it has just stored, `:late` only of one whose turn has passed, and `:too_early` only of one that's beyond the ring.
-- `put` jumps just when a packet is beyond the ring, the three before it were too early, no frame is waiting and the sound has faded out. That packet is stored, and waits for the starting delay, as the first does. No other packet changes whose turn it is.
+- `put` jumps to a voice that has got beyond the ring just when no frame is waiting, the sound has faded out, three different frames in a row have been too early, and a fourth comes within 16 frames of one of them. So it never jumps to a lone stray.
+- The packet that it jumps to is stored, and waits for the starting delay, as the first does. No other packet changes whose turn it is.
 
 **What plays.**
 - Received frames play in order and at most once, across any number of wraps.

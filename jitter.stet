@@ -10,6 +10,7 @@ part rules
 import ./conceal { Concealer, history_frames, is_blend }
 import ./estimate { Estimate }
 import ./frames { stays_within }
+import ./overflow { Overflow }
 import ./rests { Rests, has_singing }
 import ./ring { Ring, lap, nearest_position }
 import ./settings as tuning
@@ -40,10 +41,6 @@ WrongSize is Shown {
   }
 }
 
-// This many packets in a row have to be beyond the ring before the buffer jumps to them, so that a
-// stray can't lead it away from the voice.
-const overflows_before_jump = 3
-
 // Positions and the allowance are counted up to this, so that sums of them fit an Int. No stream
 // gets near it, whatever packets it has: see `lifetime` in proved.stet.
 const count_limit = 1 << 60
@@ -64,9 +61,7 @@ pub type Buffer {
   // What `delay` returns, which can't change until then either.
   lag: Duration = 0s,
 
-  // The packets in a row that have been too early, up to as many as a jump needs.
-  overflows: Int = 0,
-
+  overflow: Overflow,
   has_started: Bool = false,
   rests: Rests,
   estimate: Estimate,
@@ -77,7 +72,6 @@ pub type Buffer {
   claim @ring.pool.frame_size == @settings.frame_size and @concealer.fits(@ring.pool)
   claim if @has_started { @ring.next >= lap / 2 } else { @ring.is_empty() and @ring.next == 0 }
   claim @ring.next + @allowance >= 0 and @rests.quiet_frames <= @ring.next
-  claim 0 <= @overflows <= overflows_before_jump
   claim @has_started or @concealer.fade_left() == 0
 
   // The history has no frame that ended as much as 25 ms ago.
@@ -114,7 +108,7 @@ pub fn Buffer.new(settings: Settings = Settings {}) -> Buffer {
   claim never panics
   claim every position: Position { result.held(position) is none }
   claim every position: Position { not result.has_refused(position) }
-  claim not result.has_started and result.refusals() == 0 and result.added_delay() == 0
+  claim not result.has_started and result.refusals().is_empty() and result.added_delay() == 0
   claim result.is_in_gap() and result.fade_left() == 0 and result.quiet_frames() == 0
   claim result.has_played_within(0, lap) and result.settings == settings
 
@@ -123,6 +117,7 @@ pub fn Buffer.new(settings: Settings = Settings {}) -> Buffer {
     ring: Ring.new(settings.slot_count, settings.frame_size, history_frames(settings)),
     concealer: Concealer.new(settings),
     estimate: Estimate.new(settings, 0),
+    overflow: Overflow.new(),
     rests: Rests.new(settings),
   }
 }
@@ -185,7 +180,7 @@ pub simd fn Buffer.put(edit self, sequence: u16, samples: [i16]) -> ignorable Ar
   ahead = sequence -% u16.wrap(@ring.next)
   if ahead >= @ring.slot_count { return @put_with_care(sequence, samples) }
 
-  @overflows = 0
+  @overflow.end()
   if @ring.store_ahead(ahead, samples) == :duplicate { return :duplicate }
   @estimate.observe(@allowance - ahead)
   :stored
@@ -205,16 +200,16 @@ fn Buffer.put_with_care(edit self, sequence: u16, samples: [i16]) -> Arrival {
   position = nearest_position(sequence, @ring.next)
   if @should_jump_to(position) { @start_at(position) }
   arrival = @ring.store(position, samples)
-  @overflows = if arrival == :too_early { min(@overflows + 1, overflows_before_jump) } else { 0 }
+  if arrival == :too_early { @overflow.add(position) } else { @overflow.end() }
   if @is_worth_timing(arrival, position) { @estimate.observe(@now() - position) }
   arrival
 }
 
 // A voice that gets further ahead than the ring holds would be refused for ever. So once all that's
 // held has been played and has faded out, the buffer starts again from where the voice is.
-fn Buffer.should_jump_to(self, position: Int) -> Bool {
-  @overflows >= overflows_before_jump
-    and @ring.is_beyond(position)
+fn Buffer.should_jump_to(self, position: Position) -> Bool {
+  @ring.is_beyond(position)
+    and @overflow.leads_to(position)
     and @ring.is_empty()
     and @concealer.has_faded_out()
 }

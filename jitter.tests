@@ -213,6 +213,19 @@ test "a voice that overflows the ring is caught up with, after all that was held
   expect buffer.delay() == 20ms
 }
 
+test "a voice beyond the ring is caught up with, though it's mixed with strays" {
+  var buffer = Buffer.new(small), heard = List<Int>()
+  buffer.put(0, sung(0))
+  for number in 100..140 {
+    buffer.put(u16(number), sung(number))
+    for stray in [100 * number, 200 * number] { buffer.put(u16(stray), sung(0)) }
+    heard.append(buffer.hear(1))
+  }
+
+  // The first frame has played after 3 ticks, and fades for 4.
+  expect heard == [0] + List.filled_by(31, i => 107 + i)
+}
+
 test "a rest isn't stretched while the ring is half full" {
   var session = Session {}
   session.sing(each(100..113), [0, 0, 0, 9])

@@ -175,7 +175,7 @@ pub fn loses_turns(settings: Settings, events: [Event]) -> Bool {
   var buffer = Buffer.new(settings), out = List.filled(settings.frame_size, i16(0))
   var due: Int? = none
   for event in events {
-    invariant buffer.refusals() == 0
+    invariant buffer.refusals().is_empty()
       and every position: Position { not buffer.has_refused(position) }
     invariant if due is some(position) { position == buffer.due() and position > 0 }
 
@@ -199,6 +199,37 @@ pub fn loses_turns(settings: Settings, events: [Event]) -> Bool {
   }
 
   false
+}
+
+// Returns whether every jump is to a frame that's within 16 of a different one, which came before
+// it. So no lone stray leads the buffer away, however often it comes.
+pub fn follows_no_stray(settings: Settings, events: [Event]) -> ProofOnly<Bool> {
+  claim result
+
+  var buffer = Buffer.new(settings), out = List.filled(settings.frame_size, i16(0))
+  spec var seen = SpecSet<Int>()
+  spec var has_strayed = false
+  for event in events {
+    invariant not has_strayed and (seen.is_empty() or buffer.due() > 0)
+    invariant every frame in buffer.refusals() { seen.has(frame) }
+
+    match event {
+      :packet(sequence, samples) => {
+        spec before = buffer
+        _ = buffer.put(sequence, samples) catch _ { continue }
+        spec position = before.position_of(sequence)
+        spec has_company = any other: Int {
+          seen.has(other) and 1 <= (other - position).abs() <= 16
+        }
+
+        spec has_strayed = not seen.is_empty() and buffer.due() != before.due() and not has_company
+        spec seen = seen.with_key(position)
+      }
+      :tick => buffer.draw(edit out)
+    }
+  }
+
+  proof_only(not has_strayed)
 }
 
 // That's 845 years at the default settings.

@@ -24,8 +24,8 @@ pub spec fn Buffer.wants_at_most(self, limit: Int) -> Bool { @estimate.stays_wit
 // Whether no frame is waiting.
 pub spec fn Buffer.is_empty(self) -> Bool { @ring.is_empty() }
 
-// How many packets in a row have been too early, up to three.
-pub spec fn Buffer.refusals(self) -> Int { @overflows }
+// The last three different frames that have been too early in a row, newest first.
+pub spec fn Buffer.refusals(self) -> List<Position> { @overflow.refused() }
 
 // Whether the buffer remembers that a packet with this frame was too early.
 pub spec fn Buffer.has_refused(self, position: Position) -> Bool { @ring.has_refused(position) }
@@ -209,11 +209,14 @@ pub spec fn Buffer.position_of(self, sequence: u16) -> Int {
 }
 
 // The stream starts from the first packet. It starts again only from one that's beyond the ring,
-// after three others in a row, and once there's nothing left to hear.
+// after three other frames in a row, near one of those, and once there's nothing left to hear.
 pub spec fn Buffer.starts_from(self, sequence: u16) -> Bool {
+  position = @position_of(sequence)
   not @has_started
-    or (@position_of(sequence) - @due() >= @settings.slot_count
-      and @refusals() == 3
+    or (position - @due() >= @settings.slot_count
+      and @refusals().size == 3
+      and @refusals().all(frame => frame != position)
+      and @refusals().any(frame => (frame - position).abs() <= 16)
       and @is_empty()
       and @fade_left() == 0)
 }
@@ -258,12 +261,20 @@ spec fn answers_truly(before: Buffer, after: Buffer, sequence: u16, arrival: Arr
 
 // Only a packet that was too early counts toward a jump, or lets its frame be passed over.
 spec fn counts_refusals(before: Buffer, after: Buffer, sequence: u16, arrival: Arrival) -> Bool {
-  after.refusals() == (if arrival == :too_early { min(before.refusals() + 1, 3) } else { 0 })
-    and every position: Position {
-      if after.has_refused(position) and not before.has_refused(position) {
-        arrival == :too_early and position == before.position_of(sequence)
-      }
+  frame = before.position_of(sequence)
+  is_counted = if arrival != :too_early {
+    after.refusals().is_empty()
+  } else if before.refusals().has(frame) {
+    after.refusals() == before.refusals()
+  } else {
+    after.refusals() == [frame] + before.refusals().first_items(2)
+  }
+
+  is_counted and every position: Position {
+    if after.has_refused(position) and not before.has_refused(position) {
+      arrival == :too_early and position == frame
     }
+  }
 }
 
 // A packet can make the buffer want no more delay than would have given it a frame to spare.

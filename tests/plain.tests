@@ -34,7 +34,7 @@ pub type PlainBuffer {
   newest: Int = no_position,
   quiet_frames: Int = 0,
   ticks: Int = 0,
-  overflows: Int = 0,
+  refused: List<Int> = [],  // The last three different frames that were too early in a row.
   has_started: Bool = false,
 }
 
@@ -51,12 +51,16 @@ pub fn PlainBuffer.put(edit self, sequence: u16, samples: [i16]) -> Arrival {
   if not @has_started { @start_at(lap + Int(sequence)) }
 
   position = @next + Int(i16.wrap(sequence -% u16.wrap(@next)))
-  if @overflows >= 3 and @is_beyond(position) and @newest < @next and @concealer.has_faded_out() {
+  is_voice = @refused.size == 3
+    and not @refused.has(position)
+    and @refused.any(frame => position - 16 <= frame <= position + 16)
+  if is_voice and @is_beyond(position) and @newest < @next and @concealer.has_faded_out() {
     @start_at(position)
   }
 
   arrival = @store(position, samples)
-  @overflows = if arrival == :too_early { @overflows + 1 } else { 0 }
+  if arrival == :too_early { @refused.push_unique(position) } else { @refused.clear() }
+  if @refused.size > 3 { _ = @refused.remove(0) }
   if arrival == :stored or (arrival == :late and @newest - position < longest_delay(@settings)) {
     @estimate.observe(@ticks - position)
   }

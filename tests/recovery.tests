@@ -96,33 +96,34 @@ test "a voice comes back after any trouble, and the lag comes down" (
   expect voice.buffer.delay() == 25ms and voice.buffer.jitter() == 0ms
 }
 
-test "a jump to a stray silences the voice for twice as long as the stray was ahead" {
+test "a jump to strays that pass for a voice silences it for twice as long as they were ahead" {
   var voice = Voice {
     buffer: Buffer.new(Settings { sample_rate: 8_000, frame_size, slot_count: 4 }),
   }
 
   lead = each(182, 30_000)
   voice.carry(0, 10, 5_000)
-  for trouble in [Trouble.burst(0, 6), :outage(6), :stray(i16(lead), 1)] {
+  for trouble in [Trouble.burst(0, 6), :outage(6), :stray(i16(lead - 1), 1), :stray(i16(lead), 1)] {
     voice.suffer(trouble, 0)
   }
 
-  // Only the stray plays at first.
+  // Only the last stray plays at first.
   expect voice.carry(0, 2 * lead, 5_000) == 1
   voice.carry(0, 40, 5_000)
   expect voice.carry(0, 40, 5_000) == 40
 }
 
-test "a voice comes back from a stray that's half a lap behind" {
+test "a voice comes back from strays that are half a lap behind" {
   var voice = Voice {
     buffer: Buffer.new(Settings { sample_rate: 8_000, frame_size, slot_count: 16 }),
   }
 
   voice.carry(0, 10, 5_000)
-  for trouble in [Trouble.burst(0, 18), :outage(13), :stray(-32_767, 1)] {
+  for trouble in [Trouble.burst(0, 18), :outage(13), :stray(-32_768, 1), :stray(-32_767, 1)] {
     voice.suffer(trouble, 0)
   }
 
-  voice.carry(0, 65_536 + 400, 5_000)
+  expect voice.carry(0, 1_000, 5_000) == 1
+  voice.carry(0, 65_536 + 400 - 1_000, 5_000)
   expect voice.carry(0, 40, 5_000) == 40
 }
