@@ -102,6 +102,18 @@ test "echoes of old packets don't count as jitter" {
   expect buffer.jitter() == 0ms
 }
 
+test "nor does the repeat of a packet that was late" {
+  var buffer = Buffer.new(small)
+  for number in 0..200 {
+    if number % 10 != 0 { buffer.put(u16(number), sung(number)) }
+    if number % 10 == 4 and number > 10 { buffer.put(u16(number - 4), sung(number - 4)) }
+    if number % 10 == 7 and number > 10 { buffer.put(u16(number - 7), sung(number - 7)) }
+    _ = buffer.tick()
+  }
+
+  expect buffer.jitter() == 40ms
+}
+
 // A singer whose frames reach a buffer over a link that the test controls.
 type Session {
   buffer: Buffer = Buffer.new(Settings { ..small, slot_count: 32 }),
@@ -224,6 +236,19 @@ test "a voice beyond the ring is caught up with, though it's mixed with strays" 
 
   // The first frame has played after 3 ticks, and fades for 4.
   expect heard == [0] + List.filled_by(31, i => 107 + i)
+}
+
+test "a voice beyond the ring is caught up with, though an old packet keeps echoing" {
+  var session = Session {}
+  session.sing(100, [0])
+  echo = each(u16(99), 10)
+  session.now += 500
+  for _ in 0..20 {
+    session.buffer.put(echo, sung(0))
+    session.sing(1, [0])
+  }
+
+  expect session.sing(100, [0]) == Passage { received: 100 }
 }
 
 test "a rest isn't stretched while the ring is half full" {
