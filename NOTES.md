@@ -16,13 +16,14 @@
 7. Taking a packet or drawing a frame never allocates.
 8. No packet can make the buffer panic.
 9. A lone stray from beyond the ring never leads the buffer away, however often it comes.
+10. I can't tell whether a link repeats packets that were stored or late.
 
 ## Other rules that a user would notice
 - The first packet waits 20 ms, or half the ring if that's less, and so does the first after a jump. The delay doesn't fall below that for the first 8 s, unless faster packets come.
 - The ticks before the first frame's turn are reported as concealed, and are silent.
 - If two copies of a frame differ, the first one plays.
-- A repeat of a stored frame is reported as a duplicate until its slot is reused, and as late after that.
-- Repeats of stored frames, and late packets that are half a ring or more behind the newest, don't count as jitter.
+- A repeat of a stored or late frame is reported as a duplicate until a later frame comes for its slot, and as late after that. A frame that was too early may still be stored if it comes again.
+- A late packet doesn't count as jitter if it's half a ring or more behind the newest stored frame, or if a later frame has come for its slot.
 - A missing frame neither ends a rest nor counts toward one.
 - A rest isn't stretched while the newest frame is half a ring or more ahead. While it is, frames that were refused as too early are passed over and not concealed, which makes room.
 - A sender that pauses without counting frames looks like a link that has slowed, and is heard again after about as long as it paused.

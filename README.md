@@ -56,7 +56,7 @@ The links jitter, shuffle, repeat, lose packets in bursts, stall, go down, chang
     fiber        9   4.2 ms  99.94%      0.06%  0.05%  0.01%  0.00%     0.02%      0.00%    0.00%
     cable        9  10.0 ms  99.67%      0.32%  0.27%  0.05%  0.00%     0.09%      0.01%    0.01%
     wifi         9  21.8 ms  98.71%      1.27%  1.10%  0.17%  0.00%     0.45%      0.02%    0.02%
-    mobile       9  43.2 ms  97.68%      2.26%  2.00%  0.26%  0.00%     0.89%      0.06%    0.06%
+    mobile       9  43.1 ms  97.68%      2.26%  2.00%  0.26%  0.00%     0.90%      0.06%    0.06%
     48,600,055 packets. Frames played in order and as sung, and no singing was cut.
 
 Much of that time goes on simulating and checking. bench/main.stet times the buffers alone on the same songs and links, and they take 2 to 3 s for the hour, or about 50 ns to put and draw a frame.
@@ -71,6 +71,7 @@ These hold for any settings, and any order of packets and draws. A packet is tak
 **Packets.**
 - The first packet is stored. After it, one that's in time and within the ring is stored, unless its frame already is.
 - A packet that has missed its turn is never stored or played. No packet overwrites or drops a frame that's waiting.
+- Once a packet has been stored or late, a repeat of it changes nothing, not even the delay.
 - `put` says `:stored` only of a frame that it has just stored, `:late` only of one whose turn has passed, and `:too_early` only of one that's beyond the ring.
 - `put` jumps to a voice that has got beyond the ring just when no frame is waiting, the sound has faded out, three different frames in a row have been too early, and a fourth comes within 16 frames of one of them. So it never jumps to a lone stray.
 - The packet that it jumps to is stored, and waits for the starting delay, as the first does. No other packet changes whose turn it is.

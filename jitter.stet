@@ -107,7 +107,10 @@ pub inline fn Buffer.is_worn_out(self) -> Bool {
 pub fn Buffer.new(settings: Settings = Settings {}) -> Buffer {
   claim never panics
   claim every position: Position { result.held(position) is none }
-  claim every position: Position { not result.has_refused(position) }
+  claim every position: Position {
+    not result.has_refused(position) and not result.has_had(position)
+  }
+
   claim not result.has_started and result.refusals().is_empty() and result.added_delay() == 0
   claim result.is_in_gap() and result.fade_left() == 0 and result.quiet_frames() == 0
   claim result.has_played_within(0, lap) and result.settings == settings
@@ -143,6 +146,7 @@ pub simd fn Buffer.put(edit self, sequence: u16, samples: [i16]) -> ignorable Ar
   claim if succeeds { answers_truly(old self, self, sequence, result) }
   claim if succeeds { moves_only_to_start(old self, self, sequence, result) }
   claim if succeeds { counts_refusals(old self, self, sequence, result) }
+  claim if succeeds { drops_repeats(old self, self, sequence, result) }
   claim if succeeds { wants_what_is_needed(old self, self, sequence, result) }
 
   // No packet overwrites or drops a frame that's waiting. All that it can do is add itself.
@@ -180,8 +184,8 @@ pub simd fn Buffer.put(edit self, sequence: u16, samples: [i16]) -> ignorable Ar
   ahead = sequence -% u16.wrap(@ring.next)
   if ahead >= @ring.slot_count { return @put_with_care(sequence, samples) }
 
-  @overflow.end()
   if @ring.store_ahead(ahead, samples) == :duplicate { return :duplicate }
+  @overflow.end()
   @estimate.observe(@allowance - ahead)
   :stored
 }
@@ -195,11 +199,15 @@ fn Buffer.put_with_care(edit self, sequence: u16, samples: [i16]) -> Arrival {
   claim answers_truly(old self, self, sequence, result)
   claim moves_only_to_start(old self, self, sequence, result)
   claim counts_refusals(old self, self, sequence, result)
+  claim drops_repeats(old self, self, sequence, result)
   claim wants_what_is_needed(old self, self, sequence, result)
 
   position = nearest_position(sequence, @ring.next)
   if @should_jump_to(position) { @start_at(position) }
+  has_had = @ring.has_had(position)
   arrival = @ring.store(position, samples)
+  if has_had { return arrival }
+
   if arrival == :too_early { @overflow.add(position) } else { @overflow.end() }
   if @is_worth_timing(arrival, position) { @estimate.observe(@now() - position) }
   arrival
@@ -214,8 +222,7 @@ fn Buffer.should_jump_to(self, position: Position) -> Bool {
     and @concealer.has_faded_out()
 }
 
-// Only a frame's first copy matters, and a straggler that no delay could have saved is as good as
-// lost.
+// A straggler that no delay could have saved is as good as lost.
 fn Buffer.is_worth_timing(self, arrival: Arrival, position: Int) -> Bool {
   match arrival {
     :stored => true
@@ -264,6 +271,7 @@ pub simd fn Buffer.draw(edit self, edit out: [i16]) -> ignorable Drawn {
   claim cuts_only_spare(old self, self, result)
   claim cuts_when_spare(old self, self)
   claim wants_no_more(old self, self)
+  claim every position: Position { @has_had(position) == (old self).has_had(position) }
 
   // Nearly every draw just plays the next frame.
   position = @ring.next

@@ -51,6 +51,34 @@ pub fn does_play(edit buffer: Buffer, position: Position, events: [Event]) -> Bo
   false
 }
 
+// Returns whether a packet that was stored or late changes nothing if it comes again, whatever has
+// happened in between.
+pub fn ignores_a_repeat(
+  edit buffer: Buffer,
+  sequence: u16,
+  samples: [i16],
+  between: [Event],
+) -> ProofOnly<Bool> {
+  claim if succeeds { result }
+
+  spec position = buffer.position_of(sequence)
+  if buffer.put(sequence, samples) == :too_early { return proof_only(true) }
+
+  var out = List.filled(buffer.settings.frame_size, i16(0))
+  for event in between {
+    invariant position >= 0 and buffer.has_had(position)
+
+    match event {
+      :packet(other, sung) => _ = buffer.put(other, sung) catch _ { continue }
+      :tick => buffer.draw(edit out)
+    }
+  }
+
+  spec before = buffer
+  buffer.put(sequence, samples)
+  proof_only(identical(buffer, before) or before.position_of(sequence) != position)
+}
+
 // Returns whether a gap goes beyond a level that the 25 ms before it kept within.
 pub fn has_loud_gap(edit buffer: Buffer, level: Size, events: [Event]) -> Bool {
   claim not result

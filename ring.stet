@@ -15,12 +15,12 @@ pub type SlotCount = Int where 4 <= it <= lap / 2 and it.is_power_of_two()
 // What became of a packet.
 pub type Arrival =
   | stored     // It's waiting for its turn.
-  | duplicate  // The same frame has been stored before.
+  | duplicate  // The same frame has come before, in time or late.
   | late       // Its turn has passed.
   | too_early  // It's further ahead than the ring has slots for.
 
-// A slot keeps its position after its turn, so that a repeat can be told from a late packet. The
-// cell is only its own until then.
+// A slot keeps the position of the newest frame that has come for it, in time or late, so that a
+// repeat can be told from a first copy. The cell is only its own while that frame is waiting.
 type Slot { position: Int, cell: Cell }
 
 const no_position = -1
@@ -35,7 +35,7 @@ pub type Ring {
   pub readonly next: Position = 0,         // The frame whose turn is next.
   pub readonly newest: Int = no_position,  // The furthest frame that has been stored.
 } where slots.size == slot_count and turned_away.size == slot_count
-  claim every slot in @slots { slot.position <= @newest }
+  claim every slot in @slots { slot.position < @next or slot.position <= @newest }
   claim no_position <= @newest < @next + @slot_count
   claim @newest < @next or @slots[@index(@newest)].position == @newest
   claim every i, slot in @slots { slot.position < @next or @index(slot.position) == i }
@@ -93,6 +93,11 @@ pub fn Ring.is_empty(self) -> Bool {
 
 pub fn Ring.is_beyond(self, position: Int) -> Bool { position - @next >= @slot_count }
 
+// Whether a frame has been stored or late, or a later one for the same slot has.
+pub fn Ring.has_had(self, position: Position) -> Bool {
+  @slots[@index(position)].position >= position
+}
+
 // Whether the ring remembers that a packet with this frame was too early.
 pub spec fn Ring.has_refused(self, position: Position) -> Bool {
   @turned_away[@index(position)] == position
@@ -130,7 +135,10 @@ pub fn Ring.store(edit self, position: Position, samples: [i16]) -> Arrival {
 
   index = @index(position)
   if @slots[index].position == position { return :duplicate }
-  if position < @next { return :late }
+  if position < @next {
+    @slots[index].position = max(@slots[index].position, position)
+    return :late
+  }
 
   if @is_beyond(position) {
     soonest = @turned_away[index]

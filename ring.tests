@@ -36,6 +36,15 @@ test "the first copy of a frame is kept, and a repeat is known even after its tu
   expect ring.sample(10) is none
 }
 
+test "the repeat of a late frame is known too, until a later frame comes for its slot" {
+  var ring = ring_at(20)
+  expect not ring.has_had(10) and ring.store(10, [1]) == :late
+  expect ring.has_had(10) and ring.store(10, [1]) == :duplicate
+  expect ring.store(14, [1]) == :late
+  expect ring.has_had(10) and ring.store(10, [1]) == :late
+  expect ring.store(14, [1]) == :duplicate and ring.is_empty()
+}
+
 test "a late frame doesn't overwrite the newer one in its slot" {
   var ring = ring_at(11)
   expect ring.store(14, [1]) == :stored

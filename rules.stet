@@ -30,6 +30,9 @@ pub spec fn Buffer.refusals(self) -> List<Position> { @overflow.refused() }
 // Whether the buffer remembers that a packet with this frame was too early.
 pub spec fn Buffer.has_refused(self, position: Position) -> Bool { @ring.has_refused(position) }
 
+// Whether a packet with this frame would be a repeat, or too old to be told from one.
+pub spec fn Buffer.has_had(self, position: Position) -> Bool { @ring.has_had(position) }
+
 // Whether the last frame that was drawn wasn't a received one, or none has been drawn.
 pub spec fn Buffer.is_in_gap(self) -> Bool { @concealer.is_in_gap }
 
@@ -262,18 +265,31 @@ spec fn answers_truly(before: Buffer, after: Buffer, sequence: u16, arrival: Arr
 // Only a packet that was too early counts toward a jump, or lets its frame be passed over.
 spec fn counts_refusals(before: Buffer, after: Buffer, sequence: u16, arrival: Arrival) -> Bool {
   frame = before.position_of(sequence)
-  is_counted = if arrival != :too_early {
-    after.refusals().is_empty()
-  } else if before.refusals().has(frame) {
+  is_counted = if before.has_had(frame)
+      or (arrival == :too_early and before.refusals().has(frame)) {
     after.refusals() == before.refusals()
-  } else {
+  } else if arrival == :too_early {
     after.refusals() == [frame] + before.refusals().first_items(2)
+  } else {
+    after.refusals().is_empty()
   }
 
   is_counted and every position: Position {
     if after.has_refused(position) and not before.has_refused(position) {
       arrival == :too_early and position == frame
     }
+  }
+}
+
+// A frame that the buffer has had changes nothing. Any other is remembered, unless it's too early.
+spec fn drops_repeats(before: Buffer, after: Buffer, sequence: u16, arrival: Arrival) -> Bool {
+  frame = before.position_of(sequence)
+  mask = before.settings.slot_count - 1
+  is_dropped = arrival is :duplicate | :late and identical(after, before)
+  (is_dropped or not before.has_had(frame)) and every position: Position {
+    shares_slot = position & mask == frame & mask
+    after.has_had(position)
+      == (before.has_had(position) or (arrival != :too_early and shares_slot and position <= frame))
   }
 }
 

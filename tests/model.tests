@@ -8,8 +8,8 @@ const settings = Settings { sample_rate: 8_000, frame_size: 200, slot_count: 8, 
 
 type Model {
   due: Int,
-  held: Map<Int, i16> = Map(),  // Every sample of a frame is the same, so one stands for it.
-  ever_stored: Set<Int> = Set(),
+  held: Map<Int, i16> = Map(),   // Every sample of a frame is the same, so one stands for it.
+  ever_taken: Set<Int> = Set(),  // The frames that have been stored or late.
   turned_away: Set<Int> = Set(),
   quiet_frames: Int = 0,
   gap_frames: Int = 2,
@@ -27,7 +27,8 @@ fn Model.put(edit self, edit buffer: Buffer, number: Int, level: i16) {
   }
 
   if number < @due {
-    expect arrival == :late or (arrival == :duplicate and @ever_stored.has(number))
+    expect arrival == :late or (arrival == :duplicate and @ever_taken.has(number))
+    @ever_taken.add(number)
   } else if number >= @due + 8 {
     expect arrival == :too_early
     @turned_away.add(number)
@@ -36,7 +37,7 @@ fn Model.put(edit self, edit buffer: Buffer, number: Int, level: i16) {
   } else {
     expect arrival == :stored
     @held[number] = level
-    @ever_stored.add(number)
+    @ever_taken.add(number)
   }
 }
 

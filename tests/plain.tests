@@ -1,5 +1,5 @@
-// The buffer as it was before it was tuned, which the real one has to match sample for sample. It
-// shares no code with the real one. To change what a buffer does, change this first.
+// The buffer without any tuning, which the real one has to match sample for sample. It shares no
+// code with the real one. To change what a buffer does, change this first.
 import jitter { Arrival, Drawn, Settings }
 
 const lap = 1 << 16
@@ -58,7 +58,10 @@ pub fn PlainBuffer.put(edit self, sequence: u16, samples: [i16]) -> Arrival {
     @start_at(position)
   }
 
+  has_had = position <= @slots[position % @slots.size].position
   arrival = @store(position, samples)
+  if has_had { return arrival }
+
   if arrival == :too_early { @refused.push_unique(position) } else { @refused.clear() }
   if @refused.size > 3 { _ = @refused.remove(0) }
   if arrival == :stored or (arrival == :late and @newest - position < longest_delay(@settings)) {
@@ -80,7 +83,11 @@ fn PlainBuffer.store(edit self, position: Int, samples: [i16]) -> Arrival {
   is_beyond = @is_beyond(position)
   edit slot = @slots[position % @settings.slot_count]
   if slot.position == position { return :duplicate }
-  if position < @next { return :late }
+  if position < @next {
+    if position > slot.position { slot.position = position }
+    return :late
+  }
+
   if is_beyond {
     if slot.turned_away < @next or position < slot.turned_away { slot.turned_away = position }
     return :too_early
