@@ -114,6 +114,21 @@ test "nor does the repeat of a packet that was late" {
   expect buffer.jitter() == 40ms
 }
 
+test "a straggler counts as jitter only if it's less than half a ring behind" {
+  var buffer = Buffer.new(small)
+  (behind, jitter) = each((7, 70ms), (8, 0ms))
+  for number in 0..1_000 {
+    if number % 10 != 5 { buffer.put(u16(number), sung(number)) }
+    if number >= behind and (number - behind) % 10 == 5 {
+      expect buffer.put(u16(number - behind), sung(number - behind)) == :late
+    }
+
+    _ = buffer.tick()
+  }
+
+  expect buffer.jitter() == jitter
+}
+
 // A singer whose frames reach a buffer over a link that the test controls.
 type Session {
   buffer: Buffer = Buffer.new(Settings { ..small, slot_count: 32 }),
