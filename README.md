@@ -35,13 +35,13 @@ fn main() {
 | `slot_count` | 128 | The frames in the ring, a power of two from 4 to 32,768. The buffer aims for a delay of at most half of it. |
 | `rest_level` | 128 | A frame with any sample beyond this has singing in it. Set it above the room's noise, or no rest will be found, and below the softest note. |
 
-- Draws are the buffer's clock, so keep drawing even while a voice is muted. Call `put` and `draw` from one thread, as by emptying the socket before each draw.
+- Draws are the buffer's clock, so keep drawing even while a voice is muted. If they stop for over 32,768 frames (87 s by default), as when the computer sleeps, make a new buffer. Call `put` and `draw` from one thread, as by emptying the socket before each draw.
 - The sender numbers every frame of its own time, and sends its rests too, since only a rest that has arrived can be trimmed. If it starts its numbers again, make a new buffer.
 
 demo/main.stet is a short program that shows what becomes of each packet. NOTES.md has the finer rules.
 
 ## How it works
-- **Jitter.** Every 125 ms keeps its fastest and slowest packet. The delay aims to cover the third worst of the last 8 s, plus one frame, so a single stall costs no lag.
+- **Jitter.** Every 125 ms keeps its fastest and slowest packet. The delay aims to cover the third worst of the last 8 s, plus one frame, so a single stall costs no lag if its backlog arrives within about 125 ms.
 - **Rests.** A rest is 100 ms of frames within `rest_level`. In one, the buffer adds frames or cuts every other frame, until the delay is right. It cuts nothing within 20 ms of a note that has arrived.
 - **Gaps.** It finds a whole number of the note's periods in what was just played, and loops them while fading out over 40 ms. The frame after a gap is blended in over its first millisecond.
 - **Speed.** A frame is copied once on its way in and once on its way out. Frames share a pool, so a voice keeps to the little memory that its delay needs, and a choir stays in the cache. The search for a gap's loop rules out most lengths by their block sums. A buffer holds about 41 KB by default, of which 32 KB is room for a full ring.
@@ -50,7 +50,7 @@ demo/main.stet is a short program that shows what becomes of each packet. NOTES.
     stet build src/rehearsal/main.stet -o tmp/rehearsal
     tmp/rehearsal --voices 36 --minutes 60 --seed 1
 
-The links jitter, shuffle, repeat, lose packets in bursts, stall, go down, change route and deliver strays up to a minute late, and the singers' clocks drift. Every frame that plays is checked against what was sung. This takes about 6 s on one core, in 14 MB, most of which is the songs:
+The links jitter, shuffle, repeat, lose packets in bursts, stall, go down, change route and deliver strays up to a minute late, and the singers' clocks drift. Every frame that plays is checked against what was sung, after its first millisecond. This takes about 6 s on one core, in 14 MB, most of which is the songs:
 
     link    voices    delay  played  concealed   lost   late  early  repeated  stretched  trimmed
     fiber        9   4.2 ms  99.94%      0.06%  0.05%  0.01%  0.00%     0.02%      0.00%    0.00%
@@ -81,9 +81,9 @@ These hold for any settings, and any order of packets and draws. A packet is tak
 - Each has just the samples that were stored, unless it follows a gap, a stretch, the opening silence or frames lost to overflow. Then its first millisecond, or all of a shorter frame, is a crossfade in which its share rises in even steps.
 - A gap is never louder than the 25 ms that played before it, rounded up to whole frames, and is silent after 40 ms. Nothing that plays is louder than the loudest packet.
 
-**Retuning.** The buffer aims for a delay, and these say how it gets there.
+**Retuning.** The buffer aims for a delay, and these say how it gets there. They don't limit the lag that builds up when a link speeds up or a singer's clock runs fast, which can fill the ring until there's a rest.
 - A draw is stretched just when the delay is short of that aim, the newest frame is less than half a ring ahead, and either the last 100 ms of received frames were within `rest_level` or a gap has faded out.
-- The delay never grows beyond the starting delay, or what would have given the slowest packet a frame to spare, whichever is more. So stretches can't go on unless slower and slower packets keep coming.
+- Stretching never takes the delay beyond the starting delay, or what would have given the slowest packet so far a frame to spare, whichever is more. So stretches can't go on unless slower and slower packets keep coming.
 - A stored frame is cut only when the delay is too long, in such a rest, with the next frame there to play and no singing stored within 20 ms ahead. If the frame that's due is like that, it is cut.
 - A stored frame with a sample beyond `rest_level` is never cut: its turn can't pass without it playing.
 - A draw passes over a missing frame only if `put` refused it as too early, and the newest frame is half a ring or more ahead of it.
@@ -92,7 +92,7 @@ These hold for any settings, and any order of packets and draws. A packet is tak
 `draw` panics unless `out` has `frame_size` samples. `put` and `draw` panic once `is_worn_out()`, when a position or the delay has passed 2^60 frames, which the proof above puts out of reach.
 
 ## What's only tested
-- That the aim follows the jitter, and what `delay()` and `jitter()` return. The proofs limit the aim from above, and show that the peak is the third worst of the blocks that are kept. Which packets count, and when blocks open and are forgotten, is only tested.
+- That the aim follows the jitter, and what `delay()` and `jitter()` return. The proved limit on stretching is loose, since one packet that's a minute late would let it reach a minute. That such stragglers are ignored, and that old jitter is forgotten, is only tested.
 - That a voice comes back after an outage, a new route, an overflow or strays, and that its lag comes down again. That includes when refused frames have to be passed over.
 - That a gap carries the note on in tune, fades evenly and doesn't click. A gap of plain silence would meet the claims.
 - That every answer and sample is the same as from the untuned buffer in tests/plain.tests. That includes which loop a gap gets.

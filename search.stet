@@ -1,8 +1,9 @@
 // Finds how far back a sound was most like it is now, which is the length of loop to cover a gap.
 //
-// The answer is the one that trying every length would give, but few are tried. Two stretches of
-// sound differ by at least as much as their sums do, so comparing the sums of a few blocks puts a
-// floor under each length's mismatch. In a note, that rules out nearly all of them.
+// It takes the best of a coarse grid of lengths, and then the best that's near that one. Few of the
+// grid's are tried. Two stretches of sound differ by at least as much as their sums do, so
+// comparing the sums of a few blocks puts a floor under each length's mismatch. In a note, that
+// rules out nearly all of them.
 import masks
 
 // These cover the sample rates from 8,000 to 384,000.

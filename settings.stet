@@ -15,7 +15,7 @@ pub data Settings {
   // The samples in each packet, and in each frame that's drawn.
   frame_size: FrameSize = 128,
 
-  // The frames that the ring holds. The delay is kept to half of this.
+  // The frames that the ring holds. The buffer aims for a delay of at most half of this.
   slot_count: SlotCount = 128,
 
   // A frame has singing in it if any sample is further from 0 than this. It should be above the
