@@ -1,11 +1,7 @@
 # Notes
 
 ## Open questions about the spec
-- **May the delay grow when nothing is arriving in time?** The spec changes it only in rests. But if a link gets slower for good, every packet is late, and no rest is ever heard. So a gap that has faded to silence may be stretched like a rest.
-- **What if a voice gets further ahead than the ring holds?** Its packets have to be refused, and would be for ever. So the buffer plays all that it holds, and then jumps to where the packets are. If the voice is only just beyond the ring, it passes over the refused frames instead. Either way, the frames that are skipped may have had singing in them. We count that as loss by overflow, and not as retuning.
-- **Can packets be forged?** We assume not. Four in a row from beyond the ring, with the last near one of the others, look just like a voice, so the buffer jumps to them once the sound has faded. The real voice is then silent for twice as long as they were ahead, which is up to 3 minutes by default. Jumping back would break rule 1, so a program on an open network has to check who sent each packet.
-- **How late can a packet be?** Sequence numbers have 16 bits, as in RTP, so a packet is taken to be the frame with its number that's nearest to the one now due. The rules hold for packets less than 32,768 frames from it, which is 87 s by default, and 22 s with frames of 32 samples. A packet that's almost 65,536 frames late plays in place of the real one. If draws stop for over 32,768 frames, the voice can look late, and be silent for up to 3 minutes. A wider sequence number would mend both, but would change `put`.
-- **May a sender pause without counting frames, as when it's muted?** We assume not. It looks like a link that has slowed, and its frames have missed their turns. So after a pause of a minute, it's silent for another minute. Hearing it at once would mean playing frames whose turns were concealed, against rule 3.
+- **Do frames that were waiting when a check raised the level count toward a rest?** We say no. The ticket "Fit the rest level to each singer's room" says both. Its rule is that they're singing "for every purpose", that a check's level takes effect "as any change does", and its case 6 agrees. But its case 1 has the time without a rest at zero after draw 806, which needs the eight waiting frames, 760 to 767, to count as quiet. We keep the rule, so that time is 805 frames after draw 813, and zero after draw 814.
 
 ## Rules that always hold
 1. I hear a singer's frames in the order they were sung, even when the sequence number wraps.
@@ -14,10 +10,14 @@
 4. Retuning the delay never cuts out singing, or a frame that hasn't arrived and might be singing.
 5. I get a frame on every tick. A gap carries the note on and fades, and is never louder than the note.
 6. A voice comes back after its link has misbehaved, and the lag comes down again.
-7. Taking a packet or drawing a frame never allocates.
-8. No packet can make the buffer panic.
+7. No call allocates once the buffer is made.
+8. No packet can make the buffer panic, and nor can a call about the rest level, the room check or the time without a rest.
 9. A lone stray from beyond the ring never leads the buffer away, however often it comes.
 10. I can't tell whether a link repeats packets that were stored or late.
+11. A frame that went beyond any rest level in force while it waited is never cut.
+12. A room check never sets a level above its ceiling, and changes nothing that I hear until it sets one.
+
+These hold whenever the level is set or a check is started.
 
 ## Other rules that a user would notice
 - The first packet waits 20 ms, or half the ring if that's less, and so does the first after a jump. The delay doesn't fall below that for the first 8 s, unless faster packets come. For those 8 s, `jitter()` is that delay less a frame, even on a perfect link.
@@ -27,3 +27,18 @@
 - A late packet doesn't count as jitter if it's half a ring or more behind the newest stored frame, or if a later frame has come for its slot.
 - A missing frame neither ends a rest nor counts toward one.
 - A rest isn't stretched while the newest frame is half a ring or more ahead. While it is, frames that were refused as too early are passed over and not concealed, which makes room.
+- The caller can read and set the rest level. The settings still show the one that the buffer began with.
+- A frame is singing, for every purpose, if it goes beyond any level that was in force while it waited.
+- A change of level ends any rest, and its 100 ms are counted afresh. Setting the level that's in force ends nothing.
+- A room check listens to the frames that are next drawn as received, with their samples as sent, in 20 spans of 100 ms rounded up to whole frames. It carries on through gaps and jumps.
+- The room's noise is the fifth highest of the spans' peaks. The proposed level is one and a half times that, rounded up, or the settings' level if that's more. It takes effect just after the draw that completes the check.
+- A check leaves the level alone if the noise is zero, or else if the proposed level is above the ceiling, or if it isn't complete after twice as many draws as it needs frames. Draws before the first packet count toward that, and a check that the last of them completes is in time.
+- Starting a check begins afresh. Setting the level by hand cancels one that's listening, which leaves "no check", but doesn't clear the outcome of one that has ended.
+- The time without a rest goes to zero with each frame that completes or continues a rest, and every other received frame that plays adds its length. A change of level doesn't clear it.
+
+### Settled by the owner
+- **A faded gap may be stretched** like a rest. If a link gets slower for good, every packet is late, and no rest is ever heard.
+- **Overflow is loss,** and not retuning. When a voice gets further ahead than the ring holds, the buffer plays all that it holds, and then jumps to where the packets are. If the voice is only just beyond the ring, it passes over the refused frames instead. Either way, the frames that are skipped may have had singing in them.
+- **Callers check who sent a packet.** Four forged ones in a row from beyond the ring, with the last near one of the others, look just like a voice, so the buffer jumps to them once the sound has faded. The real voice is then silent for twice as long as they were ahead, which is up to 3 minutes by default.
+- **Sequence numbers keep 16 bits,** as in RTP. The rules hold for packets less than 32,768 frames from the one now due, which is 87 s by default, and 22 s with frames of 32 samples. A packet that's almost 65,536 frames late plays in place of the real one. If draws stop for over 32,768 frames, the voice can look late, and be silent for up to 3 minutes.
+- **Senders count frames while muted.** One that doesn't looks like a link that has slowed, so after a pause of a minute, it's silent for another minute.
