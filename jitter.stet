@@ -66,7 +66,7 @@ pub type Buffer {
   rests: Rests,
   estimate: Estimate,
 }
-  claim @rests.level == @settings.rest_level and @ring.slot_count == @settings.slot_count
+  claim @ring.slot_count == @settings.slot_count
   claim @concealer.join_size == @settings.sample_rate.ceil_div(1_000)
   claim @concealer.fade_size() == @settings.sample_rate.ceil_div(25)
   claim @ring.pool.frame_size == @settings.frame_size and @concealer.fits(@ring.pool)
@@ -117,7 +117,12 @@ pub fn Buffer.new(settings: Settings = Settings {}) -> Buffer {
 
   Buffer {
     settings,
-    ring: Ring.new(settings.slot_count, settings.frame_size, history_frames(settings)),
+    ring: Ring.new(
+      settings.slot_count,
+      settings.frame_size,
+      history_frames(settings),
+      settings.rest_level,
+    ),
     concealer: Concealer.new(settings),
     estimate: Estimate.new(settings, 0),
     overflow: Overflow.new(),
@@ -276,7 +281,7 @@ pub simd fn Buffer.draw(edit self, edit out: [i16]) -> ignorable Drawn {
   // Nearly every draw just plays the next frame.
   position = @ring.next
   if position < @calm_until and @ring.frame(position) is some(samples) {
-    @rests.play(samples, edit out)
+    @rests.play(samples, @ring.level_for(position), edit out)
     @ring.retire()
     return :received(position)
   }
@@ -431,7 +436,7 @@ inline fn Buffer.play_next(edit self, edit out: [i16]) -> Drawn {
     return :concealed(position)
   }
 
-  @rests.play(samples, edit out)
+  @rests.play(samples, @ring.level_for(position), edit out)
   if @concealer.is_in_gap {
     @concealer.rejoin(edit out)
     @ring.remember(out)
@@ -465,4 +470,15 @@ pub fn Buffer.jitter(self) -> Duration {
   claim never panics
 
   @settings.time_of(@estimate.slowest - @estimate.fastest)
+}
+
+// The rest level that's in force. The settings keep the one that the buffer began with.
+pub fn Buffer.rest_level(self) -> RestLevel { @ring.rest_level }
+
+// Changes the rest level, which ends any rest. A frame that's waiting counts as singing if it's
+// beyond either level. Setting the level that's already in force ends nothing.
+pub fn Buffer.set_rest_level(edit self, level: RestLevel) {
+  if level == @ring.rest_level { return }
+  @ring.set_rest_level(level)
+  @rests.end()
 }

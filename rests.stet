@@ -1,10 +1,10 @@
 // Recognizes rests, and decides which of their frames can be cut.
 //
-// The level is fixed, and applies to every sample. One that adapted to the room would sooner or
-// later take a long, soft note for the room's noise.
+// The level applies to every sample, and changes only when the caller asks. One that kept adapting
+// to the room would sooner or later take a long, soft note for the room's noise.
 import ./frames { copy_and_check, stays_within }
 import ./ring { Position, Ring }
-import ./settings { RestLevel, Settings }
+import ./settings { Settings }
 
 // Quiet has to last this long to be a rest. That's longer than the stop before a "t" or a "k", and
 // shorter than a breath.
@@ -14,29 +14,27 @@ const shortest_rest = 100ms
 const lead_in = 20ms
 
 pub type Rests {
-  pub readonly level: RestLevel,
   pub readonly shortest_rest_frames: Size,
   pub readonly lead_in_frames: Size,
 
-  // The quiet frames that have been played since the last one with singing.
+  // The quiet frames that have been played since the last one with singing, or change of level.
   pub readonly quiet_frames: Int = 0,
 } where lead_in_frames >= 1
   claim @quiet_frames >= 0
 
 pub fn Rests.new(settings: Settings) -> Rests {
   Rests {
-    level: settings.rest_level,
     shortest_rest_frames: settings.frames_in(shortest_rest),
     lead_in_frames: settings.frames_in(lead_in),
   }
 }
 
-// Whether a frame is waiting, and has a sample beyond the level.
-pub spec fn has_singing(ring: Ring, position: Position, level: RestLevel) -> Bool {
-  ring.frame(position) is some(frame) and not stays_within(frame, level)
+// Whether a frame is waiting, and has a sample beyond a level that has been in force meanwhile.
+pub spec fn has_singing(ring: Ring, position: Position) -> Bool {
+  ring.frame(position) is some(frame) and not stays_within(frame, ring.level_for(position))
 }
 
-simd fn is_quiet(samples: [i16], level: RestLevel) -> Bool {
+simd fn is_quiet(samples: [i16], level: Size) -> Bool {
   claim result == every sample in samples { -level <= sample <= level }
 
   var lowest = i16(0), highest = i16(0)
@@ -50,12 +48,15 @@ simd fn is_quiet(samples: [i16], level: RestLevel) -> Bool {
 
 // Copies a frame to the output, and takes account of it. A missing frame neither ends a rest nor
 // counts toward one.
-pub inline fn Rests.play(edit self, samples: [i16], edit out: [i16]) {
+pub inline fn Rests.play(edit self, samples: [i16], level: u16, edit out: [i16]) {
   claim out == samples
-  claim @quiet_frames == if stays_within(samples, @level) { old @quiet_frames + 1 } else { 0 }
+  claim @quiet_frames == if stays_within(samples, level) { old @quiet_frames + 1 } else { 0 }
 
-  @quiet_frames = (@quiet_frames + 1) * Int(copy_and_check(samples, edit out, u16(@level)))
+  @quiet_frames = (@quiet_frames + 1) * Int(copy_and_check(samples, edit out, level))
 }
+
+// Ends any rest, so that its 100 ms are counted afresh.
+pub fn Rests.end(edit self) { @quiet_frames = 0 }
 
 // The fewest frames that could be played before a rest has begun.
 pub fn Rests.frames_to_rest(self) -> Int { max(@shortest_rest_frames - @quiet_frames, 0) }
@@ -73,20 +74,19 @@ pub fn Rests.can_trim(self, ring: Ring) -> Bool {
       and ring.frame(ring.next) is not none
       and ring.frame(ring.next + 1) is not none
       and every near: Position {
-        if ring.next <= near <= ring.next + @lead_in_frames { not has_singing(ring, near, @level) }
+        if ring.next <= near <= ring.next + @lead_in_frames { not has_singing(ring, near) }
       })
 
   if not @is_resting() { return false }
   for ahead in 0..=@lead_in_frames {
     invariant every near: Position {
       if ring.next <= near < ring.next + ahead {
-        not has_singing(ring, near, @level)
-          and (near > ring.next + 1 or ring.frame(near) is not none)
+        not has_singing(ring, near) and (near > ring.next + 1 or ring.frame(near) is not none)
       }
     }
 
     if ring.frame(ring.next + ahead) is some(samples) {
-      if not is_quiet(samples, @level) { return false }
+      if not is_quiet(samples, ring.level_for(ring.next + ahead)) { return false }
     } else if ahead <= 1 {
       return false
     }

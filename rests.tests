@@ -1,9 +1,9 @@
 // Frames of 5 ms, so a rest takes 20 of them, and a lead-in 4.
-const brief = Settings { sample_rate: 8_000, frame_size: 40, slot_count: 8, rest_level: 100 }
+const brief = Settings { sample_rate: 8_000, frame_size: 40, slot_count: 8 }
 
 fn Rests.hear(edit self, samples: [i16; 40]) {
   var out = [i16(0); 40]
-  @play(samples, edit out)
+  @play(samples, 100, edit out)
 }
 
 fn after_quiet(frames: Int) -> Rests {
@@ -14,7 +14,7 @@ fn after_quiet(frames: Int) -> Rests {
 
 // Each character is a frame that's quiet (.), has singing (S) or is missing (a space).
 fn ring_of(frames: Str) -> Ring {
-  var ring = Ring.new(8, 40, 1)
+  var ring = Ring.new(8, 40, 1, 100)
   for position, frame in frames.bytes {
     if frame != ' ' {
       _ = ring.store(position, [if frame == 'S' { i16(101) } else { 100 }; 40])
@@ -44,4 +44,10 @@ test "a frame is cut only well inside a rest" {
   }
 
   expect not after_quiet(19).can_trim(ring_of("....."))
+}
+
+test "a frame that was stored as singing isn't cut, or cut near, once the level is above it" {
+  var ring = ring_of(each("S....", ".S", "....S"))
+  ring.set_rest_level(500)
+  expect not after_quiet(20).can_trim(ring)
 }

@@ -1,5 +1,6 @@
 // The fixed ring of slots that puts one voice's frames back in order.
 import ./pool { Cell, Pool }
+import ./settings { RestLevel }
 
 // A frame's place in the stream. It's a sequence number that doesn't wrap: the low 16 bits are the
 // packet's own, and the rest count the laps.
@@ -21,7 +22,8 @@ pub type Arrival =
 
 // A slot keeps the position of the newest frame that has come for it, in time or late, so that a
 // repeat can be told from a first copy. The cell is only its own while that frame is waiting.
-type Slot { position: Int, cell: Cell }
+// `level` is the lowest rest level that has been in force since the frame was stored.
+type Slot { position: Int, cell: Cell, level: u16 }
 
 const no_position = -1
 
@@ -34,6 +36,7 @@ pub type Ring {
   pub readonly slot_count: SlotCount,
   pub readonly next: Position = 0,         // The frame whose turn is next.
   pub readonly newest: Int = no_position,  // The furthest frame that has been stored.
+  pub readonly rest_level: RestLevel,      // The one that's in force.
 } where slots.size == slot_count and turned_away.size == slot_count
   claim every slot in @slots { slot.position < @next or slot.position <= @newest }
   claim no_position <= @newest < @next + @slot_count
@@ -62,7 +65,12 @@ pub fn nearest_position(sequence: u16, near: Position) -> Int {
   near + Int(i16.wrap(sequence -% u16.wrap(near)))
 }
 
-pub fn Ring.new(slot_count: SlotCount, frame_size: Size, history_frames: Size) -> Ring {
+pub fn Ring.new(
+  slot_count: SlotCount,
+  frame_size: Size,
+  history_frames: Size,
+  rest_level: RestLevel,
+) -> Ring {
   require 1 <= frame_size <= 65_535, 1 <= history_frames < lap / 2
 
   claim never panics
@@ -70,9 +78,10 @@ pub fn Ring.new(slot_count: SlotCount, frame_size: Size, history_frames: Size) -
   claim every position: Position { not result.has_refused(position) }
 
   Ring {
-    slots: List.filled(slot_count, Slot { position: no_position, cell: 0 }),
+    slots: List.filled(slot_count, Slot { position: no_position, cell: 0, level: 0 }),
     pool: Pool.new(frame_size, history_frames, slot_count),
     slot_count,
+    rest_level,
     turned_away: List.filled(slot_count, no_position),
   }
 }
@@ -83,6 +92,15 @@ fn Ring.index(self, position: Position) -> Int { position & (@slot_count - 1) }
 pub inline fn Ring.frame(self, position: Position) -> [i16]? {
   slot = @slots[@index(position)]
   if position >= @next and slot.position == position { @pool.frame(slot.cell) } else { none }
+}
+
+// The level that a waiting frame has singing beyond, which is the lowest in force while it waited.
+pub inline fn Ring.level_for(self, position: Position) -> u16 { @slots[@index(position)].level }
+
+// Changes the level for frames that are still to come. Those that are waiting keep any lower one.
+pub fn Ring.set_rest_level(edit self, level: RestLevel) {
+  @rest_level = level
+  for edit slot in @slots { slot.level = min(slot.level, u16(level)) }
 }
 
 pub fn Ring.is_empty(self) -> Bool {
@@ -168,7 +186,7 @@ pub inline fn Ring.store_ahead(edit self, ahead: Size, samples: [i16]) -> Arriva
   index = @index(position)
   if @slots[index].position == position { return :duplicate }
 
-  @slots[index] = Slot { position, cell: @pool.add(samples) }
+  @slots[index] = Slot { position, cell: @pool.add(samples), level: u16(@rest_level) }
   @newest = max(@newest, position)
   :stored
 }

@@ -12,7 +12,7 @@ fn Ring.advance_to(edit self, position: Position) {
 }
 
 fn ring_at(next: Position) -> Ring {
-  var ring = Ring.new(4, 1, 1)
+  var ring = Ring.new(4, 1, 1, 100)
   ring.jump_to(next)
   ring
 }
@@ -78,4 +78,18 @@ test "a frame that was turned away is known at its turn, unless another copy got
   expect ring.has_turned_away(ring.next)
   ring.advance_to(16)
   expect not ring.has_turned_away(ring.next)
+}
+
+test "a frame keeps the lowest level that has been in force while it waited" {
+  var ring = ring_at(10)
+  for (position, level) in [(10, 300), (11, 200), (12, 400)] {
+    expect ring.store(position, [1]) == :stored
+    ring.set_rest_level(level)
+  }
+
+  expect ring.store(10, [1]) == :duplicate and ring.store(13, [1]) == :stored
+  expect [10, 11, 12, 13].map(position => ring.level_for(position)) == [100, 200, 200, 400]
+
+  ring.advance_to(11)
+  expect ring.store(14, [1]) == :stored and ring.level_for(14) == 400
 }

@@ -2,12 +2,13 @@
 // the buffer before a call and after it.
 part of jitter
 
-// Whether a frame is waiting, and has a sample beyond `rest_level`.
-pub spec fn Buffer.holds_singing(self, position: Position) -> Bool {
-  has_singing(@ring, position, @settings.rest_level)
-}
+// The lowest rest level that has been in force since a waiting frame was stored.
+pub spec fn Buffer.level_for(self, position: Position) -> Int { @ring.level_for(position) }
 
-// The received frames that have played since the last one with singing.
+// Whether a frame is waiting, and has a sample beyond that level.
+pub spec fn Buffer.holds_singing(self, position: Position) -> Bool { has_singing(@ring, position) }
+
+// The received frames that have played since the last one with singing, or change of level.
 pub spec fn Buffer.quiet_frames(self) -> Int { @rests.quiet_frames }
 
 // Whether those have lasted for 100 ms.
@@ -80,7 +81,7 @@ spec fn cuts_no_singing(before: Buffer, after: Buffer, drawn: Drawn) -> Bool {
       after.held(position) == before.held(position)
     } else if before.held(position) is some(frame) {
       drawn == :received(position)
-        or frame.all(sample => Int(sample).abs() <= before.settings.rest_level)
+        or frame.all(sample => Int(sample).abs() <= before.level_for(position))
     }
   }
 }

@@ -18,8 +18,9 @@ pub data Settings {
   // The frames that the ring holds. The buffer aims for a delay of at most half of this.
   slot_count: SlotCount = 128,
 
-  // A frame has singing in it if any sample is further from 0 than this. It should be above the
-  // room's noise and below the softest note. The default is 48 dB below full scale.
+  // The level that a buffer begins with. A frame has singing in it if any sample is further from 0.
+  // It should be above the room's noise and below the softest note. The default is 48 dB below full
+  // scale.
   rest_level: RestLevel = 128,
 }
 

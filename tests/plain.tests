@@ -23,7 +23,16 @@ fn starting_delay(settings: Settings) -> Int {
   min(frames_in(settings, 20ms), longest_delay(settings))
 }
 
-type Slot { position: Int = no_position, samples: List<i16> = [], turned_away: Int = no_position }
+type Slot {
+  position: Int = no_position,
+  samples: List<i16> = [],
+  turned_away: Int = no_position,
+  is_singing: Bool = false,
+}
+
+fn goes_beyond(samples: [i16], level: Int) -> Bool {
+  samples.any(sample => Int(sample).abs() > level)
+}
 
 pub type PlainBuffer {
   settings: Settings,
@@ -32,6 +41,7 @@ pub type PlainBuffer {
   estimate: Estimate,
   pub readonly next: Int = 0,
   newest: Int = no_position,
+  pub readonly rest_level: Int,
   quiet_frames: Int = 0,
   ticks: Int = 0,
   refused: List<Int> = [],  // The last three different frames that were too early in a row.
@@ -44,6 +54,7 @@ pub fn PlainBuffer.new(settings: Settings) -> PlainBuffer {
     slots: List.filled(settings.slot_count, Slot {}),
     concealer: PlainConcealer.new(settings),
     estimate: Estimate.new(settings, 0),
+    rest_level: settings.rest_level,
   }
 }
 
@@ -95,6 +106,7 @@ fn PlainBuffer.store(edit self, position: Int, samples: [i16]) -> Arrival {
 
   slot.position = position
   slot.samples = copy samples
+  slot.is_singing = goes_beyond(samples, @rest_level)
   @newest = max(@newest, position)
   :stored
 }
@@ -133,7 +145,7 @@ fn PlainBuffer.play_next(edit self, edit out: [i16]) -> Drawn {
   @next += 1
   if @frame(position) is some(frame) {
     samples = copy frame
-    @quiet_frames = if @is_quiet(samples) { @quiet_frames + 1 } else { 0 }
+    @quiet_frames = if @is_quiet(position) { @quiet_frames + 1 } else { 0 }
     @concealer.play(samples, edit out)
     :received(position)
   } else {
@@ -150,8 +162,8 @@ fn PlainBuffer.is_crowded(self) -> Bool { @newest - @next >= longest_delay(@sett
 
 fn PlainBuffer.is_resting(self) -> Bool { @quiet_frames >= frames_in(@settings, 100ms) }
 
-fn PlainBuffer.is_quiet(self, samples: [i16]) -> Bool {
-  samples.all(sample => Int(sample).abs() <= @settings.rest_level)
+fn PlainBuffer.is_quiet(self, position: Int) -> Bool {
+  not @slots[position % @slots.size].is_singing
 }
 
 fn PlainBuffer.should_stretch(self) -> Bool {
@@ -163,8 +175,8 @@ fn PlainBuffer.should_stretch(self) -> Bool {
 fn PlainBuffer.should_trim(self) -> Bool {
   if @ticks - @next <= @estimate.target() or not @is_resting() { return false }
   for ahead in 0..=frames_in(@settings, 20ms) {
-    if @frame(@next + ahead) is some(samples) {
-      if not @is_quiet(samples) { return false }
+    if @frame(@next + ahead) is not none {
+      if not @is_quiet(@next + ahead) { return false }
     } else if ahead <= 1 {
       return false
     }
@@ -179,6 +191,14 @@ pub fn PlainBuffer.delay(self) -> Duration {
 
 pub fn PlainBuffer.jitter(self) -> Duration {
   time_of(@settings, @estimate.slowest - @estimate.fastest)
+}
+
+pub fn PlainBuffer.set_rest_level(edit self, level: Int) {
+  if level != @rest_level { @quiet_frames = 0 }
+  @rest_level = level
+  for edit slot in @slots {
+    if goes_beyond(slot.samples, level) { slot.is_singing = true }
+  }
 }
 
 type Block { fastest: Int, slowest: Int }

@@ -1,5 +1,5 @@
 // Runs the buffer beside the one in plain.tests, and compares every answer and every sample.
-import jitter { Buffer, Drawn, Settings }
+import jitter { Buffer, Drawn, RestLevel, Settings }
 import random
 import ./plain { PlainBuffer }
 import /src/rehearsal/link { Kind, Link }
@@ -11,9 +11,20 @@ fn Pair.new(settings: Settings) -> Pair {
   Pair { tuned: Buffer.new(settings), plain: PlainBuffer.new(settings) }
 }
 
+fn Pair.compare_readings(self) {
+  expect @tuned.delay() == @plain.delay() and @tuned.jitter() == @plain.jitter()
+  expect @tuned.rest_level() == @plain.rest_level
+}
+
 fn Pair.put(edit self, number: Int, samples: [i16]) {
   expect @tuned.put(u16.wrap(number), samples) == @plain.put(u16.wrap(number), samples)
-  expect @tuned.delay() == @plain.delay() and @tuned.jitter() == @plain.jitter()
+  @compare_readings()
+}
+
+fn Pair.set_rest_level(edit self, level: RestLevel) {
+  @tuned.set_rest_level(level)
+  @plain.set_rest_level(level)
+  @compare_readings()
 }
 
 fn Pair.draw(edit self) -> ignorable Drawn {
@@ -22,7 +33,7 @@ fn Pair.draw(edit self) -> ignorable Drawn {
   drawn: Drawn = @tuned.draw(edit out)
   expect drawn == @plain.draw(edit expected)
   expect out == expected
-  expect @tuned.delay() == @plain.delay() and @tuned.jitter() == @plain.jitter()
+  @compare_readings()
   drawn
 }
 
@@ -56,8 +67,17 @@ fn frame_of(sound: Sound, number: Int, size: Int, edit rng: random.Rng) -> List<
   })
 }
 
+// These are on either side of each sound's peaks.
+const levels: List<RestLevel> = [0, 99, 100, 101, 150, 29_000, 32_767]
+
+// Makes the calls that fit the rest level, now and then.
+fn Pair.conduct(edit self, edit rng: random.Rng) {
+  rest = @tuned.settings.frames_in(100ms)
+  if rng.below(5 * rest) == 0 { @set_rest_level(levels[rng.below(levels.size)]) }
+}
+
 // A link that keeps changing its delay and its jitter, by enough to overflow the ring.
-fn compare_on_wild_link(settings: Settings, seed: Int, ticks: Int) {
+fn compare_on_wild_link(settings: Settings, seed: Int, ticks: Int, is_conducted: Bool = false) {
   var rng = random.new(seed), pair = Pair.new(settings), in_flight = List<(Int, Int)>()
   var sound = Sound.ramp, base = 0, spread = 1
   spell = 3 * settings.frames_in(100ms)
@@ -79,6 +99,7 @@ fn compare_on_wild_link(settings: Settings, seed: Int, ticks: Int) {
     }
 
     in_flight.retain(packet => packet.0 > tick)
+    if is_conducted { pair.conduct(edit rng) }
     pair.draw()
   }
 }
@@ -104,6 +125,19 @@ test "a long run over a wild link plays just as it does in the plain version" {
   compare_on_wild_link(settings, 1, 4_000)
 }
 
+test "so does a wild link while the rest level is being fitted" (seed: Int) {
+  set_time_limit(120s)
+  var rng = random.new(seed)
+  settings = Settings {
+    sample_rate: 8_000,
+    frame_size: [128, 200, 333, 900][rng.below(4)],
+    slot_count: 4 << rng.below(4),
+    rest_level: 100,
+  }
+
+  compare_on_wild_link(settings, seed, 600, is_conducted: true)
+}
+
 test "the extremes of the settings play just as they do in the plain version" {
   set_time_limit(120s)
   settings = each(
@@ -116,7 +150,13 @@ test "the extremes of the settings play just as they do in the plain version" {
 }
 
 // A packet's number is given by how far it's ahead of the frame that's due.
-type Step = near(Near, Sound) | anywhere(i16, Sound) | run(Near, Sound) | draw(Near)
+type Step =
+  | near(Near, Sound)
+  | anywhere(i16, Sound)
+  | run(Near, Sound)
+  | draw(Near)
+  | set(RestLevel)
+
 type Near = Int where -3 <= it <= 12
 
 test "any packets at all play just as they do in the plain version" (steps: List<Step>) {
@@ -131,6 +171,7 @@ test "any packets at all play just as they do in the plain version" (steps: List
         pair.put(number, frame_of(sound, number, 70, edit rng))
       }
       :draw(frames) => for _ in 0..frames { pair.draw() }
+      :set(level) => pair.set_rest_level(level)
     }
   }
 }
