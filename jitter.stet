@@ -482,3 +482,11 @@ pub fn Buffer.set_rest_level(edit self, level: RestLevel) {
   @ring.set_rest_level(level)
   @rests.end()
 }
+
+// How much received audio has played since the last rest. If it outlasts any phrase, the room is
+// likely to be louder than the rest level, and the delay isn't being retuned.
+pub fn Buffer.time_without_rest(self) -> Duration {
+  // `time_of` overflows after some weeks of audio, so whole seconds are taken out first.
+  (frames, rate) = (@rests.frames_without_rest, @settings.sample_rate)
+  1s * (frames / rate) * @settings.frame_size + @settings.time_of(frames % rate)
+}

@@ -338,3 +338,14 @@ test "a voice plays right up to the limit of the counts" {
   expect buffer.hear(23) == List.filled_by(14, i => lap - 20 + i)
   expect buffer.is_worn_out()
 }
+
+test "the time without a rest is exact over more frames than a second has samples" {
+  var buffer = Buffer.new(Settings { sample_rate: 11_025, frame_size: 3, slot_count: 4 })
+  var out = [i16(0); 3]
+  for number in 0..30_002 {
+    buffer.put(u16(number), sung(number)[..3])
+    buffer.draw(edit out)
+  }
+
+  expect buffer.time_without_rest().micros() == 8_163_265
+}

@@ -19,8 +19,11 @@ pub type Rests {
 
   // The quiet frames that have been played since the last one with singing, or change of level.
   pub readonly quiet_frames: Int = 0,
+
+  // The frames that have been played since the last one that completed or continued a rest.
+  pub readonly frames_without_rest: Int = 0,
 } where lead_in_frames >= 1
-  claim @quiet_frames >= 0
+  claim @quiet_frames >= 0 and @frames_without_rest >= 0
 
 pub fn Rests.new(settings: Settings) -> Rests {
   Rests {
@@ -53,6 +56,7 @@ pub inline fn Rests.play(edit self, samples: [i16], level: u16, edit out: [i16])
   claim @quiet_frames == if stays_within(samples, level) { old @quiet_frames + 1 } else { 0 }
 
   @quiet_frames = (@quiet_frames + 1) * Int(copy_and_check(samples, edit out, level))
+  @frames_without_rest = if @is_resting() { 0 } else { @frames_without_rest + 1 }
 }
 
 // Ends any rest, so that its 100 ms are counted afresh.

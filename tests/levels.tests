@@ -84,3 +84,27 @@ test "a change ends a rest, even if the frames are within both levels" {
   singer.run_to(5_000)
   expect singer.cuts[1].frame == 4_540 + 38
 }
+
+test "in a noisy room, the time without a rest grows and the delay stays as it was" {
+  var singer = Singer { peak: 260 }
+  expect singer.buffer.time_without_rest() == 0s
+  singer.run_to(4_500)
+  expect singer.buffer.time_without_rest() == frames(4_492) and singer.buffer.delay() == frames(8)
+}
+
+test "quiet frames add to that time until they make a rest, and gaps add nothing" {
+  var singer = Singer { peak: 40 }
+  singer.run_to(37)
+  for _ in 0..20 { singer.draw() }
+  singer.run_to(65)
+  expect singer.buffer.time_without_rest() == frames(37)
+  singer.run_to(66)
+  expect singer.buffer.time_without_rest() == 0s
+
+  // A change of level ends the rest.
+  singer.buffer.set_rest_level(200)
+  singer.run_to(66 + 37)
+  expect singer.buffer.time_without_rest() == frames(37)
+  singer.run_to(66 + 38)
+  expect singer.buffer.time_without_rest() == 0s
+}

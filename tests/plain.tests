@@ -43,6 +43,7 @@ pub type PlainBuffer {
   newest: Int = no_position,
   pub readonly rest_level: Int,
   quiet_frames: Int = 0,
+  frames_without_rest: Int = 0,
   ticks: Int = 0,
   refused: List<Int> = [],  // The last three different frames that were too early in a row.
   has_started: Bool = false,
@@ -146,6 +147,8 @@ fn PlainBuffer.play_next(edit self, edit out: [i16]) -> Drawn {
   if @frame(position) is some(frame) {
     samples = copy frame
     @quiet_frames = if @is_quiet(position) { @quiet_frames + 1 } else { 0 }
+    @frames_without_rest += 1
+    if @is_resting() { @frames_without_rest = 0 }
     @concealer.play(samples, edit out)
     :received(position)
   } else {
@@ -200,6 +203,8 @@ pub fn PlainBuffer.set_rest_level(edit self, level: Int) {
     if goes_beyond(slot.samples, level) { slot.is_singing = true }
   }
 }
+
+pub fn PlainBuffer.time_without_rest(self) -> Duration { time_of(@settings, @frames_without_rest) }
 
 type Block { fastest: Int, slowest: Int }
 

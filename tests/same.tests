@@ -14,6 +14,7 @@ fn Pair.new(settings: Settings) -> Pair {
 fn Pair.compare_readings(self) {
   expect @tuned.delay() == @plain.delay() and @tuned.jitter() == @plain.jitter()
   expect @tuned.rest_level() == @plain.rest_level
+  expect @tuned.time_without_rest() == @plain.time_without_rest()
 }
 
 fn Pair.put(edit self, number: Int, samples: [i16]) {
