@@ -13,6 +13,7 @@ import ./frames { stays_within }
 import ./overflow { Overflow }
 import ./rests { Rests, has_singing }
 import ./ring { Ring, lap, nearest_position }
+import ./room { Room }
 import ./settings as tuning
 
 pub type Position = ring.Position
@@ -23,6 +24,7 @@ pub type FrameSize = tuning.FrameSize
 pub type SlotCount = ring.SlotCount
 pub type RestLevel = tuning.RestLevel
 pub type Arrival = ring.Arrival
+pub type RoomCheck = room.RoomCheck
 
 // What a drawn frame holds. A position is a sequence number that doesn't wrap: its low 16 bits are
 // the packet's.
@@ -48,6 +50,7 @@ const count_limit = 1 << 60
 pub type Buffer {
   pub readonly settings: Settings,
   concealer: Concealer,
+  room: Room,
 
   // What each packet and each draw needs is kept together from here, in a few cache lines.
   ring: Ring,
@@ -82,9 +85,10 @@ pub type Buffer {
     == @settings.sample_rate.ceil_div(10).ceil_div(@settings.frame_size)
   claim @rests.lead_in_frames == @settings.sample_rate.ceil_div(50).ceil_div(@settings.frame_size)
 
-  // The short path through `draw` never has a gap to end, or a chance to retune.
+  // The short path through `draw` never has a gap to end, a check to serve or a chance to retune.
   claim if @ring.next < @calm_until {
     not @concealer.is_in_gap
+      and not @room.is_listening()
       and (@allowance == @estimate.target
         or @rests.quiet_frames + @calm_until - @ring.next <= @rests.shortest_rest_frames)
   }
@@ -127,6 +131,7 @@ pub fn Buffer.new(settings: Settings = Settings {}) -> Buffer {
     estimate: Estimate.new(settings, 0),
     overflow: Overflow.new(),
     rests: Rests.new(settings),
+    room: Room.new(settings),
   }
 }
 
@@ -286,7 +291,15 @@ pub simd fn Buffer.draw(edit self, edit out: [i16]) -> ignorable Drawn {
     return :received(position)
   }
 
-  @draw_with_care(edit out)
+  if @room.is_listening() { @draw_for_check(edit out) } else { @draw_with_care(edit out) }
+}
+
+// Draws a frame while a room check is listening, and takes up the level if that completes it.
+fn Buffer.draw_for_check(edit self, edit out: [i16]) -> Drawn {
+  drawn = @draw_with_care(edit out)
+  @room.count_draw()
+  if @room.check is :succeeded(_, level) { @change_level(level) }
+  drawn
 }
 
 // Draws a frame when there may be something to decide.
@@ -331,14 +344,19 @@ simd fn Buffer.draw_with_care(edit self, edit out: [i16]) -> Drawn {
 }
 
 // Works out how many draws can go by before one has to end a gap, close a block of the estimate,
-// or perhaps retune.
+// serve a room check or perhaps retune.
 fn Buffer.plan(edit self) {
   proved require max(@ring.next, @allowance) <= count_limit + 2 * lap
 
   claim never panics
   claim identical(self, Buffer { ..old self, calm_until: @calm_until, lag: @lag })
 
-  var calm = if @concealer.is_in_gap { 0 } else { @estimate.closes_at - @now() - 1 }
+  var calm = if @concealer.is_in_gap or @room.is_listening() {
+    0
+  } else {
+    @estimate.closes_at - @now() - 1
+  }
+
   if @allowance != @estimate.target { calm = min(calm, @rests.frames_to_rest()) }
   @calm_until = @ring.next + calm
   @lag = @settings.time_of(max(@allowance - @estimate.fastest, 0))
@@ -436,6 +454,7 @@ inline fn Buffer.play_next(edit self, edit out: [i16]) -> Drawn {
     return :concealed(position)
   }
 
+  @room.hear(samples)
   @rests.play(samples, @ring.level_for(position), edit out)
   if @concealer.is_in_gap {
     @concealer.rejoin(edit out)
@@ -476,12 +495,29 @@ pub fn Buffer.jitter(self) -> Duration {
 pub fn Buffer.rest_level(self) -> RestLevel { @ring.rest_level }
 
 // Changes the rest level, which ends any rest. A frame that's waiting counts as singing if it's
-// beyond either level. Setting the level that's already in force ends nothing.
+// beyond either level. Setting the level that's already in force ends nothing. Either way,
+// a room check that's listening is canceled.
 pub fn Buffer.set_rest_level(edit self, level: RestLevel) {
+  @room.cancel()
+  @change_level(level)
+}
+
+fn Buffer.change_level(edit self, level: RestLevel) {
   if level == @ring.rest_level { return }
   @ring.set_rest_level(level)
   @rests.end()
 }
+
+// Listens to the next two seconds of received frames, for which the singer should keep quiet, and
+// then fits the rest level to them. The ceiling is the highest level that's safe for their softest
+// note. Any check that's listening is begun afresh.
+pub fn Buffer.start_room_check(edit self, ceiling: RestLevel) {
+  @room.start(ceiling)
+  @calm_until = 0
+}
+
+// Whether a room check is listening, or how the last one ended.
+pub fn Buffer.room_check(self) -> RoomCheck { @room.check }
 
 // How much received audio has played since the last rest. If it outlasts any phrase, the room is
 // likely to be louder than the rest level, and the delay isn't being retuned.

@@ -1,5 +1,5 @@
 // Fitting the rest level to a room, at the default settings.
-import jitter { Buffer, Drawn }
+import jitter { Buffer, Drawn, RestLevel, RoomCheck }
 
 // Frames 0, 1, 2 and so on are put one before each draw, and draws are counted from 1.
 type Singer {
@@ -107,4 +107,148 @@ test "quiet frames add to that time until they make a rest, and gaps add nothing
   expect singer.buffer.time_without_rest() == frames(37)
   singer.run_to(66 + 38)
   expect singer.buffer.time_without_rest() == 0s
+}
+
+fn being_checked(peak: i16, ceiling: RestLevel = 1_000) -> Singer {
+  var singer = Singer { peak }
+  singer.buffer.start_room_check(ceiling)
+  singer
+}
+
+fn Singer.standing(self) -> (RoomCheck, Int) { (@buffer.room_check(), @buffer.rest_level()) }
+
+test "a check fits the level to a noisy room, and the delay comes down" {
+  expect Buffer.new().room_check() == :no_check
+  var singer = being_checked(260)
+  singer.run_to(767)
+  expect singer.standing() == (:listening, 128)
+  singer.run_to(768)
+  expect singer.standing() == (:succeeded(260, 390), 390)
+
+  // Eight frames were waiting at the old level, so they're singing, and 38 more make a rest. The
+  // ticket's case 1 has that rest at draw 806, against its own rule: see NOTES.md.
+  for (draw, count) in [(768, 760), (805, 797), (806, 798), (813, 805), (814, 0)] {
+    singer.run_to(draw)
+    expect singer.buffer.time_without_rest() == frames(count)
+  }
+
+  singer.run_to(4_500)
+  expect singer.buffer.delay() == frames(1) and singer.standing() == (:succeeded(260, 390), 390)
+}
+
+test "four loud spans do no harm, but a fifth is too loud" {
+  (last_loud, check, level) =
+    each((189, RoomCheck.succeeded(260, 390), 390), (190, RoomCheck.too_loud(9_000, 13_500), 128))
+
+  var singer = being_checked(260)
+  singer.run_to(38)
+  singer.peak = 9_000
+  singer.run_to(last_loud + 1)
+  singer.peak = 260
+  singer.run_to(768)
+  expect singer.standing() == (check, level)
+}
+
+test "a check sets a level up to its ceiling, and no higher" {
+  (peak, ceiling, check, level) = each(
+    (i16(261), 392, RoomCheck.succeeded(261, 392), 392),
+    (i16(261), 391, RoomCheck.too_loud(261, 392), 128),
+    (i16(-32_768), 32_767, RoomCheck.too_loud(32_768, 49_152), 128),
+  )
+
+  var singer = being_checked(peak, ceiling)
+  singer.run_to(768)
+  expect singer.standing() == (check, level)
+}
+
+test "a quiet room gets the settings' level back, and a muted microphone changes nothing" {
+  (peak, check, level) =
+    each((i16(40), RoomCheck.succeeded(40, 128), 128), (i16(0), RoomCheck.silent, 500))
+
+  var singer = Singer { peak }
+  singer.buffer.set_rest_level(500)
+  singer.buffer.start_room_check(1_000)
+  singer.run_to(768)
+  expect singer.standing() == (check, level)
+}
+
+test "a check gives up after twice as many draws as it needs frames, even before any packet" {
+  var singer = being_checked(260)
+  singer.run_to(each(500, 0))
+  while singer.draws < 1_519 { singer.draw() }
+  expect singer.standing() == (:listening, 128)
+  singer.draw()
+  expect singer.standing() == (:too_few_frames, 128)
+}
+
+test "lost frames and repeats don't count toward a check" {
+  var singer = being_checked(260)
+  while singer.buffer.room_check() == :listening {
+    if singer.draws % 10 != 9 {
+      for _ in 0..2 { singer.put() }
+    }
+
+    singer.draw()
+  }
+
+  expect singer.standing() == (:succeeded(260, 390), 390) and singer.last_turn == 65_536 + 843
+}
+
+test "a check hears samples as they were sent, and not as they're blended after a gap" {
+  var buffer = Buffer.new(), out = [i16(0); 128], samples = [i16(0); 128]
+  samples[0] = 600
+  buffer.start_room_check(1_000)
+  for number in u16(0)..1_520 {
+    // The opening silence and two frames in five are gaps, and only the frames after those sound.
+    if number % 5 < 3 {
+      buffer.put(number, if number % 5 == 0 { samples } else { [i16(0); 128] })
+    }
+
+    buffer.draw(edit out)
+    expect out.all(sample => sample.abs() < 600)
+  }
+
+  expect buffer.room_check() == :succeeded(600, 900)
+}
+
+test "a check carries on through a jump" {
+  var singer = being_checked(260)
+  singer.run_to(400)
+  singer.draws = 5_000
+  singer.peak = 100
+  singer.run_to(5_500)
+  expect singer.standing() == (:succeeded(260, 390), 390)
+}
+
+test "setting the level by hand cancels a check, even if it's the same level" {
+  var singer = being_checked(260)
+  singer.run_to(400)
+  singer.buffer.set_rest_level(128)
+  expect singer.standing() == (:no_check, 128)
+  singer.run_to(2_000)
+  expect singer.standing() == (:no_check, 128)
+}
+
+test "a level that's set by hand after a check stays, and so does the outcome" {
+  var singer = being_checked(260)
+  singer.run_to(768)
+  singer.buffer.set_rest_level(200)
+  singer.run_to(2_000)
+  expect singer.standing() == (:succeeded(260, 390), 200)
+}
+
+test "another check begins afresh" {
+  var singer = being_checked(260)
+  singer.run_to(400)
+  singer.buffer.start_room_check(1_000)
+  singer.run_to(1_159)
+  expect singer.standing() == (:listening, 128)
+  singer.run_to(1_160)
+  expect singer.standing() == (:succeeded(260, 390), 390)
+}
+
+test "a check that finds the level that's in force ends no rest" {
+  var singer = being_checked(40)
+  singer.run_to(769)
+  expect singer.standing() == (:succeeded(40, 128), 128) and singer.buffer.time_without_rest() == 0s
 }

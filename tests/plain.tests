@@ -1,6 +1,6 @@
 // The buffer without any tuning, which the real one has to match sample for sample. It shares no
 // code with the real one. To change what a buffer does, change this first.
-import jitter { Arrival, Drawn, Settings }
+import jitter { Arrival, Drawn, RoomCheck, Settings }
 
 const lap = 1 << 16
 const no_position = -1
@@ -44,6 +44,10 @@ pub type PlainBuffer {
   pub readonly rest_level: Int,
   quiet_frames: Int = 0,
   frames_without_rest: Int = 0,
+  pub readonly room_check: RoomCheck = :no_check,
+  ceiling: Int = 0,
+  heard: List<i16> = [],  // Every sample that was drawn as received since a check began.
+  draws_left: Int = 0,
   ticks: Int = 0,
   refused: List<Int> = [],  // The last three different frames that were too early in a row.
   has_started: Bool = false,
@@ -118,6 +122,12 @@ fn PlainBuffer.frame(self, position: Int) -> [i16]? {
 }
 
 pub fn PlainBuffer.draw(edit self, edit out: [i16]) -> Drawn {
+  drawn = @draw_frame(edit out)
+  if @room_check == :listening { @listen(drawn) }
+  drawn
+}
+
+fn PlainBuffer.draw_frame(edit self, edit out: [i16]) -> Drawn {
   if not @has_started {
     out.fill(0)
     return :waiting
@@ -196,7 +206,36 @@ pub fn PlainBuffer.jitter(self) -> Duration {
   time_of(@settings, @estimate.slowest - @estimate.fastest)
 }
 
+pub fn PlainBuffer.start_room_check(edit self, ceiling: Int) {
+  (@room_check, @ceiling, @draws_left) = (:listening, ceiling, 40 * frames_in(@settings, 100ms))
+  @heard.clear()
+}
+
+fn PlainBuffer.listen(edit self, drawn: Drawn) {
+  if drawn is :received(position) { @heard.extend(@slots[position % @slots.size].samples) }
+  @draws_left -= 1
+  span = frames_in(@settings, 100ms) * @settings.frame_size
+  if @heard.size < 20 * span {
+    if @draws_left == 0 { @room_check = :too_few_frames }
+    return
+  }
+
+  var peaks = List.filled(20, 0)
+  for i, sample in @heard { peaks[i / span] = max(peaks[i / span], Int(sample).abs()) }
+  noise = peaks.sorted().reversed()[4]
+  level = max(noise + (noise + 1) / 2, @settings.rest_level)
+  if noise == 0 {
+    @room_check = :silent
+  } else if level > @ceiling {
+    @room_check = :too_loud(noise, level)
+  } else {
+    @room_check = :succeeded(noise, level)
+    @set_rest_level(level)
+  }
+}
+
 pub fn PlainBuffer.set_rest_level(edit self, level: Int) {
+  if @room_check == :listening { @room_check = :no_check }
   if level != @rest_level { @quiet_frames = 0 }
   @rest_level = level
   for edit slot in @slots {

@@ -13,7 +13,7 @@ fn Pair.new(settings: Settings) -> Pair {
 
 fn Pair.compare_readings(self) {
   expect @tuned.delay() == @plain.delay() and @tuned.jitter() == @plain.jitter()
-  expect @tuned.rest_level() == @plain.rest_level
+  expect @tuned.rest_level() == @plain.rest_level and @tuned.room_check() == @plain.room_check
   expect @tuned.time_without_rest() == @plain.time_without_rest()
 }
 
@@ -25,6 +25,12 @@ fn Pair.put(edit self, number: Int, samples: [i16]) {
 fn Pair.set_rest_level(edit self, level: RestLevel) {
   @tuned.set_rest_level(level)
   @plain.set_rest_level(level)
+  @compare_readings()
+}
+
+fn Pair.start_room_check(edit self, ceiling: RestLevel) {
+  @tuned.start_room_check(ceiling)
+  @plain.start_room_check(ceiling)
   @compare_readings()
 }
 
@@ -73,17 +79,28 @@ const levels: List<RestLevel> = [0, 99, 100, 101, 150, 29_000, 32_767]
 
 // Makes the calls that fit the rest level, now and then.
 fn Pair.conduct(edit self, edit rng: random.Rng) {
-  rest = @tuned.settings.frames_in(100ms)
-  if rng.below(5 * rest) == 0 { @set_rest_level(levels[rng.below(levels.size)]) }
+  // A check is mostly left to finish.
+  spell = @tuned.settings.frames_in(if @plain.room_check == :listening { 15s } else { 500ms })
+  if rng.below(spell) == 0 { @set_rest_level(levels[rng.below(levels.size)]) }
+  if rng.below(2 * spell) == 0 { @start_room_check(levels[rng.below(levels.size)]) }
 }
 
-// A link that keeps changing its delay and its jitter, by enough to overflow the ring.
-fn compare_on_wild_link(settings: Settings, seed: Int, ticks: Int, is_conducted: Bool = false) {
+// A link that keeps changing its delay and its jitter, by enough to overflow the ring. Returns
+// the ways that the room check stood.
+fn compare_on_wild_link(
+  settings: Settings,
+  seed: Int,
+  ticks: Int,
+  is_conducted: Bool = false,
+) -> ignorable Set<Text> {
+  var checks = Set<Text>()
   var rng = random.new(seed), pair = Pair.new(settings), in_flight = List<(Int, Int)>()
   var sound = Sound.ramp, base = 0, spread = 1
   spell = 3 * settings.frames_in(100ms)
   for tick in 0..ticks {
-    if rng.below(spell) == 0 { sound = Sound.all[rng.below(Sound.all.size)] }
+    // A check only succeeds if the singer keeps to one sound for most of it.
+    sound_spell = if pair.plain.room_check == :listening { 20 * spell } else { spell }
+    if rng.below(sound_spell) == 0 { sound = Sound.all[rng.below(Sound.all.size)] }
     if rng.below(4 * spell) == 0 {
       (base, spread) = (rng.below(2 * settings.slot_count), 1 + rng.below(settings.slot_count))
     }
@@ -102,7 +119,10 @@ fn compare_on_wild_link(settings: Settings, seed: Int, ticks: Int, is_conducted:
     in_flight.retain(packet => packet.0 > tick)
     if is_conducted { pair.conduct(edit rng) }
     pair.draw()
+    checks.add("{pair.plain.room_check}".cut('(').0)
   }
+
+  checks
 }
 
 test "a wild link plays just as it does in the plain version, at any settings" (seed: Int) {
@@ -139,6 +159,14 @@ test "so does a wild link while the rest level is being fitted" (seed: Int) {
   compare_on_wild_link(settings, seed, 600, is_conducted: true)
 }
 
+test "so does a long run, in which room checks end in every way" {
+  set_time_limit(120s)
+  settings = Settings { sample_rate: 8_000, frame_size: 300, slot_count: 32, rest_level: 100 }
+  checks = compare_on_wild_link(settings, 1, 20_000, is_conducted: true)
+  expect checks.keys().sorted()
+    == ["listening", "no_check", "silent", "succeeded", "too_few_frames", "too_loud"]
+}
+
 test "the extremes of the settings play just as they do in the plain version" {
   set_time_limit(120s)
   settings = each(
@@ -157,6 +185,7 @@ type Step =
   | run(Near, Sound)
   | draw(Near)
   | set(RestLevel)
+  | check(RestLevel)
 
 type Near = Int where -3 <= it <= 12
 
@@ -173,6 +202,7 @@ test "any packets at all play just as they do in the plain version" (steps: List
       }
       :draw(frames) => for _ in 0..frames { pair.draw() }
       :set(level) => pair.set_rest_level(level)
+      :check(ceiling) => pair.start_room_check(ceiling)
     }
   }
 }
@@ -187,4 +217,34 @@ test "a copy of a buffer carries on by itself" {
   }
 
   for _ in 0..100 { pair.draw() }
+}
+
+// The plain version could share a mistake, so this compares two real buffers.
+test "a check changes nothing that's heard until it sets a level" (seed: Int) {
+  set_time_limit(120s)
+  settings = Settings { sample_rate: 8_000, frame_size: 128, slot_count: 16, rest_level: 100 }
+  var rng = random.new(seed), checked = Buffer.new(settings), unchecked = Buffer.new(settings)
+  var out = [i16(0); 128], expected = [i16(0); 128], sound = Sound.room, spread = 1
+  ceiling = levels[rng.below(levels.size)]
+  for tick in 0..500 {
+    if rng.below(100) == 0 { checked.start_room_check(ceiling) }
+    if rng.below(30) == 0 {
+      (sound, spread) = (Sound.all[rng.below(3)], 1 + rng.below(6))
+    }
+
+    for _ in 0..2 {
+      sequence = u16.wrap(tick - rng.below(spread))
+      samples = frame_of(sound, tick, 128, edit rng)
+      expect checked.put(sequence, samples) == unchecked.put(sequence, samples)
+    }
+
+    expect checked.draw(edit out) == unchecked.draw(edit expected)
+    expect out == expected and checked.delay() == unchecked.delay()
+    if checked.room_check() is :succeeded(_, level) {
+      expect level <= ceiling
+      unchecked.set_rest_level(level)
+    }
+
+    expect checked.rest_level() == unchecked.rest_level()
+  }
 }
