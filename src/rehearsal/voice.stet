@@ -1,8 +1,8 @@
 // One singer, their link and their buffer, with a listener who checks all that's played.
-import jitter { Buffer, Drawn, Settings }
+import jitter { Buffer, Drawn, RoomCheck, Settings }
 import random
 import ./link { Kind, Link }
-import ./song { Song }
+import ./song { Song, softest_note }
 
 // Times are microseconds. A singer's clock counts in nanoseconds, so that it can drift.
 const nanos_per_micro = 1_000
@@ -42,6 +42,11 @@ pub type Voice {
 
   // The number of the frame whose turn should be next.
   due: Int = 0,
+
+  // The last frame that was stored in each of the buffer's slots, and the furthest that has come
+  // from beyond them.
+  stored: List<Int>,
+  furthest_overflow: Int? = none,
   tally: Tally = Tally {},
 }
 
@@ -54,10 +59,15 @@ pub fn Voice.new(settings: Settings, kind: Kind, take rng: random.Rng) -> Voice 
     join_size: min(settings.samples_in(1ms), settings.frame_size),
     link: Link.new(kind, rng),
     buffer: Buffer.new(settings),
+    stored: List.filled(settings.slot_count, -1),
   }
 }
 
 pub fn Voice.totals(self) -> Tally { Tally { ..@tally, lost: @link.lost } }
+
+pub fn Voice.start_room_check(edit self) { @buffer.start_room_check(softest_note) }
+
+pub fn Voice.room_check(self) -> RoomCheck { @buffer.room_check() }
 
 // Sends and delivers all that's due by now, and then draws a frame.
 pub fn Voice.tick(edit self, song: Song, now: Int, edit out: [i16]) {
@@ -66,20 +76,35 @@ pub fn Voice.tick(edit self, song: Song, now: Int, edit out: [i16]) {
     @tally.sent += 1
   }
 
-  while @link.receive(now) is some(number) {
-    sequence = @first_sequence +% u16.wrap(number)
-    arrival = @buffer.put(sequence, song.frame(number)) catch e { panic("{e}") }
-    match arrival {
-      :stored => {}
-      :duplicate => @tally.repeated += 1
-      :late => @tally.late += 1
-      :too_early => @tally.too_early += 1
-    }
-  }
+  while @link.receive(now) is some(number) { @deliver(song, number) }
 
   @listen(song, @buffer.draw(edit out), out)
   @tally.total_delay += @buffer.delay()
   @tally.ticks += 1
+}
+
+fn Voice.deliver(edit self, song: Song, number: Int) {
+  if number - @due >= @stored.size {
+    @furthest_overflow = max(@furthest_overflow else number, number)
+  }
+
+  sequence = @first_sequence +% u16.wrap(number)
+  arrival = @buffer.put(sequence, song.frame(number)) catch e { panic("{e}") }
+  match arrival {
+    :stored => @stored[@slot_of(number)] = number
+    :duplicate => @tally.repeated += 1
+    :late => @tally.late += 1
+    :too_early => @tally.too_early += 1
+  }
+}
+
+fn Voice.slot_of(self, number: Int) -> Int { number & (@stored.size - 1) }
+
+// With no rests, a fast clock fills the ring. What never got into it then is lost, and isn't cut.
+fn Voice.has_overflowed(self, number: Int) -> Bool {
+  @furthest_overflow is some(furthest)
+    and number <= furthest
+    and @stored[@slot_of(number)] != number
 }
 
 fn Voice.listen(edit self, song: Song, drawn: Drawn, out: [i16]) {
@@ -111,6 +136,7 @@ fn Voice.take_turn(edit self, song: Song, position: Int) -> Int {
   number = position - origin
   if number < @due { fail Fault.out_of_order(number) }
   for skipped in @due..number {
+    if @has_overflowed(skipped) { continue }
     if song.has_singing(skipped) { fail Fault.singing_cut(skipped) }
     @tally.trimmed += 1
   }

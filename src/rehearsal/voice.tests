@@ -33,3 +33,29 @@ test "the listener notices a frame that's repeated or isn't what was sung" {
   expect voice.listen(song, :received(first), song.frame(0)) fails Fault.out_of_order(0)
   expect voice.listen(song, :received(first + 1), song.frame(2)) fails Fault.wrong_samples(1)
 }
+
+test "in a noisy room, the delay is only retuned once the room has been checked" {
+  song = Song.new(small, :alto, 1, is_noisy: true, opening: 2s)
+  var voice = Voice.new(small, :cable, random.new(2)), out = [i16(0); 20]
+  is_checked = each(false, true)
+  if is_checked { voice.start_room_check() }
+  for tick in 0..small.frames_in(1m) { voice.tick(song, small.time_of(tick).micros(), edit out) }
+  expect voice.room_check() == if is_checked { RoomCheck.succeeded(260, 390) } else { :no_check }
+  expect (voice.totals().trimmed > 0) == is_checked
+}
+
+test "singing may be passed over only if an overflow kept it out of the ring" {
+  song = song_for(small)
+  (is_stored, has_overflowed) = (each(false, true), each(false, true))
+  var voice = Voice.new(small, :fiber, random.new(2))
+  voice.deliver(song, 0)
+  if is_stored { voice.deliver(song, 1) }
+  if has_overflowed { voice.deliver(song, 500) }
+  first = Int(voice.first_sequence)
+  voice.listen(song, :received(first), song.frame(0))
+  if is_stored or not has_overflowed {
+    expect voice.listen(song, :received(first + 2), song.frame(2)) fails Fault.singing_cut(1)
+  } else {
+    voice.listen(song, :received(first + 2), song.frame(2))
+  }
+}
