@@ -75,6 +75,7 @@ pub type Buffer {
   claim @ring.pool.frame_size == @settings.frame_size and @concealer.fits(@ring.pool)
   claim if @has_started { @ring.next >= lap / 2 } else { @ring.is_empty() and @ring.next == 0 }
   claim @ring.next + @allowance >= 0 and @rests.quiet_frames <= @ring.next
+  claim @rests.frames_without_rest <= @ring.next
   claim @has_started or @concealer.fade_left() == 0
 
   // The history has no frame that ended as much as 25 ms ago.
@@ -84,6 +85,10 @@ pub type Buffer {
   claim @rests.shortest_rest_frames
     == @settings.sample_rate.ceil_div(10).ceil_div(@settings.frame_size)
   claim @rests.lead_in_frames == @settings.sample_rate.ceil_div(50).ceil_div(@settings.frame_size)
+
+  // A check's spans take 100 ms too, and it proposes no level below the settings'.
+  claim @room.span_frames == @rests.shortest_rest_frames
+    and @room.lowest_level == @settings.rest_level
 
   // The short path through `draw` never has a gap to end, a check to serve or a chance to retune.
   claim if @ring.next < @calm_until {
@@ -118,6 +123,8 @@ pub fn Buffer.new(settings: Settings = Settings {}) -> Buffer {
   claim not result.has_started and result.refusals().is_empty() and result.added_delay() == 0
   claim result.is_in_gap() and result.fade_left() == 0 and result.quiet_frames() == 0
   claim result.has_played_within(0, lap) and result.settings == settings
+  claim result.rest_level() == settings.rest_level and result.room_check() == :no_check
+  claim result.frames_without_rest() == 0
 
   Buffer {
     settings,
@@ -148,7 +155,11 @@ pub simd fn Buffer.put(edit self, sequence: u16, samples: [i16]) -> ignorable Ar
   claim if fails { identical(self, old self) } else { @has_started }
   claim @due() >= (old self).due() and @settings == old @settings
 
-  // Only a draw changes the gap, the rest or the history.
+  // A packet changes no level, and its frame has the one that's in force.
+  claim @ring.has_marked_levels(old @ring)
+
+  // No packet changes the gap, the rest, the room check or the history.
+  claim identical(@room, old @room)
   claim identical(@concealer, old @concealer) and identical(@rests, old @rests)
   claim @ring.pool.has_same_history(old @ring.pool)
 
@@ -206,6 +217,7 @@ fn Buffer.put_with_care(edit self, sequence: u16, samples: [i16]) -> Arrival {
   proved require @has_started and samples.size == @settings.frame_size and not @is_worn_out()
 
   claim never panics
+  claim @ring.has_marked_levels(old @ring)
   claim answers_truly(old self, self, sequence, result)
   claim moves_only_to_start(old self, self, sequence, result)
   claim counts_refusals(old self, self, sequence, result)
@@ -281,6 +293,10 @@ pub simd fn Buffer.draw(edit self, edit out: [i16]) -> ignorable Drawn {
   claim cuts_only_spare(old self, self, result)
   claim cuts_when_spare(old self, self)
   claim wants_no_more(old self, self)
+  claim counts_time_without_rest(old self, self, result)
+  claim keeps_lowest_levels(old self, self)
+  claim serves_check(old self, self, result)
+  claim moves_level_only_by_check(old self, self)
   claim every position: Position { @has_had(position) == (old self).has_had(position) }
 
   // Nearly every draw just plays the next frame.
@@ -296,6 +312,8 @@ pub simd fn Buffer.draw(edit self, edit out: [i16]) -> ignorable Drawn {
 
 // Draws a frame while a room check is listening, and takes up the level if that completes it.
 fn Buffer.draw_for_check(edit self, edit out: [i16]) -> Drawn {
+  proved require out.size == @settings.frame_size and not @is_worn_out() and @room.is_listening()
+
   drawn = @draw_with_care(edit out)
   @room.count_draw()
   if @room.check is :succeeded(_, level) { @change_level(level) }
@@ -321,6 +339,9 @@ simd fn Buffer.draw_with_care(edit self, edit out: [i16]) -> Drawn {
   claim cuts_only_spare(old self, self, result)
   claim cuts_when_spare(old self, self)
   claim wants_no_more(old self, self)
+  claim counts_time_without_rest(old self, self, result)
+  claim @rest_level() == (old self).rest_level() and keeps_lowest_levels(old self, self)
+  claim lets_check_hear(old self, self, result)
 
   if not @has_started {
     out.fill(0)
@@ -446,6 +467,8 @@ inline fn Buffer.play_next(edit self, edit out: [i16]) -> Drawn {
   claim is_no_louder(old self, self, result, out)
   claim fades_in(old self, result, out)
   claim counts_quiet(old self, self, result)
+  claim counts_time_without_rest(old self, self, result)
+  claim lets_check_hear(old self, self, result)
 
   position = @ring.next
   samples = @ring.frame(position) else {
@@ -492,17 +515,37 @@ pub fn Buffer.jitter(self) -> Duration {
 }
 
 // The rest level that's in force. The settings keep the one that the buffer began with.
-pub fn Buffer.rest_level(self) -> RestLevel { @ring.rest_level }
+pub fn Buffer.rest_level(self) -> RestLevel {
+  claim never panics
+  claim never allocates
+
+  @ring.rest_level
+}
 
 // Changes the rest level, which ends any rest. A frame that's waiting counts as singing if it's
 // beyond either level. Setting the level that's already in force ends nothing. Either way,
 // a room check that's listening is canceled.
 pub fn Buffer.set_rest_level(edit self, level: RestLevel) {
+  claim never panics
+  claim never allocates
+  claim never frees
+  claim terminates
+  claim changes_only_level(old self, self, level)
+  claim @room_check()
+    == if (old self).room_check() == :listening {
+      RoomCheck.no_check
+    } else {
+      (old self).room_check()
+    }
+
   @room.cancel()
   @change_level(level)
 }
 
 fn Buffer.change_level(edit self, level: RestLevel) {
+  claim never panics
+  claim changes_only_level(old self, self, level) and identical(@room, old @room)
+
   if level == @ring.rest_level { return }
   @ring.set_rest_level(level)
   @rests.end()
@@ -512,16 +555,32 @@ fn Buffer.change_level(edit self, level: RestLevel) {
 // then fits the rest level to them. The ceiling is the highest level that's safe for their softest
 // note. Any check that's listening is begun afresh.
 pub fn Buffer.start_room_check(edit self, ceiling: RestLevel) {
+  claim never panics
+  claim never allocates
+  claim never frees
+  claim terminates
+  claim identical(self, Buffer { ..old self, room: @room, calm_until: 0 })
+  claim @room_check() == :listening and @room.ceiling == ceiling
+  claim @room.frames == 0 and @room.draws == 0 and @room.peaks.all(peak => peak == 0)
+
   @room.start(ceiling)
   @calm_until = 0
 }
 
 // Whether a room check is listening, or how the last one ended.
-pub fn Buffer.room_check(self) -> RoomCheck { @room.check }
+pub fn Buffer.room_check(self) -> RoomCheck {
+  claim never panics
+  claim never allocates
+
+  @room.check
+}
 
 // How much received audio has played since the last rest. If it outlasts any phrase, the room is
 // likely to be louder than the rest level, and the delay isn't being retuned.
 pub fn Buffer.time_without_rest(self) -> Duration {
+  claim never panics
+  claim never allocates
+
   // `time_of` overflows after some weeks of audio, so whole seconds are taken out first.
   (frames, rate) = (@rests.frames_without_rest, @settings.sample_rate)
   1s * (frames / rate) * @settings.frame_size + @settings.time_of(frames % rate)

@@ -1,9 +1,13 @@
 // Rules about a buffer's whole life. This file is only here for its proofs.
 import ./frames { stays_within }
-import ./jitter { Buffer, Position, Settings }
+import ./jitter { Buffer, Position, RestLevel, Settings }
 import ./ring { lap }
 
-pub type Event = packet(sequence: u16, samples: List<i16>) | tick
+pub type Event =
+  | packet(sequence: u16, samples: List<i16>)
+  | tick
+  | set_level(RestLevel)
+  | check_room(ceiling: RestLevel)
 
 // Returns the positions of the received frames that play, in the order that they do.
 pub fn play_through(edit buffer: Buffer, events: [Event]) -> List<Int> {
@@ -22,6 +26,8 @@ pub fn play_through(edit buffer: Buffer, events: [Event]) -> List<Int> {
     invariant every i in 1..played.size { played[i - 1] < played[i] }
 
     match event {
+      :set_level(rest_level) => buffer.set_rest_level(rest_level)
+      :check_room(ceiling) => buffer.start_room_check(ceiling)
       :packet(sequence, samples) => _ = buffer.put(sequence, samples) catch _ { continue }
       :tick => if buffer.draw(edit out) is :received(position) { played.push(position) }
     }
@@ -30,21 +36,60 @@ pub fn play_through(edit buffer: Buffer, events: [Event]) -> List<Int> {
   played
 }
 
-// Returns whether the frame at a position plays.
-pub fn does_play(edit buffer: Buffer, position: Position, events: [Event]) -> Bool {
-  spec is_singing = (old buffer).held(position) is some(frame)
-    and frame.any(sample => Int(sample).abs() > (old buffer).settings.rest_level)
-
-  // Once singing has been stored, its turn can't pass without it being played.
-  claim if is_singing and buffer.due() > position { result }
+// Returns whether a frame ever loses its turn without playing, though it went beyond a level that
+// was in force while it waited.
+pub fn cuts_singing(edit buffer: Buffer, position: Position, events: [Event]) -> ProofOnly<Bool> {
+  claim not result
 
   var out = List.filled(buffer.settings.frame_size, i16(0))
+  spec var is_singing = false
   for event in events {
-    invariant if is_singing { buffer.held(position) == (old buffer).held(position) }
+    invariant if is_singing { buffer.holds_singing(position) }
+
+    spec is_singing = is_singing
+      or (buffer.held(position) is some(frame)
+        and frame.any(sample => Int(sample).abs() > buffer.rest_level()))
+    match event {
+      :set_level(rest_level) => buffer.set_rest_level(rest_level)
+      :check_room(ceiling) => buffer.start_room_check(ceiling)
+      :packet(sequence, samples) => _ = buffer.put(sequence, samples) catch _ { continue }
+      :tick => if buffer.draw(edit out) == :received(position) { return proof_only(false) }
+    }
+  }
+
+  proof_only(is_singing and buffer.due() > position)
+}
+
+// Returns whether the level ever changes, other than by hand or once for each check, to no more
+// than that check's ceiling.
+pub fn oversteps_a_check(settings: Settings, events: [Event]) -> Bool {
+  claim not result
+
+  var buffer = Buffer.new(settings), out = List.filled(settings.frame_size, i16(0))
+  var level = settings.rest_level, allowed: Int? = none
+  for event in events {
+    invariant buffer.rest_level() == level
+    invariant if buffer.room_check() == :listening {
+      allowed is some(ceiling) and ceiling == buffer.ceiling()
+    }
 
     match event {
+      :set_level(rest_level) => {
+        buffer.set_rest_level(rest_level)
+        (level, allowed) = (rest_level, none)
+      }
+      :check_room(ceiling) => {
+        buffer.start_room_check(ceiling)
+        allowed = ceiling
+      }
       :packet(sequence, samples) => _ = buffer.put(sequence, samples) catch _ { continue }
-      :tick => if buffer.draw(edit out) == :received(position) { return true }
+      :tick => buffer.draw(edit out)
+    }
+
+    if buffer.rest_level() != level {
+      ceiling = allowed else return true
+      if buffer.rest_level() > ceiling { return true }
+      (level, allowed) = (buffer.rest_level(), none)
     }
   }
 
@@ -69,6 +114,8 @@ pub fn ignores_a_repeat(
     invariant position >= 0 and buffer.has_had(position)
 
     match event {
+      :set_level(rest_level) => buffer.set_rest_level(rest_level)
+      :check_room(ceiling) => buffer.start_room_check(ceiling)
       :packet(other, sung) => _ = buffer.put(other, sung) catch _ { continue }
       :tick => buffer.draw(edit out)
     }
@@ -90,6 +137,8 @@ pub fn has_loud_gap(edit buffer: Buffer, level: Size, events: [Event]) -> Bool {
     invariant soft_frames >= 0 and if was_note_soft { buffer.note_is_within(level) }
 
     match event {
+      :set_level(rest_level) => buffer.set_rest_level(rest_level)
+      :check_room(ceiling) => buffer.start_room_check(ceiling)
       :packet(sequence, samples) => _ = buffer.put(sequence, samples) catch _ { continue }
       :tick => {
         drawn = buffer.draw(edit out)
@@ -119,6 +168,8 @@ pub fn is_ever_louder(settings: Settings, level: Size, events: [Event]) -> Bool 
     }
 
     match event {
+      :set_level(rest_level) => buffer.set_rest_level(rest_level)
+      :check_room(ceiling) => buffer.start_room_check(ceiling)
       :packet(sequence, samples) => {
         if samples.any(sample => Int(sample).abs() > level) { return false }
         _ = buffer.put(sequence, samples) catch _ { continue }
@@ -145,17 +196,20 @@ pub fn stretches_a_note(settings: Settings, events: [Event]) -> Bool {
     invariant quiet_frames >= buffer.quiet_frames() and fade_left == buffer.fade_left()
 
     match event {
+      :set_level(rest_level) => buffer.set_rest_level(rest_level)
+      :check_room(ceiling) => buffer.start_room_check(ceiling)
       :packet(sequence, samples) => _ = buffer.put(sequence, samples) catch _ { continue }
       :tick => {
         // A rest's frames come to 100 ms or more.
         prove if buffer.is_in_rest() { quiet_frames * size * 10 >= rate }
 
+        level = buffer.rest_level()
         drawn = buffer.draw(edit out)
         if drawn == :stretched and fade_left > 0 and quiet_frames * size * 10 < rate { return true }
         if drawn is :received(_) {
           // The first millisecond may be partly a gap's.
           sung = out[min(rate.ceil_div(1_000), size)..]
-          is_quiet = sung.all(sample => Int(sample).abs() <= settings.rest_level)
+          is_quiet = sung.all(sample => Int(sample).abs() <= level)
           quiet_frames = if is_quiet { quiet_frames + 1 } else { 0 }
           fade_left = rate.ceil_div(25)
         } else {
@@ -179,6 +233,8 @@ pub fn delays_only_as_needed(settings: Settings, events: [Event]) -> ProofOnly<B
     invariant buffer.added_delay() <= needed and buffer.wants_at_most(needed)
 
     match event {
+      :set_level(rest_level) => buffer.set_rest_level(rest_level)
+      :check_room(ceiling) => buffer.start_room_check(ceiling)
       :packet(sequence, samples) => {
         spec before = buffer
         _ = buffer.put(sequence, samples) catch _ { continue }
@@ -208,6 +264,8 @@ pub fn loses_turns(settings: Settings, events: [Event]) -> Bool {
     invariant if due is some(position) { position == buffer.due() and position > 0 }
 
     match event {
+      :set_level(rest_level) => buffer.set_rest_level(rest_level)
+      :check_room(ceiling) => buffer.start_room_check(ceiling)
       :packet(sequence, samples) => {
         arrival = buffer.put(sequence, samples) catch _ { continue }
         if arrival == :too_early { return false }
@@ -242,6 +300,8 @@ pub fn follows_no_stray(settings: Settings, events: [Event]) -> ProofOnly<Bool> 
     invariant every frame in buffer.refusals() { seen.has(frame) }
 
     match event {
+      :set_level(rest_level) => buffer.set_rest_level(rest_level)
+      :check_room(ceiling) => buffer.start_room_check(ceiling)
       :packet(sequence, samples) => {
         spec before = buffer
         _ = buffer.put(sequence, samples) catch _ { continue }
@@ -276,6 +336,8 @@ pub fn lifetime(settings: Settings, events: [Event]) {
     invariant buffer.added_delay() <= lap + ticks and 0 <= ticks <= most_ticks
 
     match event {
+      :set_level(rest_level) => buffer.set_rest_level(rest_level)
+      :check_room(ceiling) => buffer.start_room_check(ceiling)
       :packet(sequence, samples) => _ = buffer.put(sequence, samples) catch _ { continue }
       :tick => {
         if ticks == most_ticks { return }

@@ -54,6 +54,7 @@ simd fn is_quiet(samples: [i16], level: Size) -> Bool {
 pub inline fn Rests.play(edit self, samples: [i16], level: u16, edit out: [i16]) {
   claim out == samples
   claim @quiet_frames == if stays_within(samples, level) { old @quiet_frames + 1 } else { 0 }
+  claim @frames_without_rest == if @is_resting() { 0 } else { old @frames_without_rest + 1 }
 
   @quiet_frames = (@quiet_frames + 1) * Int(copy_and_check(samples, edit out, level))
   @frames_without_rest = if @is_resting() { 0 } else { @frames_without_rest + 1 }

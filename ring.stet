@@ -42,6 +42,7 @@ pub type Ring {
   claim no_position <= @newest < @next + @slot_count
   claim @newest < @next or @slots[@index(@newest)].position == @newest
   claim every i, slot in @slots { slot.position < @next or @index(slot.position) == i }
+  claim every slot in @slots { slot.level <= @rest_level }
 
   // No cell is lost, so there's a spare one for each slot that's free.
   claim @pool.capacity() == @slot_count
@@ -99,8 +100,14 @@ pub inline fn Ring.level_for(self, position: Position) -> u16 { @slots[@index(po
 
 // Changes the level for frames that are still to come. Those that are waiting keep any lower one.
 pub fn Ring.set_rest_level(edit self, level: RestLevel) {
-  @rest_level = level
+  claim never panics
+  claim @rest_level == level and @differs_only_in_levels(old self)
+  claim every position: Position {
+    @level_for(position) == min((old self).level_for(position), level)
+  }
+
   for edit slot in @slots { slot.level = min(slot.level, u16(level)) }
+  @rest_level = level
 }
 
 pub fn Ring.is_empty(self) -> Bool {
@@ -144,7 +151,7 @@ pub fn Ring.store(edit self, position: Position, samples: [i16]) -> Arrival {
     }
   }
 
-  claim @pool.has_same_history(old @pool)
+  claim @pool.has_same_history(old @pool) and @has_marked_levels(old self)
 
   // No other frame is touched, whichever slot it's in.
   claim every other: Position {
@@ -175,7 +182,7 @@ pub inline fn Ring.store_ahead(edit self, ahead: Size, samples: [i16]) -> Arriva
   spec place = (old @next) + ahead
 
   claim never panics
-  claim @pool.has_same_history(old @pool)
+  claim @pool.has_same_history(old @pool) and @has_marked_levels(old self)
   claim result == if (old self).frame(place) is none { Arrival.stored } else { :duplicate }
   claim if result == :stored { @frame(place) is some(frame) and frame == samples }
   claim every other: Position {
@@ -229,7 +236,36 @@ pub inline fn Ring.remember(edit self, played: [i16]) {
 
 // Whether the frames whose turn is still to come are as they were in an earlier ring.
 pub spec fn Ring.has_kept_frames(self, earlier: Ring) -> Bool {
-  every position: Position {
-    if position >= @next { @frame(position) == earlier.frame(position) }
+  @rest_level == earlier.rest_level and every position: Position {
+    if position >= @next {
+      @frame(position) == earlier.frame(position)
+        and @level_for(position) == earlier.level_for(position)
+    }
   }
+}
+
+// Whether the frames that were waiting in an earlier ring have kept their levels, and any that's
+// new has the one in force.
+pub spec fn Ring.has_marked_levels(self, earlier: Ring) -> Bool {
+  @rest_level == earlier.rest_level and every position: Position {
+    if @frame(position) is not none {
+      @level_for(position)
+        == if earlier.frame(position) is none {
+          @rest_level
+        } else {
+          Int(earlier.level_for(position))
+        }
+    }
+  }
+}
+
+pub spec fn Ring.differs_only_in_levels(self, earlier: Ring) -> Bool {
+  @next == earlier.next
+    and @newest == earlier.newest
+    and @slot_count == earlier.slot_count
+    and identical(@pool, earlier.pool)
+    and @turned_away == earlier.turned_away
+    and every i, slot in @slots {
+      slot.position == earlier.slots[i].position and slot.cell == earlier.slots[i].cell
+    }
 }

@@ -1,4 +1,5 @@
 // Measures the noise in a singer's room while they keep quiet, and proposes a rest level for it.
+import ./frames { stays_within }
 import ./settings { RestLevel, Settings }
 
 // A check listens for two seconds, in spans that each keep just their peak.
@@ -27,15 +28,63 @@ pub type Room {
   pub readonly frames: Size = 0,
   pub readonly draws: Size = 0,
   pub readonly peaks: [u16; span_count] = [0; span_count],
-} where span_frames >= 1
+} where 1 <= span_frames <= 1 << 16
+  claim if @is_listening() { @frames < 20 * @span_frames and @draws < 40 * @span_frames }
+  claim if @check is :succeeded(_, level) { level <= @ceiling }
+
+// Whether a check has taken one more frame into its span, and has ended if that was the last.
+pub spec fn Room.has_heard(self, samples: [i16], earlier: Room) -> Bool {
+  @frames == earlier.frames + 1
+    and @ceiling == earlier.ceiling
+    and (@frames < 20 * @span_frames or @has_outcome())
+    and every span in 0..20 {
+      if span == earlier.frames / @span_frames {
+        every level: Size {
+          (@peaks[span] <= level) == (earlier.peaks[span] <= level and stays_within(samples, level))
+        }
+      } else {
+        @peaks[span] == earlier.peaks[span]
+      }
+    }
+}
+
+// Whether a check that still lacks frames has counted one more draw, and has given up just if that
+// makes twice as many as it needs frames.
+pub spec fn Room.has_counted_draw(self, earlier: Room) -> Bool {
+  @ceiling == earlier.ceiling
+    and if @frames < 20 * @span_frames {
+      @draws == earlier.draws + 1
+        and @check == if @draws < 40 * @span_frames { RoomCheck.listening } else { :too_few_frames }
+    } else {
+      not @is_listening()
+    }
+}
+
+// Whether a check has the outcome that its peaks call for.
+spec fn Room.has_outcome(self) -> Bool {
+  match @check {
+    :silent => is_fifth_highest(0, @peaks)
+    :succeeded(noise, level) => @proposes(noise, level) and level <= @ceiling
+    :too_loud(noise, level) => @proposes(noise, level) and level > @ceiling
+    :no_check | :listening | :too_few_frames => false
+  }
+}
+
+spec fn Room.proposes(self, noise: Int, level: Int) -> Bool {
+  noise > 0
+    and is_fifth_highest(noise, @peaks)
+    and level == max(noise + (noise + 1) / 2, @lowest_level)
+}
+
+spec fn is_fifth_highest(noise: Int, peaks: [u16]) -> Bool {
+  peaks.count(peak => peak > noise) < 5 <= peaks.count(peak => peak >= noise)
+}
 
 pub fn Room.new(settings: Settings) -> Room {
   Room { lowest_level: settings.rest_level, span_frames: settings.frames_in(span_time) }
 }
 
 pub fn Room.is_listening(self) -> Bool { @check is :listening }
-
-fn Room.frames_needed(self) -> Int { span_count * @span_frames }
 
 // Begins afresh, whatever the last check had heard.
 pub fn Room.start(edit self, ceiling: RestLevel) {
@@ -49,12 +98,19 @@ pub fn Room.cancel(edit self) {
 
 // Takes account of a received frame, which may complete the check.
 pub fn Room.hear(edit self, samples: [i16]) {
+  claim never panics
+  claim if (old self).is_listening() {
+    @has_heard(samples, old self)
+  } else {
+    identical(self, old self)
+  }
+
   if not @is_listening() { return }
 
   span = @frames / @span_frames
   @peaks[span] = max(@peaks[span], peak_of(samples))
   @frames += 1
-  if @frames == @frames_needed() {
+  if @frames == span_count * @span_frames {
     @check = outcome_for(noise_of(@peaks), @lowest_level, @ceiling)
   }
 }
@@ -64,23 +120,32 @@ pub fn Room.count_draw(edit self) {
   if not @is_listening() { return }
 
   @draws += 1
-  if @draws == 2 * @frames_needed() { @check = :too_few_frames }
+  if @draws == 2 * span_count * @span_frames { @check = :too_few_frames }
 }
 
 simd fn peak_of(samples: [i16]) -> u16 {
+  claim every level: Size { (result <= level) == stays_within(samples, level) }
+
   var peak: u16 = 0
   for sample in samples { peak = max(peak, sample.abs()) }
   peak
 }
 
-// The highest peak that more than the ignored spans reach.
+// Searches for the highest level that more than the ignored spans reach.
 fn noise_of(peaks: [u16; span_count]) -> u16 {
-  var noise: u16 = 0
-  for peak in peaks {
-    if peaks.count(other => other >= peak) > ignored_spans { noise = max(noise, peak) }
+  claim is_fifth_highest(result, peaks)
+
+  var low = 0, high = 1 << 16
+  while high - low > 1 {
+    invariant 0 <= low < high <= 1 << 16
+    invariant peaks.count(peak => peak >= high) <= ignored_spans < peaks.count(peak => peak >= low)
+    decreases high - low
+
+    middle = (low + high) / 2
+    if peaks.count(peak => peak >= middle) > ignored_spans { low = middle } else { high = middle }
   }
 
-  noise
+  u16(low)
 }
 
 fn outcome_for(noise: u16, lowest_level: RestLevel, ceiling: RestLevel) -> RoomCheck {

@@ -16,6 +16,12 @@ pub spec fn Buffer.is_in_rest(self) -> Bool {
   @quiet_frames() >= @settings.sample_rate.ceil_div(10).ceil_div(@settings.frame_size)
 }
 
+// The received frames that have played since the last one that completed or continued a rest.
+pub spec fn Buffer.frames_without_rest(self) -> Int { @rests.frames_without_rest }
+
+// The ceiling that the last room check was given.
+pub spec fn Buffer.ceiling(self) -> Int { @room.ceiling }
+
 // The frames of delay that the stream started with, plus those added since and less those cut.
 pub spec fn Buffer.added_delay(self) -> Int { @allowance }
 
@@ -145,14 +151,89 @@ spec fn fades_in(before: Buffer, drawn: Drawn, out: [i16]) -> Bool {
   }
 }
 
-// Only received frames count toward a rest, and any singing ends one.
+// Only received frames count toward a rest, and any singing ends one. So does a change of level.
 spec fn counts_quiet(before: Buffer, after: Buffer, drawn: Drawn) -> Bool {
   after.quiet_frames()
-    == if drawn is :received(position) {
+    == if after.rest_level() != before.rest_level() {
+      0
+    } else if drawn is :received(position) {
       if before.holds_singing(position) { 0 } else { before.quiet_frames() + 1 }
     } else {
       before.quiet_frames()
     }
+}
+
+// A frame that completes or continues a rest clears the count, and any other that's received adds
+// one.
+spec fn counts_time_without_rest(before: Buffer, after: Buffer, drawn: Drawn) -> Bool {
+  rest = before.settings.sample_rate.ceil_div(10).ceil_div(before.settings.frame_size)
+  after.frames_without_rest()
+    == if drawn is :received(position) {
+      is_in_rest = not before.holds_singing(position) and before.quiet_frames() + 1 >= rest
+      if is_in_rest { 0 } else { before.frames_without_rest() + 1 }
+    } else {
+      before.frames_without_rest()
+    }
+}
+
+// A frame that's still waiting has the lower of the level that it had and the one in force.
+spec fn keeps_lowest_levels(before: Buffer, after: Buffer) -> Bool {
+  every position: Position {
+    if after.held(position) is not none {
+      after.level_for(position) == min(before.level_for(position), after.rest_level())
+    }
+  }
+}
+
+// Setting a level ends the rest if it's a new one. It leaves the frames, the gap and the delay
+// alone.
+spec fn changes_only_level(before: Buffer, after: Buffer, level: Int) -> Bool {
+  after.rest_level() == level
+    and keeps_lowest_levels(before, after)
+    and after.quiet_frames()
+      == (if level == before.rest_level() { before.quiet_frames() } else { 0 })
+    and after.frames_without_rest() == before.frames_without_rest()
+    and after.ring.differs_only_in_levels(before.ring)
+    and identical(after, Buffer {
+      ..before,
+      ring: after.ring,
+      rests: after.rests,
+      room: after.room,
+    })
+}
+
+// A check that's listening hears each received frame as it was sent, and nothing else. This is how
+// it stands before the draw itself is counted.
+spec fn lets_check_hear(before: Buffer, after: Buffer, drawn: Drawn) -> Bool {
+  if before.room.is_listening()
+      and drawn is :received(position)
+      and before.held(position) is some(frame) {
+    after.room.has_heard(frame, before.room)
+      and after.room.draws == before.room.draws
+      and (after.room.is_listening() or after.room.frames == 20 * after.room.span_frames)
+  } else {
+    identical(after.room, before.room)
+  }
+}
+
+// A check that's listening hears each received frame as it was sent, and counts every draw.
+spec fn serves_check(before: Buffer, after: Buffer, drawn: Drawn) -> Bool {
+  if not before.room.is_listening() { return identical(after.room, before.room) }
+  after.room.has_counted_draw(before.room)
+    and if drawn is :received(position) and before.held(position) is some(frame) {
+      after.room.has_heard(frame, before.room)
+    } else {
+      after.room.frames == before.room.frames and after.room.peaks == before.room.peaks
+    }
+}
+
+// The level changes only in the draw with which a check succeeds, and then to the one proposed.
+spec fn moves_level_only_by_check(before: Buffer, after: Buffer) -> Bool {
+  if before.room_check() == :listening and after.room_check() is :succeeded(_, level) {
+    after.rest_level() == level
+  } else {
+    after.rest_level() == before.rest_level()
+  }
 }
 
 // The delay grows just when it's too short, in a rest or a gap that has faded out, and while the
