@@ -581,6 +581,10 @@ pub fn Buffer.time_without_rest(self) -> Duration {
   claim never panics
   claim never allocates
 
+  // It's exact to the microsecond, for longer than a buffer lasts at the default settings.
+  spec micros = @frames_without_rest() * @settings.frame_size * 1_000_000 / @settings.sample_rate
+  claim if micros < 1 << 58 { result.micros() == micros }
+
   // `time_of` overflows after some weeks of audio, so whole seconds are taken out first.
   (frames, rate) = (@rests.frames_without_rest, @settings.sample_rate)
   1s * (frames / rate) * @settings.frame_size + @settings.time_of(frames % rate)
