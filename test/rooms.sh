@@ -1,15 +1,15 @@
 #!/bin/sh
-# Rehearses in noisy rooms, with and without checking them. The program itself fails if a frame
-# breaks a rule.
+# Rehearses for five minutes in noisy rooms, with and without checking them. The program itself
+# fails if a frame breaks a rule. slow/noisy_hour.sh has the whole hour.
 set -e
 
-# With no rests to retune in, fast clocks fill their rings within the hour.
-report=$(timeout 180 "$PROGRAM" --noisy-rooms)
+# Without a check there are no rests, so nothing is trimmed.
+report=$(timeout 180 "$PROGRAM" --minutes 5 --noisy-rooms)
 echo "$report"
-echo "$report" | awk '$1 ~ /^(fiber|cable|wifi|mobile)$/ && $3 > 40 { slow++ } END { exit slow != 4 }'
+echo "$report" | awk '$2 == 9 && $12 == "0.00%" { passed++ } END { exit passed != 4 }'
 
-# Once they're checked, the limits are those that hour.sh has for quiet rooms.
-report=$(timeout 180 "$PROGRAM" --noisy-rooms --check-rooms)
+# With one, the limits are those that hour.sh has for quiet rooms.
+report=$(timeout 180 "$PROGRAM" --minutes 5 --noisy-rooms --check-rooms)
 echo "$report"
 echo "$report" | grep -qx 'Room checks: 12 set to 450, 8 set to 390, 8 set to 330, 8 set to 270\.'
 echo "$report" | awk '

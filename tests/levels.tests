@@ -1,5 +1,5 @@
-// Fitting the rest level to a room, at the default settings.
-import jitter { Buffer, Drawn, RestLevel, RoomCheck }
+// Fitting the rest level to a room. A `Singer` has the default settings.
+import jitter { Buffer, Drawn, RestLevel, RoomCheck, Settings }
 
 // Frames 0, 1, 2 and so on are put one before each draw, and draws are counted from 1.
 type Singer {
@@ -251,4 +251,25 @@ test "a check that finds the level that's in force ends no rest" {
   var singer = being_checked(40)
   singer.run_to(769)
   expect singer.standing() == (:succeeded(40, 128), 128) and singer.buffer.time_without_rest() == 0s
+}
+
+test "a room is checked at the extremes of the settings" {
+  set_time_limit(120s)
+  (settings, needed) = each(
+    (Settings { sample_rate: 384_000, frame_size: 1, slot_count: 32_768 }, 768_000),
+    (Settings { sample_rate: 8_000, frame_size: 32_768, slot_count: 4, rest_level: 0 }, 20),
+  )
+
+  var buffer = Buffer.new(settings), out = List.filled(settings.frame_size, i16(0))
+  var sequence: u16 = 0, received = 0
+  samples = List.filled(settings.frame_size, i16(-21_844))
+  buffer.start_room_check(32_767)
+  while buffer.room_check() == :listening {
+    buffer.put(sequence, samples)
+    sequence = sequence +% 1
+    if buffer.draw(edit out) is :received(_) { received += 1 }
+  }
+
+  expect received == needed and buffer.room_check() == :succeeded(21_844, 32_766)
+  expect buffer.rest_level() == 32_766
 }
