@@ -27,14 +27,10 @@ These hold whenever the level is set or a check is started.
 - A late packet doesn't count as jitter if it's half a ring or more behind the newest stored frame, or if a later frame has come for its slot.
 - A missing frame neither ends a rest nor counts toward one.
 - A rest isn't stretched while the newest frame is half a ring or more ahead. While it is, frames that were refused as too early are passed over and not concealed, which makes room.
-- The caller can read and set the rest level. The settings still show the one that the buffer began with.
-- A frame is singing, for every purpose, if it goes beyond any level that was in force while it waited.
-- A change of level ends any rest, and its 100 ms are counted afresh. Setting the level that's in force ends nothing.
-- A room check listens to the frames that are next drawn as received, with their samples as sent, in 20 spans of 100 ms rounded up to whole frames. It carries on through gaps and jumps.
-- The room's noise is the fifth highest of the spans' peaks. The proposed level is one and a half times that, rounded up, or the settings' level if that's more. It takes effect just after the draw that completes the check.
-- A check leaves the level alone if the noise is zero, or else if the proposed level is above the ceiling, or if it isn't complete after twice as many draws as it needs frames. Draws before the first packet count toward that, and a check that the last of them completes is in time.
-- Starting a check begins afresh. Setting the level by hand cancels one that's listening, which leaves "no check", but doesn't clear the outcome of one that has ended.
-- The time without a rest goes to zero with each frame that completes or continues a rest, and every other received frame that plays adds its length. A change of level doesn't clear it.
+- A room check carries on through gaps and jumps, and doesn't hear frames that are cut. One that's completed by the last draw that it's allowed is in time.
+- Setting the level by hand doesn't clear the outcome of a check that has ended. Canceling a check doesn't bring back the outcome of the one before.
+- A check may lower a level that was set by hand, as far as the settings' level. With a ceiling below the settings' level, it can't succeed.
+- A change of level doesn't clear the time without a rest. It ends the rest, so that time then reaches nearly 100 ms even in a quiet room.
 
 ### Settled by the owner
 - **A faded gap may be stretched** like a rest. If a link gets slower for good, every packet is late, and no rest is ever heard.

@@ -26,6 +26,9 @@ fn main() {
 | `put(sequence, samples)` | Takes a packet, and returns `:stored`, `:duplicate`, `:late` or `:too_early`. It fails with `WrongSize` unless there are `frame_size` samples. |
 | `draw(edit out)` | Fills `out`, which must have `frame_size` samples. It returns `:received(position)`, `:concealed(position)`, `:stretched`, or `:waiting` before the first packet. A position is a sequence number that doesn't wrap. |
 | `delay()`, `jitter()` | The lag that the buffer is adding, and how much arrival times vary. |
+| `rest_level()`, `set_rest_level(level)` | Read and change the rest level that's in force. |
+| `start_room_check(ceiling)`, `room_check()` | Fit that level to the singer's room, and ask how the check stands. |
+| `time_without_rest()` | How much received audio has played since the last rest. |
 | `is_worn_out()` | Whether the buffer's counts have run out, so that it can take no more calls. That takes over ten trillion draws. |
 
 | Setting | Default | Meaning |
@@ -33,16 +36,51 @@ fn main() {
 | `sample_rate` | 48,000 | From 8,000 to 384,000. |
 | `frame_size` | 128 | The samples in a packet, up to 32,768. |
 | `slot_count` | 128 | The frames in the ring, a power of two from 4 to 32,768. The buffer aims for a delay of at most half of it. |
-| `rest_level` | 128 | A frame with any sample beyond this has singing in it. Set it above the room's noise, or no rest will be found, and below the softest note. |
+| `rest_level` | 128 | The level that the buffer begins with, from 0 to 32,767. A frame with any sample beyond the level has singing in it. It should be above the room's noise, or no rest will be found, and below the softest note. |
 
 - Draws are the buffer's clock, so keep drawing even while a voice is muted. If they stop for over 32,768 frames (87 s by default), as when the computer sleeps, make a new buffer. Call `put` and `draw` from one thread, as by emptying the socket before each draw.
 - The sender numbers every frame of its own time, and sends its rests too, since only a rest that has arrived can be trimmed. If it starts its numbers again, make a new buffer.
 
 demo/main.stet is a short program that shows what becomes of each packet. NOTES.md has the finer rules.
 
+## Fitting the rest level to a room
+If a fan or a hissing microphone is louder than the rest level, the buffer finds no rests and stops retuning. `time_without_rest()` then outlasts any phrase, which shows who needs a check. Have the conductor ask for two seconds of quiet, and start a check with a ceiling: the highest level that's safe for that singer's softest note. The sound carries on meanwhile.
+
+```stet
+import choir/jitter { Buffer }
+
+fn main() {
+  var voice = Buffer.new(), out = [i16(0); 128], sequence: u16 = 0
+  voice.start_room_check(1_000)
+  while voice.room_check() == :listening {
+    voice.put(sequence, [i16(260); 128])  // The singer is quiet, and the room peaks at 260.
+    voice.draw(edit out)
+    sequence = sequence +% 1
+  }
+
+  Console.print("{voice.room_check()}, level {voice.rest_level()}")  // succeeded(260, 390), level 390
+}
+```
+
+A check listens to the next received frames, in 20 spans of 100 ms, each rounded up to whole frames. The room's noise is the fifth highest of the spans' peaks, so a cough does no harm. The proposed level is one and a half times that, rounded up, or the settings' level if that's more.
+
+| `room_check()` | Meaning |
+|-|-|
+| `:no_check` | None has been started, or the last was canceled. |
+| `:listening` | It needs more frames. |
+| `:succeeded(noise, level)` | It set the level, just after the draw that completed it. No other outcome does. |
+| `:silent` | The noise was zero, as with a muted microphone. |
+| `:too_loud(noise, level)` | The proposed level was above the ceiling. |
+| `:too_few_frames` | It wasn't complete after twice as many draws as it needs frames, counting any before the first packet. |
+
+- **A steady hum under the ceiling can't be told from noise.** If a singer hums softly through a check, the level is set above the hum, and singing that soft may then be cut. Only the ceiling guards against that.
+- Starting another check begins afresh. Setting the level by hand, even to the same value, cancels one that's listening.
+- A frame counts as singing if it goes beyond any level that was in force while it waited. So lowering the level protects waiting frames at once, and raising it takes no protection away.
+- A change of level ends any rest, and its 100 ms are counted afresh. Setting the level that's in force ends nothing.
+
 ## How it works
 - **Jitter.** Every 125 ms keeps its fastest and slowest packet. The delay aims to cover the third worst of the last 8 s, plus one frame, so a single stall costs no lag if its backlog arrives within about 125 ms.
-- **Rests.** A rest is 100 ms of frames within `rest_level`. In one, the buffer adds frames or cuts every other frame, until the delay is right. It cuts nothing within 20 ms of a note that has arrived.
+- **Rests.** A rest is 100 ms of frames within the rest level. In one, the buffer adds frames or cuts every other frame, until the delay is right. It cuts nothing within 20 ms of a note that has arrived.
 - **Gaps.** It finds a whole number of the note's periods in what was just played, and loops them while fading out over 40 ms. The frame after a gap is blended in over its first millisecond.
 - **Speed.** A frame is copied once on its way in and once on its way out. Frames share a pool, so a voice keeps to the little memory that its delay needs, and a choir stays in the cache. The search for a gap's loop rules out most lengths by their block sums. A buffer holds about 41 KB by default, of which 32 KB is room for a full ring.
 
@@ -59,14 +97,17 @@ The links jitter, shuffle, repeat, lose packets in bursts, stall, go down, chang
     mobile       9  43.1 ms  97.68%      2.26%  2.00%  0.26%  0.00%     0.90%      0.06%    0.06%
     48,600,055 packets. Frames played in order and as sung, and no singing was cut.
 
-Much of that time goes on simulating and checking. bench/main.stet times the buffers alone on the same songs and links, and they take 2 to 3 s for the hour, or about 50 ns to put and draw a frame.
+`--noisy-rooms` gives the rooms noise that peaks at 180 to 300, above the default rest level. The mean delays are then 48 to 99 ms, up to 1.9% of packets are late, and a fast clock can overflow its ring, which counts as loss and not as cutting. `--check-rooms` begins with two seconds of quiet and a check of each room, which brings the delays back to within 0.1 ms of those above.
+
+Much of the rehearsal's time goes on simulating and checking. bench/main.stet times the buffers alone on the same songs and links, and they take 2 to 3 s for the hour, or about 50 ns to put and draw a frame.
 
 ## What's proved
-These hold for any settings, and any order of packets and draws. A packet is taken to be the frame with its sequence number that's nearest to the one now due, which is right if it's less than 32,768 frames away (87 s by default). The claims are on `put` and `draw`, with their rules in rules.stet, and proved.stet has those about a whole stream.
+These hold for any settings, and any order of packets, draws, changes of level and room checks. A packet is taken to be the frame with its sequence number that's nearest to the one now due, which is right if it's less than 32,768 frames away (87 s by default). The claims are on the calls, with their rules in rules.stet, and proved.stet has those about a whole stream.
 
 **It keeps running.**
 - No packets can make `put` or `draw` panic in a buffer's first ten trillion draws, which is 845 years by default. That includes the pool never running out of cells.
 - `put` and `draw` never allocate or free, and always end.
+- The calls for the rest level, the room check and the time without a rest never allocate or panic.
 
 **Packets.**
 - The first packet is stored. After it, one that's in time and within the ring is stored, unless its frame already is.
@@ -82,17 +123,24 @@ These hold for any settings, and any order of packets and draws. A packet is tak
 - A gap is never louder than the 25 ms that played before it, rounded up to whole frames, and is silent after 40 ms. Nothing that plays is louder than the loudest packet.
 
 **Retuning.** The buffer aims for a delay, and these say how it gets there. They don't limit the lag that builds up when a link speeds up or a singer's clock runs fast, which can fill the ring until there's a rest.
-- A draw is stretched just when the delay is short of that aim, the newest frame is less than half a ring ahead, and either the last 100 ms of received frames were within `rest_level` or a gap has faded out.
+- A draw is stretched just when the delay is short of that aim, the newest frame is less than half a ring ahead, and either the last 100 ms of received frames had no singing and came since the level last changed, or a gap has faded out.
 - Stretching never takes the delay beyond the starting delay, or what would have given the slowest packet so far a frame to spare, whichever is more. So stretches can't go on unless slower and slower packets keep coming.
 - A stored frame is cut only when the delay is too long, in such a rest, with the next frame there to play and no singing stored within 20 ms ahead. If the frame that's due is like that, it is cut.
-- A stored frame with a sample beyond `rest_level` is never cut: its turn can't pass without it playing.
+- A stored frame that went beyond any level in force while it waited is never cut: its turn can't pass without it playing.
 - A draw passes over a missing frame only if `put` refused it as too early, and the newest frame is half a ring or more ahead of it.
 
+**The rest level.**
+- Setting it ends a rest just if it's a new level. That, and starting a check, leave the waiting frames, the gap and the delay as they were.
+- Other than by hand, the level changes only in the draw with which a check succeeds. That's at most once for each check, and never to above its ceiling.
+- A check hears each received frame as it was sent, and nothing else. It ends just when it has 20 spans or has run out of draws, with the outcome, noise and level that are described above.
+- The time without a rest goes to zero with each frame that completes or continues a rest, and every other received frame that plays adds its length.
+
 ## What's checked at run time
-`draw` panics unless `out` has `frame_size` samples. `put` and `draw` panic once `is_worn_out()`, when a position or the delay has passed 2^60 frames, which the proof above puts out of reach.
+`draw` panics unless `out` has `frame_size` samples. `put` and `draw` panic once `is_worn_out()`, when a position or the delay has passed 2^60 frames, which the proof above puts out of reach. A level or a ceiling has the type `RestLevel`, so test a number from outside with `RestLevel.of`.
 
 ## What's only tested
 - That the aim follows the jitter, and what `delay()` and `jitter()` return. The proved limit on stretching is loose, since one packet that's a minute late would let it reach a minute. That such stragglers are ignored, and that old jitter is forgotten, is only tested.
 - That a voice comes back after an outage, a new route, an overflow or strays, and that its lag comes down again. That includes when refused frames have to be passed over.
 - That a gap carries the note on in tune, fades evenly and doesn't click. A gap of plain silence would meet the claims.
+- That a check changes no sample until it sets a level. The rules above for what plays, stretches and cuts are proved whether or not one is listening, but they leave the aim and a gap's samples open.
 - That every answer and sample is the same as from the untuned buffer in tests/plain.tests. That includes which loop a gap gets.
