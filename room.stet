@@ -137,7 +137,6 @@ fn noise_of(peaks: [u16; span_count]) -> u16 {
 
   var low = 0, high = 1 << 16
   while high - low > 1 {
-    invariant 0 <= low < high <= 1 << 16
     invariant peaks.count(peak => peak >= high) <= ignored_spans < peaks.count(peak => peak >= low)
     decreases high - low
 
