@@ -123,7 +123,7 @@ These hold for any settings, and any order of packets, draws, changes of level a
 - A gap is never louder than the 25 ms that played before it, rounded up to whole frames, and is silent after 40 ms. Nothing that plays is louder than the loudest packet.
 
 **Retuning.** The buffer aims for a delay, and these say how it gets there. They don't limit the lag that builds up when a link speeds up or a singer's clock runs fast, which can fill the ring until there's a rest.
-- A draw is stretched just when the delay is short of that aim, the newest frame is less than half a ring ahead, and either the last 100 ms of received frames had no singing and came since the level last changed, or a gap has faded out.
+- A draw is stretched just when the delay is short of that aim, the newest frame is less than half a ring ahead, and either the last 100 ms of received frames had no singing and played since the level last changed, or a gap has faded out.
 - Stretching never takes the delay beyond the starting delay, or what would have given the slowest packet so far a frame to spare, whichever is more. So stretches can't go on unless slower and slower packets keep coming.
 - A stored frame is cut only when the delay is too long, in such a rest, with the next frame there to play and no singing stored within 20 ms ahead. If the frame that's due is like that, it is cut.
 - A stored frame that went beyond any level in force while it waited is never cut: its turn can't pass without it playing.
