@@ -1,5 +1,3 @@
-import arrays
-
 // Frames of 75 ms, so a span takes two of them, and a check 40.
 const brief = Settings { sample_rate: 8_000, frame_size: 600, rest_level: 100 }
 
@@ -18,7 +16,8 @@ fn Room.play(edit self, frames: Int, peak: i16) {
 
 test "the noise is the fifth highest peak, in any order and with any ties" (peaks: [u16; 20]) {
   expect noise_of(peaks) == peaks.sorted()[15]
-  tied = arrays.map(peaks, peak => peak % 4)
+  var tied = copy peaks
+  for edit peak in tied { peak %= 4 }
   expect noise_of(tied) == tied.sorted()[15]
 }
 
