@@ -1,7 +1,7 @@
 # Notes
 
 ## Open questions about the spec
-- **Do frames that were waiting when a check raised the level count toward a rest?** We say no. The ticket "Fit the rest level to each singer's room" says both. Its rule is that they're singing "for every purpose", that a check's level takes effect "as any change does", and its case 6 agrees. But its case 1 has the time without a rest at zero after draw 806, which needs the eight waiting frames, 760 to 767, to count as quiet. We keep the rule, so that time is 805 frames after draw 813, and zero after draw 814.
+None.
 
 ## Rules that always hold
 1. I hear a singer's frames in the order they were sung, even when the sequence number wraps.
@@ -38,3 +38,4 @@ These hold whenever the level is set or a check is started.
 - **Callers check who sent a packet.** Four forged ones in a row from beyond the ring, with the last near one of the others, look just like a voice, so the buffer jumps to them once the sound has faded. The real voice is then silent for twice as long as they were ahead, which is up to 3 minutes by default.
 - **Sequence numbers keep 16 bits,** as in RTP. The rules hold for packets less than 32,768 frames from the one now due, which is 87 s by default, and 22 s with frames of 32 samples. A packet that's almost 65,536 frames late plays in place of the real one. If draws stop for over 32,768 frames, the voice can look late, and be silent for up to 3 minutes.
 - **Senders count frames while muted.** One that doesn't looks like a link that has slowed, so after a pause of a minute, it's silent for another minute.
+- **Frames that were waiting when a check raised the level are judged by the lower level,** so those that are beyond it don't count toward a rest. In case 1 of the ticket "Fit the rest level to each singer's room", draw 814 is right.

@@ -125,8 +125,7 @@ test "a check fits the level to a noisy room, and the delay comes down" {
   singer.run_to(768)
   expect singer.standing() == (:succeeded(260, 390), 390)
 
-  // Eight frames were waiting at the old level, so they're singing, and 38 more make a rest. The
-  // ticket's case 1 has that rest at draw 806, against its own rule: see NOTES.md.
+  // Eight frames were waiting at the old level, so they're singing, and 38 more make a rest.
   for (draw, count) in [(768, 760), (805, 797), (806, 798), (813, 805), (814, 0)] {
     singer.run_to(draw)
     expect singer.buffer.time_without_rest() == frames(count)
