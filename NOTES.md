@@ -1,7 +1,7 @@
 # Notes
 
 ## Open questions about the spec
-None.
+- **May a delay limit shed frames outside a rest?** We say no. The ticket "Let me limit a voice's lag" has a draw shed "as much of the excess as it can". Rules 4 and 11 forbid cutting singing or a missing frame, and SPEC.md retunes in rests. So a frame is shed only if it could have been trimmed: in a rest, with the next frame there to play, and with no singing within 20 ms. A voice can therefore stay over its limit until its phrase ends, or for as long as its room is too noisy for a rest.
 
 ## Rules that always hold
 1. I hear a singer's frames in the order they were sung, even when the sequence number wraps.
@@ -11,16 +11,19 @@ None.
 5. I get a frame on every tick. A gap carries the note on and fades, and is never louder than the note.
 6. A voice comes back after its link has misbehaved, and the lag comes down again.
 7. No call allocates once the buffer is made.
-8. No packet can make the buffer panic, and nor can a call about the rest level, the room check or the time without a rest.
+8. No packet can make the buffer panic, and nor can a call about the rest level, the room check, the time without a rest or the delay limit.
 9. A lone stray from beyond the ring never leads the buffer away, however often it comes.
 10. I can't tell whether a link repeats packets that were stored or late.
 11. A frame that went beyond any rest level in force while it waited is never cut.
 12. A room check never sets a level above its ceiling, and changes nothing that I hear until it sets one.
+13. The buffer never stretches its delay beyond my limit.
+14. If I never set a limit, no answer or sample depends on there being such a thing.
 
-These hold whenever the level is set or a check is started.
+These hold whenever the level is set, a check is started, or a limit is set or removed.
 
 ## Other rules that a user would notice
-- The first packet waits 20 ms, or half the ring if that's less, and so does the first after a jump. The delay doesn't fall below that for the first 8 s, unless faster packets come. For those 8 s, `jitter()` is that delay less a frame, even on a perfect link.
+- The starting delay is 20 ms, or half the ring if that's less. The delay doesn't fall below that for the first 8 s, or for 8 s after a jump, unless faster packets come or the limit is lower. For those 8 s, `jitter()` is the starting delay less a frame, even on a perfect link and whatever the limit.
+- The first packet, and the first after a jump, wait for the starting delay, or the limit if that's less. It's the limit when the packet came that counts, since the turns before it belong to frames that may still come.
 - The ticks before the first frame's turn are reported as concealed, and are silent.
 - If two copies of a frame differ, the first one plays.
 - A repeat of a stored or late frame is reported as a duplicate until a later frame comes for its slot, and as late after that. A frame that was too early may still be stored if it comes again.
@@ -31,6 +34,10 @@ These hold whenever the level is set or a check is started.
 - Setting the level by hand doesn't clear the outcome of a check that has ended. Canceling a check doesn't bring back the outcome of the one before.
 - A check may lower a level that was set by hand, as far as the settings' level. With a ceiling below the settings' level, it can't succeed.
 - A change of level doesn't clear the time without a rest. It ends the rest, so that time then reaches nearly 100 ms even in a quiet room.
+- A delay limit is from 1 to 60,000 ms, and reads back as given. It counts as whole frames, rounded down, but at least one. The buffer aims for the delay that it would have chosen, or the limit if that's less.
+- Setting or removing a limit ends no rest or room check, and `delay()` doesn't change until a draw.
+- A draw that sheds stops at the limit, even if the aim is lower. Later draws go on from there a frame at a time.
+- `delay()` takes up to 125 ms to show that a link has sped up. Meanwhile nothing is shed, but nor is there a stretch that would keep the faster packets waiting beyond the limit.
 
 ### Settled by the owner
 - **A faded gap may be stretched** like a rest. If a link gets slower for good, every packet is late, and no rest is ever heard.
