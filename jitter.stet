@@ -23,6 +23,7 @@ pub type SampleRate = tuning.SampleRate
 pub type FrameSize = tuning.FrameSize
 pub type SlotCount = ring.SlotCount
 pub type RestLevel = tuning.RestLevel
+pub type DelayLimit = tuning.DelayLimit
 pub type Arrival = ring.Arrival
 pub type RoomCheck = room.RoomCheck
 
@@ -47,10 +48,14 @@ WrongSize is Shown {
 // gets near it, whatever packets it has: see `lifetime` in proved.stet.
 const count_limit = 1 << 60
 
+// A delay limit as it was given, and as it counts.
+type Limit { ms: DelayLimit, frames: Size }
+
 pub type Buffer {
   pub readonly settings: Settings,
   concealer: Concealer,
   room: Room,
+  limit: Limit? = none,
 
   // What each packet and each draw needs is kept together from here, in a few cache lines.
   ring: Ring,
@@ -94,7 +99,7 @@ pub type Buffer {
   claim if @ring.next < @calm_until {
     not @concealer.is_in_gap
       and not @room.is_listening()
-      and (@allowance == @estimate.target
+      and (@allowance == @aim()
         or @rests.quiet_frames + @calm_until - @ring.next <= @rests.shortest_rest_frames)
   }
 
@@ -258,14 +263,21 @@ fn Buffer.start_at(edit self, position: Position) {
   proved require position - @settings.starting_delay() >= max(@ring.next, lap / 2)
 
   claim never panics
-  claim @has_started and @due() == position - @settings.starting_delay()
-  claim @allowance == @settings.starting_delay()
+  claim @has_started and @due() == position - @first_wait()
+  claim @allowance == @first_wait()
 
+  wait = @first_wait()
   @has_started = true
-  @ring.jump_to(position - @settings.starting_delay())
-  @allowance = @settings.starting_delay()
+  @ring.jump_to(position - wait)
+  @allowance = wait
   @estimate.restart(@settings, @now(), 0)
   @plan()
+}
+
+// How many frames the first packet waits, and the first after a jump.
+fn Buffer.first_wait(self) -> Int {
+  limit = @limit else return @settings.starting_delay()
+  min(@settings.starting_delay(), limit.frames)
 }
 
 // Fills `out` with the next frame to play, and says what it is. Call it once on every tick.
@@ -378,7 +390,7 @@ fn Buffer.plan(edit self) {
     @estimate.closes_at - @now() - 1
   }
 
-  if @allowance != @estimate.target { calm = min(calm, @rests.frames_to_rest()) }
+  if @allowance != @aim() { calm = min(calm, @rests.frames_to_rest()) }
   @calm_until = @ring.next + calm
   @lag = @settings.time_of(max(@allowance - @estimate.fastest, 0))
 }
@@ -386,20 +398,24 @@ fn Buffer.plan(edit self) {
 // The buffer's clock, which goes up by one with each draw.
 fn Buffer.now(self) -> Int { @ring.next + @allowance }
 
+// The allowance that retuning works toward.
+fn Buffer.aim(self) -> Int {
+  limit = @limit else return @estimate.target
+  min(@estimate.target, @estimate.fastest + limit.frames)
+}
+
 fn Buffer.is_crowded(self) -> Bool { @ring.newest - @ring.next >= @settings.longest_delay() }
 
 // A gap that has faded out is as good as a rest. When every packet is late, it's the only chance.
 // The estimate trails a link that has just sped up, so the ring is asked whether there's room.
 fn Buffer.should_stretch(self) -> Bool {
-  @allowance < @estimate.target
-    and (@rests.is_resting() or @concealer.has_faded_out())
-    and not @is_crowded()
+  @allowance < @aim() and (@rests.is_resting() or @concealer.has_faded_out()) and not @is_crowded()
 }
 
 fn Buffer.should_trim(self) -> Bool {
   proved require @ring.next <= count_limit + lap
 
-  @allowance > @estimate.target and @rests.can_trim(@ring)
+  @allowance > @aim() and @rests.can_trim(@ring)
 }
 
 // Frames that found no room are already lost. Concealing them would leave the ring just as full, so
@@ -512,6 +528,22 @@ pub fn Buffer.jitter(self) -> Duration {
   claim never panics
 
   @settings.time_of(@estimate.slowest - @estimate.fastest)
+}
+
+// The limit on the delay, just as it was given.
+pub fn Buffer.delay_limit_ms(self) -> DelayLimit? { @limit?.ms }
+
+// Limits the delay, and does without the packets that are too slow for that. The limit counts as
+// whole frames, rounded down, but at least one.
+pub fn Buffer.set_delay_limit_ms(edit self, ms: DelayLimit) {
+  @limit = Limit { ms, frames: @settings.frames_allowed_by(ms) }
+  @calm_until = 0
+}
+
+// Lets the delay follow the jitter again.
+pub fn Buffer.remove_delay_limit(edit self) {
+  @limit = none
+  @calm_until = 0
 }
 
 // The rest level that's in force. The settings keep the one that the buffer began with.

@@ -9,6 +9,9 @@ pub type FrameSize = Int where 1 <= it <= 32_768
 
 pub type RestLevel = Int where 0 <= it <= 32_767
 
+// The most delay that a caller will put up with, in milliseconds.
+pub type DelayLimit = Int where 1 <= it <= 60_000
+
 pub data Settings {
   sample_rate: SampleRate = 48_000,
 
@@ -45,4 +48,9 @@ internal fn Settings.starting_delay(self) -> Int {
   claim result == min(@sample_rate.ceil_div(50).ceil_div(@frame_size), @slot_count / 2)
 
   min(@frames_in(20ms), @longest_delay())
+}
+
+// How many frames a delay limit counts as.
+internal fn Settings.frames_allowed_by(self, limit: DelayLimit) -> Int {
+  max(limit * @sample_rate / (1_000 * @frame_size), 1)
 }

@@ -48,6 +48,7 @@ pub type PlainBuffer {
   ceiling: Int = 0,
   heard: List<i16> = [],  // Every sample that was drawn as received since a check began.
   draws_left: Int = 0,
+  pub delay_limit_ms: Int? = none,
   ticks: Int = 0,
   refused: List<Int> = [],  // The last three different frames that were too early in a row.
   has_started: Bool = false,
@@ -88,10 +89,21 @@ pub fn PlainBuffer.put(edit self, sequence: u16, samples: [i16]) -> Arrival {
 }
 
 fn PlainBuffer.start_at(edit self, position: Int) {
-  @next = position - starting_delay(@settings)
+  @next = position - @limited(starting_delay(@settings))
   @estimate = Estimate.new(@settings, @ticks - position)
   @has_started = true
 }
+
+// A delay in frames, or the limit if that's less.
+fn PlainBuffer.limited(self, frames: Int) -> Int {
+  ms = @delay_limit_ms else return frames
+  samples = ms * @settings.sample_rate / 1_000
+  min(frames, max(samples / @settings.frame_size, 1))
+}
+
+fn PlainBuffer.delay_frames(self) -> Int { @ticks - @next - @estimate.fastest }
+
+fn PlainBuffer.aim(self) -> Int { @limited(@estimate.target() - @estimate.fastest) }
 
 fn PlainBuffer.is_beyond(self, position: Int) -> Bool { position - @next >= @slots.size }
 
@@ -180,13 +192,11 @@ fn PlainBuffer.is_quiet(self, position: Int) -> Bool {
 }
 
 fn PlainBuffer.should_stretch(self) -> Bool {
-  @ticks - @next < @estimate.target()
-    and (@is_resting() or @concealer.has_faded_out())
-    and not @is_crowded()
+  @delay_frames() < @aim() and (@is_resting() or @concealer.has_faded_out()) and not @is_crowded()
 }
 
 fn PlainBuffer.should_trim(self) -> Bool {
-  if @ticks - @next <= @estimate.target() or not @is_resting() { return false }
+  if @delay_frames() <= @aim() or not @is_resting() { return false }
   for ahead in 0..=frames_in(@settings, 20ms) {
     if @frame(@next + ahead) is not none {
       if not @is_quiet(@next + ahead) { return false }
@@ -198,9 +208,7 @@ fn PlainBuffer.should_trim(self) -> Bool {
   true
 }
 
-pub fn PlainBuffer.delay(self) -> Duration {
-  time_of(@settings, max(@ticks - @next - @estimate.fastest, 0))
-}
+pub fn PlainBuffer.delay(self) -> Duration { time_of(@settings, max(@delay_frames(), 0)) }
 
 pub fn PlainBuffer.jitter(self) -> Duration {
   time_of(@settings, @estimate.slowest - @estimate.fastest)

@@ -1,5 +1,5 @@
 // Runs the buffer beside the one in plain.tests, and compares every answer and every sample.
-import jitter { Buffer, Drawn, RestLevel, Settings }
+import jitter { Buffer, DelayLimit, Drawn, RestLevel, Settings }
 import random
 import ./plain { PlainBuffer }
 import /src/rehearsal/link { Kind, Link }
@@ -15,6 +15,7 @@ fn Pair.compare_readings(self) {
   expect @tuned.delay() == @plain.delay() and @tuned.jitter() == @plain.jitter()
   expect @tuned.rest_level() == @plain.rest_level and @tuned.room_check() == @plain.room_check
   expect @tuned.time_without_rest() == @plain.time_without_rest()
+  expect @tuned.delay_limit_ms() == @plain.delay_limit_ms
 }
 
 fn Pair.put(edit self, number: Int, samples: [i16]) {
@@ -31,6 +32,12 @@ fn Pair.set_rest_level(edit self, level: RestLevel) {
 fn Pair.start_room_check(edit self, ceiling: RestLevel) {
   @tuned.start_room_check(ceiling)
   @plain.start_room_check(ceiling)
+  @compare_readings()
+}
+
+fn Pair.limit_delay(edit self, limit: DelayLimit?) {
+  if limit is some(ms) { @tuned.set_delay_limit_ms(ms) } else { @tuned.remove_delay_limit() }
+  @plain.delay_limit_ms = limit
   @compare_readings()
 }
 
@@ -85,6 +92,14 @@ fn Pair.conduct(edit self, edit rng: random.Rng) {
   if rng.below(2 * spell) == 0 { @start_room_check(levels[rng.below(levels.size)]) }
 }
 
+// Sets or removes the delay limit, now and then. Most limits are tight enough to matter.
+fn Pair.vary_limit(edit self, edit rng: random.Rng) {
+  settings = @tuned.settings
+  if rng.below(settings.frames_in(500ms)) != 0 { return }
+  ms = 1 + rng.below(settings.time_of(settings.slot_count / 2).ms() + 1)
+  @limit_delay(if rng.below(4) == 0 { none } else { DelayLimit.of(ms) })
+}
+
 // A link that keeps changing its delay and its jitter, by enough to overflow the ring. Returns
 // the ways that the room check stood.
 fn compare_on_wild_link(
@@ -92,6 +107,7 @@ fn compare_on_wild_link(
   seed: Int,
   ticks: Int,
   is_conducted: Bool = false,
+  is_limited: Bool = false,
 ) -> ignorable Set<Text> {
   var checks = Set<Text>()
   var rng = random.new(seed), pair = Pair.new(settings), in_flight = List<(Int, Int)>()
@@ -118,6 +134,7 @@ fn compare_on_wild_link(
 
     in_flight.retain(packet => packet.0 > tick)
     if is_conducted { pair.conduct(edit rng) }
+    if is_limited { pair.vary_limit(edit rng) }
     pair.draw()
     checks.add("{pair.plain.room_check}".cut('(').0)
   }
@@ -167,6 +184,19 @@ test "so does a long run, in which room checks end in every way" {
     == ["listening", "no_check", "silent", "succeeded", "too_few_frames", "too_loud"]
 }
 
+test "so does a wild link while the delay limit keeps changing" (seed: Int, is_conducted: Bool) {
+  set_time_limit(120s)
+  var rng = random.new(seed)
+  settings = Settings {
+    sample_rate: [8_000, 11_025][rng.below(2)],
+    frame_size: [50, 128, 333][rng.below(3)],
+    slot_count: 4 << rng.below(4),
+    rest_level: 101,
+  }
+
+  compare_on_wild_link(settings, seed, 600, is_conducted, is_limited: true)
+}
+
 test "the extremes of the settings play just as they do in the plain version" {
   set_time_limit(120s)
   settings = each(
@@ -186,8 +216,10 @@ type Step =
   | draw(Near)
   | set(RestLevel)
   | check(RestLevel)
+  | limit(Tight?)
 
 type Near = Int where -3 <= it <= 12
+type Tight = Int where 1 <= it <= 50
 
 test "any packets at all play just as they do in the plain version" (steps: List<Step>) {
   var pair = Pair.new(Settings { sample_rate: 8_000, frame_size: 70, slot_count: 8 })
@@ -203,6 +235,7 @@ test "any packets at all play just as they do in the plain version" (steps: List
       :draw(frames) => for _ in 0..frames { pair.draw() }
       :set(level) => pair.set_rest_level(level)
       :check(ceiling) => pair.start_room_check(ceiling)
+      :limit(ms) => pair.limit_delay(ms)
     }
   }
 }
