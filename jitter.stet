@@ -367,7 +367,7 @@ simd fn Buffer.draw_with_care(edit self, edit out: [i16]) -> Drawn {
     :stretched
   } else {
     @close_up_overflow()
-    if @should_trim() { @skip() }
+    if @allowance > @aim() { @trim() }
     @play_next(edit out)
   }
 
@@ -412,10 +412,15 @@ fn Buffer.should_stretch(self) -> Bool {
   @allowance < @aim() and (@rests.is_resting() or @concealer.has_faded_out()) and not @is_crowded()
 }
 
-fn Buffer.should_trim(self) -> Bool {
-  proved require @ring.next <= count_limit + lap
+// How many frames the delay is over the limit.
+fn Buffer.excess(self) -> Int {
+  limit = @limit else return 0
+  max(@allowance - @estimate.fastest - limit.frames, 0)
+}
 
-  @allowance > @aim() and @rests.can_trim(@ring)
+// Cuts one frame, or all of the excess, as far as a rest can spare them.
+fn Buffer.trim(edit self) {
+  for _ in 0..@rests.spare_frames(@ring, max(@excess(), 1)) { @skip() }
 }
 
 // Frames that found no room are already lost. Concealing them would leave the ring just as full, so

@@ -68,34 +68,37 @@ pub fn Rests.frames_to_rest(self) -> Int { max(@shortest_rest_frames - @quiet_fr
 
 pub fn Rests.is_resting(self) -> Bool { @quiet_frames >= @shortest_rest_frames }
 
-// Whether the frame that's due can be cut. It has to have arrived, since a missing one might be
-// singing, and so does the one that would play in its place.
-pub fn Rests.can_trim(self, ring: Ring) -> Bool {
-  proved require ring.next <= 1 << 62
-
-  claim never panics
-  claim result
-    == (@is_resting()
-      and ring.frame(ring.next) is not none
-      and ring.frame(ring.next + 1) is not none
-      and every near: Position {
-        if ring.next <= near <= ring.next + @lead_in_frames { not has_singing(ring, near) }
-      })
-
-  if not @is_resting() { return false }
-  for ahead in 0..=@lead_in_frames {
-    invariant every near: Position {
-      if ring.next <= near < ring.next + ahead {
-        not has_singing(ring, near) and (near > ring.next + 1 or ring.frame(near) is not none)
-      }
-    }
-
-    if ring.frame(ring.next + ahead) is some(samples) {
-      if not is_quiet(samples, ring.level_for(ring.next + ahead)) { return false }
-    } else if ahead <= 1 {
-      return false
+// Whether this many frames can be cut, from the one that's due. They have to have arrived, since a
+// missing one might be singing, and so does the one that would play in their place.
+pub spec fn Rests.can_cut(self, ring: Ring, count: Int) -> Bool {
+  @is_resting() and every near: Position {
+    if ring.next <= near < ring.next + count + @lead_in_frames {
+      not has_singing(ring, near) and (near > ring.next + count or ring.frame(near) is not none)
     }
   }
+}
 
-  true
+// How many of the frames that are wanted can be cut. It looks at each frame once.
+pub fn Rests.spare_frames(self, ring: Ring, wanted: Int) -> Int {
+  proved require ring.next <= 1 << 62 and wanted >= 1
+
+  claim never panics
+  claim 0 <= result <= wanted
+  claim result == 0 or @can_cut(ring, result)
+  claim result == wanted or not @can_cut(ring, result + 1)
+
+  if not @is_resting() { return 0 }
+  var spare = min(wanted, ring.newest - ring.next), ahead = 0
+  while spare > 0 and ahead < spare + @lead_in_frames {
+    position = ring.next + ahead
+    if ring.frame(position) is some(samples) {
+      if not is_quiet(samples, ring.level_for(position)) { spare = ahead - @lead_in_frames }
+    } else {
+      spare = min(spare, ahead - 1)
+    }
+
+    ahead += 1
+  }
+
+  max(spare, 0)
 }

@@ -6,6 +6,8 @@ fn Rests.hear(edit self, samples: [i16; 40]) {
   @play(samples, 100, edit out)
 }
 
+fn Rests.can_trim(self, ring: Ring) -> Bool { @spare_frames(ring, 1) == 1 }
+
 fn after_quiet(frames: Int) -> Rests {
   var rests = Rests.new(brief)
   for _ in 0..frames { rests.hear([i16(-100); 40]) }
@@ -50,4 +52,20 @@ test "a frame that was stored as singing isn't cut, or cut near, once the level 
   var ring = ring_of(each("S....", ".S", "....S"))
   ring.set_rest_level(500)
   expect not after_quiet(20).can_trim(ring)
+}
+
+test "several frames are cut at once just if each could have been cut in turn" {
+  (frames, spare) = each(
+    ("........", 7),
+    ("....", 3),
+    ("... ....", 2),
+    (".......S", 3),
+    ("...   S", 2),
+    (".... S", 1),
+    ("....S...", 0),
+  )
+
+  wanted = each(1..10)
+  expect after_quiet(20).spare_frames(ring_of(frames), wanted) == min(spare, wanted)
+  expect after_quiet(19).spare_frames(ring_of(frames), wanted) == 0
 }

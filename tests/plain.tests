@@ -103,6 +103,8 @@ fn PlainBuffer.limited(self, frames: Int) -> Int {
 
 fn PlainBuffer.delay_frames(self) -> Int { @ticks - @next - @estimate.fastest }
 
+fn PlainBuffer.is_over_limit(self) -> Bool { @limited(@delay_frames()) < @delay_frames() }
+
 fn PlainBuffer.aim(self) -> Int { @limited(@estimate.target() - @estimate.fastest) }
 
 fn PlainBuffer.is_beyond(self, position: Int) -> Bool { position - @next >= @slots.size }
@@ -154,7 +156,12 @@ fn PlainBuffer.draw_frame(edit self, edit out: [i16]) -> Drawn {
       @next += 1
     }
 
-    if @should_trim() { @next += 1 }
+    if @is_over_limit() {
+      while @is_over_limit() and @should_trim() { @next += 1 }
+    } else if @should_trim() {
+      @next += 1
+    }
+
     @play_next(edit out)
   }
 
