@@ -133,6 +133,9 @@ pub inline fn Estimate.observe(edit self, transit: Int) {
   @open_slowest = max(@open_slowest, transit)
 }
 
+// The fastest transit, counting the packets in the open block too.
+pub fn Estimate.fastest_so_far(self) -> Int { min(@fastest, @open_fastest) }
+
 // Closes the open block if it's time to. Only the tick that does so has to be reported.
 pub fn Estimate.reach(edit self, now: Int) {
   proved require now <= 3 << 60

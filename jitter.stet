@@ -409,7 +409,15 @@ fn Buffer.is_crowded(self) -> Bool { @ring.newest - @ring.next >= @settings.long
 // A gap that has faded out is as good as a rest. When every packet is late, it's the only chance.
 // The estimate trails a link that has just sped up, so the ring is asked whether there's room.
 fn Buffer.should_stretch(self) -> Bool {
-  @allowance < @aim() and (@rests.is_resting() or @concealer.has_faded_out()) and not @is_crowded()
+  @allowance < @aim()
+    and (@rests.is_resting() or @concealer.has_faded_out())
+    and not @is_crowded()
+    and not @has_reached_limit()
+}
+
+// This counts packets that the estimate hasn't taken up yet, since the link may just have sped up.
+fn Buffer.has_reached_limit(self) -> Bool {
+  @limit is some(limit) and @allowance >= @estimate.fastest_so_far() + limit.frames
 }
 
 // How many frames the delay is over the limit.

@@ -235,3 +235,11 @@ test "the largest ring is shed in one draw" {
   expect buffer.draw(edit out) == played(80_383 - 384)
   expect buffer.delay() == 1ms
 }
+
+test "a stretch doesn't go beyond the limit while the link's speeding up is still to be reported" {
+  var singer = after_speeding_up()
+  singer.run_to(each(205, 234))
+  singer.buffer.set_delay_limit_ms(14)
+  singer.run_to(300)
+  expect singer.stretched_draws().is_empty() and singer.buffer.delay() == frames(5)
+}

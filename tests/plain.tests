@@ -199,7 +199,12 @@ fn PlainBuffer.is_quiet(self, position: Int) -> Bool {
 }
 
 fn PlainBuffer.should_stretch(self) -> Bool {
-  @delay_frames() < @aim() and (@is_resting() or @concealer.has_faded_out()) and not @is_crowded()
+  fastest = min(@estimate.fastest, @estimate.open_block?.fastest else @estimate.fastest)
+  stretched = @ticks + 1 - @next - fastest
+  @delay_frames() < @aim()
+    and @limited(stretched) == stretched
+    and (@is_resting() or @concealer.has_faded_out())
+    and not @is_crowded()
 }
 
 fn PlainBuffer.should_trim(self) -> Bool {

@@ -47,6 +47,10 @@ fn Pair.draw(edit self) -> ignorable Drawn {
   drawn: Drawn = @tuned.draw(edit out)
   expect drawn == @plain.draw(edit expected)
   expect out == expected
+  if drawn == :stretched and @tuned.delay_limit_ms() is some(ms) {
+    expect @tuned.delay() <= max(1ms * ms, @tuned.settings.time_of(1))
+  }
+
   @compare_readings()
   drawn
 }
