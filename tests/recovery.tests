@@ -6,6 +6,7 @@ const frame_size = 200
 
 type Ahead = Int where -40 <= it <= 40
 type Count = Int where 0 <= it <= 60
+type Limit = Int where 1 <= it <= 200
 type Copies = Int where 1 <= it <= 5
 
 // Packets are numbered by how far they're ahead of the voice.
@@ -78,10 +79,12 @@ test "a voice comes back after any trouble, and the lag comes down" (
   troubles: Troubles,
   is_sung: Bool,
   route: Ahead,
+  limit: Limit?,
 ) {
   set_time_limit(120s)
   settings = Settings { sample_rate: 8_000, frame_size, slot_count: each(4, 16, 128) }
   var voice = Voice { buffer: Buffer.new(settings) }
+  if limit is some(ms) { voice.buffer.set_delay_limit_ms(ms) }
   voice.carry(0, 10, 5_000)
   for trouble in troubles {
     voice.suffer(trouble, if is_sung { 5_000 } else { 0 })

@@ -1,10 +1,13 @@
+import jitter { DelayLimit }
+
 const small = Settings { sample_rate: 8_000, frame_size: 20 }
 
 fn song_for(settings: Settings) -> Song { Song.new(settings, :tenor, 1) }
 
-fn rehearse(settings: Settings, kind: Kind, length: Duration) -> Tally {
+fn rehearse(settings: Settings, kind: Kind, length: Duration, limit: DelayLimit? = none) -> Tally {
   song = song_for(settings)
   var voice = Voice.new(settings, kind, random.new(2)), out = [i16(0); 20]
+  if limit is some(ms) { voice.buffer.set_delay_limit_ms(ms) }
   for tick in 0..settings.frames_in(length) {
     voice.tick(song, settings.time_of(tick).micros(), edit out)
   }
@@ -19,6 +22,12 @@ test "over each kind of link, no rule is broken, few packets are late and the de
   expect tally.trimmed > 0
   if kind != :fiber { expect tally.stretched > 0 }
   expect (tally.total_delay / tally.ticks).micros() < 6_000 + 12 * kind.jitter
+}
+
+test "a tight limit trades lag for late packets, and no rule is broken" {
+  (free, limited) = (rehearse(small, :mobile, 1m), rehearse(small, :mobile, 1m, limit: 10))
+  expect limited.total_delay / limited.ticks < 11ms and free.total_delay / free.ticks > 25ms
+  expect limited.late > 10 * free.late
 }
 
 test "the listener notices singing that's cut, when the rest level is set above it" {
