@@ -48,6 +48,7 @@ pub type Estimate {
   blocks: Box<Blocks>,
 }
   claim @blocks.value.has_counted() and @blocks.value.is_at_peak()
+  claim every transit in @blocks.value.fastest { transit >= min(@fastest, @open_fastest) }
   claim (@open_fastest == no_transit and @open_slowest == -no_transit)
     or (is_transit(@open_fastest) and is_transit(@open_slowest) and @open_fastest <= @open_slowest)
 
@@ -111,12 +112,15 @@ pub fn Estimate.restart(edit self, settings: Settings, now: Int, transit: Int) {
 
   slowest = transit + settings.starting_delay() - margin
   @blocks.value = Blocks.filled(transit, slowest)
+  @fastest = transit  // No block may be faster than this, even on the way into `settle`.
   @settle(transit, slowest)
   @closes_at = now + @ticks_per_block
 }
 
 // Takes up a new estimate, and opens an empty block.
 fn Estimate.settle(edit self, fastest: Transit, slowest: Transit) {
+  proved require @blocks.value.fastest.all(transit => transit >= fastest)
+
   (@fastest, @slowest) = (fastest, slowest)
   @target = min(slowest + margin, fastest + @longest_delay)
   (@open_fastest, @open_slowest) = (no_transit, -no_transit)
@@ -141,6 +145,7 @@ pub fn Estimate.reach(edit self, now: Int) {
   proved require now <= 3 << 60
 
   claim never panics
+  claim @fastest_so_far() >= (old self).fastest_so_far()
   claim every limit: Int {
     if (old self).stays_within(limit) { @stays_within(limit) }
   }

@@ -49,7 +49,7 @@ WrongSize is Shown {
 const count_limit = 1 << 60
 
 // A delay limit as it was given, and as it counts.
-type Limit { ms: DelayLimit, frames: Size }
+type Limit { ms: DelayLimit, frames: Size } where frames >= 1
 
 pub type Buffer {
   pub readonly settings: Settings,
@@ -129,7 +129,7 @@ pub fn Buffer.new(settings: Settings = Settings {}) -> Buffer {
   claim result.is_in_gap() and result.fade_left() == 0 and result.quiet_frames() == 0
   claim result.has_played_within(0, lap) and result.settings == settings
   claim result.rest_level() == settings.rest_level and result.room_check() == :no_check
-  claim result.frames_without_rest() == 0
+  claim result.frames_without_rest() == 0 and result.delay_limit_ms() is none
 
   Buffer {
     settings,
@@ -163,8 +163,8 @@ pub simd fn Buffer.put(edit self, sequence: u16, samples: [i16]) -> ignorable Ar
   // A packet changes no level, and its frame has the one that's in force.
   claim @ring.has_marked_levels(old @ring)
 
-  // No packet changes the gap, the rest, the room check or the history.
-  claim identical(@room, old @room)
+  // No packet changes the gap, the rest, the room check, the limit or the history.
+  claim identical(@room, old @room) and @limit == old @limit
   claim identical(@concealer, old @concealer) and identical(@rests, old @rests)
   claim @ring.pool.has_same_history(old @ring.pool)
 
@@ -288,7 +288,7 @@ pub simd fn Buffer.draw(edit self, edit out: [i16]) -> ignorable Drawn {
   claim never allocates
   claim never frees
   claim terminates
-  claim @settings == old @settings and @has_started == old @has_started
+  claim @settings == old @settings and @has_started == old @has_started and @limit == old @limit
   claim (result == :waiting) == not @has_started
 
   // These rules are in rules.stet.
@@ -302,6 +302,7 @@ pub simd fn Buffer.draw(edit self, edit out: [i16]) -> ignorable Drawn {
   claim fades_in(old self, result, out)
   claim counts_quiet(old self, self, result)
   claim stretches_in_silence(old self, self, result)
+  claim stretches_within_limit(self, result)
   claim cuts_only_spare(old self, self, result)
   claim cuts_when_spare(old self, self)
   claim wants_no_more(old self, self)
@@ -348,6 +349,7 @@ simd fn Buffer.draw_with_care(edit self, edit out: [i16]) -> Drawn {
   claim fades_in(old self, result, out)
   claim counts_quiet(old self, self, result)
   claim stretches_in_silence(old self, self, result)
+  claim stretches_within_limit(self, result)
   claim cuts_only_spare(old self, self, result)
   claim cuts_when_spare(old self, self)
   claim wants_no_more(old self, self)
@@ -383,6 +385,7 @@ fn Buffer.plan(edit self) {
 
   claim never panics
   claim identical(self, Buffer { ..old self, calm_until: @calm_until, lag: @lag })
+  claim @lag.micros() <= @settings.micros_in(max(@delay_frames(), 0))
 
   var calm = if @concealer.is_in_gap or @room.is_listening() {
     0
@@ -428,7 +431,30 @@ fn Buffer.excess(self) -> Int {
 
 // Cuts one frame, or all of the excess, as far as a rest can spare them.
 fn Buffer.trim(edit self) {
-  for _ in 0..@rests.spare_frames(@ring, max(@excess(), 1)) { @skip() }
+  proved require @is_deciding() and @allowance > @aim() and @ring.newest <= count_limit + lap
+  proved require @ring.next <= count_limit + lap and -count_limit - lap <= @allowance <= count_limit
+
+  claim never panics
+  claim @now() == (old self).now()
+  claim old @ring.next <= @ring.next <= max(old @ring.next, @ring.newest)
+  claim every position: Position {
+    if old @ring.next <= position < @ring.next { (old self).is_spare(position) }
+  }
+
+  claim @due() == (old self).due() or @held(@ring.next) is not none
+  claim if (old self).is_spare(old @ring.next) {
+    (old self).stops_cutting_at(@ring.next)
+  } else {
+    @due() == (old self).due()
+  }
+
+  claim @ring.has_kept_frames(old @ring) and @ring.pool.has_same_history(old @ring.pool)
+
+  for done in 0..@rests.spare_frames(@ring, max(@excess(), 1)) {
+    invariant @due() == (old self).due() + done and @allowance == old @allowance - done
+
+    @skip()
+  }
 }
 
 // Frames that found no room are already lost. Concealing them would leave the ring just as full, so
@@ -444,6 +470,10 @@ fn Buffer.close_up_overflow(edit self) {
     if old @ring.next <= position < @ring.next {
       (old @ring).has_turned_away(position) and @ring.newest - position >= @settings.slot_count / 2
     }
+  }
+
+  claim every position: Position {
+    if position >= @ring.next { @is_spare(position) == (old self).is_spare(position) }
   }
 
   claim @is_in_gap() == ((old self).is_in_gap() or @due() > (old self).due())
@@ -544,17 +574,36 @@ pub fn Buffer.jitter(self) -> Duration {
 }
 
 // The limit on the delay, just as it was given.
-pub fn Buffer.delay_limit_ms(self) -> DelayLimit? { @limit?.ms }
+pub fn Buffer.delay_limit_ms(self) -> DelayLimit? {
+  claim never panics
+  claim never allocates
+
+  @limit?.ms
+}
 
 // Limits the delay, and does without the packets that are too slow for that. The limit counts as
 // whole frames, rounded down, but at least one.
 pub fn Buffer.set_delay_limit_ms(edit self, ms: DelayLimit) {
+  claim never panics
+  claim never allocates
+  claim never frees
+  claim terminates
+  claim identical(self, Buffer { ..old self, limit: @limit, calm_until: 0 })
+  claim @delay_limit_ms() == ms and @limit_frames() == @settings.frames_allowed_by(ms)
+
   @limit = Limit { ms, frames: @settings.frames_allowed_by(ms) }
   @calm_until = 0
 }
 
 // Lets the delay follow the jitter again.
 pub fn Buffer.remove_delay_limit(edit self) {
+  claim never panics
+  claim never allocates
+  claim never frees
+  claim terminates
+  claim identical(self, Buffer { ..old self, limit: none, calm_until: 0 })
+  claim @delay_limit_ms() is none
+
   @limit = none
   @calm_until = 0
 }

@@ -1,6 +1,6 @@
 // Rules about a buffer's whole life. This file is only here for its proofs.
 import ./frames { stays_within }
-import ./jitter { Buffer, Position, RestLevel, Settings }
+import ./jitter { Buffer, DelayLimit, Position, RestLevel, Settings }
 import ./ring { lap }
 
 pub type Event =
@@ -8,6 +8,8 @@ pub type Event =
   | tick
   | set_level(RestLevel)
   | check_room(ceiling: RestLevel)
+  | set_limit(DelayLimit)
+  | remove_limit
 
 // Returns the positions of the received frames that play, in the order that they do.
 pub fn play_through(edit buffer: Buffer, events: [Event]) -> List<Int> {
@@ -26,6 +28,8 @@ pub fn play_through(edit buffer: Buffer, events: [Event]) -> List<Int> {
     invariant every i in 1..played.size { played[i - 1] < played[i] }
 
     match event {
+      :set_limit(ms) => buffer.set_delay_limit_ms(ms)
+      :remove_limit => buffer.remove_delay_limit()
       :set_level(rest_level) => buffer.set_rest_level(rest_level)
       :check_room(ceiling) => buffer.start_room_check(ceiling)
       :packet(sequence, samples) => _ = buffer.put(sequence, samples) catch _ { continue }
@@ -50,6 +54,8 @@ pub fn cuts_singing(edit buffer: Buffer, position: Position, events: [Event]) ->
       or (buffer.held(position) is some(frame)
         and frame.any(sample => Int(sample).abs() > buffer.rest_level()))
     match event {
+      :set_limit(ms) => buffer.set_delay_limit_ms(ms)
+      :remove_limit => buffer.remove_delay_limit()
       :set_level(rest_level) => buffer.set_rest_level(rest_level)
       :check_room(ceiling) => buffer.start_room_check(ceiling)
       :packet(sequence, samples) => _ = buffer.put(sequence, samples) catch _ { continue }
@@ -74,6 +80,8 @@ pub fn oversteps_a_check(settings: Settings, events: [Event]) -> Bool {
     }
 
     match event {
+      :set_limit(ms) => buffer.set_delay_limit_ms(ms)
+      :remove_limit => buffer.remove_delay_limit()
       :set_level(rest_level) => {
         buffer.set_rest_level(rest_level)
         (level, allowed) = (rest_level, none)
@@ -114,6 +122,8 @@ pub fn ignores_a_repeat(
     invariant position >= 0 and buffer.has_had(position)
 
     match event {
+      :set_limit(ms) => buffer.set_delay_limit_ms(ms)
+      :remove_limit => buffer.remove_delay_limit()
       :set_level(rest_level) => buffer.set_rest_level(rest_level)
       :check_room(ceiling) => buffer.start_room_check(ceiling)
       :packet(other, sung) => _ = buffer.put(other, sung) catch _ { continue }
@@ -137,6 +147,8 @@ pub fn has_loud_gap(edit buffer: Buffer, level: Size, events: [Event]) -> Bool {
     invariant soft_frames >= 0 and if was_note_soft { buffer.note_is_within(level) }
 
     match event {
+      :set_limit(ms) => buffer.set_delay_limit_ms(ms)
+      :remove_limit => buffer.remove_delay_limit()
       :set_level(rest_level) => buffer.set_rest_level(rest_level)
       :check_room(ceiling) => buffer.start_room_check(ceiling)
       :packet(sequence, samples) => _ = buffer.put(sequence, samples) catch _ { continue }
@@ -168,6 +180,8 @@ pub fn is_ever_louder(settings: Settings, level: Size, events: [Event]) -> Bool 
     }
 
     match event {
+      :set_limit(ms) => buffer.set_delay_limit_ms(ms)
+      :remove_limit => buffer.remove_delay_limit()
       :set_level(rest_level) => buffer.set_rest_level(rest_level)
       :check_room(ceiling) => buffer.start_room_check(ceiling)
       :packet(sequence, samples) => {
@@ -196,6 +210,8 @@ pub fn stretches_a_note(settings: Settings, events: [Event]) -> Bool {
     invariant quiet_frames >= buffer.quiet_frames() and fade_left == buffer.fade_left()
 
     match event {
+      :set_limit(ms) => buffer.set_delay_limit_ms(ms)
+      :remove_limit => buffer.remove_delay_limit()
       :set_level(rest_level) => buffer.set_rest_level(rest_level)
       :check_room(ceiling) => buffer.start_room_check(ceiling)
       :packet(sequence, samples) => _ = buffer.put(sequence, samples) catch _ { continue }
@@ -233,6 +249,8 @@ pub fn delays_only_as_needed(settings: Settings, events: [Event]) -> ProofOnly<B
     invariant buffer.added_delay() <= needed and buffer.wants_at_most(needed)
 
     match event {
+      :set_limit(ms) => buffer.set_delay_limit_ms(ms)
+      :remove_limit => buffer.remove_delay_limit()
       :set_level(rest_level) => buffer.set_rest_level(rest_level)
       :check_room(ceiling) => buffer.start_room_check(ceiling)
       :packet(sequence, samples) => {
@@ -251,8 +269,41 @@ pub fn delays_only_as_needed(settings: Settings, events: [Event]) -> ProofOnly<B
   proof_only(buffer.added_delay() <= needed)
 }
 
-// Returns whether two turns in a row are ever passed over, or any before one that's concealed,
-// though no packet has been too early.
+// Returns whether a stretch ever leaves the reported delay over the last limit that was given, and
+// over one frame.
+pub fn stretches_beyond_limit(settings: Settings, events: [Event]) -> Bool {
+  claim not result
+
+  var buffer = Buffer.new(settings), out = List.filled(settings.frame_size, i16(0))
+  var limit: DelayLimit? = none
+  frame_micros = settings.frame_size * 1_000_000 / settings.sample_rate
+  for event in events {
+    invariant buffer.settings == settings
+    invariant if limit is some(ms) { buffer.limit_frames() == settings.frames_allowed_by(ms) }
+
+    match event {
+      :set_limit(ms) => {
+        buffer.set_delay_limit_ms(ms)
+        limit = ms
+      }
+      :remove_limit => {
+        buffer.remove_delay_limit()
+        limit = none
+      }
+      :set_level(rest_level) => buffer.set_rest_level(rest_level)
+      :check_room(ceiling) => buffer.start_room_check(ceiling)
+      :packet(sequence, samples) => _ = buffer.put(sequence, samples) catch _ { continue }
+      :tick => if buffer.draw(edit out) == :stretched and limit is some(ms) {
+        if buffer.delay().micros() > max(1_000 * ms, frame_micros) { return true }
+      }
+    }
+  }
+
+  false
+}
+
+// Returns whether two turns in a row are ever passed over with no limit in force, or any before one
+// that's concealed, though no packet has been too early.
 pub fn loses_turns(settings: Settings, events: [Event]) -> Bool {
   claim not result
 
@@ -264,6 +315,8 @@ pub fn loses_turns(settings: Settings, events: [Event]) -> Bool {
     invariant if due is some(position) { position == buffer.due() and position > 0 }
 
     match event {
+      :set_limit(ms) => buffer.set_delay_limit_ms(ms)
+      :remove_limit => buffer.remove_delay_limit()
       :set_level(rest_level) => buffer.set_rest_level(rest_level)
       :check_room(ceiling) => buffer.start_room_check(ceiling)
       :packet(sequence, samples) => {
@@ -272,7 +325,7 @@ pub fn loses_turns(settings: Settings, events: [Event]) -> Bool {
       }
       :tick => match buffer.draw(edit out) {
         :received(position) => {
-          if position - (due else position) > 1 { return true }
+          if position - (due else position) > 1 and buffer.delay_limit_ms() is none { return true }
           due = position + 1
         }
         :concealed(position) => {
@@ -300,6 +353,8 @@ pub fn follows_no_stray(settings: Settings, events: [Event]) -> ProofOnly<Bool> 
     invariant every frame in buffer.refusals() { seen.has(frame) }
 
     match event {
+      :set_limit(ms) => buffer.set_delay_limit_ms(ms)
+      :remove_limit => buffer.remove_delay_limit()
       :set_level(rest_level) => buffer.set_rest_level(rest_level)
       :check_room(ceiling) => buffer.start_room_check(ceiling)
       :packet(sequence, samples) => {
@@ -336,6 +391,8 @@ pub fn lifetime(settings: Settings, events: [Event]) {
     invariant buffer.added_delay() <= lap + ticks and 0 <= ticks <= most_ticks
 
     match event {
+      :set_limit(ms) => buffer.set_delay_limit_ms(ms)
+      :remove_limit => buffer.remove_delay_limit()
       :set_level(rest_level) => buffer.set_rest_level(rest_level)
       :check_room(ceiling) => buffer.start_room_check(ceiling)
       :packet(sequence, samples) => _ = buffer.put(sequence, samples) catch _ { continue }

@@ -80,7 +80,7 @@ pub spec fn Rests.can_cut(self, ring: Ring, count: Int) -> Bool {
 
 // How many of the frames that are wanted can be cut. It looks at each frame once.
 pub fn Rests.spare_frames(self, ring: Ring, wanted: Int) -> Int {
-  proved require ring.next <= 1 << 62 and wanted >= 1
+  proved require ring.next <= 1 << 61 and 1 <= wanted <= 1 << 62
 
   claim never panics
   claim 0 <= result <= wanted
@@ -88,8 +88,18 @@ pub fn Rests.spare_frames(self, ring: Ring, wanted: Int) -> Int {
   claim result == wanted or not @can_cut(ring, result + 1)
 
   if not @is_resting() { return 0 }
-  var spare = min(wanted, ring.newest - ring.next), ahead = 0
+  var spare = wanted, ahead = 0
   while spare > 0 and ahead < spare + @lead_in_frames {
+    invariant spare <= wanted and ahead >= 0
+    invariant spare == wanted or not @can_cut(ring, max(spare, 0) + 1)
+    invariant spare <= 0 or every near: Position {
+      if ring.next <= near < ring.next + min(ahead, spare + @lead_in_frames) {
+        not has_singing(ring, near) and (near > ring.next + spare or ring.frame(near) is not none)
+      }
+    }
+
+    decreases spare + @lead_in_frames - ahead
+
     position = ring.next + ahead
     if ring.frame(position) is some(samples) {
       if not is_quiet(samples, ring.level_for(position)) { spare = ahead - @lead_in_frames }

@@ -25,6 +25,25 @@ pub spec fn Buffer.ceiling(self) -> Int { @room.ceiling }
 // The frames of delay that the stream started with, plus those added since and less those cut.
 pub spec fn Buffer.added_delay(self) -> Int { @allowance }
 
+// The frames of delay that the buffer reports, or a negative number if every packet is late.
+pub spec fn Buffer.delay_frames(self) -> Int { @allowance - @estimate.fastest }
+
+// The frames that the delay limit counts as.
+pub spec fn Buffer.limit_frames(self) -> Size? { @limit?.frames }
+
+// A delay in frames, or the limit if that's less.
+pub spec fn Buffer.limited(self, frames: Int) -> Int {
+  if @limit_frames() is some(limit) { min(frames, limit) } else { frames }
+}
+
+pub spec fn Buffer.is_over_limit(self, frames: Int) -> Bool { @limited(frames) < frames }
+
+// The delay that's left on reaching a frame, if all before it are passed over.
+spec fn Buffer.delay_at(self, position: Int) -> Int { @delay_frames() - (position - @due()) }
+
+// The delay that the buffer aims for.
+spec fn Buffer.right_delay(self) -> Int { @limited(@estimate.target - @estimate.fastest) }
+
 // Whether no packet that the buffer remembers calls for more of that delay than a limit.
 pub spec fn Buffer.wants_at_most(self, limit: Int) -> Bool { @estimate.stays_within(limit) }
 
@@ -237,24 +256,37 @@ spec fn moves_level_only_by_check(before: Buffer, after: Buffer) -> Bool {
 }
 
 // The delay grows just when it's too short, in a rest or a gap that has faded out, and while the
-// ring is less than half full. It goes up by the frame that's added, and down by any that are cut.
+// ring is less than half full, unless packets that have just come would then wait beyond the limit.
+// It goes up by the frame that's added, and down by any that are cut.
 spec fn stretches_in_silence(before: Buffer, after: Buffer, drawn: Drawn) -> Bool {
-  is_needed = before.has_started and before.allowance < before.estimate.target
+  is_needed = before.has_started and before.delay_frames() < before.right_delay()
   is_silent = before.is_in_rest() or before.fade_left() == 0
   has_room = before.ring.newest - before.due() < before.settings.slot_count / 2
-  (drawn == :stretched) == (is_needed and is_silent and has_room)
+  is_allowed = not before.is_over_limit(before.allowance + 1 - before.estimate.fastest_so_far())
+  (drawn == :stretched) == (is_needed and is_silent and has_room and is_allowed)
     and after.allowance - before.allowance == Int(drawn != :waiting) - (after.due() - before.due())
 }
 
-// A stored frame is cut only if it's spare, and then the next one plays in its place. A missing one
-// is passed over only to make room in a ring that's half full.
+// The delay that's reported after a stretch is never over the limit.
+spec fn stretches_within_limit(after: Buffer, drawn: Drawn) -> Bool {
+  drawn != :stretched
+    or (not after.is_over_limit(after.delay_frames())
+      and after.delay().micros() <= after.settings.micros_in(max(after.delay_frames(), 0)))
+}
+
+// Stored frames are cut only if they're spare, and then the next one plays in their place. Several
+// are cut only if all are over the limit. A missing one is passed over only to make room in a ring
+// that's half full.
 spec fn cuts_only_spare(before: Buffer, after: Buffer, drawn: Drawn) -> Bool {
   after.due() <= max(before.due(), before.ring.newest) + 1 and every position: Position {
     if before.due() <= position < after.due() - 1 {
       if before.held(position) is none {
         before.ring.newest - position >= before.settings.slot_count / 2
       } else {
-        before.is_spare(position) and drawn == :received(position + 1)
+        last_cut = after.due() - 2
+        before.is_spare(position)
+          and drawn == :received(last_cut + 1)
+          and (position == last_cut or before.is_over_limit(before.delay_at(last_cut)))
       }
     }
   }
@@ -269,14 +301,22 @@ spec fn wants_no_more(before: Buffer, after: Buffer) -> Bool {
 
 // No chance to bring the delay down is missed.
 spec fn cuts_when_spare(before: Buffer, after: Buffer) -> Bool {
-  if before.is_spare(before.due()) { after.due() == before.due() + 2 } else { true }
+  not before.is_spare(before.due())
+    or (after.due() > before.due() and before.stops_cutting_at(after.due() - 1))
+}
+
+// After its first cut, a draw goes on just while it's over the limit and the next frame is spare.
+spec fn Buffer.stops_cutting_at(self, played: Position) -> Bool {
+  played > @due()
+    and (played == @due() + 1 or @is_over_limit(@delay_at(played - 1)))
+    and not (@is_over_limit(@delay_at(played)) and @is_spare(played))
 }
 
 // Whether the delay is still too long on reaching a frame, and it's in a rest, with the next one
 // here and no singing that has arrived within 20 ms.
 spec fn Buffer.is_spare(self, position: Position) -> Bool {
   lead_in = @settings.sample_rate.ceil_div(50).ceil_div(@settings.frame_size)
-  @allowance - (position - @due()) > @estimate.target
+  @delay_at(position) > @right_delay()
     and @is_in_rest()
     and @held(position) is not none
     and position < @ring.newest
@@ -306,8 +346,9 @@ pub spec fn Buffer.starts_from(self, sequence: u16) -> Bool {
       and @fade_left() == 0)
 }
 
-// A packet that starts the stream is stored, and waits for the starting delay. No other packet
-// changes whose turn it is, or is too early unless it's beyond the ring.
+// A packet that starts the stream is stored, and waits for the starting delay, or the limit if
+// that's less. No other packet changes whose turn it is, or is too early unless it's beyond the
+// ring.
 spec fn moves_only_to_start(
   before: Buffer,
   after: Buffer,
@@ -318,8 +359,8 @@ spec fn moves_only_to_start(
   if before.starts_from(sequence) {
     arrival == :stored
       and after.ring.newest == position
-      and after.due() == position - before.settings.starting_delay()
-      and after.allowance == before.settings.starting_delay()
+      and after.due() == position - before.limited(before.settings.starting_delay())
+      and after.allowance == before.limited(before.settings.starting_delay())
   } else {
     (arrival == :too_early) == (position - before.due() >= before.settings.slot_count)
       and after.ring.newest

@@ -37,6 +37,13 @@ pub fn Settings.frames_in(self, span: Duration) -> Int { @samples_in(span).ceil_
 
 pub fn Settings.time_of(self, frames: Int) -> Duration { 1s * frames * @frame_size / @sample_rate }
 
+// The whole microseconds that some frames last.
+internal spec fn Settings.micros_in(self, frames: Int) -> Int {
+  opaque
+
+  frames * @frame_size * 1_000_000 / @sample_rate
+}
+
 // The most frames that the buffer chooses to hold a packet for. The other half of the ring is room
 // for packets that come sooner than expected.
 internal fn Settings.longest_delay(self) -> Int { @slot_count / 2 }
@@ -52,5 +59,12 @@ internal fn Settings.starting_delay(self) -> Int {
 
 // How many frames a delay limit counts as.
 internal fn Settings.frames_allowed_by(self, limit: DelayLimit) -> Int {
+  claim never panics
+  claim result >= 1 and limit * @sample_rate < (result + 1) * @frame_size * 1_000
+  claim result == 1 or result * @frame_size * 1_000 <= limit * @sample_rate
+  claim every frames in 0..=result {
+    @micros_in(frames) <= max(1_000 * limit, @frame_size * 1_000_000 / @sample_rate)
+  }
+
   max(limit * @sample_rate / (1_000 * @frame_size), 1)
 }
