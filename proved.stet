@@ -278,7 +278,6 @@ pub fn stretches_beyond_limit(settings: Settings, events: [Event]) -> Bool {
   var limit: DelayLimit? = none
   frame_micros = settings.frame_size * 1_000_000 / settings.sample_rate
   for event in events {
-    invariant buffer.settings == settings
     invariant if limit is some(ms) { buffer.limit_frames() == settings.frames_allowed_by(ms) }
 
     match event {

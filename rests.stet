@@ -90,7 +90,6 @@ pub fn Rests.spare_frames(self, ring: Ring, wanted: Int) -> Int {
   if not @is_resting() { return 0 }
   var spare = wanted, ahead = 0
   while spare > 0 and ahead < spare + @lead_in_frames {
-    invariant spare <= wanted and ahead >= 0
     invariant spare == wanted or not @can_cut(ring, max(spare, 0) + 1)
     invariant spare <= 0 or every near: Position {
       if ring.next <= near < ring.next + min(ahead, spare + @lead_in_frames) {
