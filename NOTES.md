@@ -17,7 +17,7 @@
 11. A frame that went beyond any rest level in force while it waited is never cut.
 12. A room check never sets a level above its ceiling, and changes nothing that I hear until it sets one.
 13. The buffer never stretches its delay beyond my limit.
-14. If I never set a limit, no answer or sample depends on there being such a thing.
+14. If I never set a limit, I get the same answers and samples as before there were limits, about as fast.
 
 These hold whenever the level is set, a check is started, or a limit is set or removed.
 
@@ -34,8 +34,6 @@ These hold whenever the level is set, a check is started, or a limit is set or r
 - Setting the level by hand doesn't clear the outcome of a check that has ended. Canceling a check doesn't bring back the outcome of the one before.
 - A check may lower a level that was set by hand, as far as the settings' level. With a ceiling below the settings' level, it can't succeed.
 - A change of level doesn't clear the time without a rest. It ends the rest, so that time then reaches nearly 100 ms even in a quiet room.
-- A delay limit is from 1 to 60,000 ms, and reads back as given. It counts as whole frames, rounded down, but at least one. The buffer aims for the delay that it would have chosen, or the limit if that's less.
-- Setting or removing a limit ends no rest or room check, and `delay()` doesn't change until a draw.
 - A draw that sheds stops at the limit, even if the aim is lower. Later draws go on from there a frame at a time.
 - `delay()` takes up to 125 ms to show that a link has sped up. Meanwhile nothing is shed, but nor is there a stretch that would keep the faster packets waiting beyond the limit.
 

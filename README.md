@@ -26,6 +26,7 @@ fn main() {
 | `put(sequence, samples)` | Takes a packet, and returns `:stored`, `:duplicate`, `:late` or `:too_early`. It fails with `WrongSize` unless there are `frame_size` samples. |
 | `draw(edit out)` | Fills `out`, which must have `frame_size` samples. It returns `:received(position)`, `:concealed(position)`, `:stretched`, or `:waiting` before the first packet. A position is a sequence number that doesn't wrap. |
 | `delay()`, `jitter()` | The lag that the buffer is adding, and how much arrival times vary. |
+| `delay_limit_ms()`, `set_delay_limit_ms(ms)`, `remove_delay_limit()` | Read, set and remove a limit on that lag. |
 | `rest_level()`, `set_rest_level(level)` | Read and change the rest level that's in force. |
 | `start_room_check(ceiling)`, `room_check()` | Fit that level to the singer's room, and ask how the check stands. |
 | `time_without_rest()` | How much received audio has played since the last rest. |
@@ -42,6 +43,29 @@ fn main() {
 - The sender numbers every frame of its own time, and sends its rests too, since only a rest that has arrived can be trimmed. If it starts its numbers again, make a new buffer.
 
 demo/main.stet is a short program that shows what becomes of each packet. NOTES.md has the finer rules.
+
+## Limiting a voice's lag
+On a bad link, the buffer may choose more delay than anyone can keep time with. A limit does without the slowest packets instead. A new buffer has none, and one can be set or removed at any time, which ends no rest or room check.
+
+```stet
+import choir/jitter { Buffer }
+
+fn main() {
+  var voice = Buffer.new(), out = [i16(0); 128]
+  for sequence in u16(0)..=100 {
+    if sequence == 100 { voice.set_delay_limit_ms(10) }  // The delay is 21 ms until now.
+    voice.put(sequence, [i16(40); 128])                  // The singer is resting.
+    voice.draw(edit out)
+  }
+
+  Console.print("delay {voice.delay().ms()} ms")  // delay 8 ms
+}
+```
+
+A limit is from 1 to 60,000 ms, and reads back as given. It counts as whole frames, rounded down, but at least one. The buffer aims for the delay that it would have chosen, or the limit if that's less, and never stretches beyond the limit. Jitter is measured just as it is without one.
+
+- **A tight limit makes more packets late,** and each of those is concealed. On the mobile links of the rehearsal below, 0.3% are late with no limit, 1% with a limit of 30 ms, and 17% with 10 ms.
+- **The delay can be over the limit until the singer rests,** as when the limit has just been lowered or the link has sped up. In a rest, one draw sheds the whole excess, oldest frames first. It stops short of a missing frame, and 20 ms short of a note, and later draws shed what's left. A noisy room has no rests, so check the room too.
 
 ## Fitting the rest level to a room
 If a fan or a hissing microphone is louder than the rest level, the buffer finds no rests and stops retuning. `time_without_rest()` then outlasts any phrase, which shows who needs a check. Have the conductor ask for two seconds of quiet, and start a check with a ceiling: the highest level that's safe for that singer's softest note. The sound carries on meanwhile.
@@ -80,7 +104,7 @@ A check listens to the next received frames, in 20 spans of 100 ms, each rounded
 
 ## How it works
 - **Jitter.** Every 125 ms keeps its fastest and slowest packet. The delay aims to cover the third worst of the last 8 s, plus one frame, so a single stall costs no lag if its backlog arrives within about 125 ms.
-- **Rests.** A rest is 100 ms of frames within the rest level. In one, the buffer adds frames or cuts every other frame, until the delay is right. It cuts nothing within 20 ms of a note that has arrived.
+- **Rests.** A rest is 100 ms of frames within the rest level. In one, the buffer adds frames or cuts every other frame, until the delay is right, and sheds any excess over a limit at once. It cuts nothing within 20 ms of a note that has arrived.
 - **Gaps.** It finds a whole number of the note's periods in what was just played, and loops them while fading out over 40 ms. The frame after a gap is blended in over its first millisecond.
 - **Speed.** A frame is copied once on its way in and once on its way out. Frames share a pool, so a voice keeps to the little memory that its delay needs, and a choir stays in the cache. The search for a gap's loop rules out most lengths by their block sums. A buffer holds about 41 KB by default, of which 32 KB is room for a full ring.
 
@@ -102,12 +126,12 @@ The links jitter, shuffle, repeat, lose packets in bursts, stall, go down, chang
 Much of the rehearsal's time goes on simulating and checking. bench/main.stet times the buffers alone on the same songs and links, and they take 2 to 3 s for the hour, or about 50 ns to put and draw a frame.
 
 ## What's proved
-These hold for any settings, and any order of packets, draws, changes of level and room checks. A packet is taken to be the frame with its sequence number that's nearest to the one now due, which is right if it's less than 32,768 frames away (87 s by default). The claims are on the calls, with their rules in rules.stet, and proved.stet has those about a whole stream.
+These hold for any settings, and any order of packets, draws, changes of level or limit, and room checks. A packet is taken to be the frame with its sequence number that's nearest to the one now due, which is right if it's less than 32,768 frames away (87 s by default). The claims are on the calls, with their rules in rules.stet, and proved.stet has those about a whole stream.
 
 **It keeps running.**
 - No packets can make `put` or `draw` panic in a buffer's first ten trillion draws, which is 845 years by default. That includes the pool never running out of cells.
 - `put` and `draw` never allocate or free, and always end.
-- The calls for the rest level, the room check and the time without a rest never allocate or panic.
+- The calls for the delay limit, the rest level, the room check and the time without a rest never allocate or panic.
 
 **Packets.**
 - The first packet is stored. After it, one that's in time and within the ring is stored, unless its frame already is.
@@ -115,19 +139,23 @@ These hold for any settings, and any order of packets, draws, changes of level a
 - Once a packet has been stored or late, a repeat of it changes nothing, not even the delay.
 - `put` says `:stored` only of a frame that it has just stored, `:late` only of one whose turn has passed, and `:too_early` only of one that's beyond the ring.
 - `put` jumps to a voice that has got beyond the ring just when no frame is waiting, the sound has faded out, three different frames in a row have been too early, and a fourth comes within 16 frames of one of them. So it never jumps to a lone stray.
-- The packet that it jumps to is stored, and waits for the starting delay, as the first does. No other packet changes whose turn it is.
+- The packet that it jumps to is stored, and waits for the starting delay, or the limit if that's less, as the first does. No other packet changes whose turn it is.
 
 **What plays.**
 - Received frames play in order and at most once, across any number of wraps.
 - Each has just the samples that were stored, unless it follows a gap, a stretch, the opening silence or frames lost to overflow. Then its first millisecond, or all of a shorter frame, is a crossfade in which its share rises in even steps.
 - A gap is never louder than the 25 ms that played before it, rounded up to whole frames, and is silent after 40 ms. Nothing that plays is louder than the loudest packet.
 
-**Retuning.** The buffer aims for a delay, and these say how it gets there. They don't limit the lag that builds up when a link speeds up or a singer's clock runs fast, which can fill the ring until there's a rest.
-- A draw is stretched just when the delay is short of that aim, the newest frame is less than half a ring ahead, and either the last 100 ms of received frames had no singing and played since the level last changed, or a gap has faded out.
+**Retuning.** The buffer aims for a delay, which is never over the limit, and these say how it gets there. Even with a limit, they don't bound the lag that builds up when a link speeds up or a singer's clock runs fast, which can fill the ring until there's a rest.
+- A draw is stretched just when the delay is short of that aim, the newest frame is less than half a ring ahead, the fastest packet timed in the current 125 ms wouldn't then wait beyond the limit, and either the last 100 ms of received frames had no singing and played since the level last changed, or a gap has faded out.
 - Stretching never takes the delay beyond the starting delay, or what would have given the slowest packet so far a frame to spare, whichever is more. So stretches can't go on unless slower and slower packets keep coming.
-- A stored frame is cut only when the delay is too long, in such a rest, with the next frame there to play and no singing stored within 20 ms ahead. If the frame that's due is like that, it is cut.
+- A stored frame is cut only when the delay is too long, in such a rest, with the next frame there too and no singing stored within 20 ms ahead. If the frame that's due is like that, it is cut. The same draw goes on cutting just while the delay is still over the limit and the next frame is like that too, and then plays the frame after those.
 - A stored frame that went beyond any level in force while it waited is never cut: its turn can't pass without it playing.
 - A draw passes over a missing frame only if `put` refused it as too early, and the newest frame is half a ring or more ahead of it.
+
+**The delay limit.**
+- After a stretched draw, `delay()` is never more than the limit in force, or one frame if that's longer.
+- A limit reads back as given, and counts as whole frames, rounded down, but at least one. Setting or removing it leaves the waiting frames, the rest, the room check and the delay as they were.
 
 **The rest level.**
 - Setting it ends a rest just if it's a new level. That, and starting a check, leave the waiting frames, the gap and the delay as they were.
@@ -136,10 +164,10 @@ These hold for any settings, and any order of packets, draws, changes of level a
 - The time without a rest goes to zero with each frame that completes or continues a rest, and every other received frame that plays adds its length.
 
 ## What's checked at run time
-`draw` panics unless `out` has `frame_size` samples. `put` and `draw` panic once `is_worn_out()`, when a position or the delay has passed 2^60 frames, which the proof above puts out of reach. A level or a ceiling has the type `RestLevel`, so test a number from outside with `RestLevel.of`.
+`draw` panics unless `out` has `frame_size` samples. `put` and `draw` panic once `is_worn_out()`, when a position or the delay has passed 2^60 frames, which the proof above puts out of reach. A level or a ceiling has the type `RestLevel`, and a limit has the type `DelayLimit`, so test a number from outside with `RestLevel.of` or `DelayLimit.of`.
 
 ## What's only tested
-- That the aim follows the jitter, and what `delay()` and `jitter()` return. The proved limit on stretching is loose, since one packet that's a minute late would let it reach a minute. That such stragglers are ignored, and that old jitter is forgotten, is only tested.
+- That the aim follows the jitter, and just what `delay()` and `jitter()` return. Without a delay limit, the proved bound on stretching is loose, since one packet that's a minute late would let it reach a minute. That such stragglers are ignored, and that old jitter is forgotten, is only tested.
 - That a voice comes back after an outage, a new route, an overflow or strays, and that its lag comes down again. That includes when refused frames have to be passed over.
 - That a gap carries the note on in tune, fades evenly and doesn't click. A gap of plain silence would meet the claims.
 - That a check changes no sample until it sets a level. The rules above for what plays, stretches and cuts are proved whether or not one is listening, but they leave the aim and a gap's samples open.
