@@ -139,17 +139,26 @@ These hold for any settings, and any order of packets, draws, changes of level o
 - Once a packet has been stored or late, a repeat of it changes nothing, not even the delay.
 - `put` says `:stored` only of a frame that it has just stored, `:late` only of one whose turn has passed, and `:too_early` only of one that's beyond the ring.
 - `put` jumps to a voice that has got beyond the ring just when no frame is waiting, the sound has faded out, three different frames in a row have been too early, and a fourth comes within 16 frames of one of them. So it never jumps to a lone stray.
-- The packet that it jumps to is stored, and waits for the starting delay, or the limit if that's less, as the first does. No other packet changes whose turn it is.
+- The first packet, and one that it jumps to, are stored and given a wait of the starting delay, or the limit if that's less. After a jump, passing over refused frames can shorten that wait. No other packet changes whose turn it is.
 
 **What plays.**
 - Received frames play in order and at most once, across any number of wraps.
 - Each has just the samples that were stored, unless it follows a gap, a stretch, the opening silence or frames lost to overflow. Then its first millisecond, or all of a shorter frame, is a crossfade in which its share rises in even steps.
 - A gap is never louder than the 25 ms that played before it, rounded up to whole frames, and is silent after 40 ms. Nothing that plays is louder than the loudest packet.
 
-**Retuning.** The buffer aims for a delay, which is never over the limit, and these say how it gets there. Even with a limit, they don't bound the lag that builds up when a link speeds up or a singer's clock runs fast, which can fill the ring until there's a rest.
-- A draw is stretched just when the delay is short of that aim, the newest frame is less than half a ring ahead, the fastest packet timed in the current 125 ms wouldn't then wait beyond the limit, and either the last 100 ms of received frames had no singing and played since the level last changed, or a gap has faded out.
+**Retuning.** The buffer aims for a delay, which is never over the limit, and these rules say how it gets there. They and the limit's rules have two gaps:
+- *The delay is the buffer's own estimate,* from the fastest packets of the last second. How well it matches the time that packets really wait is only tested. While a link is slowing, every packet can be late though the estimate looks right.
+- *They don't bound the lag that builds up* when a link speeds up or a singer's clock runs fast. Even with a limit, that can fill the ring until there's a rest.
+
+A rest has begun once the last 100 ms of received frames had no singing, and all played since the level last changed.
+- A draw is stretched just when all of these hold:
+  - The delay is short of the aim.
+  - The singer is in a rest, or a gap has faded out.
+  - The newest frame is less than half a ring ahead.
+  - One more frame wouldn't take the delay over the limit. That this counts packets that have only just come is only tested.
 - Stretching never takes the delay beyond the starting delay, or what would have given the slowest packet so far a frame to spare, whichever is more. So stretches can't go on unless slower and slower packets keep coming.
-- A stored frame is cut only when the delay is too long, in such a rest, with the next frame there too and no singing stored within 20 ms ahead. If the frame that's due is like that, it is cut. The same draw goes on cutting just while the delay is still over the limit and the next frame is like that too, and then plays the frame after those.
+- Only a spare frame is cut. A stored frame is spare when the delay is too long, the singer is in a rest, the next frame is there too, and no singing has arrived for the 20 ms after it. A note that's still on its way doesn't count.
+- If the frame that's due is spare, it is cut. The same draw cuts more spare frames just while the delay is still over the limit, and then plays the frame after those.
 - A stored frame that went beyond any level in force while it waited is never cut: its turn can't pass without it playing.
 - A draw passes over a missing frame only if `put` refused it as too early, and the newest frame is half a ring or more ahead of it.
 
@@ -160,7 +169,8 @@ These hold for any settings, and any order of packets, draws, changes of level o
 **The rest level.**
 - Setting it ends a rest just if it's a new level. That, and starting a check, leave the waiting frames, the gap and the delay as they were.
 - Other than by hand, the level changes only in the draw with which a check succeeds. That's at most once for each check, and never to above its ceiling.
-- A check hears each received frame as it was sent, and nothing else. It ends just when it has 20 spans or has run out of draws, with the outcome, noise and level that are described above.
+- A check hears each received frame that plays, as it was sent, and nothing else. So late, lost and cut frames make it take longer than two seconds.
+- Unless it's canceled or begun afresh, a check ends just when it has 20 spans or has run out of draws, with the outcome, noise and level that are described above.
 - The time without a rest goes to zero with each frame that completes or continues a rest, and every other received frame that plays adds its length.
 
 ## What's checked at run time
