@@ -6,7 +6,7 @@ One bug was found. Unless a case says otherwise, it has the default settings, ev
 ### Bug: a link that slows gradually silences the voice for as long as it keeps slowing
 **Input.** No packet is lost. Frames 9, 19, 29 and so on come six draws later than usual, as in the ticket's case 5. From frame 4,000 the link slows for 10 s, as when a router's queue fills: frame n comes a further `min(n - 4_000, 3_750) / k` draws late, rounded down. So k = 50 adds 20 ms a second, and k = 25 adds 40.
 
-**Right answer.** The voice is heard, with brief gaps at most. SPEC.md has singers "hear each other steadily", and the ticket gives up only "her slowest packets". Nine in ten packets come within a frame of the one before, and the singer rests throughout, so the buffer is free to retune.
+**Right answer.** The voice is heard, with brief gaps at most. SPEC.md has singers "hear each other steadily", and the ticket gives up only "her slowest packets". The link's latency never rises by more than a frame at a time, and the singer rests throughout, so the buffer is free to retune.
 
 **What it did.** Every packet was late, and no received frame played for about 10 s.
 
