@@ -1,5 +1,6 @@
 // A voice is soon heard again when its link slows, and other troubles aren't taken for that.
-import ./trials { Trial, is_every, one_frame }
+import random
+import ./trials { Trial, any_limit, any_start, is_every, one_frame }
 
 // From frame 4,000, the link gets a tick slower with every so many frames, for 10 s.
 fn ramp(frame: Int, frames_per_tick: Int) -> Int {
@@ -35,4 +36,66 @@ test "a stall costs no lag" {
   expect trial.run_to(4_152) == :received(65_536 + 4_150)
   trial.run_to(8_000)
   expect trial.stretches == 0
+}
+
+// The links slow by 10 to 250 ms a second, and have stragglers and late repeats.
+test "any link that slows gradually has only brief gaps, and keeps within its limit" (seed: Int) {
+  set_time_limit(120s)
+  var rng = random.new(seed)
+  (limit, start) = (any_limit(edit rng), any_start(edit rng))
+  (rate, nth, straggle) = (rng.between(4, 100), rng.between(10, 50), [0, 6, 75][rng.below(3)])
+  var trial = Trial.new(limit)
+  for frame in 0..start + 1_500 {
+    ticks_late = max(frame - start, 0) / rate
+    trial.send(frame, ticks_late + straggle * Int(is_every(nth, frame)))
+    if rng.below(10) == 0 { trial.send(frame, ticks_late + straggle + rng.below(200)) }
+  }
+
+  for tick in start..=start + 1_500 {
+    if trial.run_to(tick) is :received(_) and limit is some(ms) {
+      link_lag = max(trial.played[trial.played.size - 1] - start, 0) / rate
+      expect trial.lag() - link_lag <= max(ms * 48 / 128, 1)
+    }
+  }
+
+  expect trial.longest_silence <= 38
+  if rate >= 25 { expect trial.played_among(start, 1_400) > 700 }
+}
+
+test "most of a voice is heard while a link with a little jitter slows" (seed: Int) {
+  set_time_limit(120s)
+  var rng = random.new(seed), trial = Trial.new(each(none, some(30)))
+  (start, rate) = (any_start(edit rng), rng.between(25, 100))
+  for frame in 0..start + 1_500 {
+    trial.send(frame, max(frame - start, 0) / rate + rng.below(3))
+  }
+
+  trial.run_to(start + 1_500)
+  expect trial.played_among(start, 1_400) > 700
+}
+
+// The backlog comes all at once, evenly or in bursts.
+test "no stall of 8 ms or more costs any lag, if its backlog comes within 125 ms" (seed: Int) {
+  set_time_limit(120s)
+  var rng = random.new(seed), trial = Trial.new(any_limit(edit rng))
+  (start, stall) = (any_start(edit rng), rng.between(3, 300))
+  (drain, ticks_per_burst) = (rng.below(47), rng.between(1, 20))
+  for frame in 0..start + 600 {
+    held = frame - start
+    drained = held * drain / (stall + drain) / ticks_per_burst * ticks_per_burst
+    trial.send(frame, if held < 0 { 0 } else { max(stall + drained - held, 0) })
+  }
+
+  trial.run_to(start + 600)
+  expect trial.stretches == 0 and trial.lag() == 1 and trial.buffer.jitter() == 0s
+}
+
+test "jitter that makes most packets late isn't followed beyond a limit" {
+  var rng = random.new(1), trial = Trial.new(10)
+  spread = each(7, 11, 21)
+  for frame in 0..10_000 { trial.send(frame, rng.below(spread)) }
+  for tick in 2_000..=10_000 {
+    trial.run_to(tick)
+    expect trial.lag() <= 3
+  }
 }

@@ -1,6 +1,7 @@
 // Runs a voice over a link whose every arrival the test chooses. Ticks are counted from 1, and
 // frame n is on time in tick n + 1.
 import jitter { Buffer, DelayLimit, Drawn, Settings, SlotCount }
+import random
 
 pub data Trial {
   buffer: Buffer,
@@ -62,7 +63,17 @@ pub fn Trial.played_among(self, first: Int, count: Int) -> Int {
   @played.count(frame => first <= frame < first + count)
 }
 
+// How many ticks the last frame that played was behind a frame that's on time.
+pub fn Trial.lag(self) -> Int { @tick - @silence - 1 - @played[@played.size - 1] }
+
 // Every tenth frame is 9, 19, 29 and so on.
 pub fn is_every(nth: Int, frame: Int) -> Bool { frame % nth == nth - 1 }
 
 pub const one_frame: Duration = 1s * 128 / 48_000
+
+// For drawn links. Their trouble begins in a rest or a phrase, once the delay has settled.
+pub fn any_start(edit rng: random.Rng) -> Int { rng.between(3_400, 3_800) }
+
+pub fn any_limit(edit rng: random.Rng) -> DelayLimit? {
+  if rng.below(3) == 0 { none } else { DelayLimit.of(rng.between(1, 40)) }
+}
