@@ -9,7 +9,7 @@
 3. A packet that missed its turn is never played, and never takes the place of a newer one.
 4. Retuning the delay never cuts out singing, or a frame that hasn't arrived and might be singing.
 5. I get a frame on every tick. A gap carries the note on and fades, and is never louder than the note.
-6. A voice comes back after its link has misbehaved, and the lag comes down again.
+6. A voice comes back after its link has misbehaved, and the lag comes down again. If its packets keep coming, it's soon heard again after its link slows, even among stragglers and repeats.
 7. No call allocates once the buffer is made.
 8. No packet can make the buffer panic, and nor can a call about the rest level, the room check, the time without a rest or the delay limit.
 9. A lone stray from beyond the ring never leads the buffer away, however often it comes.
@@ -17,7 +17,6 @@
 11. A frame that went beyond any rest level in force while it waited is never cut.
 12. A room check never sets a level above its ceiling, and changes nothing that I hear until it sets one.
 13. The buffer never stretches its delay beyond my limit.
-14. If I never set a limit, I get the same answers and samples as before there were limits, about as fast.
 
 These hold whenever the level is set, a check is started, or a limit is set or removed.
 
@@ -27,7 +26,8 @@ These hold whenever the level is set, a check is started, or a limit is set or r
 - The ticks before the first frame's turn are reported as concealed, and are silent.
 - If two copies of a frame differ, the first one plays.
 - A repeat of a stored or late frame is reported as a duplicate until a later frame comes for its slot, and as late after that. A frame that was too early may still be stored if it comes again.
-- A late packet doesn't count as jitter if it's half a ring or more behind the newest stored frame, or if a later frame has come for its slot.
+- A late packet doesn't count as jitter if it's half a ring or more behind the newest frame that was stored or late, or if a later frame has come for its slot.
+- A link that has slowed is given at least the starting delay for 8 s, or the limit if that's less. Meanwhile `jitter()` is at least the starting delay less a frame, and a limit can change it.
 - A missing frame neither ends a rest nor counts toward one.
 - A rest isn't stretched while the newest frame is half a ring or more ahead. While it is, frames that were refused as too early are passed over and not concealed, which makes room.
 - A room check carries on through gaps and jumps, and doesn't hear frames that are cut. One that's completed by the last draw that it's allowed is in time.

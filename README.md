@@ -62,7 +62,7 @@ fn main() {
 }
 ```
 
-A limit is from 1 to 60,000 ms, and reads back as given. It counts as whole frames, rounded down, but at least one. The buffer aims for the delay that it would have chosen, or the limit if that's less, and never stretches beyond the limit. Jitter is measured just as it is without one.
+A limit is from 1 to 60,000 ms, and reads back as given. It counts as whole frames, rounded down, but at least one. The buffer aims for the delay that it would have chosen, or the limit if that's less, and never stretches beyond the limit. Jitter is measured just as it is without one, unless the link slows.
 
 - **A tight limit makes more packets late,** and each of those is concealed. On the mobile links of the rehearsal below, 0.3% are late with no limit, 1% with a limit of 30 ms, and 17% with 10 ms.
 - **The delay can be over the limit until the singer rests,** as when the limit has just been lowered or the link has sped up. In a rest, one draw sheds the whole excess, oldest frames first. It stops short of a missing frame, and 20 ms short of a note, and later draws shed what's left. A noisy room has no rests, so check the room too.
@@ -104,6 +104,7 @@ A check listens to the next received frames, in 20 spans of 100 ms, each rounded
 
 ## How it works
 - **Jitter.** Every 125 ms keeps its fastest and slowest packet. The delay aims to cover the third worst of the last 8 s, plus one frame, so a single stall costs no lag if its backlog arrives within about 125 ms.
+- **A link that slows.** If new frames come in 16 ticks with about the same transit, and no packet is in time meanwhile, the link has slowed. The buffer forgets its faster packets, and stretches as soon as the gap has faded or the singer rests. While the latency rises by 40 ms a second, over 90% of the voice is heard, and no gap lasts over 70 ms. Less is heard with a tight limit or with jitter. A link that has jitter and slows by 100 ms a second or more may not be heard until it stops slowing.
 - **Rests.** A rest is 100 ms of frames within the rest level. In one, the buffer adds frames or cuts every other frame, until the delay is right, and sheds any excess over a limit at once. It cuts nothing within 20 ms of a note that has arrived.
 - **Gaps.** It finds a whole number of the note's periods in what was just played, and loops them while fading out over 40 ms. The frame after a gap is blended in over its first millisecond.
 - **Speed.** A frame is copied once on its way in and once on its way out. Frames share a pool, so a voice keeps to the little memory that its delay needs, and a choir stays in the cache. The search for a gap's loop rules out most lengths by their block sums. A buffer holds about 41 KB by default, of which 32 KB is room for a full ring.
@@ -147,7 +148,7 @@ These hold for any settings, and any order of packets, draws, changes of level o
 - A gap is never louder than the 25 ms that played before it, rounded up to whole frames, and is silent after 40 ms. Nothing that plays is louder than the loudest packet.
 
 **Retuning.** The buffer aims for a delay, which is never over the limit, and these rules say how it gets there. They and the limit's rules have two gaps:
-- *The delay is the buffer's own estimate,* from the fastest packets of the last second. How well it matches the time that packets really wait is only tested. While a link is slowing, every packet can be late though the estimate looks right.
+- *The delay is the buffer's own estimate,* from the fastest packets of the last second, or since the link slowed. How well it matches the time that packets really wait is only tested.
 - *They don't bound the lag that builds up* when a link speeds up or a singer's clock runs fast. Even with a limit, that can fill the ring until there's a rest.
 
 A rest has begun once the last 100 ms of received frames had no singing, and all played since the level last changed.
@@ -156,7 +157,7 @@ A rest has begun once the last 100 ms of received frames had no singing, and all
   - The singer is in a rest, or a gap has faded out.
   - The newest frame is less than half a ring ahead.
   - One more frame wouldn't take the delay over the limit. That this counts packets that have only just come is only tested.
-- Stretching never takes the delay beyond the starting delay, or what would have given the slowest packet so far a frame to spare, whichever is more. So stretches can't go on unless slower and slower packets keep coming.
+- Stretching never takes the delay beyond the starting delay, or what would have given the slowest packet so far a frame to spare, whichever is more. A packet that was late may be given the starting delay to spare. So stretches can't go on unless slower and slower packets keep coming.
 - Only a spare frame is cut. A stored frame is spare when the delay is too long, the singer is in a rest, the next frame is there too, and no singing has arrived for the 20 ms after it. A note that's still on its way doesn't count.
 - If the frame that's due is spare, it is cut. The same draw cuts more spare frames just while the delay is still over the limit, and then plays the frame after those.
 - A stored frame that went beyond any level in force while it waited is never cut: its turn can't pass without it playing.
@@ -178,7 +179,7 @@ A rest has begun once the last 100 ms of received frames had no singing, and all
 
 ## What's only tested
 - That the aim follows the jitter, and just what `delay()` and `jitter()` return. Without a delay limit, the proved bound on stretching is loose, since one packet that's a minute late would let it reach a minute. That such stragglers are ignored, and that old jitter is forgotten, is only tested.
-- That a voice comes back after an outage, a new route, an overflow or strays, and that its lag comes down again. That includes when refused frames have to be passed over.
+- That a voice comes back after an outage, a new route, a link that slows gradually, an overflow or strays, and that its lag comes down again. That includes when refused frames have to be passed over.
 - That a gap carries the note on in tune, fades evenly and doesn't click. A gap of plain silence would meet the claims.
 - That a check changes no sample until it sets a level. The rules above for what plays, stretches and cuts are proved whether or not one is listening, but they leave the aim and a gap's samples open.
 - That every answer and sample is the same as from the untuned buffer in tests/plain.tests. That includes which loop a gap gets.

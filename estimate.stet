@@ -25,7 +25,7 @@ const margin = 1
 // Far wider than any stream needs, and narrow enough that the difference of two fits an Int.
 pub type Transit = Int where -(1 << 61) <= it <= 1 << 61
 
-type Tick = Int where 0 <= it <= 1 << 62
+pub type Tick = Int where 0 <= it <= 1 << 62
 
 // The open block's fastest transit until it has a packet, and the negative of its slowest.
 const no_transit = Int.max_value()
@@ -115,6 +115,26 @@ pub fn Estimate.restart(edit self, settings: Settings, now: Int, transit: Int) {
   @fastest = transit  // No block may be faster than this, even on the way into `settle`.
   @settle(transit, slowest)
   @closes_at = now + @ticks_per_block
+}
+
+// Moves to a link that has slowed, without waiting for the faster blocks to be forgotten. It may
+// slow further, so it gets at least the starting delay, as a new link does.
+pub fn Estimate.follow(edit self, settings: Settings, fastest: Transit, slowest: Transit) {
+  proved require fastest <= slowest and is_transit(slowest + settings.starting_delay())
+
+  claim never panics
+  claim every limit: Int {
+    if (old self).stays_within(limit) and slowest + settings.starting_delay() <= limit {
+      @stays_within(limit)
+    }
+  }
+
+  peak = max(slowest, fastest + settings.starting_delay() - margin)
+  edit blocks = @blocks.value
+  if peak > blocks.peak { blocks = Blocks.filled(fastest, peak) }
+  blocks.fastest = [fastest; recent_blocks]
+  @fastest = fastest
+  @settle(fastest, blocks.peak)
 }
 
 // Takes up a new estimate, and opens an empty block.

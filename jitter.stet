@@ -15,6 +15,7 @@ import ./rests { Rests, has_singing }
 import ./ring { Ring, lap, nearest_position }
 import ./room { Room }
 import ./settings as tuning
+import ./slowdown { Slowdown }
 
 pub type Position = ring.Position
 
@@ -73,6 +74,7 @@ pub type Buffer {
   has_started: Bool = false,
   rests: Rests,
   estimate: Estimate,
+  slowdown: Slowdown,
 }
   claim @ring.slot_count == @settings.slot_count
   claim @concealer.join_size == @settings.sample_rate.ceil_div(1_000)
@@ -142,6 +144,7 @@ pub fn Buffer.new(settings: Settings = Settings {}) -> Buffer {
     concealer: Concealer.new(settings),
     estimate: Estimate.new(settings, 0),
     overflow: Overflow.new(),
+    slowdown: Slowdown.new(),
     rests: Rests.new(settings),
     room: Room.new(settings),
   }
@@ -212,6 +215,7 @@ pub simd fn Buffer.put(edit self, sequence: u16, samples: [i16]) -> ignorable Ar
 
   if @ring.store_ahead(ahead, samples) == :duplicate { return :duplicate }
   @overflow.end()
+  @slowdown.end()
   @estimate.observe(@allowance - ahead)
   :stored
 }
@@ -236,8 +240,40 @@ fn Buffer.put_with_care(edit self, sequence: u16, samples: [i16]) -> Arrival {
   if has_had { return arrival }
 
   if arrival == :too_early { @overflow.add(position) } else { @overflow.end() }
-  if @is_worth_timing(arrival, position) { @estimate.observe(@now() - position) }
+  if @is_worth_timing(arrival, position) {
+    @estimate.observe(@now() - position)
+    if arrival == :late { @watch_for_slowdown(position) } else { @slowdown.end() }
+  }
+
   arrival
+}
+
+// Takes account of a late packet, and aims for the link as it is now if it has slowed.
+fn Buffer.watch_for_slowdown(edit self, position: Position) {
+  proved require not @is_worn_out() and @ring.next - lap <= position < @ring.next
+
+  claim never panics
+  claim identical(self, Buffer {
+    ..old self,
+    slowdown: @slowdown,
+    estimate: @estimate,
+    calm_until: @calm_until,
+    lag: @lag,
+  })
+
+  claim every limit: Int {
+    if (old self).wants_at_most(limit) and @now() - position + @settings.starting_delay() <= limit {
+      @wants_at_most(limit)
+    }
+  }
+
+  @slowdown.add(position, @now(), @ring.newest, @estimate.slowest - @estimate.fastest)
+  if not @slowdown.is_certain(@allowance, wants_to_stretch: @allowance < @aim()) { return }
+
+  @calm_until = 0
+  @estimate.follow(@settings, @slowdown.fastest_now(), @slowdown.slowest)
+  @slowdown.end()
+  @plan()
 }
 
 // A voice that gets further ahead than the ring holds would be refused for ever. So once all that's
@@ -253,7 +289,7 @@ fn Buffer.should_jump_to(self, position: Position) -> Bool {
 fn Buffer.is_worth_timing(self, arrival: Arrival, position: Int) -> Bool {
   match arrival {
     :stored => true
-    :late => @ring.newest - position < @settings.longest_delay()
+    :late => max(@ring.newest, @slowdown.newest) - position < @settings.longest_delay()
     :duplicate | :too_early => false
   }
 }
@@ -270,6 +306,7 @@ fn Buffer.start_at(edit self, position: Position) {
   @has_started = true
   @ring.jump_to(position - wait)
   @allowance = wait
+  @slowdown.end()
   @estimate.restart(@settings, @now(), 0)
   @plan()
 }

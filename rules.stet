@@ -45,7 +45,9 @@ spec fn Buffer.delay_at(self, position: Int) -> Int { @delay_frames() - (positio
 spec fn Buffer.right_delay(self) -> Int { @limited(@estimate.target - @estimate.fastest) }
 
 // Whether no packet that the buffer remembers calls for more of that delay than a limit.
-pub spec fn Buffer.wants_at_most(self, limit: Int) -> Bool { @estimate.stays_within(limit) }
+pub spec fn Buffer.wants_at_most(self, limit: Int) -> Bool {
+  @estimate.stays_within(limit) and @slowdown.stays_within(limit - @settings.starting_delay())
+}
 
 // Whether no frame is waiting.
 pub spec fn Buffer.is_empty(self) -> Bool { @ring.is_empty() }
@@ -416,7 +418,7 @@ spec fn drops_repeats(before: Buffer, after: Buffer, sequence: u16, arrival: Arr
   }
 }
 
-// A packet can make the buffer want no more delay than would have given it a frame to spare.
+// A packet can make the buffer want no more delay than `delay_for` gives it.
 spec fn wants_what_is_needed(
   before: Buffer,
   after: Buffer,
@@ -434,7 +436,9 @@ spec fn wants_what_is_needed(
   }
 }
 
-// The delay with which a packet that arrived now would have had a frame to spare.
+// The delay with which a packet that arrived now would have had a frame to spare, or if it's
+// late, the starting delay.
 pub spec fn Buffer.delay_for(self, sequence: u16) -> Int {
-  @added_delay() + 1 - (@position_of(sequence) - @due())
+  ahead = @position_of(sequence) - @due()
+  @added_delay() - ahead + if ahead < 0 { @settings.starting_delay() } else { 1 }
 }

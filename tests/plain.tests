@@ -52,7 +52,12 @@ pub type PlainBuffer {
   ticks: Int = 0,
   refused: List<Int> = [],  // The last three different frames that were too early in a row.
   has_started: Bool = false,
+  newest_late: Int = no_position,
+  run: List<LatePacket> = [],  // Those with about the same transit, since one was in time.
 }
+
+// It's new if no later frame had come.
+data LatePacket { tick: Int, transit: Int, is_new: Bool }
 
 pub fn PlainBuffer.new(settings: Settings) -> PlainBuffer {
   PlainBuffer {
@@ -81,11 +86,39 @@ pub fn PlainBuffer.put(edit self, sequence: u16, samples: [i16]) -> Arrival {
 
   if arrival == :too_early { @refused.push_unique(position) } else { @refused.clear() }
   if @refused.size > 3 { _ = @refused.remove(0) }
-  if arrival == :stored or (arrival == :late and @newest - position < longest_delay(@settings)) {
+  behind = max(@newest, @newest_late) - position
+  if arrival == :stored {
     @estimate.observe(@ticks - position)
+    @run.clear()
+  } else if arrival == :late and behind < longest_delay(@settings) {
+    @estimate.observe(@ticks - position)
+    @newest_late = max(@newest_late, position)
+    @add_to_run(LatePacket { tick: @ticks, transit: @ticks - position, is_new: behind < 0 })
+    @follow_run()
   }
 
   arrival
+}
+
+fn PlainBuffer.add_to_run(edit self, packet: LatePacket) {
+  jitter = @estimate.slowest - @estimate.fastest
+  if @run.first() is some(first) and 0 <= packet.transit - first.transit <= jitter + 8 {
+    @run.push(packet)
+  } else if packet.is_new {
+    @run = [packet]
+  }
+}
+
+fn PlainBuffer.follow_run(edit self) {
+  news = @run.filter(packet => packet.is_new)
+  ticks = Set.of(news.map(packet => packet.tick)).size
+  if ticks < (if @delay_frames() < @aim() { 8 } else { 16 }) { return }
+  if news[0].transit - (@ticks - @next) > 2 { return }
+
+  transits = news.map(packet => packet.transit)
+  fastest = if transits.is_sorted() { transits[transits.size - 1] } else { transits[0] }
+  @estimate.follow(fastest, @run.map(packet => packet.transit).max() else fastest)
+  @run.clear()
 }
 
 fn PlainBuffer.start_at(edit self, position: Int) {
@@ -288,6 +321,19 @@ fn Estimate.observe(edit self, transit: Int) {
   @open_block = Block { fastest: min(block.fastest, transit), slowest: max(block.slowest, transit) }
 }
 
+fn Estimate.follow(edit self, fastest: Int, slowest: Int) {
+  wanted = max(slowest, fastest + starting_delay(@settings) - 1)
+  is_slower = wanted > @third_worst()
+  for edit block in @blocks {
+    block.fastest = fastest
+    if is_slower { block.slowest = wanted }
+  }
+
+  (@fastest, @slowest, @open_block) = (fastest, @third_worst(), none)
+}
+
+fn Estimate.third_worst(self) -> Int { @blocks.map(block => block.slowest).sorted()[61] }
+
 fn Estimate.tick(edit self) {
   @ticks += 1
   if @ticks % frames_in(@settings, 125ms) != 0 { return }
@@ -295,7 +341,7 @@ fn Estimate.tick(edit self) {
   _ = @blocks.remove(0)
   @blocks.push(block)
   @fastest = @blocks.last_items(8).map(recent => recent.fastest).sorted()[0]
-  @slowest = max(@blocks.map(remembered => remembered.slowest).sorted()[61], @fastest)
+  @slowest = max(@third_worst(), @fastest)
 }
 
 const full_gain = 1 << 30

@@ -1,0 +1,92 @@
+// Tells a link that has slowed from jitter and stalls, by the packets that have been late since the
+// last one that was in time.
+//
+// The estimate takes a second to forget its fastest packets, so it never catches up with a link
+// that keeps slowing. Such a link keeps bringing new frames at about the same transit. A stall's
+// backlog doesn't, since each frame has waited less than the last, and jitter soon brings one in
+// time.
+import ./estimate { Tick, Transit }
+import ./ring { Position }
+
+// New frames have to come in this many ticks. With fewer, heavy jitter would pass for a slower
+// link, and the buffer would stretch beyond a tight limit.
+const steady_ticks = 16
+
+// Half as many will do if the buffer is waiting to stretch anyway. Otherwise it would do that
+// first, by too little.
+const hasty_ticks = 8
+
+// Their transits may differ by this many frames more than the jitter, since the link may still be
+// slowing.
+const drift = 8
+
+// When a link slows gradually, its fastest packets are at most this many frames late.
+const creep = 2
+
+// No stream gets near this, and it leaves room to add a delay to a transit.
+const longest_transit = 3 << 59
+
+pub type Slowdown {
+  // The furthest frame that has been late.
+  pub readonly newest: Position = 0,
+
+  // The run of packets with about the same transit, and how many ticks have brought it a new frame.
+  ticks: Size = 0,
+  last_tick: Tick = 0,
+  fastest: Transit = 0,
+  pub readonly slowest: Transit = 0,
+
+  // The transit of its last new frame, and whether none has been faster than the one before.
+  latest: Transit = 0,
+  is_rising: Bool = true,
+}
+  claim @fastest <= @latest <= @slowest <= longest_transit
+
+// Whether every transit in the run is at most a limit.
+pub spec fn Slowdown.stays_within(self, limit: Int) -> Bool { @ticks == 0 or @slowest <= limit }
+
+pub fn Slowdown.new() -> Slowdown { Slowdown {} }
+
+// Takes account of a late packet. Only a new frame counts toward a run, and not a straggler.
+pub fn Slowdown.add(edit self, position: Position, now: Tick, newest_stored: Int, jitter: Int) {
+  proved require -longest_transit <= now - position <= longest_transit
+
+  claim never panics
+  claim every limit: Int {
+    if (old self).stays_within(limit) and now - position <= limit { @stays_within(limit) }
+  }
+
+  transit = now - position
+  is_new = position > max(@newest, newest_stored)
+  @newest = max(@newest, position)
+  if @ticks == 0 or transit < @fastest or transit - @fastest - drift > jitter {
+    if is_new { @begin(transit, now) }
+    return
+  }
+
+  @slowest = max(@slowest, transit)
+  if not is_new { return }
+  (@latest, @is_rising) = (transit, @is_rising and transit >= @latest)
+  if now > @last_tick { (@ticks, @last_tick) = (min(@ticks + 1, steady_ticks), now) }
+}
+
+fn Slowdown.begin(edit self, transit: Transit, now: Tick) {
+  proved require transit <= longest_transit
+
+  (@fastest, @slowest, @latest, @is_rising) = (transit, transit, transit, true)
+  (@ticks, @last_tick) = (1, now)
+}
+
+pub inline fn Slowdown.end(edit self) { @ticks = 0 }
+
+// Whether the run shows that the link has slowed.
+pub fn Slowdown.is_certain(self, allowance: Int, wants_to_stretch: Bool) -> Bool {
+  @ticks >= (if wants_to_stretch { hasty_ticks } else { steady_ticks })
+    and @fastest - creep <= allowance
+}
+
+// The transit of the link's fastest packets. If it has only risen, the earlier ones are out of
+// date.
+pub fn Slowdown.fastest_now(self) -> Transit {
+  if @is_rising { @latest } else { @fastest }
+}
