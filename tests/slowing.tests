@@ -99,3 +99,11 @@ test "jitter that makes most packets late isn't followed beyond a limit" {
     expect trial.lag() <= 3
   }
 }
+
+test "the delay reads zero while a voice is far behind the packet that began the buffer" {
+  var trial = Trial.new()
+  trial.send(20_000, -20_000)
+  for frame in 0..2_000 { trial.send(frame, 0) }
+  trial.run_to(each(750, 2_000))
+  expect trial.played == [20_000] and trial.buffer.delay() == 0s
+}
