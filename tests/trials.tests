@@ -8,6 +8,7 @@ pub data Trial {
   is_sung: Bool,
   arrivals: Map<Int, List<Int>> = Map(),  // The frames that come in each tick.
   tick: Int = 0,
+  late_since: Int? = none,  // The tick of the first late packet since one was stored.
 
   // What the listener got. A silence is the draws in a row that had no received frame.
   played: List<Int> = [],
@@ -36,7 +37,11 @@ pub fn Trial.miss_draw(edit self) {
   @tick += 1
   for frame in @arrivals.swap_remove(@tick) else [] {
     peak: i16 = if @is_sung and frame % 1_800 < 1_500 { 5_000 } else { 40 }
-    @buffer.put(u16.wrap(frame), [peak; 128])
+    match @buffer.put(u16.wrap(frame), [peak; 128]) {
+      :stored => @late_since = none
+      :late => @late_since = @late_since else @tick
+      :duplicate | :too_early => {}
+    }
   }
 }
 
