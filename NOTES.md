@@ -17,6 +17,7 @@
 11. A frame that went beyond any rest level in force while it waited is never cut.
 12. A room check never sets a level above its ceiling, and changes nothing that I hear until it sets one.
 13. The buffer never stretches its delay beyond my limit.
+14. The delay reads zero once a second has passed since a late packet, with none stored since. A packet that can't be told from a repeat doesn't count, because of rule 10.
 
 These hold whenever the level is set, a check is started, or a limit is set or removed.
 

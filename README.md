@@ -25,7 +25,7 @@ fn main() {
 | `Buffer.new(settings)` | Allocates all that the buffer will need. |
 | `put(sequence, samples)` | Takes a packet, and returns `:stored`, `:duplicate`, `:late` or `:too_early`. It fails with `WrongSize` unless there are `frame_size` samples. |
 | `draw(edit out)` | Fills `out`, which must have `frame_size` samples. It returns `:received(position)`, `:concealed(position)`, `:stretched`, or `:waiting` before the first packet. A position is a sequence number that doesn't wrap. |
-| `delay()`, `jitter()` | The lag that the buffer is adding, and how much arrival times vary. |
+| `delay()`, `jitter()` | The lag that the buffer is adding, and how much arrival times vary. The lag reads zero once only late packets have come for a second. |
 | `delay_limit_ms()`, `set_delay_limit_ms(ms)`, `remove_delay_limit()` | Read, set and remove a limit on that lag. |
 | `rest_level()`, `set_rest_level(level)` | Read and change the rest level that's in force. |
 | `start_room_check(ceiling)`, `room_check()` | Fit that level to the singer's room, and ask how the check stands. |

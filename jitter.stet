@@ -8,7 +8,7 @@ pub module
 part rules
 
 import ./conceal { Concealer, history_frames, is_blend }
-import ./estimate { Estimate }
+import ./estimate { Estimate, Tick }
 import ./frames { stays_within }
 import ./overflow { Overflow }
 import ./rests { Rests, has_singing }
@@ -67,7 +67,7 @@ pub type Buffer {
   // Until this position, a frame that has arrived just plays, since there's nothing to decide.
   calm_until: Int = 0,
 
-  // What `delay` returns, which can't change until then either.
+  // The delay, which can't change until then either.
   lag: Duration = 0s,
 
   overflow: Overflow,
@@ -75,6 +75,9 @@ pub type Buffer {
   rests: Rests,
   estimate: Estimate,
   slowdown: Slowdown,
+
+  // The tick of the first packet to be late since one was stored.
+  late_since: Tick? = none,
 }
   claim @ring.slot_count == @settings.slot_count
   claim @concealer.join_size == @settings.sample_rate.ceil_div(1_000)
@@ -216,6 +219,7 @@ pub simd fn Buffer.put(edit self, sequence: u16, samples: [i16]) -> ignorable Ar
   if @ring.store_ahead(ahead, samples) == :duplicate { return :duplicate }
   @overflow.end()
   @slowdown.end()
+  @late_since = none
   @estimate.observe(@allowance - ahead)
   :stored
 }
@@ -240,6 +244,8 @@ fn Buffer.put_with_care(edit self, sequence: u16, samples: [i16]) -> Arrival {
   if has_had { return arrival }
 
   if arrival == :too_early { @overflow.add(position) } else { @overflow.end() }
+  if arrival == :stored { @late_since = none }
+  if arrival == :late { @late_since = @late_since else @now() }
   if @is_worth_timing(arrival, position) {
     @estimate.observe(@now() - position)
     if arrival == :late { @watch_for_slowdown(position) } else { @slowdown.end() }
@@ -601,7 +607,17 @@ fn Buffer.cover(edit self, edit out: [i16]) {
 
 // How long the fastest packets wait for their turn, which is the lag that the buffer adds. It's
 // zero if even they are late, or none has arrived.
-pub fn Buffer.delay(self) -> Duration { @lag }
+pub fn Buffer.delay(self) -> Duration {
+  claim never panics
+
+  if @is_only_late() { 0s } else { @lag }
+}
+
+// Whether only late packets have come for a second. The estimate misses that if they're far behind
+// the newest frame, since it doesn't time those.
+fn Buffer.is_only_late(self) -> Bool {
+  @late_since is some(tick) and i128(@ring.next) + @allowance - tick >= @settings.frames_in(1s)
+}
 
 // How much later than the fastest packets the slowest have been arriving, leaving out rare stalls.
 pub fn Buffer.jitter(self) -> Duration {

@@ -53,6 +53,7 @@ pub type PlainBuffer {
   refused: List<Int> = [],  // The last three different frames that were too early in a row.
   has_started: Bool = false,
   newest_late: Int = no_position,
+  late_ticks: List<Int> = [],  // When each packet was late, since one was stored.
   run: List<LatePacket> = [],  // Those with about the same transit, since one was in time.
 }
 
@@ -86,6 +87,8 @@ pub fn PlainBuffer.put(edit self, sequence: u16, samples: [i16]) -> Arrival {
 
   if arrival == :too_early { @refused.push_unique(position) } else { @refused.clear() }
   if @refused.size > 3 { _ = @refused.remove(0) }
+  if arrival == :stored { @late_ticks.clear() }
+  if arrival == :late { @late_ticks.push(@ticks) }
   behind = max(@newest, @newest_late) - position
   if arrival == :stored {
     @estimate.observe(@ticks - position)
@@ -253,7 +256,10 @@ fn PlainBuffer.should_trim(self) -> Bool {
   true
 }
 
-pub fn PlainBuffer.delay(self) -> Duration { time_of(@settings, max(@delay_frames(), 0)) }
+pub fn PlainBuffer.delay(self) -> Duration {
+  if @late_ticks.first() is some(tick) and time_of(@settings, @ticks - tick) >= 1s { return 0s }
+  time_of(@settings, max(@delay_frames(), 0))
+}
 
 pub fn PlainBuffer.jitter(self) -> Duration {
   time_of(@settings, @estimate.slowest - @estimate.fastest)
