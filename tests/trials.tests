@@ -9,6 +9,7 @@ pub data Trial {
   arrivals: Map<Int, List<Int>> = Map(),  // The frames that come in each tick.
   tick: Int = 0,
   late_since: Int? = none,  // The tick of the first late packet since one was stored.
+  last_refusal: Int = 0,    // The last tick in which a packet was too early.
 
   // What the listener got. A silence is the draws in a row that had no received frame.
   played: List<Int> = [],
@@ -40,7 +41,8 @@ pub fn Trial.miss_draw(edit self) {
     match @buffer.put(u16.wrap(frame), [peak; 128]) {
       :stored => @late_since = none
       :late => @late_since = @late_since else @tick
-      :duplicate | :too_early => {}
+      :too_early => @last_refusal = @tick
+      :duplicate => {}
     }
   }
 }
