@@ -1,5 +1,7 @@
 // After an overflow, a voice's own stragglers and repeats don't keep the rest of it out.
-import ./trials { Trial, is_every, one_frame }
+import jitter { SlotCount }
+import random
+import ./trials { Trial, any_limit, is_every, one_frame }
 
 // Every so many frames come late, or come on time and are repeated late.
 data Stragglers { nth: Int = 10, ticks_late: Int = 75, are_repeats: Bool = false }
@@ -34,4 +36,60 @@ test "so it is after a detour that's longer than the ring" {
 
   trial.run_to(15_000)
   expect 4_750 < trial.last_refusal <= 5_705 and trial.buffer.delay() == one_frame
+}
+
+// Up to half of the frames straggle or are repeated, by more than the buffer would wait. They're
+// regular or random, and come singly or in bunches. The ring overflows by missed draws or a detour.
+test "any overflow is over within two seconds, whatever straggles" (seed: Int) {
+  set_time_limit(120s)
+  var rng = random.new(seed)
+  slots = SlotCount(4 << rng.below(6))
+  var trial = Trial.new(any_limit(edit rng), is_sung: rng.below(4) > 0, slot_count: slots)
+  (nth, is_regular, are_repeats) =
+    (2 + rng.below(2 << rng.below(6)), rng.below(2) == 0, rng.below(3) == 0)
+  (spread, bunch) = (1 + rng.below(min(slots / 4, 3)), [1, 1, 20][rng.below(3)])
+  straggle = slots / 2 + 8 + rng.below(2 * slots)
+  (lead, is_detour) = (slots + rng.below(2 * slots), rng.below(2) == 0)
+  for frame in 0..5_500 {
+    lag = rng.below(spread) + lead * Int(is_detour and 200 <= frame < 900)
+    is_straggler = if is_regular { is_every(nth, frame) } else { rng.below(nth) == 0 }
+    if is_straggler {
+      trial.send(frame, (frame + lag + straggle).round_up(bunch) - frame)
+    }
+
+    if are_repeats or not is_straggler { trial.send(frame, lag) }
+  }
+
+  trial.run_to(900)
+  if not is_detour {
+    for _ in 0..lead { trial.miss_draw() }
+  }
+
+  trial.run_to(5_400)
+  expect trial.last_refusal <= 900 + lead + 750
+
+  // A rest can only be trimmed where two frames in a row have come.
+  if nth > 2 {
+    expect trial.buffer.delay().ms() <= (one_frame * (spread + 1)).ms()
+  }
+}
+
+test "a voice is accepted again though every frame is repeated too late to play" {
+  var trial = Trial.new()
+  for frame in 0..2_000 {
+    Stragglers { nth: 1, ticks_late: 200, are_repeats: true }.send(edit trial, frame)
+  }
+
+  trial.run_to(500)
+  for _ in 0..150 { trial.miss_draw() }
+  trial.run_to(2_000)
+  expect 500 < trial.last_refusal <= 650 + 750
+}
+
+// The old route's frames are stored among refused ones, but they aren't stragglers.
+test "a link that speeds up by more than the ring is jumped to, and leaves little lag" {
+  var trial = Trial.new()
+  for frame in 0..1_400 { trial.send(frame, 200 * Int(frame < 500)) }
+  trial.run_to(1_400)
+  expect trial.lag() == 8
 }
