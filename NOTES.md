@@ -9,7 +9,7 @@
 3. A packet that missed its turn is never played, and never takes the place of a newer one.
 4. Retuning the delay never cuts out singing, or a frame that hasn't arrived and might be singing.
 5. I get a frame on every tick. A gap carries the note on and fades, and is never louder than the note.
-6. A voice comes back after its link has misbehaved, and the lag comes down again. If its packets keep coming, it's soon heard again after its link slows, even among stragglers and repeats.
+6. A voice comes back after its link has misbehaved, and the lag comes down again. If its packets keep coming, it's soon heard again after its link slows or the ring overflows, even among stragglers and repeats.
 7. No call allocates once the buffer is made.
 8. No packet can make the buffer panic, and nor can a call about the rest level, the room check, the time without a rest or the delay limit.
 9. A lone stray from beyond the ring never leads the buffer away, however often it comes.
@@ -30,7 +30,8 @@ These hold whenever the level is set, a check is started, or a limit is set or r
 - A late packet doesn't count as jitter if it's half a ring or more behind the newest frame that was stored or late, or if a later frame has come for its slot.
 - A link that has slowed is given at least the starting delay for 8 s, or the limit if that's less. Meanwhile `jitter()` is at least the starting delay less a frame, and a limit can change it.
 - A missing frame neither ends a rest nor counts toward one.
-- A rest isn't stretched while the newest frame is half a ring or more ahead. While it is, frames that were refused as too early are passed over and not concealed, which makes room.
+- A rest isn't stretched while the voice is half a ring or more ahead. While it is, frames that were refused as too early are passed over and not concealed, which makes room.
+- If a repeat of every refused frame is stored, the whole voice plays, and rule 4 lets none of it be passed over. So first copies go on being refused until a rest is trimmed.
 - A room check carries on through gaps and jumps, and doesn't hear frames that are cut. One that's completed by the last draw that it's allowed is in time.
 - Setting the level by hand doesn't clear the outcome of a check that has ended. Canceling a check doesn't bring back the outcome of the one before.
 - A check may lower a level that was set by hand, as far as the settings' level. With a ceiling below the settings' level, it can't succeed.
@@ -40,7 +41,7 @@ These hold whenever the level is set, a check is started, or a limit is set or r
 
 ### Settled by the owner
 - **A faded gap may be stretched** like a rest. If a link gets slower for good, every packet is late, and no rest is ever heard.
-- **Overflow is loss,** and not retuning. When a voice gets further ahead than the ring holds, the buffer plays all that it holds, and then jumps to where the packets are. If the voice is only just beyond the ring, it passes over the refused frames instead. Either way, the frames that are skipped may have had singing in them.
+- **Overflow is loss,** and not retuning. When a voice gets further ahead than the ring holds, the buffer plays all that it holds, and then jumps to where the packets are. If the voice is only just beyond the ring, or its stragglers keep the ring from emptying, it passes over the refused frames instead. Either way, the frames that are skipped may have had singing in them.
 - **Callers check who sent a packet.** Four forged ones in a row from beyond the ring, with the last near one of the others, look just like a voice, so the buffer jumps to them once the sound has faded. The real voice is then silent for twice as long as they were ahead, which is up to 3 minutes by default.
 - **Sequence numbers keep 16 bits,** as in RTP. The rules hold for packets less than 32,768 frames from the one now due, which is 87 s by default, and 22 s with frames of 32 samples. A packet that's almost 65,536 frames late plays in place of the real one. If draws stop for over 32,768 frames, the voice can look late, and be silent for up to 3 minutes.
 - **Senders count frames while muted.** One that doesn't looks like a link that has slowed, so after a pause of a minute, it's silent for another minute.

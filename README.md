@@ -105,9 +105,10 @@ A check listens to the next received frames, in 20 spans of 100 ms, each rounded
 ## How it works
 - **Jitter.** Every 125 ms keeps its fastest and slowest packet. The delay aims to cover the third worst of the last 8 s, plus one frame, so a single stall costs no lag if its backlog arrives within about 125 ms.
 - **A link that slows.** If new frames come in 16 ticks with about the same transit, and no packet is in time meanwhile, the link has slowed. The buffer forgets its faster packets, and stretches as soon as the gap has faded or the singer rests. While the latency rises by 40 ms a second, over 90% of the voice is heard, and no gap lasts over 70 ms. Less is heard with a tight limit or with jitter. A link that has jitter and slows by 100 ms a second or more may not be heard until it stops slowing.
+- **Overflow.** If a voice gets further ahead than the ring holds, the buffer plays what it has, and then jumps to the voice. If the voice's stragglers or repeats keep the ring from emptying, it passes over the refused frames instead, and the lag comes down in the rests.
 - **Rests.** A rest is 100 ms of frames within the rest level. In one, the buffer adds frames or cuts every other frame, until the delay is right, and sheds any excess over a limit at once. It cuts nothing within 20 ms of a note that has arrived.
 - **Gaps.** It finds a whole number of the note's periods in what was just played, and loops them while fading out over 40 ms. The frame after a gap is blended in over its first millisecond.
-- **Speed.** A frame is copied once on its way in and once on its way out. Frames share a pool, so a voice keeps to the little memory that its delay needs, and a choir stays in the cache. The search for a gap's loop rules out most lengths by their block sums. A buffer holds about 41 KB by default, of which 32 KB is room for a full ring.
+- **Speed.** A frame is copied once on its way in and once on its way out. Frames share a pool, so a voice keeps to the little memory that its delay needs, and a choir stays in the cache. The search for a gap's loop rules out most lengths by their block sums. A buffer holds about 44 KB by default, of which 32 KB is room for a full ring.
 
 ## A simulated rehearsal
     stet build src/rehearsal/main.stet -o tmp/rehearsal
@@ -139,7 +140,7 @@ These hold for any settings, and any order of packets, draws, changes of level o
 - A packet that has missed its turn is never stored or played. No packet overwrites or drops a frame that's waiting.
 - Once a packet has been stored or late, a repeat of it changes nothing, not even the delay.
 - `put` says `:stored` only of a frame that it has just stored, `:late` only of one whose turn has passed, and `:too_early` only of one that's beyond the ring.
-- `put` jumps to a voice that has got beyond the ring just when no frame is waiting, the sound has faded out, three different frames in a row have been too early, and a fourth comes within 16 frames of one of them. So it never jumps to a lone stray.
+- `put` jumps to a voice that has got beyond the ring just when no frame is waiting, the sound has faded out, three different frames have been too early in one overflow, and a fourth comes within 16 frames of one of the last three. So it never jumps to a lone stray. The exception is a straggler, which is over 16 frames behind two of the last 16 refused frames that are that near each other. An overflow outlasts two stored or late packets for each refusal, and at most 64 in a row.
 - The first packet, and one that it jumps to, are stored and given a wait of the starting delay, or the limit if that's less. After a jump, passing over refused frames can shorten that wait. No other packet changes whose turn it is.
 
 **What plays.**
@@ -155,13 +156,13 @@ A rest has begun once the last 100 ms of received frames had no singing, and all
 - A draw is stretched just when all of these hold:
   - The delay is short of the aim.
   - The singer is in a rest, or a gap has faded out.
-  - The newest frame is less than half a ring ahead.
+  - The voice is less than half a ring ahead. It's at the newest stored frame, or at the last refused one if an overflow has had three and a straggler has been stored among them.
   - One more frame wouldn't take the delay over the limit. That this counts packets that have only just come is only tested.
 - Stretching never takes the delay beyond the starting delay, or what would have given the slowest packet so far a frame to spare, whichever is more. A packet that was late may be given the starting delay to spare. So stretches can't go on unless slower and slower packets keep coming.
 - Only a spare frame is cut. A stored frame is spare when the delay is too long, the singer is in a rest, the next frame is there too, and no singing has arrived for the 20 ms after it. A note that's still on its way doesn't count.
 - If the frame that's due is spare, it is cut. The same draw cuts more spare frames just while the delay is still over the limit, and then plays the frame after those.
 - A stored frame that went beyond any level in force while it waited is never cut: its turn can't pass without it playing.
-- A draw passes over a missing frame only if `put` refused it as too early, and the newest frame is half a ring or more ahead of it.
+- A draw passes over a missing frame only if `put` refused it as too early, and the voice is half a ring or more ahead of it.
 
 **The delay limit.**
 - After a stretched draw, `delay()` is never more than the limit in force, or one frame if that's longer.
@@ -179,7 +180,7 @@ A rest has begun once the last 100 ms of received frames had no singing, and all
 
 ## What's only tested
 - That the aim follows the jitter, and just what `delay()` and `jitter()` return. Without a delay limit, the proved bound on stretching is loose, since one packet that's a minute late would let it reach a minute. That such stragglers are ignored, and that old jitter is forgotten, is only tested.
-- That a voice comes back after an outage, a new route, a link that slows gradually, an overflow or strays, and that its lag comes down again. That includes when refused frames have to be passed over.
+- That a voice comes back after an outage, a new route, a link that slows gradually, an overflow or strays, even among stragglers and repeats, and that its lag comes down again. That includes when refused frames have to be passed over.
 - That a gap carries the note on in tune, fades evenly and doesn't click. A gap of plain silence would meet the claims.
 - That a check changes no sample until it sets a level. The rules above for what plays, stretches and cuts are proved whether or not one is listening, but they leave the aim and a gap's samples open.
 - That every answer and sample is the same as from the untuned buffer in tests/plain.tests. That includes which loop a gap gets.

@@ -86,6 +86,7 @@ pub type Buffer {
   claim if @has_started { @ring.next >= lap / 2 } else { @ring.is_empty() and @ring.next == 0 }
   claim @ring.next + @allowance >= 0 and @rests.quiet_frames <= @ring.next
   claim @rests.frames_without_rest <= @ring.next
+  claim every frame in @overflow.refused() { frame < @ring.next + lap / 2 }
   claim @has_started or @concealer.fade_left() == 0
 
   // The history has no frame that ended as much as 25 ms ago.
@@ -217,7 +218,7 @@ pub simd fn Buffer.put(edit self, sequence: u16, samples: [i16]) -> ignorable Ar
   if ahead >= @ring.slot_count { return @put_with_care(sequence, samples) }
 
   if @ring.store_ahead(ahead, samples) == :duplicate { return :duplicate }
-  @overflow.end()
+  @overflow.count_other()
   @slowdown.end()
   @late_since = none
   @estimate.observe(@allowance - ahead)
@@ -243,7 +244,7 @@ fn Buffer.put_with_care(edit self, sequence: u16, samples: [i16]) -> Arrival {
   arrival = @ring.store(position, samples)
   if has_had { return arrival }
 
-  if arrival == :too_early { @overflow.add(position) } else { @overflow.end() }
+  if arrival == :too_early { @overflow.add(position) } else { @overflow.count_other() }
   if arrival == :stored { @late_since = none }
   if arrival == :late { @late_since = @late_since else @now() }
   if @is_worth_timing(arrival, position) {
@@ -312,6 +313,7 @@ fn Buffer.start_at(edit self, position: Position) {
   @has_started = true
   @ring.jump_to(position - wait)
   @allowance = wait
+  @overflow.end()
   @slowdown.end()
   @estimate.restart(@settings, @now(), 0)
   @plan()
@@ -450,7 +452,10 @@ fn Buffer.aim(self) -> Int {
   min(@estimate.target, @estimate.fastest + limit.frames)
 }
 
-fn Buffer.is_crowded(self) -> Bool { @ring.newest - @ring.next >= @settings.longest_delay() }
+// Whether the voice is half a ring or more ahead of the frame that's due.
+fn Buffer.is_crowded(self) -> Bool {
+  @overflow.front(@ring.newest) - @ring.next >= @settings.longest_delay()
+}
 
 // A gap that has faded out is as good as a rest. When every packet is late, it's the only chance.
 // The estimate trails a link that has just sped up, so the ring is asked whether there's room.
@@ -507,11 +512,11 @@ fn Buffer.close_up_overflow(edit self) {
 
   claim never panics
   claim @now() == (old self).now()
-  claim old @ring.next <= @ring.next <= max(old @ring.next, @ring.newest)
+  claim old @ring.next <= @ring.next <= max(old @ring.next, @front())
   claim @ring.has_kept_frames(old @ring)
   claim every position: Position {
     if old @ring.next <= position < @ring.next {
-      (old @ring).has_turned_away(position) and @ring.newest - position >= @settings.slot_count / 2
+      (old @ring).has_turned_away(position) and @front() - position >= @settings.slot_count / 2
     }
   }
 
@@ -531,12 +536,11 @@ fn Buffer.close_up_overflow(edit self) {
     // Only frames that were turned away are passed over.
     invariant every position: Position {
       if old @ring.next <= position < @ring.next {
-        (old @ring).has_turned_away(position)
-          and @ring.newest - position >= @settings.slot_count / 2
+        (old @ring).has_turned_away(position) and @front() - position >= @settings.slot_count / 2
       }
     }
 
-    decreases @ring.newest - @ring.next
+    decreases @front() - @ring.next
 
     @concealer.break_off(@ring.pool)
     @skip()

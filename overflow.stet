@@ -2,19 +2,35 @@
 //
 // A jump can't be taken back, so one to a stray silences the voice until it has got that far. A
 // voice sends different frames that are close together, and strays seldom do.
+//
+// The voice's own stragglers may be stored or late meanwhile, so an overflow lasts as long as about
+// a third of the packets are refused.
 import ./ring { Position }
 
 // This many different frames have to be refused before the buffer jumps to another.
 const frames_before_jump = 3
 
+// This many are remembered, so that the voice shows among them even if half are its stragglers.
+const remembered_frames = 16
+
 // Frames of one voice come this close to each other, even over a link that loses most of them.
 const nearby_frames = 16
 
-// The last different frames that have been too early in a row, newest first.
-pub type Overflow { count: Int, frames: [Position; frames_before_jump] }
-  where 0 <= count <= frames_before_jump
+// Each refusal lets an overflow outlast this many other packets, but only so many are saved up.
+const credit_per_refusal = 2
+const most_credit = 64
 
-pub fn Overflow.new() -> Overflow { Overflow { count: 0, frames: [0; frames_before_jump] } }
+pub type Overflow {
+  // How many more stored or late packets the overflow will outlast.
+  pub readonly credit: Int = 0,
+
+  // The last different frames that have been too early, newest first, and the earliest of all.
+  count: Int = 0,
+  frames: [Position; remembered_frames] = [0; remembered_frames],
+  pub readonly earliest: Position = 0,
+} where 0 <= count <= remembered_frames and 0 <= credit <= most_credit
+
+pub fn Overflow.new() -> Overflow { Overflow {} }
 
 pub spec fn Overflow.refused(self) -> List<Position> { copy @frames[..@count] }
 
@@ -22,16 +38,40 @@ fn Overflow.has(self, position: Position) -> Bool { @frames[..@count].has(positi
 
 pub fn Overflow.add(edit self, position: Position) {
   if @has(position) { return }
-  @frames = [position, @frames[0], @frames[1]]
-  @count = min(@count + 1, frames_before_jump)
+  @earliest = if @count == 0 { position } else { min(@earliest, position) }
+  @credit = min(@credit + credit_per_refusal, most_credit)
+  older = copy @frames
+  @frames[1..].copy_from(older[..remembered_frames - 1])
+  @frames[0] = position
+  @count = min(@count + 1, remembered_frames)
 }
 
-pub inline fn Overflow.end(edit self) { @count = 0 }
+// Takes account of a packet that was stored or late.
+pub inline fn Overflow.count_other(edit self) {
+  if @credit == 0 { @count = 0 } else { @credit -= 1 }
+}
 
-// Whether a frame carries on from those that were refused. Being near one of them is enough, since
-// the voice may be mixed with strays, or with its own echo by a slower route.
+pub fn Overflow.end(edit self) { (@count, @credit) = (0, 0) }
+
+// Whether a frame carries on from those that were refused. Being near one of the last three is
+// enough, since the voice may be mixed with strays, or with its own echo by a slower route.
 pub fn Overflow.leads_to(self, position: Position) -> Bool {
-  @count == frames_before_jump
+  @count >= frames_before_jump
     and not @has(position)
-    and @frames.any(frame => (frame - position).abs() <= nearby_frames)
+    and @frames[..frames_before_jump].any(frame => (frame - position).abs() <= nearby_frames)
+    and not @has_voice_beyond(position)
+}
+
+// Whether two frames that are near each other are well ahead of this one, which is then a
+// straggler.
+fn Overflow.has_voice_beyond(self, position: Position) -> Bool {
+  frames = @frames[..@count]
+  frames.any(a => a - position > nearby_frames and frames.any(b => 0 < b - a <= nearby_frames))
+}
+
+// How far the voice has got. That's the newest stored frame, unless it lies among refused ones.
+// Then it's only a straggler, and while those keep coming the ring never empties for a jump.
+pub fn Overflow.front(self, newest_stored: Int) -> Int {
+  has_stragglers = @count >= frames_before_jump and @earliest <= newest_stored
+  if has_stragglers { max(@frames[0], newest_stored) } else { newest_stored }
 }

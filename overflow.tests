@@ -23,3 +23,26 @@ test "an overflow that has ended leads nowhere, and its frames count again" {
   for frame in 100..103 { overflow.add(frame) }
   expect overflow.leads_to(103)
 }
+
+test "an overflow outlasts two other packets for each refusal, but at most 64 in a row" {
+  (refused, outlasted) = each((3, 6), (10, 20), (100, 64))
+  var overflow = refusing(List.filled_by(refused, i => 100 + i))
+  for _ in 0..outlasted { overflow.count_other() }
+  expect overflow.leads_to(100 + refused)
+  overflow.count_other()
+  expect not overflow.leads_to(100 + refused)
+}
+
+test "the front is the last refused frame only if a stored one is among three or more" {
+  expect refusing([101, 100, 104]).front(100) == 104
+  expect refusing([101, 100, 104]).front(99) == 99
+  expect refusing([101, 100, 104]).front(105) == 105
+  expect refusing([100, 104]).front(102) == 102
+}
+
+test "it doesn't lead to a straggler, while the voice is among the last 16 frames" {
+  (stragglers, leads) = each((14, false), (15, true))
+  overflow = refusing([900, 916] + List.filled_by(stragglers, i => 100 + i))
+  expect overflow.leads_to(100 + stragglers) == leads
+  expect refusing([900, 917, 100]).leads_to(101) and refusing([117, 118, 100]).leads_to(101)
+}

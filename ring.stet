@@ -27,8 +27,12 @@ type Slot { position: Int, cell: Cell, level: u16 }
 
 const no_position = -1
 
+// Refused frames are remembered for this many rings' worth of positions. Passing over those takes a
+// voice's stragglers out of the ring, even if most of the frames are stragglers.
+const refusal_rings = 4
+
 pub type Ring {
-  // For each slot, the soonest frame that has been too early for it.
+  // Of the frames that share each index, the soonest that has been too early.
   turned_away: List<Int>,
 
   slots: List<Slot>,
@@ -37,7 +41,7 @@ pub type Ring {
   pub readonly next: Position = 0,         // The frame whose turn is next.
   pub readonly newest: Int = no_position,  // The furthest frame that has been stored.
   pub readonly rest_level: RestLevel,      // The one that's in force.
-} where slots.size == slot_count and turned_away.size == slot_count
+} where slots.size == slot_count and turned_away.size == refusal_rings * slot_count
   claim every slot in @slots { slot.position < @next or slot.position <= @newest }
   claim no_position <= @newest < @next + @slot_count
   claim @newest < @next or @slots[@index(@newest)].position == @newest
@@ -83,11 +87,13 @@ pub fn Ring.new(
     pool: Pool.new(frame_size, history_frames, slot_count),
     slot_count,
     rest_level,
-    turned_away: List.filled(slot_count, no_position),
+    turned_away: List.filled(refusal_rings * slot_count, no_position),
   }
 }
 
 fn Ring.index(self, position: Position) -> Int { position & (@slot_count - 1) }
+
+fn Ring.refusal_index(self, position: Position) -> Int { position % @turned_away.size }
 
 // Returns a frame that's waiting for its turn.
 pub inline fn Ring.frame(self, position: Position) -> [i16]? {
@@ -125,13 +131,13 @@ pub fn Ring.has_had(self, position: Position) -> Bool {
 
 // Whether the ring remembers that a packet with this frame was too early.
 pub spec fn Ring.has_refused(self, position: Position) -> Bool {
-  @turned_away[@index(position)] == position
+  @turned_away[@refusal_index(position)] == position
 }
 
 // Whether a frame is missing because there was no room for it when it came.
 pub fn Ring.has_turned_away(self, position: Position) -> Bool {
-  index = @index(position)
-  @turned_away[index] == position and @slots[index].position != position
+  @turned_away[@refusal_index(position)] == position
+    and @slots[@index(position)].position != position
 }
 
 // Copies a frame into its slot, or else says why not.
@@ -166,8 +172,8 @@ pub fn Ring.store(edit self, position: Position, samples: [i16]) -> Arrival {
   }
 
   if @is_beyond(position) {
-    soonest = @turned_away[index]
-    if soonest < @next or position < soonest { @turned_away[index] = position }
+    edit soonest = @turned_away[@refusal_index(position)]
+    if soonest < @next or position < soonest { soonest = position }
     return :too_early
   }
 

@@ -52,8 +52,15 @@ pub spec fn Buffer.wants_at_most(self, limit: Int) -> Bool {
 // Whether no frame is waiting.
 pub spec fn Buffer.is_empty(self) -> Bool { @ring.is_empty() }
 
-// The last three different frames that have been too early in a row, newest first.
+// The last 16 different frames that have been too early in this overflow, newest first.
 pub spec fn Buffer.refusals(self) -> List<Position> { @overflow.refused() }
+
+// How far the voice has got. That's the newest stored frame, or the last to be refused if there
+// have been three, and a straggler has been stored among them.
+spec fn Buffer.front(self) -> Int {
+  has_straggler = @refusals().size >= 3 and @overflow.earliest <= @ring.newest
+  if has_straggler { max(@refusals()[0], @ring.newest) } else { @ring.newest }
+}
 
 // Whether the buffer remembers that a packet with this frame was too early.
 pub spec fn Buffer.has_refused(self, position: Position) -> Bool { @ring.has_refused(position) }
@@ -258,12 +265,12 @@ spec fn moves_level_only_by_check(before: Buffer, after: Buffer) -> Bool {
 }
 
 // The delay grows just when it's too short, in a rest or a gap that has faded out, and while the
-// ring is less than half full, unless packets that have just come would then wait beyond the limit.
-// It goes up by the frame that's added, and down by any that are cut.
+// voice is less than half a ring ahead, unless packets that have just come would then wait beyond
+// the limit. It goes up by the frame that's added, and down by any that are cut.
 spec fn stretches_in_silence(before: Buffer, after: Buffer, drawn: Drawn) -> Bool {
   is_needed = before.has_started and before.delay_frames() < before.right_delay()
   is_silent = before.is_in_rest() or before.fade_left() == 0
-  has_room = before.ring.newest - before.due() < before.settings.slot_count / 2
+  has_room = before.front() - before.due() < before.settings.slot_count / 2
   is_allowed = not before.is_over_limit(before.allowance + 1 - before.estimate.fastest_so_far())
   (drawn == :stretched) == (is_needed and is_silent and has_room and is_allowed)
     and after.allowance - before.allowance == Int(drawn != :waiting) - (after.due() - before.due())
@@ -277,13 +284,13 @@ spec fn stretches_within_limit(after: Buffer, drawn: Drawn) -> Bool {
 }
 
 // Stored frames are cut only if they're spare, and then the next one plays in their place. Several
-// are cut only if all are over the limit. A missing one is passed over only to make room in a ring
-// that's half full.
+// are cut only if all are over the limit. A missing one is passed over only to make room for a
+// voice that's half a ring ahead.
 spec fn cuts_only_spare(before: Buffer, after: Buffer, drawn: Drawn) -> Bool {
-  after.due() <= max(before.due(), before.ring.newest) + 1 and every position: Position {
+  after.due() <= max(before.due(), before.front()) + 1 and every position: Position {
     if before.due() <= position < after.due() - 1 {
       if before.held(position) is none {
-        before.ring.newest - position >= before.settings.slot_count / 2
+        before.front() - position >= before.settings.slot_count / 2
       } else {
         last_cut = after.due() - 2
         before.is_spare(position)
@@ -336,14 +343,16 @@ pub spec fn Buffer.position_of(self, sequence: u16) -> Int {
 }
 
 // The stream starts from the first packet. It starts again only from one that's beyond the ring,
-// after three other frames in a row, near one of those, and once there's nothing left to hear.
+// after three other refused frames, near one of those, and once there's nothing left to hear. It
+// doesn't start from a straggler, which is well behind two refused frames that are near each other.
 pub spec fn Buffer.starts_from(self, sequence: u16) -> Bool {
   position = @position_of(sequence)
   not @has_started
     or (position - @due() >= @settings.slot_count
-      and @refusals().size == 3
+      and @refusals().size >= 3
       and @refusals().all(frame => frame != position)
-      and @refusals().any(frame => (frame - position).abs() <= 16)
+      and @refusals().first_items(3).any(frame => (frame - position).abs() <= 16)
+      and not @refusals().any(a => a > position + 16 and @refusals().any(b => a < b <= a + 16))
       and @is_empty()
       and @fade_left() == 0)
 }
@@ -387,16 +396,27 @@ spec fn answers_truly(before: Buffer, after: Buffer, sequence: u16, arrival: Arr
   }
 }
 
-// Only a packet that was too early counts toward a jump, or lets its frame be passed over.
+// Only a packet that was too early counts toward a jump, or lets its frame be passed over. An
+// overflow ends with a jump, or once it has outlasted two other packets for each refusal, of which
+// it saves up at most 64.
 spec fn counts_refusals(before: Buffer, after: Buffer, sequence: u16, arrival: Arrival) -> Bool {
   frame = before.position_of(sequence)
-  is_counted = if before.has_had(frame)
-      or (arrival == :too_early and before.refusals().has(frame)) {
-    after.refusals() == before.refusals()
+  (credit, earliest) = (before.overflow.credit, before.overflow.earliest)
+  is_counted = if before.starts_from(sequence) {
+    after.refusals().is_empty() and after.overflow.credit == 0
+  } else if before.has_had(frame) or (arrival == :too_early and before.refusals().has(frame)) {
+    identical(after.overflow, before.overflow)
   } else if arrival == :too_early {
-    after.refusals() == [frame] + before.refusals().first_items(2)
+    after.refusals() == [frame] + before.refusals().first_items(15)
+      and after.overflow.credit == min(credit + 2, 64)
+      and after.overflow.earliest
+        == if before.refusals().is_empty() { frame } else { min(earliest, frame) }
+  } else if credit > 0 {
+    after.refusals() == before.refusals()
+      and after.overflow.credit == credit - 1
+      and after.overflow.earliest == earliest
   } else {
-    after.refusals().is_empty()
+    after.refusals().is_empty() and after.overflow.credit == 0
   }
 
   is_counted and every position: Position {

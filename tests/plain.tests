@@ -23,12 +23,7 @@ fn starting_delay(settings: Settings) -> Int {
   min(frames_in(settings, 20ms), longest_delay(settings))
 }
 
-type Slot {
-  position: Int = no_position,
-  samples: List<i16> = [],
-  turned_away: Int = no_position,
-  is_singing: Bool = false,
-}
+type Slot { position: Int = no_position, samples: List<i16> = [], is_singing: Bool = false }
 
 fn goes_beyond(samples: [i16], level: Int) -> Bool {
   samples.any(sample => Int(sample).abs() > level)
@@ -37,6 +32,7 @@ fn goes_beyond(samples: [i16], level: Int) -> Bool {
 pub type PlainBuffer {
   settings: Settings,
   slots: List<Slot>,
+  turned_away: List<Int>,
   concealer: PlainConcealer,
   estimate: Estimate,
   pub readonly next: Int = 0,
@@ -50,7 +46,8 @@ pub type PlainBuffer {
   draws_left: Int = 0,
   pub delay_limit_ms: Int? = none,
   ticks: Int = 0,
-  refused: List<Int> = [],  // The last three different frames that were too early in a row.
+  refused: List<Int> = [],   // The frames that have been too early in this overflow.
+  overflow_credit: Int = 0,  // How many more other packets it will outlast.
   has_started: Bool = false,
   newest_late: Int = no_position,
   late_ticks: List<Int> = [],  // When each packet was late, since one was stored.
@@ -64,6 +61,7 @@ pub fn PlainBuffer.new(settings: Settings) -> PlainBuffer {
   PlainBuffer {
     settings,
     slots: List.filled(settings.slot_count, Slot {}),
+    turned_away: List.filled(4 * settings.slot_count, no_position),
     concealer: PlainConcealer.new(settings),
     estimate: Estimate.new(settings, 0),
     rest_level: settings.rest_level,
@@ -74,9 +72,10 @@ pub fn PlainBuffer.put(edit self, sequence: u16, samples: [i16]) -> Arrival {
   if not @has_started { @start_at(lap + Int(sequence)) }
 
   position = @next + Int(i16.wrap(sequence -% u16.wrap(@next)))
-  is_voice = @refused.size == 3
-    and not @refused.has(position)
-    and @refused.any(frame => position - 16 <= frame <= position + 16)
+  is_voice = @refused.size >= 3
+    and not @refused.last_items(16).has(position)
+    and not has_near_pair(@refused.last_items(16).filter(frame => frame > position + 16))
+    and @refused.last_items(3).any(frame => position - 16 <= frame <= position + 16)
   if is_voice and @is_beyond(position) and @newest < @next and @concealer.has_faded_out() {
     @start_at(position)
   }
@@ -85,8 +84,13 @@ pub fn PlainBuffer.put(edit self, sequence: u16, samples: [i16]) -> Arrival {
   arrival = @store(position, samples)
   if has_had { return arrival }
 
-  if arrival == :too_early { @refused.push_unique(position) } else { @refused.clear() }
-  if @refused.size > 3 { _ = @refused.remove(0) }
+  if arrival != :too_early {
+    if @overflow_credit == 0 { @refused.clear() } else { @overflow_credit -= 1 }
+  } else if not @refused.last_items(16).has(position) {
+    @refused.push(position)
+    @overflow_credit = min(@overflow_credit + 2, 64)
+  }
+
   if arrival == :stored { @late_ticks.clear() }
   if arrival == :late { @late_ticks.push(@ticks) }
   behind = max(@newest, @newest_late) - position
@@ -101,6 +105,15 @@ pub fn PlainBuffer.put(edit self, sequence: u16, samples: [i16]) -> Arrival {
   }
 
   arrival
+}
+
+fn has_near_pair(frames: [Int]) -> Bool {
+  sorted = frames.sorted()
+  for i in 1..sorted.size {
+    if sorted[i] - sorted[i - 1] <= 16 { return true }
+  }
+
+  false
 }
 
 fn PlainBuffer.add_to_run(edit self, packet: LatePacket) {
@@ -127,7 +140,7 @@ fn PlainBuffer.follow_run(edit self) {
 fn PlainBuffer.start_at(edit self, position: Int) {
   @next = position - @limited(starting_delay(@settings))
   @estimate = Estimate.new(@settings, @ticks - position)
-  @has_started = true
+  (@has_started, @refused, @overflow_credit) = (true, [], 0)
 }
 
 // A delay in frames, or the limit if that's less.
@@ -155,7 +168,8 @@ fn PlainBuffer.store(edit self, position: Int, samples: [i16]) -> Arrival {
   }
 
   if is_beyond {
-    if slot.turned_away < @next or position < slot.turned_away { slot.turned_away = position }
+    at = position % @turned_away.size
+    if @turned_away[at] < @next or position < @turned_away[at] { @turned_away[at] = position }
     return :too_early
   }
 
@@ -223,10 +237,14 @@ fn PlainBuffer.play_next(edit self, edit out: [i16]) -> Drawn {
 }
 
 fn PlainBuffer.was_turned_away(self) -> Bool {
-  @slots[@next % @slots.size].turned_away == @next and @frame(@next) is none
+  @turned_away[@next % @turned_away.size] == @next and @frame(@next) is none
 }
 
-fn PlainBuffer.is_crowded(self) -> Bool { @newest - @next >= longest_delay(@settings) }
+fn PlainBuffer.is_crowded(self) -> Bool {
+  has_straggler = @refused.size >= 3 and @refused.any(frame => frame <= @newest)
+  @newest - @next >= longest_delay(@settings)
+    or (has_straggler and @refused[@refused.size - 1] - @next >= longest_delay(@settings))
+}
 
 fn PlainBuffer.is_resting(self) -> Bool { @quiet_frames >= frames_in(@settings, 100ms) }
 

@@ -40,8 +40,7 @@ test "so it is after a detour that's longer than the ring" {
 
 // Up to half of the frames straggle or are repeated, by more than the buffer would wait. They're
 // regular or random, and come singly or in bunches. The ring overflows by missed draws or a detour.
-test "any overflow is over within two seconds, whatever straggles" (seed: Int) {
-  set_time_limit(120s)
+fn overflow_among_stragglers(seed: Int) {
   var rng = random.new(seed)
   slots = SlotCount(4 << rng.below(6))
   var trial = Trial.new(any_limit(edit rng), is_sung: rng.below(4) > 0, slot_count: slots)
@@ -50,7 +49,7 @@ test "any overflow is over within two seconds, whatever straggles" (seed: Int) {
   (spread, bunch) = (1 + rng.below(min(slots / 4, 3)), [1, 1, 20][rng.below(3)])
   straggle = slots / 2 + 8 + rng.below(2 * slots)
   (lead, is_detour) = (slots + rng.below(2 * slots), rng.below(2) == 0)
-  for frame in 0..5_500 {
+  for frame in 0..7_300 {
     lag = rng.below(spread) + lead * Int(is_detour and 200 <= frame < 900)
     is_straggler = if is_regular { is_every(nth, frame) } else { rng.below(nth) == 0 }
     if is_straggler {
@@ -65,13 +64,35 @@ test "any overflow is over within two seconds, whatever straggles" (seed: Int) {
     for _ in 0..lead { trial.miss_draw() }
   }
 
-  trial.run_to(5_400)
+  trial.run_to(7_200)
   expect trial.last_refusal <= 900 + lead + 750
 
   // A rest can only be trimmed where two frames in a row have come.
   if nth > 2 {
     expect trial.buffer.delay().ms() <= (one_frame * (spread + 1)).ms()
   }
+}
+
+test "any overflow is over within two seconds, whatever straggles" (seed: Int) {
+  set_time_limit(120s)
+  overflow_among_stragglers(seed)
+}
+
+test "so is one in which a random half of the frames straggle, or are repeated" {
+  overflow_among_stragglers(each(1_130_823_044_497_321, 95_407))
+}
+
+test "so is one whose stragglers are seconds late, whether or not they fit in the ring" {
+  var trial = Trial.new()
+  missed = each(1_110, 1_120, 1_500, 1_501, 1_502)
+  for frame in 0..5_000 {
+    Stragglers { nth: 3, ticks_late: 1_000 }.send(edit trial, frame)
+  }
+
+  trial.run_to(2_000)
+  for _ in 0..missed { trial.miss_draw() }
+  trial.run_to(5_000)
+  expect 2_000 < trial.last_refusal <= 2_000 + missed + 750
 }
 
 test "a voice is accepted again though every frame is repeated too late to play" {
