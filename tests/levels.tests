@@ -272,3 +272,64 @@ test "a room is checked at the extremes of the settings" {
   expect received == needed and buffer.room_check() == :succeeded(21_844, 32_766)
   expect buffer.rest_level() == 32_766
 }
+
+// Runs a check from before the first packet, and returns the draw that ended it. A frame is lost if
+// it has no lateness.
+fn check_over_link(
+  edit buffer: Buffer,
+  peak_of: fn(Int) -> i16,
+  ticks_late: fn(Int) -> Int?,
+) -> ignorable Int {
+  var out = List.filled(buffer.settings.frame_size, i16(0)), arrivals = Map<Int, List<Int>>()
+  var draws = 0
+  buffer.start_room_check(1_000)
+  while buffer.room_check() == :listening {
+    if ticks_late(draws) is some(ticks) { arrivals.get_or_insert(draws + ticks, []).push(draws) }
+    for frame in arrivals.swap_remove(draws) else [] {
+      buffer.put(u16.wrap(frame), List.filled(out.size, peak_of(frame)))
+    }
+
+    buffer.draw(edit out)
+    draws += 1
+  }
+
+  draws
+}
+
+fn sings_from(note: Int, peak: i16, frame: Int) -> i16 {
+  if frame < note { 260 } else { peak }
+}
+
+test "with long frames, a check leaves out the singing after its two seconds" {
+  var buffer = Buffer.new(Settings { sample_rate: 16_000, frame_size: 512 })
+  peak = each(i16(600), 5_000)
+  expect check_over_link(edit buffer, frame => sings_from(63, peak, frame), _ => 0) == 81
+  expect buffer.room_check() == :succeeded(260, 390) and buffer.rest_level() == 390
+}
+
+test "so it does when many frames are late" {
+  var buffer = Buffer.new()
+  buffer.set_delay_limit_ms(10)
+  check_over_link(
+    edit buffer,
+    frame => sings_from(750, 600, frame),
+    frame => 6 * Int(frame % 4 == 3),
+  )
+  expect buffer.room_check() == :succeeded(260, 390) and buffer.rest_level() == 390
+}
+
+test "a check has too few frames unless five spans have one from its two seconds" {
+  (resumes_at, check, level) =
+    each((750, RoomCheck.too_few_frames, 128), (749, RoomCheck.succeeded(260, 390), 390))
+
+  var buffer = Buffer.new()
+  check_over_link(
+    edit buffer,
+    frame => sings_from(750, 600, frame),
+    frame => {
+      if 152 <= frame < resumes_at { none } else { 0 }
+    },
+  )
+
+  expect buffer.room_check() == check and buffer.rest_level() == level
+}
