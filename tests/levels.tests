@@ -1,5 +1,6 @@
 // Fitting the rest level to a room. A `Singer` has the default settings.
-import jitter { Buffer, Drawn, RestLevel, RoomCheck, Settings }
+import jitter { Buffer, DelayLimit, Drawn, RestLevel, RoomCheck, Settings }
+import random
 
 // Frames 0, 1, 2 and so on are put one before each draw, and draws are counted from 1.
 type Singer {
@@ -332,4 +333,36 @@ test "a check has too few frames unless five spans have one from its two seconds
   )
 
   expect buffer.room_check() == check and buffer.rest_level() == level
+}
+
+// Two checks hear the same room over the same link, and differ only in what's sung afterward.
+test "what's sung after a check's two seconds never affects its outcome" (seed: Int, later: i16) {
+  set_time_limit(120s)
+  var rng = random.new(seed)
+  settings = Settings {
+    sample_rate: [8_000, 11_025, 16_000][rng.below(3)],
+    frame_size: 40 + rng.below([100, 1_000, 5_000][rng.below(3)]),
+  }
+
+  // Frame 0 is in time, so it's the first that's heard. Up to half of the others are lost or late.
+  (losses, spread, limit) = (rng.below(50), 1 + rng.below(4), DelayLimit.of(rng.below(50)))
+  ticks_late = List.filled_by(10_000, frame => {
+    if frame == 0 { some(0) } else if rng.below(100) < losses { none } else { rng.below(spread) }
+  })
+
+  peaks = List.filled_by(400, _ => i16(rng.between(200, 300)))
+  var outcomes = List<(RoomCheck, Int)>()
+  for sung in [i16(250), later, 600] {
+    var buffer = Buffer.new(settings)
+    if limit is some(ms) { buffer.set_delay_limit_ms(ms) }
+    check_over_link(
+      edit buffer,
+      frame => if settings.time_of(frame) < 2s { peaks[frame] } else { sung },
+      frame => ticks_late[frame],
+    )
+
+    outcomes.push((buffer.room_check(), buffer.rest_level()))
+  }
+
+  expect outcomes.all(outcome => outcome == outcomes[0])
 }
