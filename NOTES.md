@@ -15,7 +15,7 @@
 9. A lone stray from beyond the ring never leads the buffer away, however often it comes.
 10. I can't tell whether a link repeats packets that were stored or late.
 11. A frame that went beyond any rest level in force while it waited is never cut.
-12. A room check never sets a level above its ceiling, and changes nothing that I hear until it sets one.
+12. A room check never sets a level above its ceiling, and changes nothing that I hear until it sets one. Frames from after its two seconds never affect that level.
 13. The buffer never stretches its delay beyond my limit.
 14. The delay reads zero once a second has passed since a late packet, with none stored since. A packet that can't be told from a repeat doesn't count, because of rule 10.
 

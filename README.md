@@ -68,7 +68,7 @@ A limit is from 1 to 60,000 ms, and reads back as given. It counts as whole fram
 - **The delay can be over the limit until the singer rests,** as when the limit has just been lowered or the link has sped up. In a rest, one draw sheds the whole excess, oldest frames first. It stops short of a missing frame, and 20 ms short of a note, and later draws shed what's left. A noisy room has no rests, so check the room too.
 
 ## Fitting the rest level to a room
-If a fan or a hissing microphone is louder than the rest level, the buffer finds no rests and stops retuning. `time_without_rest()` then outlasts any phrase, which shows who needs a check. Have the conductor ask for two seconds of quiet, and start a check with a ceiling: the highest level that's safe for that singer's softest note. The sound carries on meanwhile.
+If a fan or a hissing microphone is louder than the rest level, the buffer finds no rests and stops retuning. `time_without_rest()` then outlasts any phrase, which shows who needs a check. Have the conductor ask for two seconds of quiet, and start a check once the quiet can be heard, since the frames that are on their way or waiting were sung earlier. Give it a ceiling: the highest level that's safe for that singer's softest note. The sound carries on meanwhile.
 
 ```stet
 import choir/jitter { Buffer }
@@ -86,7 +86,7 @@ fn main() {
 }
 ```
 
-A check listens to the next received frames, in 20 spans of 100 ms, each rounded up to whole frames. The room's noise is the fifth highest of the spans' peaks, so a cough does no harm. The proposed level is one and a half times that, rounded up, or the settings' level if that's more.
+A check listens to the next received frames, in 20 spans of 100 ms, each rounded up to whole frames. Rounding and missing frames make that outlast the quiet, so it leaves out of its peaks any frame that begins two seconds or more, in the singer's time, after the start of the first frame that it heard. The room's noise is the fifth highest of the spans' peaks, so a cough does no harm. The proposed level is one and a half times that, rounded up, or the settings' level if that's more.
 
 | `room_check()` | Meaning |
 |-|-|
@@ -95,9 +95,10 @@ A check listens to the next received frames, in 20 spans of 100 ms, each rounded
 | `:succeeded(noise, level)` | It set the level, just after the draw that completed it. No other outcome does. |
 | `:silent` | The noise was zero, as with a muted microphone. |
 | `:too_loud(noise, level)` | The proposed level was above the ceiling. |
-| `:too_few_frames` | It wasn't complete after twice as many draws as it needs frames, counting any before the first packet. |
+| `:too_few_frames` | It wasn't complete after twice as many draws as it needs frames, counting any before the first packet. Or fewer than five spans had any frame left. |
 
 - **A steady hum under the ceiling can't be told from noise.** If a singer hums softly through a check, the level is set above the hum, and singing that soft may then be cut. Only the ceiling guards against that.
+- **Frames of 500 ms or longer rule out a check,** since at most four of them begin within two seconds. It always ends with too few frames, so set the level by hand.
 - Starting another check begins afresh. Setting the level by hand, even to the same value, cancels one that's listening.
 - A frame counts as singing if it goes beyond any level that was in force while it waited. So lowering the level protects waiting frames at once, and raising it takes no protection away.
 - A change of level ends any rest, and its 100 ms are counted afresh. Setting the level that's in force ends nothing.
@@ -171,7 +172,7 @@ A rest has begun once the last 100 ms of received frames had no singing, and all
 **The rest level.**
 - Setting it ends a rest just if it's a new level. That, and starting a check, leave the waiting frames, the gap and the delay as they were.
 - Other than by hand, the level changes only in the draw with which a check succeeds. That's at most once for each check, and never to above its ceiling.
-- A check hears each received frame that plays, as it was sent, and nothing else. So late, lost and cut frames make it take longer than two seconds.
+- A check hears each received frame that plays, as it was sent, and nothing else. So late, lost and cut frames make it take longer than two seconds, but a frame that begins two seconds or more after the first adds to no peak.
 - Unless it's canceled or begun afresh, a check ends just when it has 20 spans or has run out of draws, with the outcome, noise and level that are described above.
 - The time without a rest goes to zero with each frame that completes or continues a rest, and every other received frame that plays adds its length.
 

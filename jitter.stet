@@ -101,6 +101,9 @@ pub type Buffer {
   claim @room.span_frames == @rests.shortest_rest_frames
     and @room.lowest_level == @settings.rest_level
 
+  // Its quiet has just the frames that begin within two seconds.
+  claim @room.quiet_frames == (2 * @settings.sample_rate).ceil_div(@settings.frame_size)
+
   // The short path through `draw` never has a gap to end, a check to serve or a chance to retune.
   claim if @ring.next < @calm_until {
     not @concealer.is_in_gap
@@ -583,7 +586,7 @@ inline fn Buffer.play_next(edit self, edit out: [i16]) -> Drawn {
     return :concealed(position)
   }
 
-  @room.hear(samples)
+  @room.hear(position, samples)
   @rests.play(samples, @ring.level_for(position), edit out)
   if @concealer.is_in_gap {
     @concealer.rejoin(edit out)
@@ -702,9 +705,9 @@ fn Buffer.change_level(edit self, level: RestLevel) {
   @rests.end()
 }
 
-// Listens to the next two seconds of received frames, for which the singer should keep quiet, and
-// then fits the rest level to them. The ceiling is the highest level that's safe for their softest
-// note. Any check that's listening is begun afresh.
+// Fits the rest level to the singer's next two seconds, counted from the first frame that's heard.
+// So start it once their quiet can be heard. The ceiling is the highest level that's safe for their
+// softest note. Any check that's listening is begun afresh.
 pub fn Buffer.start_room_check(edit self, ceiling: RestLevel) {
   claim never panics
   claim never allocates
@@ -713,6 +716,7 @@ pub fn Buffer.start_room_check(edit self, ceiling: RestLevel) {
   claim identical(self, Buffer { ..old self, room: @room, calm_until: 0 })
   claim @room_check() == :listening and @room.ceiling == ceiling
   claim @room.frames == 0 and @room.draws == 0 and @room.peaks.all(peak => peak == 0)
+  claim @room.quiet_spans == 0
 
   @room.start(ceiling)
   @calm_until = 0

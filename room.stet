@@ -1,8 +1,13 @@
 // Measures the noise in a singer's room while they keep quiet, and proposes a rest level for it.
 import ./frames { stays_within }
+import ./ring { Position }
 import ./settings { RestLevel, Settings }
 
-// A check listens for two seconds, in spans that each keep just their peak.
+// The singer is asked to keep quiet for this long.
+const quiet_time = 2s
+
+// A check listens to that much received audio, in spans that each keep just their peak. Rounding
+// and missing frames make that outlast the quiet, so the frames from after it are left out.
 const span_time = 100ms
 const span_count = 20
 
@@ -16,29 +21,39 @@ pub type RoomCheck =
   | succeeded(noise: Int, level: RestLevel)
   | silent                            // There was no noise, as with a muted microphone.
   | too_loud(noise: Int, level: Int)  // The proposed level was above the ceiling.
-  | too_few_frames                    // It took twice as many draws as it needed frames.
+  | too_few_frames                    // It ran out of draws, or heard too little of the quiet.
 
 pub type Room {
   pub readonly check: RoomCheck = :no_check,
   pub readonly lowest_level: RestLevel,
   pub readonly span_frames: Size,
+  pub readonly quiet_frames: Size,
 
   // What the last check was given, and what it has heard.
   pub readonly ceiling: RestLevel = 0,
   pub readonly frames: Size = 0,
   pub readonly draws: Size = 0,
   pub readonly peaks: [u16; span_count] = [0; span_count],
+
+  // The first frame that it heard, and how many spans have a frame from the quiet that began there.
+  pub readonly first: Position = 0,
+  pub readonly quiet_spans: Size = 0,
 } where 1 <= span_frames <= 1 << 16
   claim if @is_listening() { @frames < 20 * @span_frames and @draws < 40 * @span_frames }
   claim if @check is :succeeded(_, level) { level <= @ceiling }
 
-// Whether a check has taken one more frame into its span, and has ended if that was the last.
-pub spec fn Room.has_heard(self, samples: [i16], earlier: Room) -> Bool {
+// Whether a check has taken one more frame into its span, and has ended if that was the last. A
+// frame from after the quiet adds to no peak.
+pub spec fn Room.has_heard(self, position: Int, samples: [i16], earlier: Room) -> Bool {
+  is_kept = position - @first < @quiet_frames
   @frames == earlier.frames + 1
+    and @first == (if earlier.frames == 0 { position } else { earlier.first })
+    and @quiet_spans
+      == (if is_kept { earlier.frames / @span_frames + 1 } else { earlier.quiet_spans })
     and @ceiling == earlier.ceiling
     and (@frames < 20 * @span_frames or @has_outcome())
     and every span in 0..20 {
-      if span == earlier.frames / @span_frames {
+      if is_kept and span == earlier.frames / @span_frames {
         every level: Size {
           (@peaks[span] <= level) == (earlier.peaks[span] <= level and stays_within(samples, level))
         }
@@ -62,6 +77,7 @@ pub spec fn Room.has_counted_draw(self, earlier: Room) -> Bool {
 
 // Whether a check has the outcome that its peaks call for.
 spec fn Room.has_outcome(self) -> Bool {
+  if @quiet_spans < 5 { return @check == :too_few_frames }
   match @check {
     :silent => is_fifth_highest(0, @peaks)
     :succeeded(noise, level) => @proposes(noise, level) and level <= @ceiling
@@ -81,14 +97,24 @@ spec fn is_fifth_highest(noise: Int, peaks: [u16]) -> Bool {
 }
 
 pub fn Room.new(settings: Settings) -> Room {
-  Room { lowest_level: settings.rest_level, span_frames: settings.frames_in(span_time) }
+  Room {
+    lowest_level: settings.rest_level,
+    span_frames: settings.frames_in(span_time),
+    quiet_frames: settings.frames_in(quiet_time),
+  }
 }
 
 pub fn Room.is_listening(self) -> Bool { @check is :listening }
 
 // Begins afresh, whatever the last check had heard.
 pub fn Room.start(edit self, ceiling: RestLevel) {
-  self = Room { check: :listening, lowest_level: @lowest_level, span_frames: @span_frames, ceiling }
+  self = Room {
+    check: :listening,
+    lowest_level: @lowest_level,
+    span_frames: @span_frames,
+    quiet_frames: @quiet_frames,
+    ceiling,
+  }
 }
 
 // Ends a check that's listening. An outcome stays.
@@ -97,21 +123,29 @@ pub fn Room.cancel(edit self) {
 }
 
 // Takes account of a received frame, which may complete the check.
-pub fn Room.hear(edit self, samples: [i16]) {
+pub fn Room.hear(edit self, position: Position, samples: [i16]) {
   claim never panics
   claim if (old self).is_listening() {
-    @has_heard(samples, old self)
+    @has_heard(position, samples, old self)
   } else {
     identical(self, old self)
   }
 
   if not @is_listening() { return }
 
-  span = @frames / @span_frames
-  @peaks[span] = max(@peaks[span], peak_of(samples))
+  if @frames == 0 { @first = position }
+  if position - @first < @quiet_frames {
+    span = @frames / @span_frames
+    @peaks[span] = max(@peaks[span], peak_of(samples))
+    @quiet_spans = span + 1
+  }
+
   @frames += 1
-  if @frames == span_count * @span_frames {
-    @check = outcome_for(noise_of(@peaks), @lowest_level, @ceiling)
+  if @frames < span_count * @span_frames { return }
+  @check = if @quiet_spans <= ignored_spans {
+    :too_few_frames
+  } else {
+    outcome_for(noise_of(@peaks), @lowest_level, @ceiling)
   }
 }
 

@@ -9,7 +9,7 @@ fn started(ceiling: RestLevel) -> Room {
 
 fn Room.play(edit self, frames: Int, peak: i16) {
   for _ in 0..frames {
-    @hear([0, peak, 0])
+    @hear(@frames, [0, peak, 0])
     @count_draw()
   }
 }

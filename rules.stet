@@ -236,7 +236,7 @@ spec fn lets_check_hear(before: Buffer, after: Buffer, drawn: Drawn) -> Bool {
   if before.room.is_listening()
       and drawn is :received(position)
       and before.held(position) is some(frame) {
-    after.room.has_heard(frame, before.room)
+    after.room.has_heard(position, frame, before.room)
       and after.room.draws == before.room.draws
       and (after.room.is_listening() or after.room.frames == 20 * after.room.span_frames)
   } else {
@@ -249,9 +249,12 @@ spec fn serves_check(before: Buffer, after: Buffer, drawn: Drawn) -> Bool {
   if not before.room.is_listening() { return identical(after.room, before.room) }
   after.room.has_counted_draw(before.room)
     and if drawn is :received(position) and before.held(position) is some(frame) {
-      after.room.has_heard(frame, before.room)
+      after.room.has_heard(position, frame, before.room)
     } else {
-      after.room.frames == before.room.frames and after.room.peaks == before.room.peaks
+      after.room.frames == before.room.frames
+        and after.room.peaks == before.room.peaks
+        and after.room.first == before.room.first
+        and after.room.quiet_spans == before.room.quiet_spans
     }
 }
 

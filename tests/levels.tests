@@ -257,7 +257,7 @@ test "a room is checked at the extremes of the settings" {
   set_time_limit(120s)
   (settings, needed) = each(
     (Settings { sample_rate: 384_000, frame_size: 1, slot_count: 32_768 }, 768_000),
-    (Settings { sample_rate: 8_000, frame_size: 32_768, slot_count: 4, rest_level: 0 }, 20),
+    (Settings { sample_rate: 8_000, frame_size: 3_999, slot_count: 4, rest_level: 0 }, 20),
   )
 
   var buffer = Buffer.new(settings), out = List.filled(settings.frame_size, i16(0))
@@ -335,7 +335,13 @@ test "a check has too few frames unless five spans have one from its two seconds
   expect buffer.room_check() == check and buffer.rest_level() == level
 }
 
-// Two checks hear the same room over the same link, and differ only in what's sung afterward.
+test "frames of half a second or more are too long for a check" {
+  var buffer = Buffer.new(Settings { sample_rate: 8_000, frame_size: each(4_000, 32_768) })
+  expect check_over_link(edit buffer, _ => 260, _ => 0) == 21
+  expect buffer.room_check() == :too_few_frames and buffer.rest_level() == 128
+}
+
+// These checks hear the same room over the same link, and differ only in what's sung afterward.
 test "what's sung after a check's two seconds never affects its outcome" (seed: Int, later: i16) {
   set_time_limit(120s)
   var rng = random.new(seed)
@@ -350,7 +356,7 @@ test "what's sung after a check's two seconds never affects its outcome" (seed: 
     if frame == 0 { some(0) } else if rng.below(100) < losses { none } else { rng.below(spread) }
   })
 
-  peaks = List.filled_by(400, _ => i16(rng.between(200, 300)))
+  peaks = List.filled_by(settings.frames_in(2s), _ => i16(rng.between(200, 300)))
   var outcomes = List<(RoomCheck, Int)>()
   for sung in [i16(250), later, 600] {
     var buffer = Buffer.new(settings)

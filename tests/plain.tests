@@ -42,7 +42,7 @@ pub type PlainBuffer {
   frames_without_rest: Int = 0,
   pub readonly room_check: RoomCheck = :no_check,
   ceiling: Int = 0,
-  heard: List<i16> = [],  // Every sample that was drawn as received since a check began.
+  heard: List<(Int, List<i16>)> = [],  // The received frames that were drawn since a check began.
   draws_left: Int = 0,
   pub delay_limit_ms: Int? = none,
   ticks: Int = 0,
@@ -289,16 +289,30 @@ pub fn PlainBuffer.start_room_check(edit self, ceiling: Int) {
 }
 
 fn PlainBuffer.listen(edit self, drawn: Drawn) {
-  if drawn is :received(position) { @heard.extend(@slots[position % @slots.size].samples) }
+  if drawn is :received(position) {
+    @heard.push((position, @slots[position % @slots.size].samples))
+  }
+
   @draws_left -= 1
-  span = frames_in(@settings, 100ms) * @settings.frame_size
+  span = frames_in(@settings, 100ms)
   if @heard.size < 20 * span {
     if @draws_left == 0 { @room_check = :too_few_frames }
     return
   }
 
-  var peaks = List.filled(20, 0)
-  for i, sample in @heard { peaks[i / span] = max(peaks[i / span], Int(sample).abs()) }
+  var peaks = List<Int>()
+  for frames in @heard.chunks(span) {
+    kept = frames.filter(frame => time_of(@settings, frame.0 - @heard[0].0) < 2s)
+    if kept.flat_map(frame => frame.1.map(sample => Int(sample).abs())).max() is some(peak) {
+      peaks.push(peak)
+    }
+  }
+
+  if peaks.size < 5 {
+    @room_check = :too_few_frames
+    return
+  }
+
   noise = peaks.sorted().reversed()[4]
   level = max(noise + (noise + 1) / 2, @settings.rest_level)
   if noise == 0 {
