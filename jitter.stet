@@ -8,7 +8,7 @@ pub module
 part rules
 
 import ./conceal { Concealer, history_frames, is_blend }
-import ./estimate { Estimate, Tick }
+import ./estimate { Estimate, Tick, Transit }
 import ./frames { stays_within }
 import ./overflow { Overflow }
 import ./rests { Rests, has_singing }
@@ -221,10 +221,7 @@ pub simd fn Buffer.put(edit self, sequence: u16, samples: [i16]) -> ignorable Ar
   if ahead >= @ring.slot_count { return @put_with_care(sequence, samples) }
 
   if @ring.store_ahead(ahead, samples) == :duplicate { return :duplicate }
-  @overflow.count_other()
-  @slowdown.end()
-  @late_since = none
-  @estimate.observe(@allowance - ahead)
+  @count_stored(@allowance - ahead)
   :stored
 }
 
@@ -247,19 +244,37 @@ fn Buffer.put_with_care(edit self, sequence: u16, samples: [i16]) -> Arrival {
   arrival = @ring.store(position, samples)
   if has_had { return arrival }
 
-  if arrival == :too_early { @overflow.add(position) } else { @overflow.count_other() }
-  if arrival == :stored { @late_since = none }
-  if arrival == :late { @late_since = @late_since else @now() }
-  if @is_worth_timing(arrival, position) {
-    @estimate.observe(@now() - position)
-    if arrival == :late { @watch_for_slowdown(position) } else { @slowdown.end() }
+  match arrival {
+    :stored => @count_stored(@now() - position)
+    :late => @count_late(position)
+    :too_early => @overflow.add(position)
+    :duplicate => {}
   }
 
   arrival
 }
 
-// Takes account of a late packet, and aims for the link as it is now if it has slowed.
-fn Buffer.watch_for_slowdown(edit self, position: Position) {
+inline fn Buffer.count_stored(edit self, transit: Transit) {
+  @overflow.count_other()
+  @slowdown.end()
+  @late_since = none
+  @estimate.observe(transit)
+}
+
+fn Buffer.count_late(edit self, position: Position) {
+  proved require not @is_worn_out() and @ring.next - lap <= position < @ring.next
+
+  @overflow.count_other()
+  @late_since = @late_since else @now()
+
+  // A straggler that no delay could have saved is as good as lost.
+  if max(@ring.newest, @slowdown.newest) - position < @settings.longest_delay() {
+    @time_late(position)
+  }
+}
+
+// Adds a late packet to the estimate, and aims for the link as it is now if it has slowed.
+fn Buffer.time_late(edit self, position: Position) {
   proved require not @is_worn_out() and @ring.next - lap <= position < @ring.next
 
   claim never panics
@@ -277,6 +292,7 @@ fn Buffer.watch_for_slowdown(edit self, position: Position) {
     }
   }
 
+  @estimate.observe(@now() - position)
   @slowdown.add(position, @now(), @ring.newest, @estimate.slowest - @estimate.fastest)
   if not @slowdown.is_certain(@allowance, wants_to_stretch: @allowance < @aim()) { return }
 
@@ -293,15 +309,6 @@ fn Buffer.should_jump_to(self, position: Position) -> Bool {
     and @overflow.leads_to(position)
     and @ring.is_empty()
     and @concealer.has_faded_out()
-}
-
-// A straggler that no delay could have saved is as good as lost.
-fn Buffer.is_worth_timing(self, arrival: Arrival, position: Int) -> Bool {
-  match arrival {
-    :stored => true
-    :late => max(@ring.newest, @slowdown.newest) - position < @settings.longest_delay()
-    :duplicate | :too_early => false
-  }
 }
 
 fn Buffer.start_at(edit self, position: Position) {
