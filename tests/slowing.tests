@@ -138,3 +138,10 @@ test "an outage leaves the delay as it was" {
   trial.run_to(2_000)
   expect trial.buffer.delay() == 1s * 8 * 128 / 48_000
 }
+
+test "a limit doesn't lengthen the dropout after a change of route" {
+  var trial = Trial.new(each(none, some(30)))
+  for frame in 0..6_000 { trial.send(frame, 20 * Int(frame >= 4_000)) }
+  trial.run_to(6_000)
+  expect trial.longest_silence <= 155
+}
