@@ -1,4 +1,5 @@
 // A voice is soon heard again when its link slows, and other troubles aren't taken for that.
+import jitter { Buffer, Settings }
 import random
 import ./trials { Trial, any_limit, any_start, is_every, one_frame }
 
@@ -144,4 +145,46 @@ test "a limit doesn't lengthen the dropout after a change of route" {
   for frame in 0..6_000 { trial.send(frame, 20 * Int(frame >= 4_000)) }
   trial.run_to(6_000)
   expect trial.longest_silence <= 155
+}
+
+// The dropout is the step with no packets, a wait, and then the step again in stretches.
+test "any slower route is followed within 200 ms, whatever the limit" (seed: Int) {
+  set_time_limit(120s)
+  var rng = random.new(seed), trial = Trial.new(any_limit(edit rng))
+  (start, step, spread) = (any_start(edit rng), rng.between(2, 200), rng.between(1, 3))
+  for frame in 0..start + 1_000 {
+    trial.send(frame, step * Int(frame >= start) + rng.below(spread))
+  }
+
+  trial.run_to(start + 1_000)
+  expect trial.longest_silence <= 2 * step + 75
+}
+
+// With no limit, the estimate takes two whole blocks of 125 ms to see it, at the least.
+test "with frames of any length, a limit lets a slower route be followed that soon" {
+  settings = Settings { sample_rate: 8_000, frame_size: each(80, 160, 200, 512, 1_000, 3_000) }
+  var buffer = Buffer.new(settings), out = List.filled(settings.frame_size, i16(0)), silent = 0
+  buffer.set_delay_limit_ms(1)
+  step = each(2, 3, 20)
+  for tick in 0..300 {
+    if tick < 100 or tick >= 100 + step {
+      frame = if tick < 100 { tick } else { tick - step }
+      buffer.put(u16(frame), List.filled(out.size, i16(5_000)))
+    }
+
+    if buffer.draw(edit out) is not :received(_) and tick >= 100 { silent += 1 }
+  }
+
+  expect silent <= 2 * step + 2 * settings.frames_in(125ms)
+}
+
+test "a link that's much slower for under 125 ms costs no lag" {
+  var trial = Trial.new(each(none, some(30)))
+  (step, frames) = (each(4, 20), each(10, 30, 46))
+  for frame in 0..5_000 {
+    trial.send(frame, step * Int(4_000 <= frame < 4_000 + frames))
+  }
+
+  trial.run_to(5_000)
+  expect trial.stretches == 0
 }
