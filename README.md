@@ -105,7 +105,7 @@ A check listens to the next received frames, in 20 spans of 100 ms, each rounded
 
 ## How it works
 - **Jitter.** Every 125 ms keeps its fastest and slowest packet. The delay aims to cover the third worst of the last 8 s, plus one frame, so a single stall costs no lag if its backlog arrives within about 125 ms.
-- **A link that slows.** If new frames come in 16 ticks with about the same transit, and no packet is in time meanwhile, the link has slowed. The buffer forgets its faster packets, and stretches as soon as the gap has faded or the singer rests. While the latency rises by 40 ms a second, over 90% of the voice is heard, and no gap lasts over 70 ms. Less is heard with a tight limit or with jitter. A link that has jitter and slows by 100 ms a second or more may not be heard until it stops slowing.
+- **A link that slows.** If new frames come in 16 ticks with about the same transit, and no packet is in time meanwhile, the link has slowed. If they're over two frames late, as after a change of route, that also has to last for 125 ms. With or without a limit, the buffer then forgets its faster packets, and stretches as soon as the gap has faded or the singer rests. While the latency rises by 40 ms a second, over 90% of the voice is heard, and no gap lasts over 70 ms. Less is heard with a tight limit or with jitter. A link that has jitter and slows by 100 ms a second or more may not be heard until it stops slowing.
 - **Overflow.** If a voice gets further ahead than the ring holds, the buffer plays what it has, and then jumps to the voice. If the voice's stragglers or repeats keep the ring from emptying, it passes over the refused frames instead, and the lag comes down in the rests.
 - **Rests.** A rest is 100 ms of frames within the rest level. In one, the buffer adds frames or cuts every other frame, until the delay is right, and sheds any excess over a limit at once. It cuts nothing within 20 ms of a note that has arrived.
 - **Gaps.** It finds a whole number of the note's periods in what was just played, and loops them while fading out over 40 ms. The frame after a gap is blended in over its first millisecond.

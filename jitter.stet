@@ -151,7 +151,7 @@ pub fn Buffer.new(settings: Settings = Settings {}) -> Buffer {
     concealer: Concealer.new(settings),
     estimate: Estimate.new(settings, 0),
     overflow: Overflow.new(),
-    slowdown: Slowdown.new(),
+    slowdown: Slowdown.new(settings),
     rests: Rests.new(settings),
     room: Room.new(settings),
   }

@@ -1,12 +1,13 @@
 // Tells a link that has slowed from jitter and stalls, by the packets that have been late since the
 // last one that was in time.
 //
-// The estimate takes a second to forget its fastest packets, so it never catches up with a link
-// that keeps slowing. Such a link keeps bringing new frames at about the same transit. A stall's
-// backlog doesn't, since each frame has waited less than the last, and jitter soon brings one in
-// time.
+// The estimate takes a second to forget its fastest packets, which is a long silence under a limit,
+// and never ends while the link keeps slowing. A slower link keeps bringing new frames at about the
+// same transit. A stall's backlog doesn't, since each frame has waited less than the last, and
+// jitter soon brings one in time.
 import ./estimate { Tick, Transit }
 import ./ring { Position }
+import ./settings { Settings }
 
 // New frames have to come in this many ticks. With fewer, heavy jitter would pass for a slower
 // link, and the buffer would stretch beyond a tight limit.
@@ -23,6 +24,9 @@ const drift = 8
 // When a link slows gradually, its fastest packets are at most this many frames late.
 const creep = 2
 
+// If they're later, the run also has to outlast a stall's backlog, since following it costs more.
+const backlog_time = 125ms
+
 // No stream gets near this, and it leaves room to add a delay to a transit.
 const longest_transit = 3 << 59
 
@@ -32,6 +36,7 @@ pub type Slowdown {
 
   // The run of packets with about the same transit, and how many ticks have brought it a new frame.
   ticks: Size = 0,
+  first_tick: Tick = 0,
   last_tick: Tick = 0,
   fastest: Transit = 0,
   pub readonly slowest: Transit = 0,
@@ -39,13 +44,17 @@ pub type Slowdown {
   // The transit of its last new frame, and whether none has been faster than the one before.
   latest: Transit = 0,
   is_rising: Bool = true,
+
+  backlog_ticks: Size,
 }
   claim @fastest <= @latest <= @slowest <= longest_transit
 
 // Whether every transit in the run is at most a limit.
 pub spec fn Slowdown.stays_within(self, limit: Int) -> Bool { @ticks == 0 or @slowest <= limit }
 
-pub fn Slowdown.new() -> Slowdown { Slowdown {} }
+pub fn Slowdown.new(settings: Settings) -> Slowdown {
+  Slowdown { backlog_ticks: settings.frames_in(backlog_time) }
+}
 
 // Takes account of a late packet. Only a new frame counts toward a run, and not a straggler.
 pub fn Slowdown.add(edit self, position: Position, now: Tick, newest_stored: Int, jitter: Int) {
@@ -74,15 +83,16 @@ fn Slowdown.begin(edit self, transit: Transit, now: Tick) {
   proved require transit <= longest_transit
 
   (@fastest, @slowest, @latest, @is_rising) = (transit, transit, transit, true)
-  (@ticks, @last_tick) = (1, now)
+  (@ticks, @first_tick, @last_tick) = (1, now, now)
 }
 
 pub inline fn Slowdown.end(edit self) { @ticks = 0 }
 
 // Whether the run shows that the link has slowed.
 pub fn Slowdown.is_certain(self, allowance: Int, wants_to_stretch: Bool) -> Bool {
-  @ticks >= (if wants_to_stretch { hasty_ticks } else { steady_ticks })
-    and @fastest - creep <= allowance
+  // With long frames fewer ticks will do, so that it's no slower than the estimate's three blocks.
+  needed = min(if wants_to_stretch { hasty_ticks } else { steady_ticks }, 2 * @backlog_ticks + 1)
+  @ticks >= needed and (@fastest - creep <= allowance or @last_tick - @first_tick >= @backlog_ticks)
 }
 
 // The transit of the link's fastest packets. If it has only risen, the earlier ones are out of

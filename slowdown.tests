@@ -1,6 +1,6 @@
 // A new frame comes late in each tick, with each of the transits in turn. The jitter is 4.
 fn after(transits: [Int]) -> Slowdown {
-  var slowdown = Slowdown.new()
+  var slowdown = Slowdown.new(Settings {})
   for i, transit in transits { slowdown.add(1_000 + i, 1_000 + i + transit, 999, 4) }
   slowdown
 }
@@ -14,6 +14,12 @@ test "it takes 16 ticks at about the same transit, or 8 if a stretch is wanted a
 test "a faster packet begins another run, and so does a new frame that's much slower" {
   (first, is_certain) = each((11, false), (10, true), (-2, true), (-3, false))
   expect after([first] + List.filled(15, 10)).is_certain(9, false) == is_certain
+}
+
+test "a run that's over two frames late has to last for 125 ms" {
+  expect after(List.filled(16, 10)).is_certain(8, false)
+  expect not after(List.filled(47, 10)).is_certain(7, each(false, true))
+  expect after(List.filled(48, 10)).is_certain(7, false)
 }
 
 test "a straggler widens the run if it's near, and doesn't count toward it" {

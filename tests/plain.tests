@@ -128,8 +128,10 @@ fn PlainBuffer.add_to_run(edit self, packet: LatePacket) {
 fn PlainBuffer.follow_run(edit self) {
   news = @run.filter(packet => packet.is_new)
   ticks = Set.of(news.map(packet => packet.tick)).size
-  if ticks < (if @delay_frames() < @aim() { 8 } else { 16 }) { return }
-  if news[0].transit - (@ticks - @next) > 2 { return }
+  block = frames_in(@settings, 125ms)
+  if ticks < (if @delay_frames() < @aim() { 8 } else { 16 }) and ticks <= 2 * block { return }
+  is_lasting = news[news.size - 1].tick - news[0].tick >= block
+  if news[0].transit - (@ticks - @next) > 2 and not is_lasting { return }
 
   transits = news.map(packet => packet.transit)
   fastest = if transits.is_sorted() { transits[transits.size - 1] } else { transits[0] }
