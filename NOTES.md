@@ -12,7 +12,7 @@
 6. A voice comes back after its link has misbehaved, and the lag comes down again. If its packets keep coming, it's soon heard again after its link slows or the ring overflows, even among stragglers and repeats.
 7. No call allocates once the buffer is made.
 8. No packet can make the buffer panic, and nor can a call about the rest level, the room check, the time without a rest or the delay limit.
-9. A lone stray from beyond the ring never leads the buffer away, however often it comes.
+9. A new buffer trusts its first packet, even a stray. After that, a lone stray from beyond the ring never leads it away, however often it comes.
 10. I can't tell whether a link repeats packets that were stored or late.
 11. A frame that went beyond any rest level in force while it waited is never cut.
 12. A room check never sets a level above its ceiling, and changes nothing that I hear until it sets one. Frames from after its two seconds never affect that level.

@@ -40,7 +40,8 @@ fn main() {
 | `rest_level` | 128 | The level that the buffer begins with, from 0 to 32,767. A frame with any sample beyond the level has singing in it. It should be above the room's noise, or no rest will be found, and below the softest note. |
 
 - Draws are the buffer's clock, so keep drawing even while a voice is muted. If they stop for over 32,768 frames (87 s by default), as when the computer sleeps, make a new buffer. Call `put` and `draw` from one thread, as by emptying the socket before each draw.
-- The sender numbers every frame of its own time, and sends its rests too, since only a rest that has arrived can be trimmed. If it starts its numbers again, make a new buffer.
+- The sender numbers every frame of its own time, and sends its rests too, since only a rest that has arrived can be trimmed. If it starts its numbers again, make a new buffer, and drop any of the old stream's packets that are still on their way.
+- **A new buffer trusts its first packet,** since the packets can't show which is a stray. If that one is ahead of the voice, the voice is silent for twice as long as it was ahead. Packet 20,000, followed by frames 0, 1, 2 and so on, gives 107 s of silence.
 
 demo/main.stet is a short program that shows what becomes of each packet. NOTES.md has the finer rules.
 
@@ -141,7 +142,7 @@ These hold for any settings, and any order of packets, draws, changes of level o
 - A packet that has missed its turn is never stored or played. No packet overwrites or drops a frame that's waiting.
 - Once a packet has been stored or late, a repeat of it changes nothing, not even the delay.
 - `put` says `:stored` only of a frame that it has just stored, `:late` only of one whose turn has passed, and `:too_early` only of one that's beyond the ring.
-- `put` jumps to a voice that has got beyond the ring just when no frame is waiting, the sound has faded out, three different frames have been too early in one overflow, and a fourth comes within 16 frames of one of the last three. So it never jumps to a lone stray. The exception is a straggler, which is over 16 frames behind two of the last 16 refused frames that are that near each other. An overflow outlasts two stored or late packets for each refusal, and at most 64 in a row.
+- `put` jumps to a voice that has got beyond the ring just when no frame is waiting, the sound has faded out, three different frames have been too early in one overflow, and a fourth comes within 16 frames of one of the last three. So after its first packet, it never jumps to a lone stray. The exception is a straggler, which is over 16 frames behind two of the last 16 refused frames that are that near each other. An overflow outlasts two stored or late packets for each refusal, and at most 64 in a row.
 - The first packet, and one that it jumps to, are stored and given a wait of the starting delay, or the limit if that's less. After a jump, passing over refused frames can shorten that wait. No other packet changes whose turn it is.
 
 **What plays.**

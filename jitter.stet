@@ -126,7 +126,8 @@ pub inline fn Buffer.is_worn_out(self) -> Bool {
   @ring.next > count_limit or @allowance > count_limit
 }
 
-// Makes a buffer for one stream of packets. No other call allocates.
+// Makes a buffer for one stream of packets. It trusts the first that it's given, so keep an older
+// stream's packets from it. No other call allocates.
 pub fn Buffer.new(settings: Settings = Settings {}) -> Buffer {
   claim never panics
   claim every position: Position { result.held(position) is none }

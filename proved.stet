@@ -340,7 +340,7 @@ pub fn loses_turns(settings: Settings, events: [Event]) -> Bool {
 }
 
 // Returns whether every jump is to a frame that's within 16 of a different one, which came before
-// it. So no lone stray leads the buffer away, however often it comes.
+// it. So after the first packet, no lone stray leads the buffer away, however often it comes.
 pub fn follows_no_stray(settings: Settings, events: [Event]) -> ProofOnly<Bool> {
   claim result
 

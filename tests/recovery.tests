@@ -1,5 +1,6 @@
 // However a link has misbehaved, the voice comes back once it's steady, and the lag comes down.
 import jitter { Buffer, Settings }
+import ./trials { Trial }
 
 // Frames of 25 ms, so there are 40 ticks to a second.
 const frame_size = 200
@@ -129,4 +130,14 @@ test "a voice comes back from strays that are half a lap behind" {
   expect voice.carry(0, 1_000, 5_000) == 1
   voice.carry(0, 65_536 + 400 - 1_000, 5_000)
   expect voice.carry(0, 40, 5_000) == 40
+}
+
+test "a new buffer trusts its first packet, so a stray silences it for twice as long as it's ahead" {
+  var trial = Trial.new()
+  trial.send(20_000, -20_000)
+  for frame in 0..41_000 { trial.send(frame, 0) }
+  trial.run_to(40_000)
+  expect trial.played == [20_000]
+  trial.run_to(41_000)
+  expect trial.played.size > 900
 }
