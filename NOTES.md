@@ -1,7 +1,7 @@
 # Notes
 
 ## Open questions about the spec
-- **May a delay limit shed frames outside a rest?** We say no. The ticket "Let me limit a voice's lag" has a draw shed "as much of the excess as it can". Rules 4 and 11 forbid cutting singing or a missing frame, and SPEC.md retunes in rests. So a frame is shed only if it could have been trimmed: in a rest, with the next frame there to play, and with no singing within 20 ms. A voice can therefore stay over its limit until its phrase ends, or for as long as its room is too noisy for a rest.
+None.
 
 ## Rules that always hold
 1. I hear a singer's frames in the order they were sung, even when the sequence number wraps.
@@ -46,3 +46,4 @@ These hold whenever the level is set, a check is started, or a limit is set or r
 - **Sequence numbers keep 16 bits,** as in RTP. The rules hold for packets less than 32,768 frames from the one now due, which is 87 s by default, and 22 s with frames of 32 samples. A packet that's almost 65,536 frames late plays in place of the real one. If draws stop for over 32,768 frames, the voice can look late, and be silent for up to 3 minutes.
 - **Senders count frames while muted.** One that doesn't looks like a link that has slowed, so after a pause of a minute, it's silent for another minute.
 - **Frames that were waiting when a check raised the level are judged by the lower level,** so those that are beyond it don't count toward a rest. In case 1 of the ticket "Fit the rest level to each singer's room", draw 814 is right.
+- **A limit sheds only in a rest,** so a voice may stay over it until its phrase ends, or for as long as its room is too noisy for a rest. A frame is shed only if it could have been trimmed.
