@@ -29,6 +29,7 @@ These hold whenever the level is set, a check is started, or a limit is set or r
 - A repeat of a stored or late frame is reported as a duplicate until a later frame comes for its slot, and as late after that. A frame that was too early may still be stored if it comes again.
 - A late packet doesn't count as jitter if it's half a ring or more behind the newest frame that was stored or late, or if a later frame has come for its slot.
 - A link that has slowed is given at least the starting delay for 8 s, or the limit if that's less. Meanwhile `jitter()` is at least the starting delay less a frame, and a limit can change it.
+- A link counts as having slowed after 8 ticks, and not 16, if a stretch is wanted anyway, and with long frames after about 250 ms. Heavy jitter can pass for that, most easily with long frames and a limit of one frame. The fastest packets then wait beyond the limit until a rest.
 - A missing frame neither ends a rest nor counts toward one.
 - A rest isn't stretched while the voice is half a ring or more ahead. While it is, frames that were refused as too early are passed over and not concealed, which makes room.
 - If a repeat of every refused frame is stored, the whole voice plays, and rule 4 lets none of it be passed over. So first copies go on being refused until a rest is trimmed.

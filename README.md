@@ -25,7 +25,7 @@ fn main() {
 | `Buffer.new(settings)` | Allocates all that the buffer will need. |
 | `put(sequence, samples)` | Takes a packet, and returns `:stored`, `:duplicate`, `:late` or `:too_early`. It fails with `WrongSize` unless there are `frame_size` samples. |
 | `draw(edit out)` | Fills `out`, which must have `frame_size` samples. It returns `:received(position)`, `:concealed(position)`, `:stretched`, or `:waiting` before the first packet. A position is a sequence number that doesn't wrap. |
-| `delay()`, `jitter()` | The lag that the buffer is adding, and how much arrival times vary. The lag reads zero once only late packets have come for a second. |
+| `delay()`, `jitter()` | The lag that the buffer is adding, and how much arrival times vary. The lag reads zero once only late packets have come for a second, not counting repeats. |
 | `delay_limit_ms()`, `set_delay_limit_ms(ms)`, `remove_delay_limit()` | Read, set and remove a limit on that lag. |
 | `rest_level()`, `set_rest_level(level)` | Read and change the rest level that's in force. |
 | `start_room_check(ceiling)`, `room_check()` | Fit that level to the singer's room, and ask how the check stands. |
@@ -106,8 +106,8 @@ A check listens to the next received frames, in 20 spans of 100 ms, each rounded
 
 ## How it works
 - **Jitter.** Every 125 ms keeps its fastest and slowest packet. The delay aims to cover the third worst of the last 8 s, plus one frame, so a single stall costs no lag if its backlog arrives within about 125 ms.
-- **A link that slows.** If new frames come in 16 ticks with about the same transit, and no packet is in time meanwhile, the link has slowed. If they're over two frames late, as after a change of route, that also has to last for 125 ms. With or without a limit, the buffer then forgets its faster packets, and stretches as soon as the gap has faded or the singer rests. While the latency rises by 40 ms a second, over 90% of the voice is heard, and no gap lasts over 70 ms. Less is heard with a tight limit or with jitter. A link that has jitter and slows by 100 ms a second or more may not be heard until it stops slowing.
-- **Overflow.** If a voice gets further ahead than the ring holds, the buffer plays what it has, and then jumps to the voice. If the voice's stragglers or repeats keep the ring from emptying, it passes over the refused frames instead, and the lag comes down in the rests.
+- **A link that slows.** If new frames come about equally late in 16 ticks, and no packet is in time meanwhile, the link has slowed. If they're over two frames late, as after a change of route, that also has to last for 125 ms. With or without a limit, the buffer then forgets its faster packets, and stretches as soon as the gap has faded or the singer rests. While the latency rises by 40 ms a second, over 90% of the voice is heard, and no gap lasts over 70 ms. Less is heard with a tight limit or with jitter. A link that has jitter and slows by 100 ms a second or more may not be heard until it stops slowing.
+- **Overflow.** If a voice gets further ahead than the ring holds, the buffer plays what it has, and then jumps to the voice. If the voice's stragglers or repeats keep the ring from emptying, it passes over the refused frames instead, and the lag comes down in the rests. Either way, packets are accepted again soon after what the ring held has played, which is within two seconds by default.
 - **Rests.** A rest is 100 ms of frames within the rest level. In one, the buffer adds frames or cuts every other frame, until the delay is right, and sheds any excess over a limit at once. It cuts nothing within 20 ms of a note that has arrived.
 - **Gaps.** It finds a whole number of the note's periods in what was just played, and loops them while fading out over 40 ms. The frame after a gap is blended in over its first millisecond.
 - **Speed.** A frame is copied once on its way in and once on its way out. Frames share a pool, so a voice keeps to the little memory that its delay needs, and a choir stays in the cache. The search for a gap's loop rules out most lengths by their block sums. A buffer holds about 44 KB by default, of which 32 KB is room for a full ring.
@@ -119,13 +119,13 @@ A check listens to the next received frames, in 20 spans of 100 ms, each rounded
 The links jitter, shuffle, repeat, lose packets in bursts, stall, go down, change route and deliver strays up to a minute late, and the singers' clocks drift. Every frame that plays is checked against what was sung, after its first millisecond. This takes about 6 s on one core, in 14 MB, most of which is the songs:
 
     link    voices    delay  played  concealed   lost   late  early  repeated  stretched  trimmed
-    fiber        9   4.2 ms  99.94%      0.06%  0.05%  0.01%  0.00%     0.02%      0.00%    0.00%
-    cable        9  10.0 ms  99.67%      0.32%  0.27%  0.05%  0.00%     0.09%      0.01%    0.01%
-    wifi         9  21.8 ms  98.71%      1.27%  1.10%  0.17%  0.00%     0.45%      0.02%    0.02%
-    mobile       9  43.1 ms  97.68%      2.26%  2.00%  0.26%  0.00%     0.90%      0.06%    0.06%
+    fiber        9   4.2 ms  99.94%      0.05%  0.05%  0.01%  0.00%     0.02%      0.00%    0.00%
+    cable        9  10.1 ms  99.68%      0.31%  0.27%  0.04%  0.00%     0.09%      0.01%    0.01%
+    wifi         9  21.8 ms  98.73%      1.25%  1.10%  0.15%  0.00%     0.45%      0.02%    0.02%
+    mobile       9  43.1 ms  97.69%      2.25%  2.00%  0.25%  0.00%     0.90%      0.06%    0.06%
     48,600,055 packets. Frames played in order and as sung, and no singing was cut.
 
-`--noisy-rooms` gives the rooms noise that peaks at 180 to 300, above the default rest level. The mean delays are then 48 to 99 ms, up to 1.9% of packets are late, and a fast clock can overflow its ring, which counts as loss and not as cutting. `--check-rooms` begins with two seconds of quiet and a check of each room, which brings the delays back to within 0.1 ms of those above.
+`--noisy-rooms` gives the rooms noise that peaks at 180 to 300, above the default rest level. The mean delays are then 51 to 99 ms, up to 0.9% of packets are late, and a fast clock can overflow its ring, which counts as loss and not as cutting. `--check-rooms` begins with two seconds of quiet and a check of each room, which brings the delays back to within 0.1 ms of those above.
 
 Much of the rehearsal's time goes on simulating and checking. bench/main.stet times the buffers alone on the same songs and links, and they take 2 to 3 s for the hour, or about 50 ns to put and draw a frame.
 
@@ -142,7 +142,8 @@ These hold for any settings, and any order of packets, draws, changes of level o
 - A packet that has missed its turn is never stored or played. No packet overwrites or drops a frame that's waiting.
 - Once a packet has been stored or late, a repeat of it changes nothing, not even the delay.
 - `put` says `:stored` only of a frame that it has just stored, `:late` only of one whose turn has passed, and `:too_early` only of one that's beyond the ring.
-- `put` jumps to a voice that has got beyond the ring just when no frame is waiting, the sound has faded out, three different frames have been too early in one overflow, and a fourth comes within 16 frames of one of the last three. So after its first packet, it never jumps to a lone stray. The exception is a straggler, which is over 16 frames behind two of the last 16 refused frames that are that near each other. An overflow outlasts two stored or late packets for each refusal, and at most 64 in a row.
+- `put` jumps to a voice that has got beyond the ring just when no frame is waiting, the sound has faded out, three different frames have been too early in one overflow, and a fourth comes within 16 frames of one of the last three. That frame mustn't be a straggler, over 16 frames behind a pair of the last 16 refused frames that are that near each other. So after its first packet, it never jumps to a lone stray.
+- An overflow ends with a jump, or once it has outlasted two stored or late packets for each refusal, or 64 in a row.
 - The first packet, and one that it jumps to, are stored and given a wait of the starting delay, or the limit if that's less. After a jump, passing over refused frames can shorten that wait. No other packet changes whose turn it is.
 
 **What plays.**

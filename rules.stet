@@ -128,7 +128,7 @@ spec fn waits_for_missing(before: Buffer, after: Buffer) -> Bool {
       before.held(position) is not none or before.has_refused(position)
     }
   }
-    and after.refusals() == before.refusals()
+    and identical(after.overflow, before.overflow)
     and every position: Position { after.has_refused(position) == before.has_refused(position) }
 }
 
