@@ -133,11 +133,11 @@ test "a voice comes back from strays that are half a lap behind" {
 }
 
 test "a new buffer trusts its first packet, so a stray silences it for twice as long as it's ahead" {
-  var trial = Trial.new()
+  var trial = Trial.new(:song)
   trial.send(20_000, -20_000)
   for frame in 0..41_000 { trial.send(frame, 0) }
   trial.run_to(40_000)
-  expect trial.played == [20_000]
+  expect trial.played() == [20_000]
   trial.run_to(41_000)
-  expect trial.played.size > 900
+  expect trial.played().size > 900
 }

@@ -1,7 +1,7 @@
 // A voice is soon heard again when its link slows, and other troubles aren't taken for that.
 import jitter { Buffer, Settings }
 import random
-import ./trials { Trial, any_limit, any_start, is_every, one_frame }
+import ./trials { Trial, any_limit, any_start, frames, is_every, quiet, received }
 
 // From frame 4,000, the link gets a tick slower with every so many frames, for 10 s.
 fn ramp(frame: Int, frames_per_tick: Int) -> Int {
@@ -9,34 +9,34 @@ fn ramp(frame: Int, frames_per_tick: Int) -> Int {
 }
 
 test "most of a voice is heard while its link slows gradually, and the lag then comes down" {
-  var trial = Trial.new(is_sung: each(true, false))
+  var trial = Trial.new(each(:song, quiet))
   rate = each(25, 50)
   for frame in 0..15_000 { trial.send(frame, ramp(frame, rate)) }
   trial.run_to(15_000)
-  expect trial.played_among(4_000, 3_750) >= 2_800 and trial.longest_silence <= 38
-  expect trial.buffer.delay() == one_frame
+  expect trial.played_among(4_000, 3_750) >= 2_800 and trial.longest_silence() <= 38
+  expect trial.buffer.delay() == frames(1)
 }
 
 test "so it is among stragglers, with or without a limit" {
   (rate, limit) = each((50, some(10)), (25, some(30)), (50, none), (25, none))
-  var trial = Trial.new(limit, is_sung: each(true, false))
+  var trial = Trial.new(each(:song, quiet), limit)
   for frame in 0..15_000 {
     trial.send(frame, ramp(frame, rate) + 6 * Int(is_every(10, frame)))
   }
 
   trial.run_to(15_000)
-  expect trial.played_among(4_000, 3_750) >= 2_800 and trial.longest_silence <= 38
+  expect trial.played_among(4_000, 3_750) >= 2_800 and trial.longest_silence() <= 38
 }
 
 test "a stall costs no lag" {
-  var trial = Trial.new()
+  var trial = Trial.new(:song)
   for frame in 0..8_000 {
     trial.send(frame, if frame < 4_000 { 0 } else { max(4_150 - frame, 0) })
   }
 
-  expect trial.run_to(4_152) == :received(65_536 + 4_150)
+  expect trial.run_to(4_152) == received(4_150)
   trial.run_to(8_000)
-  expect trial.stretches == 0
+  expect trial.stretches() == 0
 }
 
 // The links slow by 10 to 250 ms a second, and have stragglers and late repeats.
@@ -45,7 +45,7 @@ test "any link that slows gradually has only brief gaps, and keeps within its li
   var rng = random.new(seed)
   (limit, start) = (any_limit(edit rng), any_start(edit rng))
   (rate, nth, straggle) = (rng.between(4, 100), rng.between(10, 50), [0, 6, 75][rng.below(3)])
-  var trial = Trial.new(limit)
+  var trial = Trial.new(:song, limit)
   for frame in 0..start + 1_500 {
     ticks_late = max(frame - start, 0) / rate
     trial.send(frame, ticks_late + straggle * Int(is_every(nth, frame)))
@@ -54,18 +54,19 @@ test "any link that slows gradually has only brief gaps, and keeps within its li
 
   for tick in start..=start + 1_500 {
     if trial.run_to(tick) is :received(_) and limit is some(ms) {
-      link_lag = max(trial.played[trial.played.size - 1] - start, 0) / rate
+      frame = tick - 1 - trial.lag()
+      link_lag = max(frame - start, 0) / rate
       expect trial.lag() - link_lag <= max(ms * 48 / 128, 1)
     }
   }
 
-  expect trial.longest_silence <= 38
+  expect trial.longest_silence() <= 38
   if rate >= 25 { expect trial.played_among(start, 1_400) > 700 }
 }
 
 test "most of a voice is heard while a link with a little jitter slows" (seed: Int) {
   set_time_limit(120s)
-  var rng = random.new(seed), trial = Trial.new(each(none, some(30)))
+  var rng = random.new(seed), trial = Trial.new(:song, each(none, some(30)))
   (start, rate) = (any_start(edit rng), rng.between(25, 100))
   for frame in 0..start + 1_500 {
     trial.send(frame, max(frame - start, 0) / rate + rng.below(3))
@@ -78,7 +79,7 @@ test "most of a voice is heard while a link with a little jitter slows" (seed: I
 // The backlog comes all at once, evenly or in bursts.
 test "no stall of 8 ms or more costs any lag, if its backlog comes within 125 ms" (seed: Int) {
   set_time_limit(120s)
-  var rng = random.new(seed), trial = Trial.new(any_limit(edit rng))
+  var rng = random.new(seed), trial = Trial.new(:song, any_limit(edit rng))
   (start, stall) = (any_start(edit rng), rng.between(3, 300))
   (drain, ticks_per_burst) = (rng.below(47), rng.between(1, 20))
   for frame in 0..start + 600 {
@@ -88,11 +89,11 @@ test "no stall of 8 ms or more costs any lag, if its backlog comes within 125 ms
   }
 
   trial.run_to(start + 600)
-  expect trial.stretches == 0 and trial.lag() == 1 and trial.buffer.jitter() == 0s
+  expect trial.stretches() == 0 and trial.lag() == 1 and trial.buffer.jitter() == 0s
 }
 
 test "jitter that makes most packets late isn't followed beyond a limit" {
-  var rng = random.new(1), trial = Trial.new(10)
+  var rng = random.new(1), trial = Trial.new(:song, 10)
   spread = each(7, 11, 21)
   for frame in 0..10_000 { trial.send(frame, rng.below(spread)) }
   for tick in 2_000..=10_000 {
@@ -102,17 +103,19 @@ test "jitter that makes most packets late isn't followed beyond a limit" {
 }
 
 test "the delay reads zero while a voice is far behind the packet that began the buffer" {
-  var trial = Trial.new()
+  var trial = Trial.new(:song)
   trial.send(20_000, -20_000)
   for frame in 0..2_000 { trial.send(frame, 0) }
   trial.run_to(each(750, 2_000))
-  expect trial.played == [20_000] and trial.buffer.delay() == 0s
+  expect trial.played() == [20_000] and trial.buffer.delay() == 0s
 }
 
 // The voice is left behind by the first packet, by strays that pass for a voice, or by its link.
 test "the delay reads zero whenever only late packets have come for over a second" (seed: Int) {
   set_time_limit(120s)
-  var rng = random.new(seed), trial = Trial.new(any_limit(edit rng), is_sung: rng.below(2) == 0)
+  var rng = random.new(seed)
+  limit = any_limit(edit rng)
+  var trial = Trial.new(if rng.below(2) == 0 { :song } else { quiet }, limit)
   (lead, rate, spread) = (rng.between(1_000, 30_000), rng.between(1, 4), rng.between(1, 10))
   cause = each(:first_packet, :strays, Cause.slowing)
   if cause == :first_packet { trial.send(lead, -lead) }
@@ -134,30 +137,30 @@ test "the delay reads zero whenever only late packets have come for over a secon
 type Cause = first_packet | strays | slowing
 
 test "an outage leaves the delay as it was" {
-  var trial = Trial.new()
+  var trial = Trial.new(:song)
   for frame in 0..100 { trial.send(frame, 0) }
   trial.run_to(2_000)
-  expect trial.buffer.delay() == 1s * 8 * 128 / 48_000
+  expect trial.buffer.delay() == frames(8)
 }
 
 test "a limit doesn't lengthen the dropout after a change of route" {
-  var trial = Trial.new(each(none, some(30)))
+  var trial = Trial.new(:song, each(none, some(30)))
   for frame in 0..6_000 { trial.send(frame, 20 * Int(frame >= 4_000)) }
   trial.run_to(6_000)
-  expect trial.longest_silence <= 155
+  expect trial.longest_silence() <= 155
 }
 
 // The dropout is the step with no packets, a wait, and then the step again in stretches.
 test "any slower route is followed within 200 ms, whatever the limit" (seed: Int) {
   set_time_limit(120s)
-  var rng = random.new(seed), trial = Trial.new(any_limit(edit rng))
+  var rng = random.new(seed), trial = Trial.new(:song, any_limit(edit rng))
   (start, step, spread) = (any_start(edit rng), rng.between(2, 200), rng.between(1, 3))
   for frame in 0..start + 1_000 {
     trial.send(frame, step * Int(frame >= start) + rng.below(spread))
   }
 
   trial.run_to(start + 1_000)
-  expect trial.longest_silence <= 2 * step + 75
+  expect trial.longest_silence() <= 2 * step + 75
 }
 
 // With no limit, the estimate takes two whole blocks of 125 ms to see it, at the least.
@@ -179,12 +182,12 @@ test "with frames of any length, a limit lets a slower route be followed that so
 }
 
 test "a link that's much slower for under 125 ms costs no lag" {
-  var trial = Trial.new(each(none, some(30)))
-  (step, frames) = (each(4, 20), each(10, 30, 46))
+  var trial = Trial.new(:song, each(none, some(30)))
+  (step, length) = (each(4, 20), each(10, 30, 46))
   for frame in 0..5_000 {
-    trial.send(frame, step * Int(4_000 <= frame < 4_000 + frames))
+    trial.send(frame, step * Int(4_000 <= frame < 4_000 + length))
   }
 
   trial.run_to(5_000)
-  expect trial.stretches == 0
+  expect trial.stretches() == 0
 }

@@ -1,7 +1,7 @@
 // After an overflow, a voice's own stragglers and repeats don't keep the rest of it out.
-import jitter { SlotCount }
+import jitter { Settings, SlotCount }
 import random
-import ./trials { Trial, any_limit, is_every, one_frame }
+import ./trials { Trial, any_limit, frames, is_every, quiet }
 
 // Every so many frames come late, or come on time and are repeated late.
 data Stragglers { nth: Int = 10, ticks_late: Int = 75, are_repeats: Bool = false }
@@ -14,28 +14,28 @@ fn Stragglers.send(self, edit trial: Trial, frame: Int, link_lag: Int = 0) {
 
 test "a voice is accepted again after missed draws, and its lag comes down" {
   var (trial, stragglers, missed) = each(
-    (Trial.new(), Stragglers {}, 150),
-    (Trial.new(limit: 30), Stragglers {}, 150),
-    (Trial.new(), Stragglers { nth: 50, ticks_late: 100 }, 150),
-    (Trial.new(), Stragglers { are_repeats: true }, 150),
-    (Trial.new(slot_count: 16), Stragglers { ticks_late: 10 }, 16),
+    (Trial.new(:song), Stragglers {}, 150),
+    (Trial.new(:song, limit: 30), Stragglers {}, 150),
+    (Trial.new(:song), Stragglers { nth: 50, ticks_late: 100 }, 150),
+    (Trial.new(:song), Stragglers { are_repeats: true }, 150),
+    (Trial.new(:song, settings: Settings { slot_count: 16 }), Stragglers { ticks_late: 10 }, 16),
   )
 
   for frame in 0..16_000 { stragglers.send(edit trial, frame) }
   trial.run_to(4_000)
-  for _ in 0..missed { trial.miss_draw() }
+  trial.miss_draws(missed)
   trial.run_to(15_000)
-  expect 4_000 < trial.last_refusal <= 4_900 and trial.buffer.delay() == one_frame
+  expect 4_000 < trial.last_too_early <= 4_900 and trial.buffer.delay() == frames(1)
 }
 
 test "so it is after a detour that's longer than the ring" {
-  var trial = Trial.new()
+  var trial = Trial.new(:song)
   for frame in 0..16_000 {
     Stragglers {}.send(edit trial, frame, link_lag: 130 * Int(4_000 <= frame < 4_750))
   }
 
   trial.run_to(15_000)
-  expect 4_750 < trial.last_refusal <= 5_705 and trial.buffer.delay() == one_frame
+  expect 4_750 < trial.last_too_early <= 5_705 and trial.buffer.delay() == frames(1)
 }
 
 // Up to half of the frames straggle or are repeated, by more than the buffer would wait. They're
@@ -43,7 +43,8 @@ test "so it is after a detour that's longer than the ring" {
 fn overflow_among_stragglers(seed: Int) {
   var rng = random.new(seed)
   slots = SlotCount(4 << rng.below(6))
-  var trial = Trial.new(any_limit(edit rng), is_sung: rng.below(4) > 0, slot_count: slots)
+  (limit, is_sung) = (any_limit(edit rng), rng.below(4) > 0)
+  var trial = Trial.new(if is_sung { :song } else { quiet }, limit, Settings { slot_count: slots })
   (nth, is_regular, are_repeats) =
     (2 + rng.below(2 << rng.below(6)), rng.below(2) == 0, rng.below(3) == 0)
   (spread, bunch) = (1 + rng.below(min(slots / 4, 3)), [1, 1, 20][rng.below(3)])
@@ -60,16 +61,13 @@ fn overflow_among_stragglers(seed: Int) {
   }
 
   trial.run_to(900)
-  if not is_detour {
-    for _ in 0..lead { trial.miss_draw() }
-  }
-
+  if not is_detour { trial.miss_draws(lead) }
   trial.run_to(7_200)
-  expect trial.last_refusal <= 900 + lead + 750
+  expect trial.last_too_early <= 900 + lead + 750
 
   // A rest can only be trimmed where two frames in a row have come.
   if nth > 2 {
-    expect trial.buffer.delay().ms() <= (one_frame * (spread + 1)).ms()
+    expect trial.buffer.delay().ms() <= (frames(1) * (spread + 1)).ms()
   }
 }
 
@@ -83,33 +81,33 @@ test "so is one in which a random half of the frames straggle, or are repeated" 
 }
 
 test "so is one whose stragglers are seconds late, whether or not they fit in the ring" {
-  var trial = Trial.new()
+  var trial = Trial.new(:song)
   missed = each(1_110, 1_120, 1_500, 1_501, 1_502)
   for frame in 0..5_000 {
     Stragglers { nth: 3, ticks_late: 1_000 }.send(edit trial, frame)
   }
 
   trial.run_to(2_000)
-  for _ in 0..missed { trial.miss_draw() }
+  trial.miss_draws(missed)
   trial.run_to(5_000)
-  expect 2_000 < trial.last_refusal <= 2_000 + missed + 750
+  expect 2_000 < trial.last_too_early <= 2_000 + missed + 750
 }
 
 test "a voice is accepted again though every frame is repeated too late to play" {
-  var trial = Trial.new()
+  var trial = Trial.new(:song)
   for frame in 0..2_000 {
     Stragglers { nth: 1, ticks_late: 200, are_repeats: true }.send(edit trial, frame)
   }
 
   trial.run_to(500)
-  for _ in 0..150 { trial.miss_draw() }
+  trial.miss_draws(150)
   trial.run_to(2_000)
-  expect 500 < trial.last_refusal <= 650 + 750
+  expect 500 < trial.last_too_early <= 650 + 750
 }
 
 // The old route's frames are stored among refused ones, but they aren't stragglers.
 test "a link that speeds up by more than the ring is jumped to, and leaves little lag" {
-  var trial = Trial.new()
+  var trial = Trial.new(:song)
   for frame in 0..1_400 { trial.send(frame, 200 * Int(frame < 500)) }
   trial.run_to(1_400)
   expect trial.lag() == 8

@@ -1,82 +1,134 @@
-// Runs a voice over a link whose every arrival the test chooses. Ticks are counted from 1, and
-// frame n is on time in tick n + 1.
-import jitter { Buffer, DelayLimit, Drawn, Settings, SlotCount }
+// The way for a test to drive one buffer. Ticks are counted from 1, frame n is on time in tick
+// n + 1, and each tick ends with a draw.
+//
+// To choose when each frame arrives, `send` them all and then `run_to` a tick.
+import jitter { Arrival, Buffer, DelayLimit, Drawn, Settings }
 import random
 
-pub data Trial {
-  buffer: Buffer,
-  is_sung: Bool,
-  arrivals: Map<Int, List<Int>> = Map(),  // The frames that come in each tick.
-  tick: Int = 0,
-  late_since: Int? = none,  // The tick of the first late packet since one was stored.
-  last_refusal: Int = 0,    // The last tick in which a packet was too early.
+// In the song, the first 1,500 of every 1,800 frames are loud, and the others are quiet.
+pub type Sound = song | peak(i16)
 
-  // What the listener got. A silence is the draws in a row that had no received frame.
-  played: List<Int> = [],
-  stretches: Int = 0,
-  silence: Int = 0,
-  longest_silence: Int = 0,
+pub const loud = Sound.peak(5_000)
+pub const quiet = Sound.peak(40)
+
+fn Sound.peak_in(self, frame: Int) -> i16 {
+  match self {
+    :song => if frame % 1_800 < 1_500 { 5_000 } else { 40 }
+    :peak(peak) => peak
+  }
 }
 
-// If it's sung, the first 1,500 of every 1,800 frames are a phrase. All other frames are quiet.
+pub data Packet { frame: Int, peak: i16 }
+
+pub type Trial {
+  pub buffer: Buffer,
+  pub sound: Sound,  // What's in the frames that are sent from now on.
+  pub readonly tick: Int = 0,
+  in_flight: Map<Int, List<Packet>> = Map(),  // The packets that will come in each tick.
+
+  pub readonly late_since: Int? = none,  // The tick of the first late packet since one was stored.
+  pub readonly last_too_early: Int = 0,  // The last tick in which a packet was too early.
+  pub readonly drawn: List<Drawn> = [],  // What each draw gave.
+}
+
 pub fn Trial.new(
+  sound: Sound = quiet,
   limit: DelayLimit? = none,
-  is_sung: Bool = true,
-  slot_count: SlotCount = 128,
+  settings: Settings = Settings {},
 ) -> Trial {
-  var buffer = Buffer.new(Settings { slot_count })
+  var buffer = Buffer.new(settings)
   if limit is some(ms) { buffer.set_delay_limit_ms(ms) }
-  Trial { buffer, is_sung }
+  Trial { buffer, sound }
 }
 
+// Sends a frame, which comes some ticks after it would have been on time.
 pub fn Trial.send(edit self, frame: Int, ticks_late: Int) {
-  @arrivals.get_or_insert(frame + 1 + ticks_late, []).push(frame)
+  packet = Packet { frame, peak: @sound.peak_in(frame) }
+  @in_flight.get_or_insert(frame + 1 + ticks_late, []).push(packet)
 }
 
-// A tick that has its packets but no draw.
-pub fn Trial.miss_draw(edit self) {
-  @tick += 1
-  for frame in @arrivals.swap_remove(@tick) else [] {
-    peak: i16 = if @is_sung and frame % 1_800 < 1_500 { 5_000 } else { 40 }
-    match @buffer.put(u16.wrap(frame), [peak; 128]) {
-      :stored => @late_since = none
-      :late => @late_since = @late_since else @tick
-      :too_early => @last_refusal = @tick
-      :duplicate => {}
-    }
-  }
-}
-
-// Returns what that tick's draw gave.
+// Runs the ticks up to this one, and returns what its draw gave.
 pub fn Trial.run_to(edit self, tick: Int) -> ignorable Drawn {
-  var out = [i16(0); 128], drawn = Drawn.waiting
+  var out = List.filled(@buffer.settings.frame_size, i16(0))
   while @tick < tick {
-    @miss_draw()
-    drawn = @buffer.draw(edit out)
-    @stretches += Int(drawn == :stretched)
-    if drawn is :received(position) {
-      @played.push(position - 65_536)
-      @silence = 0
-    } else {
-      @silence += 1
-      @longest_silence = max(@longest_silence, @silence)
-    }
+    @deliver_packets()
+    @drawn.push(@buffer.draw(edit out))
+    @tick += 1
   }
 
-  drawn
+  @drawn[@drawn.size - 1]
 }
+
+// Runs some ticks that have their packets but no draw.
+pub fn Trial.miss_draws(edit self, count: Int) {
+  for _ in 0..count {
+    @deliver_packets()
+    @tick += 1
+  }
+}
+
+fn Trial.deliver_packets(edit self) {
+  for packet in @in_flight.swap_remove(@tick + 1) else [] { @deliver(packet) }
+}
+
+// Only one sample has the peak, and its place moves, so that the buffer has to look at them all.
+fn Trial.deliver(edit self, packet: Packet) -> ignorable Arrival {
+  var samples = List.filled(@buffer.settings.frame_size, i16(0))
+  samples[packet.frame.floor_mod(samples.size)] = packet.peak
+  arrival: Arrival = @buffer.put(u16.wrap(packet.frame), samples)
+  match arrival {
+    :stored => @late_since = none
+    :late => @late_since = @late_since else (@tick + 1)
+    :too_early => @last_too_early = @tick + 1
+    :duplicate => {}
+  }
+
+  arrival
+}
+
+// The position that a buffer gives to frame 0, since it starts on the second lap.
+const origin = 65_536
+
+pub fn received(frame: Int) -> Drawn { :received(origin + frame) }
+
+fn frame_in(drawn: Drawn) -> Int? {
+  if drawn is :received(position) { position - origin } else { none }
+}
+
+// The received frames that have played.
+pub fn Trial.played(self) -> List<Int> { @drawn.filter_map(frame_in) }
 
 pub fn Trial.played_among(self, first: Int, count: Int) -> Int {
-  @played.count(frame => first <= frame < first + count)
+  @played().count(frame => first <= frame < first + count)
 }
 
 // How many ticks the last frame that played was behind a frame that's on time.
-pub fn Trial.lag(self) -> Int { @tick - @silence - 1 - @played[@played.size - 1] }
+pub fn Trial.lag(self) -> Int {
+  for back in 1..=@drawn.size {
+    if frame_in(@drawn[@drawn.size - back]) is some(frame) { return @tick - back - frame }
+  }
+
+  panic("no frame has played")
+}
+
+pub fn Trial.stretches(self) -> Int { @drawn.count(drawn => drawn == :stretched) }
+
+// The most draws in a row that had no received frame.
+pub fn Trial.longest_silence(self) -> Int {
+  var silence = 0, longest = 0
+  for drawn in @drawn {
+    silence = if drawn is :received(_) { 0 } else { silence + 1 }
+    longest = max(longest, silence)
+  }
+
+  longest
+}
+
+// How long some frames last at the default settings.
+pub fn frames(count: Int) -> Duration { 1s * count * 128 / 48_000 }
 
 // Every tenth frame is 9, 19, 29 and so on.
 pub fn is_every(nth: Int, frame: Int) -> Bool { frame % nth == nth - 1 }
-
-pub const one_frame: Duration = 1s * 128 / 48_000
 
 // For drawn links. Their trouble begins in a rest or a phrase, once the delay has settled.
 pub fn any_start(edit rng: random.Rng) -> Int { rng.between(3_400, 3_800) }
