@@ -1,7 +1,8 @@
 // The way for a test to drive one buffer. Ticks are counted from 1, frame n is on time in tick
 // n + 1, and each tick ends with a draw.
 //
-// To choose when each frame arrives, `send` them all and then `run_to` a tick.
+// For a voice that sends a frame in each tick, `stream_to` a tick. To choose when each frame
+// arrives, `send` them all and then `run_to` a tick. A packet that's `put` comes at once.
 import jitter { Arrival, Buffer, DelayLimit, Drawn, Settings }
 import random
 
@@ -22,10 +23,12 @@ pub data Packet { frame: Int, peak: i16 }
 
 pub type Trial {
   pub buffer: Buffer,
-  pub sound: Sound,  // What's in the frames that are sent from now on.
+  pub sound: Sound,   // What's in the frames that are sent from now on.
+  pub lead: Int = 0,  // How many frames a streaming voice is ahead of one that's on time.
   pub readonly tick: Int = 0,
   in_flight: Map<Int, List<Packet>> = Map(),  // The packets that will come in each tick.
 
+  pub readonly late: List<Int> = [],     // The frames that were late.
   pub readonly late_since: Int? = none,  // The tick of the first late packet since one was stored.
   pub readonly last_too_early: Int = 0,  // The last tick in which a packet was too early.
   pub readonly drawn: List<Drawn> = [],  // What each draw gave.
@@ -47,6 +50,11 @@ pub fn Trial.send(edit self, frame: Int, ticks_late: Int) {
   @in_flight.get_or_insert(frame + 1 + ticks_late, []).push(packet)
 }
 
+// Gives the buffer a frame now, before any other packet of the coming tick.
+pub fn Trial.put(edit self, frame: Int) -> ignorable Arrival {
+  @deliver(Packet { frame, peak: @sound.peak_in(frame) })
+}
+
 // Runs the ticks up to this one, and returns what its draw gave.
 pub fn Trial.run_to(edit self, tick: Int) -> ignorable Drawn {
   var out = List.filled(@buffer.settings.frame_size, i16(0))
@@ -57,6 +65,12 @@ pub fn Trial.run_to(edit self, tick: Int) -> ignorable Drawn {
   }
 
   @drawn[@drawn.size - 1]
+}
+
+// Does the same while the voice sends a frame in each tick.
+pub fn Trial.stream_to(edit self, tick: Int) -> ignorable Drawn {
+  for now in @tick..tick { @send(now + @lead, -@lead) }
+  @run_to(tick)
 }
 
 // Runs some ticks that have their packets but no draw.
@@ -78,7 +92,10 @@ fn Trial.deliver(edit self, packet: Packet) -> ignorable Arrival {
   arrival: Arrival = @buffer.put(u16.wrap(packet.frame), samples)
   match arrival {
     :stored => @late_since = none
-    :late => @late_since = @late_since else (@tick + 1)
+    :late => {
+      @late.push(packet.frame)
+      @late_since = @late_since else (@tick + 1)
+    }
     :too_early => @last_too_early = @tick + 1
     :duplicate => {}
   }
@@ -90,6 +107,8 @@ fn Trial.deliver(edit self, packet: Packet) -> ignorable Arrival {
 const origin = 65_536
 
 pub fn received(frame: Int) -> Drawn { :received(origin + frame) }
+
+pub fn concealed(frame: Int) -> Drawn { :concealed(origin + frame) }
 
 fn frame_in(drawn: Drawn) -> Int? {
   if drawn is :received(position) { position - origin } else { none }
