@@ -121,6 +121,19 @@ pub fn Trial.played_among(self, first: Int, count: Int) -> Int {
   @played().count(frame => first <= frame < first + count)
 }
 
+// The frames whose turn was passed over.
+pub fn Trial.cut(self) -> List<Int> {
+  var cut = List<Int>(), due: Int? = none
+  for drawn in @drawn {
+    if drawn is :received(position) | :concealed(position) {
+      for skipped in (due else position)..position { cut.push(skipped - origin) }
+      due = position + 1
+    }
+  }
+
+  cut
+}
+
 // How many ticks the last frame that played was behind a frame that's on time.
 pub fn Trial.lag(self) -> Int {
   for back in 1..=@drawn.size {
