@@ -1,7 +1,7 @@
 // A voice is soon heard again when its link slows, and other troubles aren't taken for that.
-import jitter { Buffer, Settings }
+import jitter { Settings }
 import random
-import ./trials { Trial, any_limit, any_start, frames, is_every, quiet, received }
+import ./trials { Trial, any_limit, any_start, frames, is_every, loud, quiet, received }
 
 // From frame 4,000, the link gets a tick slower with every so many frames, for 10 s.
 fn ramp(frame: Int, frames_per_tick: Int) -> Int {
@@ -166,18 +166,11 @@ test "any slower route is followed within 200 ms, whatever the limit" (seed: Int
 // With no limit, the estimate takes two whole blocks of 125 ms to see it, at the least.
 test "with frames of any length, a limit lets a slower route be followed that soon" {
   settings = Settings { sample_rate: 8_000, frame_size: each(80, 160, 200, 512, 1_000, 3_000) }
-  var buffer = Buffer.new(settings), out = List.filled(settings.frame_size, i16(0)), silent = 0
-  buffer.set_delay_limit_ms(1)
+  var trial = Trial.new(loud, 1, settings)
   step = each(2, 3, 20)
-  for tick in 0..300 {
-    if tick < 100 or tick >= 100 + step {
-      frame = if tick < 100 { tick } else { tick - step }
-      buffer.put(u16(frame), List.filled(out.size, i16(5_000)))
-    }
-
-    if buffer.draw(edit out) is not :received(_) and tick >= 100 { silent += 1 }
-  }
-
+  for frame in 0..300 { trial.send(frame, step * Int(frame >= 100)) }
+  trial.run_to(300)
+  silent = trial.drawn[100..].count(drawn => drawn is not :received(_))
   expect silent <= 2 * step + 2 * settings.frames_in(125ms)
 }
 

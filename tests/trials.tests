@@ -1,8 +1,9 @@
 // The way for a test to drive one buffer. Ticks are counted from 1, frame n is on time in tick
 // n + 1, and each tick ends with a draw.
 //
-// For a voice that sends a frame in each tick, `stream_to` a tick. To choose when each frame
-// arrives, `send` them all and then `run_to` a tick. A packet that's `put` comes at once.
+// For a voice that sends a frame in each tick, `stream_to` a tick, or `sing` or `rest` for some. To
+// choose when each frame arrives, `send` them all and then `run_to` a tick. A packet that's `put`
+// comes at once.
 import jitter { Arrival, Buffer, DelayLimit, Drawn, Settings }
 import random
 
@@ -67,10 +68,35 @@ pub fn Trial.run_to(edit self, tick: Int) -> ignorable Drawn {
   @drawn[@drawn.size - 1]
 }
 
-// Does the same while the voice sends a frame in each tick.
-pub fn Trial.stream_to(edit self, tick: Int) -> ignorable Drawn {
-  for now in @tick..tick { @send(now + @lead, -@lead) }
+// Does the same while the voice sends a frame in each tick. The frames take each lateness in turn.
+pub fn Trial.stream_to(edit self, tick: Int, ticks_late: [Int] = [0]) -> ignorable Drawn {
+  for frame in @tick + @lead..tick + @lead {
+    @send(frame, ticks_late[frame.floor_mod(ticks_late.size)] - @lead)
+  }
+
   @run_to(tick)
+}
+
+// What was drawn in some ticks.
+pub data Passage { received: Int = 0, concealed: Int = 0, stretched: Int = 0 }
+
+pub fn Trial.sing(edit self, ticks: Int, ticks_late: [Int] = [0]) -> ignorable Passage {
+  @perform(loud, ticks, ticks_late)
+}
+
+pub fn Trial.rest(edit self, ticks: Int, ticks_late: [Int] = [0]) -> ignorable Passage {
+  @perform(quiet, ticks, ticks_late)
+}
+
+fn Trial.perform(edit self, sound: Sound, ticks: Int, ticks_late: [Int]) -> Passage {
+  @sound = sound
+  @stream_to(@tick + ticks, ticks_late)
+  draws = @drawn.last_items(ticks)
+  Passage {
+    received: draws.count(drawn => drawn is :received(_)),
+    concealed: draws.count(drawn => drawn is :concealed(_)),
+    stretched: draws.count(drawn => drawn == :stretched),
+  }
 }
 
 // Runs some ticks that have their packets but no draw.
