@@ -2,6 +2,7 @@
 // to retune is up to the buffer, so the plain version only says whether each move was allowed.
 import jitter { Arrival, Buffer, Drawn, Settings }
 import random
+import ./changing { ChangingLink }
 
 // Frames of 25 ms, so a rest takes four of them, a fade two, and the starting delay is one.
 const settings = Settings { sample_rate: 8_000, frame_size: 200, slot_count: 8, rest_level: 100 }
@@ -109,22 +110,16 @@ test "any packets at all, in any order, agree with the plain version" (steps: Li
 // changing its delay and its jitter.
 fn long_run(seed: Int, ticks: Int) -> Model {
   var rng = random.new(seed), buffer = Buffer.new(settings), model = start(edit buffer, 200)
-  var in_flight = List<(Int, Int, i16)>(), is_singing = true, base = 0, spread = 1
+  var link = ChangingLink<(Int, i16)>.new(ticks_per_change: 60, delays: 16, spreads: 5)
+  var is_singing = true
   first = model.due + 2
   for tick in 0..ticks {
     if rng.below(12) == 0 { is_singing = not is_singing }
-    if rng.below(60) == 0 { (base, spread) = (rng.below(16), 1 + rng.below(5)) }
+    link.advance(edit rng)
     level = i16(if is_singing { rng.between(101, 30_000) } else { rng.between(-100, 100) })
     copies = [0, 1, 1, 1, 1, 1, 1, 2, 2, 3][rng.below(10)]
-    for _ in 0..copies {
-      in_flight.push((tick + base + rng.below(spread), first + tick, level))
-    }
-
-    for (arrives, number, sample) in in_flight {
-      if arrives == tick { model.put(edit buffer, number, sample) }
-    }
-
-    in_flight.retain(packet => packet.0 > tick)
+    for _ in 0..copies { link.send((first + tick, level), edit rng) }
+    for (number, sample) in link.receive() { model.put(edit buffer, number, sample) }
     model.draw(edit buffer)
   }
 

@@ -1,6 +1,7 @@
 // Runs the buffer beside the one in plain.tests, and compares every answer and every sample.
 import jitter { Buffer, DelayLimit, Drawn, RestLevel, Settings }
 import random
+import ./changing { ChangingLink }
 import ./plain { PlainBuffer }
 import /src/rehearsal/link { Kind, Link }
 import /src/rehearsal/song { Part, Song }
@@ -114,29 +115,20 @@ fn compare_on_wild_link(
   is_limited: Bool = false,
 ) -> ignorable Set<Text> {
   var checks = Set<Text>()
-  var rng = random.new(seed), pair = Pair.new(settings), in_flight = List<(Int, Int)>()
-  var sound = Sound.ramp, base = 0, spread = 1
-  spell = 3 * settings.frames_in(100ms)
+  var rng = random.new(seed), pair = Pair.new(settings), sound = Sound.ramp
+  (spell, slots) = (3 * settings.frames_in(100ms), settings.slot_count)
+  var link = ChangingLink<Int>.new(ticks_per_change: 4 * spell, delays: 2 * slots, spreads: slots)
   for tick in 0..ticks {
     // A check only succeeds if the singer keeps to one sound for most of it.
     sound_spell = if pair.plain.room_check == :listening { 20 * spell } else { spell }
     if rng.below(sound_spell) == 0 { sound = Sound.all[rng.below(Sound.all.size)] }
-    if rng.below(4 * spell) == 0 {
-      (base, spread) = (rng.below(2 * settings.slot_count), 1 + rng.below(settings.slot_count))
-    }
-
+    link.advance(edit rng)
     copies = if rng.below(12) == 0 { rng.below(3) } else { 1 }
-    for _ in 0..copies {
-      in_flight.push((tick + base + rng.below(spread), 65_400 + tick))
+    for _ in 0..copies { link.send(65_400 + tick, edit rng) }
+    for number in link.receive() {
+      pair.put(number, frame_of(sound, number, settings.frame_size, edit rng))
     }
 
-    for (arrives, number) in in_flight {
-      if arrives == tick {
-        pair.put(number, frame_of(sound, number, settings.frame_size, edit rng))
-      }
-    }
-
-    in_flight.retain(packet => packet.0 > tick)
     if is_conducted { pair.conduct(edit rng) }
     if is_limited { pair.vary_limit(edit rng) }
     pair.draw()
