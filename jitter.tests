@@ -93,7 +93,7 @@ test "echoes of old packets don't count as jitter" {
   expect trial.buffer.jitter() == 0ms
 }
 
-test "nor does the repeat of a packet that was late" {
+test "the repeat of a packet that was late doesn't count as jitter" {
   var trial = small_trial()
   for number in 0..200 {
     if number % 10 != 0 { trial.put(number) }
@@ -224,7 +224,7 @@ test "a few strays from far ahead don't lead the buffer away, even in an outage"
   expect trial.sing(100) == Passage { received: 100 }
 }
 
-test "nor does one stray that's repeated, or several that are far apart" {
+test "a stray that's repeated, or several that are far apart, don't lead the buffer away" {
   var trial = small_trial(32)
   trial.sing(100)
   trial.sing(20, [1_000])

@@ -33,7 +33,7 @@ test "lowering the level protects waiting frames at once" {
   expect trial.cut().size == 1 and trial.buffer.delay() == frames(7)
 }
 
-test "raising it again takes no protection away" {
+test "raising the level again after lowering it takes no protection away" {
   var trial = just_after_first_cut()
   trial.buffer.set_rest_level(128)
   trial.buffer.set_rest_level(390)
@@ -55,7 +55,7 @@ test "in a noisy room, the time without a rest grows and the delay stays as it w
   expect trial.buffer.time_without_rest() == frames(4_492) and trial.buffer.delay() == frames(8)
 }
 
-test "quiet frames add to that time until they make a rest, and gaps add nothing" {
+test "quiet frames add to the time without a rest until they make one, and gaps add nothing" {
   var trial = Trial.new(:peak(40))
   trial.stream_to(37)
   trial.run_to(57)
@@ -242,7 +242,7 @@ test "with long frames, a check leaves out the singing after its two seconds" {
   expect standing(trial) == (:succeeded(260, 390), 390)
 }
 
-test "so it does when many frames are late" {
+test "when many frames are late, a check leaves out the singing after its two seconds" {
   var trial = being_checked(260)
   trial.buffer.set_delay_limit_ms(10)
   for frame in 0..1_520 {
@@ -318,6 +318,6 @@ test "what's sung after a check's two seconds never affects what it finds" (seed
   compare_checks(seed, later)
 }
 
-test "nor does it when a later rest makes one of the checks run out of draws" {
+test "a check that a later rest makes run out of draws sets no level, and the others agree" {
   compare_checks(8_000, 0)
 }

@@ -1,5 +1,5 @@
-// Compares the buffer with a plain version, which has no ring and whose numbers never wrap. When
-// to retune is up to the buffer, so the plain version only says whether each move was allowed.
+// Compares the buffer with a model of its rules, which has no ring and whose numbers never wrap.
+// When to retune is up to the buffer, so the model only says whether each move was allowed.
 import jitter { Arrival, Buffer, Drawn, Settings }
 import random
 import ./changing { ChangingLink }
@@ -94,7 +94,7 @@ fn start(edit buffer: Buffer, before_wrap: u8) -> Model {
 type Step = near(Near, level: i16) | anywhere(i16, level: i16) | rest(Near) | draw(Near)
 type Near = Int where -3 <= it <= 12
 
-test "any packets at all, in any order, agree with the plain version" (steps: List<Step>, at: u8) {
+test "any packets at all, in any order, agree with the model" (steps: List<Step>, at: u8) {
   var buffer = Buffer.new(settings), model = start(edit buffer, at % 16)
   for step in steps {
     match step {
@@ -126,7 +126,7 @@ fn long_run(seed: Int, ticks: Int) -> Model {
   model
 }
 
-test "a changeable link agrees with the plain version" (seed: Int) { _ = long_run(seed, 600) }
+test "a changeable link agrees with the model" (seed: Int) { _ = long_run(seed, 600) }
 
 test "the long run does reach every kind of retuning" {
   model = long_run(1, 10_000)

@@ -1,5 +1,5 @@
-// The buffer without any tuning, which the real one has to match sample for sample. It shares no
-// code with the real one. To change what a buffer does, change this first.
+// The plain version: the buffer without any tuning, which the real one has to match sample for
+// sample. It shares no code with the real one. To change what a buffer does, change this first.
 import jitter { Arrival, Drawn, RoomCheck, Settings }
 
 const lap = 1 << 16

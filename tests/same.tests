@@ -159,7 +159,7 @@ test "a long run over a wild link plays just as it does in the plain version" {
   compare_on_wild_link(settings, 1, 4_000)
 }
 
-test "so does a wild link while the rest level is being fitted" (seed: Int) {
+test "a wild link matches the plain version while the rest level is being fitted" (seed: Int) {
   set_time_limit(120s)
   var rng = random.new(seed)
   settings = Settings {
@@ -172,7 +172,7 @@ test "so does a wild link while the rest level is being fitted" (seed: Int) {
   compare_on_wild_link(settings, seed, 600, is_conducted: true)
 }
 
-test "so does a long run, in which room checks end in every way" {
+test "a long run in which room checks end in every way matches the plain version" {
   set_time_limit(120s)
   settings = Settings { sample_rate: 8_000, frame_size: 300, slot_count: 32, rest_level: 100 }
   checks = compare_on_wild_link(settings, 1, 20_000, is_conducted: true)
@@ -180,7 +180,10 @@ test "so does a long run, in which room checks end in every way" {
     == ["listening", "no_check", "silent", "succeeded", "too_few_frames", "too_loud"]
 }
 
-test "so does a wild link while the delay limit keeps changing" (seed: Int, is_conducted: Bool) {
+test "a wild link matches the plain version while the limit changes" (
+  seed: Int,
+  is_conducted: Bool,
+) {
   set_time_limit(120s)
   var rng = random.new(seed)
   settings = Settings {

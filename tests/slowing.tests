@@ -17,7 +17,7 @@ test "most of a voice is heard while its link slows gradually, and the lag then 
   expect trial.buffer.delay() == frames(1)
 }
 
-test "so it is among stragglers, with or without a limit" {
+test "most of a voice is heard while a link with stragglers slows, with or without a limit" {
   (rate, limit) = each((50, some(10)), (25, some(30)), (50, none), (25, none))
   var trial = Trial.new(each(:song, quiet), limit)
   for frame in 0..15_000 {
@@ -102,47 +102,6 @@ test "jitter that makes most packets late isn't followed beyond a limit" {
   }
 }
 
-test "the delay reads zero while a voice is far behind the packet that began the buffer" {
-  var trial = Trial.new(:song)
-  trial.send(20_000, -20_000)
-  for frame in 0..2_000 { trial.send(frame, 0) }
-  trial.run_to(each(750, 2_000))
-  expect trial.played() == [20_000] and trial.buffer.delay() == 0s
-}
-
-// The voice is left behind by the first packet, by strays that pass for a voice, or by its link.
-test "the delay reads zero whenever only late packets have come for over a second" (seed: Int) {
-  set_time_limit(120s)
-  var rng = random.new(seed)
-  limit = any_limit(edit rng)
-  var trial = Trial.new(if rng.below(2) == 0 { :song } else { quiet }, limit)
-  (lead, rate, spread) = (rng.between(1_000, 30_000), rng.between(1, 4), rng.between(1, 10))
-  cause = each(:first_packet, :strays, Cause.slowing)
-  if cause == :first_packet { trial.send(lead, -lead) }
-  if cause == :strays {
-    for frame in 150 + lead..154 + lead { trial.send(frame, -lead) }
-  }
-
-  for frame in 0..1_000 {
-    if cause == :strays and 100 <= frame < 160 { continue }
-    trial.send(frame, rng.below(spread) + if cause == :slowing { frame / rate } else { 0 })
-  }
-
-  for tick in 1..=1_000 {
-    trial.run_to(tick)
-    if trial.late_since is some(since) and tick - since > 400 { expect trial.buffer.delay() == 0s }
-  }
-}
-
-type Cause = first_packet | strays | slowing
-
-test "an outage leaves the delay as it was" {
-  var trial = Trial.new(:song)
-  for frame in 0..100 { trial.send(frame, 0) }
-  trial.run_to(2_000)
-  expect trial.buffer.delay() == frames(8)
-}
-
 test "a limit doesn't lengthen the dropout after a change of route" {
   var trial = Trial.new(:song, each(none, some(30)))
   for frame in 0..6_000 { trial.send(frame, 20 * Int(frame >= 4_000)) }
@@ -164,7 +123,7 @@ test "any slower route is followed within 200 ms, whatever the limit" (seed: Int
 }
 
 // With no limit, the estimate takes two whole blocks of 125 ms to see it, at the least.
-test "with frames of any length, a limit lets a slower route be followed that soon" {
+test "with frames of any length, a slower route is followed in about 250 ms under a limit" {
   settings = Settings { sample_rate: 8_000, frame_size: each(80, 160, 200, 512, 1_000, 3_000) }
   var trial = Trial.new(loud, 1, settings)
   step = each(2, 3, 20)

@@ -28,7 +28,7 @@ test "a voice is accepted again after missed draws, and its lag comes down" {
   expect 4_000 < trial.last_too_early <= 4_900 and trial.buffer.delay() == frames(1)
 }
 
-test "so it is after a detour that's longer than the ring" {
+test "a voice is accepted again after a detour that's longer than the ring, and its lag comes down" {
   var trial = Trial.new(:song)
   for frame in 0..16_000 {
     Stragglers {}.send(edit trial, frame, link_lag: 130 * Int(4_000 <= frame < 4_750))
@@ -76,11 +76,11 @@ test "any overflow is over within two seconds, whatever straggles" (seed: Int) {
   overflow_among_stragglers(seed)
 }
 
-test "so is one in which a random half of the frames straggle, or are repeated" {
+test "an overflow is over in two seconds though a random half of the frames straggle or repeat" {
   overflow_among_stragglers(each(1_130_823_044_497_321, 95_407))
 }
 
-test "so is one whose stragglers are seconds late, whether or not they fit in the ring" {
+test "an overflow is over in two seconds though stragglers are seconds late, in the ring or not" {
   var trial = Trial.new(:song)
   missed = each(1_110, 1_120, 1_500, 1_501, 1_502)
   for frame in 0..5_000 {

@@ -1,0 +1,44 @@
+// What `delay()` reads when packets aren't coming in time.
+import random
+import ./trials { Trial, any_limit, frames, quiet }
+
+test "the delay reads zero while a voice is far behind the packet that began the buffer" {
+  var trial = Trial.new(:song)
+  trial.send(20_000, -20_000)
+  for frame in 0..2_000 { trial.send(frame, 0) }
+  trial.run_to(each(750, 2_000))
+  expect trial.played() == [20_000] and trial.buffer.delay() == 0s
+}
+
+// The voice is left behind by the first packet, by strays that pass for a voice, or by its link.
+test "the delay reads zero whenever only late packets have come for over a second" (seed: Int) {
+  set_time_limit(120s)
+  var rng = random.new(seed)
+  limit = any_limit(edit rng)
+  var trial = Trial.new(if rng.below(2) == 0 { :song } else { quiet }, limit)
+  (lead, rate, spread) = (rng.between(1_000, 30_000), rng.between(1, 4), rng.between(1, 10))
+  cause = each(:first_packet, :strays, Cause.slowing)
+  if cause == :first_packet { trial.send(lead, -lead) }
+  if cause == :strays {
+    for frame in 150 + lead..154 + lead { trial.send(frame, -lead) }
+  }
+
+  for frame in 0..1_000 {
+    if cause == :strays and 100 <= frame < 160 { continue }
+    trial.send(frame, rng.below(spread) + if cause == :slowing { frame / rate } else { 0 })
+  }
+
+  for tick in 1..=1_000 {
+    trial.run_to(tick)
+    if trial.late_since is some(since) and tick - since > 400 { expect trial.buffer.delay() == 0s }
+  }
+}
+
+type Cause = first_packet | strays | slowing
+
+test "an outage leaves the delay as it was" {
+  var trial = Trial.new(:song)
+  for frame in 0..100 { trial.send(frame, 0) }
+  trial.run_to(2_000)
+  expect trial.buffer.delay() == frames(8)
+}
