@@ -1,4 +1,4 @@
-// What `delay()` reads when packets aren't coming in time.
+// What `delay()` reads after a stray, in an outage and when draws are missed.
 import random
 import ./trials { Trial, any_limit, frames, quiet }
 
@@ -41,4 +41,25 @@ test "an outage leaves the delay as it was" {
   for frame in 0..100 { trial.send(frame, 0) }
   trial.run_to(2_000)
   expect trial.buffer.delay() == frames(8)
+}
+
+test "a stray that begins the buffer leaves the delay as it was for just a second" {
+  var trial = Trial.new()
+  trial.put(20_000)
+  trial.stream_to(374)
+  expect trial.buffer.delay() == frames(8)
+  trial.stream_to(375)
+  expect trial.buffer.delay() == 0s
+}
+
+test "a listener's missed draws count as jitter, and raise the delay for 8 s" {
+  var trial = Trial.new()
+  for frame in 0..7_500 { trial.send(frame, 0) }
+  trial.run_to(4_000)
+  expect trial.buffer.delay() == frames(1)
+  trial.miss_draws(38)
+  for (tick, delay) in [(5_000, 39), (6_500, 39), (7_500, 1)] {
+    trial.run_to(tick)
+    expect trial.buffer.delay() == frames(delay)
+  }
 }

@@ -130,6 +130,12 @@ test "a check sets a level up to its ceiling, and no higher" {
   expect standing(trial) == (check, level)
 }
 
+test "a check can't succeed with a ceiling below the settings' level" {
+  var trial = being_checked(40, ceiling: 127)
+  trial.stream_to(768)
+  expect standing(trial) == (:too_loud(40, 128), 128)
+}
+
 test "a quiet room gets the settings' level back, and a muted microphone changes nothing" {
   (peak, check, level) =
     each((i16(40), RoomCheck.succeeded(40, 128), 128), (i16(0), RoomCheck.silent, 500))
@@ -202,6 +208,18 @@ test "a level that's set by hand after a check stays, and so does the outcome" {
   trial.buffer.set_rest_level(200)
   trial.stream_to(2_000)
   expect standing(trial) == (:succeeded(260, 390), 200)
+}
+
+test "canceling a check doesn't bring back the outcome of the one before" {
+  var trial = being_checked(260)
+  trial.stream_to(900)
+  expect standing(trial) == (:succeeded(260, 390), 390)
+  trial.buffer.start_room_check(1_000)
+  trial.stream_to(1_000)
+  trial.buffer.set_rest_level(200)
+  expect standing(trial) == (:no_check, 200)
+  trial.stream_to(1_500)
+  expect standing(trial) == (:no_check, 200)
 }
 
 test "another check begins afresh" {

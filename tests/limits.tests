@@ -34,6 +34,15 @@ test "the first packet after a jump waits no longer than the limit" {
   expect trial.stream_to(tick) == received(5_003)
 }
 
+test "the first packet after a jump waits less if the frames before it are passed over" {
+  (limit, tick) = each((some(10), 201), (none, 206))
+  var trial = Trial.new(quiet, limit)
+  trial.stream_to(100)
+  trial.run_to(200)
+  for frame in 5_000..5_080 { trial.put(frame) }
+  expect trial.run_to(tick) == received(5_003)
+}
+
 // Frames 9, 19, 29 and so on each come six draws later than usual.
 fn with_stragglers(limit: DelayLimit?) -> Trial {
   var trial = Trial.new(quiet, limit)
@@ -140,6 +149,23 @@ test "shedding stops 20 ms short of a note that has arrived" {
   trial.stream_to(note - 10)
   trial.sound = loud
   expect trial.stream_to(236) == received(frame)
+}
+
+test "shedding can cut the soft start of a note that hasn't arrived" {
+  var trial = Trial.new(loud)
+  trial.stream_to(500)
+  trial.buffer.set_delay_limit_ms(1)
+  trial.stream_to(1_000)
+  trial.sound = :peak(0)
+  trial.stream_to(1_041)
+  trial.sound = :peak(100)
+  expect trial.stream_to(1_046) == received(1_037)
+  expect trial.stream_to(1_047) == received(1_045)
+
+  // The note's first loud frame comes only after that.
+  trial.stream_to(1_048)
+  trial.sound = loud
+  expect trial.stream_to(1_050) == received(1_048)
 }
 
 test "a missing frame keeps its turn, and a later draw sheds what's left" {

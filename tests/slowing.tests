@@ -109,6 +109,19 @@ test "a limit doesn't lengthen the dropout after a change of route" {
   expect trial.longest_silence() <= 155
 }
 
+test "a slower route gets the starting delay for 8 s, or the limit if that's less" {
+  (limit, delay) = each((none, 8), (some(10), 3))
+  var trial = Trial.new(:song, limit)
+  trial.stream_to(4_000)
+  for tick in [4_500, 6_500] {
+    trial.stream_to(tick, [20])
+    expect trial.buffer.jitter() == frames(7) and trial.buffer.delay() == frames(delay)
+  }
+
+  trial.stream_to(8_000, [20])
+  expect trial.buffer.jitter() == 0s and trial.buffer.delay() == frames(1)
+}
+
 // The dropout is the step with no packets, a wait, and then the step again in stretches.
 test "any slower route is followed within 200 ms, whatever the limit" (seed: Int) {
   set_time_limit(120s)

@@ -105,6 +105,19 @@ test "a voice is accepted again though every frame is repeated too late to play"
   expect 500 < trial.last_too_early <= 650 + 750
 }
 
+test "no singing is passed over in an overflow if a repeat of every frame is stored" {
+  var trial = Trial.new(:song)
+  for frame in 0..8_000 {
+    Stragglers { nth: 1, are_repeats: true }.send(edit trial, frame)
+  }
+
+  trial.run_to(4_000)
+  trial.miss_draws(150)
+  trial.run_to(8_000)
+  played = Set.of(trial.played())
+  for frame in 0..7_000 { expect played.has(frame) or frame % 1_800 >= 1_500 }
+}
+
 // The old route's frames are stored among refused ones, but they aren't stragglers.
 test "a link that speeds up by more than the ring is jumped to, and leaves little lag" {
   var trial = Trial.new(:song)
