@@ -86,7 +86,7 @@ pub type Buffer {
   claim if @has_started { @ring.next >= lap / 2 } else { @ring.is_empty() and @ring.next == 0 }
   claim @ring.next + @allowance >= 0 and @rests.quiet_frames <= @ring.next
   claim @rests.frames_without_rest <= @ring.next
-  claim every frame in @overflow.refused() { frame < @ring.next + lap / 2 }
+  claim every frame in @overflow.recent_frames() { frame < @ring.next + lap / 2 }
   claim @has_started or @concealer.fade_left() == 0
 
   // The history has no frame that ended as much as 25 ms ago.
@@ -132,10 +132,10 @@ pub fn Buffer.new(settings: Settings = Settings {}) -> Buffer {
   claim never panics
   claim every position: Position { result.held(position) is none }
   claim every position: Position {
-    not result.has_refused(position) and not result.has_had(position)
+    not result.was_too_early(position) and not result.has_had(position)
   }
 
-  claim not result.has_started and result.refusals().is_empty() and result.added_delay() == 0
+  claim not result.has_started and result.overflow_frames().is_empty() and result.added_delay() == 0
   claim result.is_in_gap() and result.fade_left() == 0 and result.quiet_frames() == 0
   claim result.has_played_within(0, lap) and result.settings == settings
   claim result.rest_level() == settings.rest_level and result.room_check() == :no_check
@@ -182,7 +182,7 @@ pub simd fn Buffer.put(edit self, sequence: u16, samples: [i16]) -> ignorable Ar
   // These rules are in rules.stet.
   claim if succeeds { answers_truly(old self, self, sequence, result) }
   claim if succeeds { moves_only_to_start(old self, self, sequence, result) }
-  claim if succeeds { counts_refusals(old self, self, sequence, result) }
+  claim if succeeds { tracks_overflow(old self, self, sequence, result) }
   claim if succeeds { drops_repeats(old self, self, sequence, result) }
   claim if succeeds { wants_what_is_needed(old self, self, sequence, result) }
 
@@ -235,7 +235,7 @@ fn Buffer.put_with_care(edit self, sequence: u16, samples: [i16]) -> Arrival {
   claim @ring.has_marked_levels(old @ring)
   claim answers_truly(old self, self, sequence, result)
   claim moves_only_to_start(old self, self, sequence, result)
-  claim counts_refusals(old self, self, sequence, result)
+  claim tracks_overflow(old self, self, sequence, result)
   claim drops_repeats(old self, self, sequence, result)
   claim wants_what_is_needed(old self, self, sequence, result)
 
@@ -303,8 +303,8 @@ fn Buffer.time_late(edit self, position: Position) {
   @plan()
 }
 
-// A voice that gets further ahead than the ring holds would be refused for ever. So once all that's
-// held has been played and has faded out, the buffer starts again from where the voice is.
+// A voice that gets further ahead than the ring holds would be too early for ever. So once all
+// that's held has been played and has faded out, the buffer starts again from where the voice is.
 fn Buffer.should_jump_to(self, position: Position) -> Bool {
   @ring.is_beyond(position)
     and @overflow.leads_to(position)
@@ -527,7 +527,7 @@ fn Buffer.close_up_overflow(edit self) {
   claim @ring.has_kept_frames(old @ring)
   claim every position: Position {
     if old @ring.next <= position < @ring.next {
-      (old @ring).has_turned_away(position) and @front() - position >= @settings.slot_count / 2
+      (old @ring).is_lost_to_overflow(position) and @front() - position >= @settings.slot_count / 2
     }
   }
 
@@ -543,11 +543,12 @@ fn Buffer.close_up_overflow(edit self) {
     if (old self).note_is_within(level) { @note_is_within(level) }
   }
 
-  while @is_crowded() and @ring.has_turned_away(@ring.next) {
-    // Only frames that were turned away are passed over.
+  while @is_crowded() and @ring.is_lost_to_overflow(@ring.next) {
+    // Only frames that were too early are passed over.
     invariant every position: Position {
       if old @ring.next <= position < @ring.next {
-        (old @ring).has_turned_away(position) and @front() - position >= @settings.slot_count / 2
+        (old @ring).is_lost_to_overflow(position)
+          and @front() - position >= @settings.slot_count / 2
       }
     }
 

@@ -309,8 +309,8 @@ pub fn loses_turns(settings: Settings, events: [Event]) -> Bool {
   var buffer = Buffer.new(settings), out = List.filled(settings.frame_size, i16(0))
   var due: Int? = none
   for event in events {
-    invariant buffer.refusals().is_empty()
-      and every position: Position { not buffer.has_refused(position) }
+    invariant buffer.overflow_frames().is_empty()
+      and every position: Position { not buffer.was_too_early(position) }
     invariant if due is some(position) { position == buffer.due() and position > 0 }
 
     match event {
@@ -349,7 +349,7 @@ pub fn follows_no_stray(settings: Settings, events: [Event]) -> ProofOnly<Bool> 
   spec var has_strayed = false
   for event in events {
     invariant not has_strayed and (seen.is_empty() or buffer.due() > 0)
-    invariant every frame in buffer.refusals() { seen.has(frame) }
+    invariant every frame in buffer.overflow_frames() { seen.has(frame) }
 
     match event {
       :set_limit(ms) => buffer.set_delay_limit_ms(ms)

@@ -27,13 +27,15 @@ type Slot { position: Int, cell: Cell, level: u16 }
 
 const no_position = -1
 
-// Refused frames are remembered for this many rings' worth of positions. Passing over those takes a
-// voice's stragglers out of the ring, even if most of the frames are stragglers.
-const refusal_rings = 4
+// Frames that were too early are remembered for this many rings' worth of positions. Passing over
+// those takes a voice's stragglers out of the ring, even if most of the frames are stragglers.
+const remembered_rings = 4
 
 pub type Ring {
-  // Of the frames that share each index, the soonest that has been too early.
-  turned_away: List<Int>,
+  // Of the frames that share each index, the soonest that has been too early. A draw looks a frame
+  // up here when its turn comes, which may be hundreds of packets later. `Overflow` has forgotten
+  // it by then, since that keeps only the last few, to tell where the voice is now.
+  too_early: List<Int>,
 
   slots: List<Slot>,
   pub readonly pool: Pool,
@@ -41,7 +43,7 @@ pub type Ring {
   pub readonly next: Position = 0,         // The frame whose turn is next.
   pub readonly newest: Int = no_position,  // The furthest frame that has been stored.
   pub readonly rest_level: RestLevel,      // The one that's in force.
-} where slots.size == slot_count and turned_away.size == refusal_rings * slot_count
+} where slots.size == slot_count and too_early.size == remembered_rings * slot_count
   claim every slot in @slots { slot.position < @next or slot.position <= @newest }
   claim no_position <= @newest < @next + @slot_count
   claim @newest < @next or @slots[@index(@newest)].position == @newest
@@ -80,20 +82,20 @@ pub fn Ring.new(
 
   claim never panics
   claim every position: Position { result.frame(position) is none }
-  claim every position: Position { not result.has_refused(position) }
+  claim every position: Position { not result.was_too_early(position) }
 
   Ring {
     slots: List.filled(slot_count, Slot { position: no_position, cell: 0, level: 0 }),
     pool: Pool.new(frame_size, history_frames, slot_count),
     slot_count,
     rest_level,
-    turned_away: List.filled(refusal_rings * slot_count, no_position),
+    too_early: List.filled(remembered_rings * slot_count, no_position),
   }
 }
 
 fn Ring.index(self, position: Position) -> Int { position & (@slot_count - 1) }
 
-fn Ring.refusal_index(self, position: Position) -> Int { position % @turned_away.size }
+fn Ring.too_early_index(self, position: Position) -> Int { position % @too_early.size }
 
 // Returns a frame that's waiting for its turn.
 pub inline fn Ring.frame(self, position: Position) -> [i16]? {
@@ -129,14 +131,15 @@ pub fn Ring.has_had(self, position: Position) -> Bool {
   @slots[@index(position)].position >= position
 }
 
-// Whether the ring remembers that a packet with this frame was too early.
-pub spec fn Ring.has_refused(self, position: Position) -> Bool {
-  @turned_away[@refusal_index(position)] == position
+// Whether the ring remembers that a packet with this frame was too early. Another copy may have
+// been stored since.
+pub spec fn Ring.was_too_early(self, position: Position) -> Bool {
+  @too_early[@too_early_index(position)] == position
 }
 
-// Whether a frame is missing because there was no room for it when it came.
-pub fn Ring.has_turned_away(self, position: Position) -> Bool {
-  @turned_away[@refusal_index(position)] == position
+// Whether a frame was too early, and no other copy of it has come in time or late.
+pub fn Ring.is_lost_to_overflow(self, position: Position) -> Bool {
+  @too_early[@too_early_index(position)] == position
     and @slots[@index(position)].position != position
 }
 
@@ -152,7 +155,7 @@ pub fn Ring.store(edit self, position: Position, samples: [i16]) -> Arrival {
   claim @next == old @next and @slot_count == old @slot_count
   claim @newest == if result == :stored { max(old @newest, position) } else { old @newest }
   claim every other: Position {
-    if @has_refused(other) and not (old self).has_refused(other) {
+    if @was_too_early(other) and not (old self).was_too_early(other) {
       other == position and result == :too_early
     }
   }
@@ -172,7 +175,7 @@ pub fn Ring.store(edit self, position: Position, samples: [i16]) -> Arrival {
   }
 
   if @is_beyond(position) {
-    edit soonest = @turned_away[@refusal_index(position)]
+    edit soonest = @too_early[@too_early_index(position)]
     if soonest < @next or position < soonest { soonest = position }
     return :too_early
   }
@@ -270,7 +273,7 @@ pub spec fn Ring.differs_only_in_levels(self, earlier: Ring) -> Bool {
     and @newest == earlier.newest
     and @slot_count == earlier.slot_count
     and identical(@pool, earlier.pool)
-    and @turned_away == earlier.turned_away
+    and @too_early == earlier.too_early
     and every i, slot in @slots {
       slot.position == earlier.slots[i].position and slot.cell == earlier.slots[i].cell
     }

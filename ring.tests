@@ -67,17 +67,17 @@ test "what a slot held on the last lap isn't taken for this lap's frame" {
   expect ring.store(lap + 10, [2]) == :stored
 }
 
-test "a frame that was turned away is known at its turn, unless another copy got in" {
+test "a frame that was too early is known at its turn, unless another copy got in" {
   var ring = ring_at(10)
   for position in [19, 14, 15, 18] { expect ring.store(position, [1]) == :too_early }
   ring.advance_to(14)
-  expect ring.has_turned_away(ring.next)
+  expect ring.is_lost_to_overflow(ring.next)
   expect ring.store(14, [1]) == :stored
-  expect not ring.has_turned_away(ring.next)
+  expect not ring.is_lost_to_overflow(ring.next)
   ring.advance_to(15)
-  expect ring.has_turned_away(ring.next)
+  expect ring.is_lost_to_overflow(ring.next)
   ring.advance_to(16)
-  expect not ring.has_turned_away(ring.next)
+  expect not ring.is_lost_to_overflow(ring.next)
 }
 
 test "a frame keeps the lowest level that has been in force while it waited" {

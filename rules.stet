@@ -53,17 +53,17 @@ pub spec fn Buffer.wants_at_most(self, limit: Int) -> Bool {
 pub spec fn Buffer.is_empty(self) -> Bool { @ring.is_empty() }
 
 // The last 16 different frames that have been too early in this overflow, newest first.
-pub spec fn Buffer.refusals(self) -> List<Position> { @overflow.refused() }
+pub spec fn Buffer.overflow_frames(self) -> List<Position> { @overflow.recent_frames() }
 
-// How far the voice has got. That's the newest stored frame, or the last to be refused if there
+// How far the voice has got. That's the newest stored frame, or the last to be too early if there
 // have been three, and a straggler has been stored among them.
 spec fn Buffer.front(self) -> Int {
-  has_straggler = @refusals().size >= 3 and @overflow.earliest <= @ring.newest
-  if has_straggler { max(@refusals()[0], @ring.newest) } else { @ring.newest }
+  has_straggler = @overflow_frames().size >= 3 and @overflow.earliest <= @ring.newest
+  if has_straggler { max(@overflow_frames()[0], @ring.newest) } else { @ring.newest }
 }
 
 // Whether the buffer remembers that a packet with this frame was too early.
-pub spec fn Buffer.has_refused(self, position: Position) -> Bool { @ring.has_refused(position) }
+pub spec fn Buffer.was_too_early(self, position: Position) -> Bool { @ring.was_too_early(position) }
 
 // Whether a packet with this frame would be a repeat, or too old to be told from one.
 pub spec fn Buffer.has_had(self, position: Position) -> Bool { @ring.has_had(position) }
@@ -120,16 +120,18 @@ spec fn cuts_no_singing(before: Buffer, after: Buffer, drawn: Drawn) -> Bool {
   }
 }
 
-// A frame that hasn't arrived keeps its turn, unless it has been turned away already. A draw turns
-// nothing away.
+// A frame that hasn't arrived keeps its turn, unless it has been too early already. A draw makes
+// nothing too early.
 spec fn waits_for_missing(before: Buffer, after: Buffer) -> Bool {
   every position: Position {
     if before.due() <= position < after.due() - 1 {
-      before.held(position) is not none or before.has_refused(position)
+      before.held(position) is not none or before.was_too_early(position)
     }
   }
     and identical(after.overflow, before.overflow)
-    and every position: Position { after.has_refused(position) == before.has_refused(position) }
+    and every position: Position {
+      after.was_too_early(position) == before.was_too_early(position)
+    }
 }
 
 // A gap is silent once it has lasted for 40 ms.
@@ -346,16 +348,18 @@ pub spec fn Buffer.position_of(self, sequence: u16) -> Int {
 }
 
 // The stream starts from the first packet. It starts again only from one that's beyond the ring,
-// after three other refused frames, near one of those, and once there's nothing left to hear. It
-// doesn't start from a straggler, which is well behind two refused frames that are near each other.
+// after three other frames were too early, near one of those, and once there's nothing left to
+// hear. It doesn't start from a straggler, which is well behind two such frames that are near each
+// other.
 pub spec fn Buffer.starts_from(self, sequence: u16) -> Bool {
   position = @position_of(sequence)
   not @has_started
     or (position - @due() >= @settings.slot_count
-      and @refusals().size >= 3
-      and @refusals().all(frame => frame != position)
-      and @refusals().first_items(3).any(frame => (frame - position).abs() <= 16)
-      and not @refusals().any(a => a > position + 16 and @refusals().any(b => a < b <= a + 16))
+      and @overflow_frames().size >= 3
+      and @overflow_frames().all(frame => frame != position)
+      and @overflow_frames().first_items(3).any(frame => (frame - position).abs() <= 16)
+      and not @overflow_frames()
+        .any(a => a > position + 16 and @overflow_frames().any(b => a < b <= a + 16))
       and @is_empty()
       and @fade_left() == 0)
 }
@@ -400,30 +404,31 @@ spec fn answers_truly(before: Buffer, after: Buffer, sequence: u16, arrival: Arr
 }
 
 // Only a packet that was too early counts toward a jump, or lets its frame be passed over. An
-// overflow ends with a jump, or once it has outlasted two other packets for each refusal, of which
-// it saves up at most 64.
-spec fn counts_refusals(before: Buffer, after: Buffer, sequence: u16, arrival: Arrival) -> Bool {
+// overflow ends with a jump, or once it has outlasted two other packets for each of its frames, of
+// which it saves up at most 64.
+spec fn tracks_overflow(before: Buffer, after: Buffer, sequence: u16, arrival: Arrival) -> Bool {
   frame = before.position_of(sequence)
   (credit, earliest) = (before.overflow.credit, before.overflow.earliest)
   is_counted = if before.starts_from(sequence) {
-    after.refusals().is_empty() and after.overflow.credit == 0
-  } else if before.has_had(frame) or (arrival == :too_early and before.refusals().has(frame)) {
+    after.overflow_frames().is_empty() and after.overflow.credit == 0
+  } else if before.has_had(frame)
+      or (arrival == :too_early and before.overflow_frames().has(frame)) {
     identical(after.overflow, before.overflow)
   } else if arrival == :too_early {
-    after.refusals() == [frame] + before.refusals().first_items(15)
+    after.overflow_frames() == [frame] + before.overflow_frames().first_items(15)
       and after.overflow.credit == min(credit + 2, 64)
       and after.overflow.earliest
-        == if before.refusals().is_empty() { frame } else { min(earliest, frame) }
+        == if before.overflow_frames().is_empty() { frame } else { min(earliest, frame) }
   } else if credit > 0 {
-    after.refusals() == before.refusals()
+    after.overflow_frames() == before.overflow_frames()
       and after.overflow.credit == credit - 1
       and after.overflow.earliest == earliest
   } else {
-    after.refusals().is_empty() and after.overflow.credit == 0
+    after.overflow_frames().is_empty() and after.overflow.credit == 0
   }
 
   is_counted and every position: Position {
-    if after.has_refused(position) and not before.has_refused(position) {
+    if after.was_too_early(position) and not before.was_too_early(position) {
       arrival == :too_early and position == frame
     }
   }

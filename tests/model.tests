@@ -11,7 +11,7 @@ type Model {
   due: Int,
   held: Map<Int, i16> = Map(),   // Every sample of a frame is the same, so one stands for it.
   ever_taken: Set<Int> = Set(),  // The frames that have been stored or late.
-  turned_away: Set<Int> = Set(),
+  too_early: Set<Int> = Set(),
   quiet_frames: Int = 0,
   gap_frames: Int = 2,
   trims: Int = 0,
@@ -32,7 +32,7 @@ fn Model.put(edit self, edit buffer: Buffer, number: Int, level: i16) {
     @ever_taken.add(number)
   } else if number >= @due + 8 {
     expect arrival == :too_early
-    @turned_away.add(number)
+    @too_early.add(number)
   } else if @held.has(number) {
     expect arrival == :duplicate
   } else {
@@ -75,7 +75,7 @@ fn Model.pass_over_to(edit self, number: Int) {
       expect level.abs() <= 100 and @quiet_frames >= 4
       @trims += 1
     } else {
-      expect @turned_away.has(skipped)
+      expect @too_early.has(skipped)
     }
   }
 

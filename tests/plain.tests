@@ -32,7 +32,7 @@ fn goes_beyond(samples: [i16], level: Int) -> Bool {
 pub type PlainBuffer {
   settings: Settings,
   slots: List<Slot>,
-  turned_away: List<Int>,
+  too_early: List<Int>,
   concealer: PlainConcealer,
   estimate: Estimate,
   pub readonly next: Int = 0,
@@ -46,7 +46,7 @@ pub type PlainBuffer {
   draws_left: Int = 0,
   pub delay_limit_ms: Int? = none,
   ticks: Int = 0,
-  refused: List<Int> = [],   // The frames that have been too early in this overflow.
+  overflow: List<Int> = [],  // The frames that have been too early in this overflow.
   overflow_credit: Int = 0,  // How many more other packets it will outlast.
   has_started: Bool = false,
   newest_late: Int = no_position,
@@ -61,7 +61,7 @@ pub fn PlainBuffer.new(settings: Settings) -> PlainBuffer {
   PlainBuffer {
     settings,
     slots: List.filled(settings.slot_count, Slot {}),
-    turned_away: List.filled(4 * settings.slot_count, no_position),
+    too_early: List.filled(4 * settings.slot_count, no_position),
     concealer: PlainConcealer.new(settings),
     estimate: Estimate.new(settings, 0),
     rest_level: settings.rest_level,
@@ -72,10 +72,10 @@ pub fn PlainBuffer.put(edit self, sequence: u16, samples: [i16]) -> Arrival {
   if not @has_started { @start_at(lap + Int(sequence)) }
 
   position = @next + Int(i16.wrap(sequence -% u16.wrap(@next)))
-  is_voice = @refused.size >= 3
-    and not @refused.last_items(16).has(position)
-    and not has_near_pair(@refused.last_items(16).filter(frame => frame > position + 16))
-    and @refused.last_items(3).any(frame => position - 16 <= frame <= position + 16)
+  is_voice = @overflow.size >= 3
+    and not @overflow.last_items(16).has(position)
+    and not has_near_pair(@overflow.last_items(16).filter(frame => frame > position + 16))
+    and @overflow.last_items(3).any(frame => position - 16 <= frame <= position + 16)
   if is_voice and @is_beyond(position) and @newest < @next and @concealer.has_faded_out() {
     @start_at(position)
   }
@@ -85,9 +85,9 @@ pub fn PlainBuffer.put(edit self, sequence: u16, samples: [i16]) -> Arrival {
   if has_had { return arrival }
 
   if arrival != :too_early {
-    if @overflow_credit == 0 { @refused.clear() } else { @overflow_credit -= 1 }
-  } else if not @refused.last_items(16).has(position) {
-    @refused.push(position)
+    if @overflow_credit == 0 { @overflow.clear() } else { @overflow_credit -= 1 }
+  } else if not @overflow.last_items(16).has(position) {
+    @overflow.push(position)
     @overflow_credit = min(@overflow_credit + 2, 64)
   }
 
@@ -142,7 +142,7 @@ fn PlainBuffer.follow_run(edit self) {
 fn PlainBuffer.start_at(edit self, position: Int) {
   @next = position - @limited(starting_delay(@settings))
   @estimate = Estimate.new(@settings, @ticks - position)
-  (@has_started, @refused, @overflow_credit) = (true, [], 0)
+  (@has_started, @overflow, @overflow_credit) = (true, [], 0)
 }
 
 // A delay in frames, or the limit if that's less.
@@ -170,8 +170,8 @@ fn PlainBuffer.store(edit self, position: Int, samples: [i16]) -> Arrival {
   }
 
   if is_beyond {
-    at = position % @turned_away.size
-    if @turned_away[at] < @next or position < @turned_away[at] { @turned_away[at] = position }
+    at = position % @too_early.size
+    if @too_early[at] < @next or position < @too_early[at] { @too_early[at] = position }
     return :too_early
   }
 
@@ -203,7 +203,7 @@ fn PlainBuffer.draw_frame(edit self, edit out: [i16]) -> Drawn {
     @concealer.cover(edit out)
     :stretched
   } else {
-    while @is_crowded() and @was_turned_away() {
+    while @is_crowded() and @is_lost_to_overflow() {
       @concealer.break_off()
       @next += 1
     }
@@ -238,14 +238,14 @@ fn PlainBuffer.play_next(edit self, edit out: [i16]) -> Drawn {
   }
 }
 
-fn PlainBuffer.was_turned_away(self) -> Bool {
-  @turned_away[@next % @turned_away.size] == @next and @frame(@next) is none
+fn PlainBuffer.is_lost_to_overflow(self) -> Bool {
+  @too_early[@next % @too_early.size] == @next and @frame(@next) is none
 }
 
 fn PlainBuffer.is_crowded(self) -> Bool {
-  has_straggler = @refused.size >= 3 and @refused.any(frame => frame <= @newest)
+  has_straggler = @overflow.size >= 3 and @overflow.any(frame => frame <= @newest)
   @newest - @next >= longest_delay(@settings)
-    or (has_straggler and @refused[@refused.size - 1] - @next >= longest_delay(@settings))
+    or (has_straggler and @overflow[@overflow.size - 1] - @next >= longest_delay(@settings))
 }
 
 fn PlainBuffer.is_resting(self) -> Bool { @quiet_frames >= frames_in(@settings, 100ms) }

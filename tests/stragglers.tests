@@ -118,7 +118,7 @@ test "no singing is passed over in an overflow if a repeat of every frame is sto
   for frame in 0..7_000 { expect played.has(frame) or frame % 1_800 >= 1_500 }
 }
 
-// The old route's frames are stored among refused ones, but they aren't stragglers.
+// The old route's frames are stored among ones that are too early, but they aren't stragglers.
 test "a link that speeds up by more than the ring is jumped to, and leaves little lag" {
   var trial = Trial.new(:song)
   for frame in 0..1_400 { trial.send(frame, 200 * Int(frame < 500)) }
