@@ -52,16 +52,16 @@ pub type Estimate {
   claim (@open_fastest == no_transit and @open_slowest == -no_transit)
     or (is_transit(@open_fastest) and is_transit(@open_slowest) and @open_fastest <= @open_slowest)
 
-// Whether every transit that's remembered is below a limit, so that the target can't go beyond it
+// Whether every transit that's remembered is below `most`, so that the target can't go beyond that
 // until a slower packet comes.
-pub spec fn Estimate.stays_within(self, limit: Int) -> Bool {
-  @target <= limit
-    and (@open_fastest > @open_slowest or @open_slowest < limit)
-    and @blocks.value.stays_below(limit)
+pub spec fn Estimate.wants_at_most(self, most: Int) -> Bool {
+  @target <= most
+    and (@open_fastest > @open_slowest or @open_slowest < most)
+    and @blocks.value.are_faster_than(most)
 }
 
-spec fn Blocks.stays_below(self, limit: Int) -> Bool {
-  @fastest.all(transit => transit < limit) and @slowest.all(transit => transit < limit)
+spec fn Blocks.are_faster_than(self, most: Int) -> Bool {
+  @fastest.all(transit => transit < most) and @slowest.all(transit => transit < most)
 }
 
 spec fn is_transit(transit: Int) -> Bool { Transit.of(transit) is not none }
@@ -106,8 +106,8 @@ pub fn Estimate.new(settings: Settings, transit: Int) -> Estimate {
 // Starts from one packet's transit. Until there are real blocks to replace them, it remembers ones
 // that call for the starting delay.
 pub fn Estimate.restart(edit self, settings: Settings, now: Int, transit: Int) {
-  claim every limit: Int {
-    if limit >= transit + settings.starting_delay() { @stays_within(limit) }
+  claim every most: Int {
+    if most >= transit + settings.starting_delay() { @wants_at_most(most) }
   }
 
   slowest = transit + settings.starting_delay() - margin
@@ -123,9 +123,9 @@ pub fn Estimate.follow(edit self, settings: Settings, fastest: Transit, slowest:
   proved require fastest <= slowest and is_transit(slowest + settings.starting_delay())
 
   claim never panics
-  claim every limit: Int {
-    if (old self).stays_within(limit) and slowest + settings.starting_delay() <= limit {
-      @stays_within(limit)
+  claim every most: Int {
+    if (old self).wants_at_most(most) and slowest + settings.starting_delay() <= most {
+      @wants_at_most(most)
     }
   }
 
@@ -149,8 +149,8 @@ fn Estimate.settle(edit self, fastest: Transit, slowest: Transit) {
 pub inline fn Estimate.observe(edit self, transit: Int) {
   proved require is_transit(transit)
 
-  claim every limit: Int {
-    if (old self).stays_within(limit) and transit < limit { @stays_within(limit) }
+  claim every most: Int {
+    if (old self).wants_at_most(most) and transit < most { @wants_at_most(most) }
   }
 
   @open_fastest = min(@open_fastest, transit)
@@ -166,8 +166,8 @@ pub fn Estimate.reach(edit self, now: Int) {
 
   claim never panics
   claim @fastest_so_far() >= (old self).fastest_so_far()
-  claim every limit: Int {
-    if (old self).stays_within(limit) { @stays_within(limit) }
+  claim every most: Int {
+    if (old self).wants_at_most(most) { @wants_at_most(most) }
   }
 
   if now < @closes_at { return }
@@ -195,8 +195,8 @@ fn Blocks.add(edit self, fastest: Transit, slowest: Transit) {
 
   claim never panics
   claim @has_counted() and @is_at_peak()
-  claim every limit: Int {
-    if (old self).stays_below(limit) and max(fastest, slowest) < limit { @stays_below(limit) }
+  claim every most: Int {
+    if (old self).are_faster_than(most) and max(fastest, slowest) < most { @are_faster_than(most) }
   }
 
   @latest = (@latest + 1) % block_count

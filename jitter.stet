@@ -101,8 +101,8 @@ pub type Buffer {
   claim @room.span_frames == @rests.shortest_rest_frames
     and @room.lowest_level == @settings.rest_level
 
-  // Its quiet has just the frames that begin within two seconds.
-  claim @room.quiet_frames == (2 * @settings.sample_rate).ceil_div(@settings.frame_size)
+  // Its window has just the frames that begin within two seconds.
+  claim @room.window_frames == (2 * @settings.sample_rate).ceil_div(@settings.frame_size)
 
   // The short path through `draw` never has a gap to end, a check to serve or a chance to retune.
   claim if @ring.next < @calm_until {
@@ -135,7 +135,7 @@ pub fn Buffer.new(settings: Settings = Settings {}) -> Buffer {
     not result.was_too_early(position) and not result.has_had(position)
   }
 
-  claim not result.has_started and result.overflow_frames().is_empty() and result.added_delay() == 0
+  claim not result.has_started and result.overflow_frames().is_empty() and result.allowance() == 0
   claim result.is_in_gap() and result.fade_left() == 0 and result.quiet_frames() == 0
   claim result.has_played_within(0, lap) and result.settings == settings
   claim result.rest_level() == settings.rest_level and result.room_check() == :no_check
@@ -287,9 +287,9 @@ fn Buffer.time_late(edit self, position: Position) {
     lag: @lag,
   })
 
-  claim every limit: Int {
-    if (old self).wants_at_most(limit) and @now() - position + @settings.starting_delay() <= limit {
-      @wants_at_most(limit)
+  claim every most: Int {
+    if (old self).wants_at_most(most) and @now() - position + @settings.starting_delay() <= most {
+      @wants_at_most(most)
     }
   }
 
@@ -725,7 +725,7 @@ pub fn Buffer.start_room_check(edit self, ceiling: RestLevel) {
   claim identical(self, Buffer { ..old self, room: @room, calm_until: 0 })
   claim @room_check() == :listening and @room.ceiling == ceiling
   claim @room.frames == 0 and @room.draws == 0 and @room.peaks.all(peak => peak == 0)
-  claim @room.quiet_spans == 0
+  claim @room.spans_in_window == 0
 
   @room.start(ceiling)
   @calm_until = 0

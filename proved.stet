@@ -246,7 +246,7 @@ pub fn delays_only_as_needed(settings: Settings, events: [Event]) -> ProofOnly<B
   var buffer = Buffer.new(settings), out = List.filled(settings.frame_size, i16(0))
   spec var needed = settings.starting_delay()
   for event in events {
-    invariant buffer.added_delay() <= needed and buffer.wants_at_most(needed)
+    invariant buffer.allowance() <= needed and buffer.wants_at_most(needed)
 
     match event {
       :set_limit(ms) => buffer.set_delay_limit_ms(ms)
@@ -259,14 +259,14 @@ pub fn delays_only_as_needed(settings: Settings, events: [Event]) -> ProofOnly<B
         spec needed = if before.starts_from(sequence) {
           settings.starting_delay()
         } else {
-          max(needed, before.delay_for(sequence))
+          max(needed, before.allowance_for(sequence))
         }
       }
       :tick => buffer.draw(edit out)
     }
   }
 
-  proof_only(buffer.added_delay() <= needed)
+  proof_only(buffer.allowance() <= needed)
 }
 
 // Returns whether a stretch ever leaves the reported delay over the last limit that was given, and
@@ -387,7 +387,7 @@ pub fn lifetime(settings: Settings, events: [Event]) {
     // A draw moves on by at most half a lap. So does a jump, which leaves a frame in the ring, so
     // that there's at most one for each draw.
     invariant buffer.due() + (if buffer.is_empty() { lap / 2 } else { 0 }) <= (ticks + 3) * lap
-    invariant buffer.added_delay() <= lap + ticks and 0 <= ticks <= most_ticks
+    invariant buffer.allowance() <= lap + ticks and 0 <= ticks <= most_ticks
 
     match event {
       :set_limit(ms) => buffer.set_delay_limit_ms(ms)

@@ -3,11 +3,11 @@ import ./frames { stays_within }
 import ./ring { Position }
 import ./settings { RestLevel, Settings }
 
-// The singer is asked to keep quiet for this long.
-const quiet_time = 2s
+// A check's window is the time for which the singer is asked to keep quiet.
+const window_time = 2s
 
 // A check listens to that much received audio, in spans that each keep just their peak. Rounding
-// and missing frames make that outlast the quiet, so the frames from after it are left out.
+// and missing frames make that outlast the window, so the frames from after it are left out.
 const span_time = 100ms
 const span_count = 20
 
@@ -21,13 +21,13 @@ pub type RoomCheck =
   | succeeded(noise: Int, level: RestLevel)
   | silent                            // There was no noise, as with a muted microphone.
   | too_loud(noise: Int, level: Int)  // The proposed level was above the ceiling.
-  | too_few_frames                    // It ran out of draws, or heard too little of the quiet.
+  | too_few_frames                    // It ran out of draws, or heard too little of its window.
 
 pub type Room {
   pub readonly check: RoomCheck = :no_check,
   pub readonly lowest_level: RestLevel,
   pub readonly span_frames: Size,
-  pub readonly quiet_frames: Size,
+  pub readonly window_frames: Size,
 
   // What the last check was given, and what it has heard.
   pub readonly ceiling: RestLevel = 0,
@@ -35,21 +35,22 @@ pub type Room {
   pub readonly draws: Size = 0,
   pub readonly peaks: [u16; span_count] = [0; span_count],
 
-  // The first frame that it heard, and how many spans have a frame from the quiet that began there.
+  // The first frame that it heard, and how many spans have a frame from the window that began
+  // there.
   pub readonly first: Position = 0,
-  pub readonly quiet_spans: Size = 0,
+  pub readonly spans_in_window: Size = 0,
 } where 1 <= span_frames <= 1 << 16
   claim if @is_listening() { @frames < 20 * @span_frames and @draws < 40 * @span_frames }
   claim if @check is :succeeded(_, level) { level <= @ceiling }
 
 // Whether a check has taken one more frame into its span, and has ended if that was the last. A
-// frame from after the quiet adds to no peak.
+// frame from after the window adds to no peak.
 pub spec fn Room.has_heard(self, position: Int, samples: [i16], earlier: Room) -> Bool {
-  is_kept = position - @first < @quiet_frames
+  is_kept = position - @first < @window_frames
   @frames == earlier.frames + 1
     and @first == (if earlier.frames == 0 { position } else { earlier.first })
-    and @quiet_spans
-      == (if is_kept { earlier.frames / @span_frames + 1 } else { earlier.quiet_spans })
+    and @spans_in_window
+      == (if is_kept { earlier.frames / @span_frames + 1 } else { earlier.spans_in_window })
     and @ceiling == earlier.ceiling
     and (@frames < 20 * @span_frames or @has_outcome())
     and every span in 0..20 {
@@ -77,7 +78,7 @@ pub spec fn Room.has_counted_draw(self, earlier: Room) -> Bool {
 
 // Whether a check has the outcome that its peaks call for.
 spec fn Room.has_outcome(self) -> Bool {
-  if @quiet_spans < 5 { return @check == :too_few_frames }
+  if @spans_in_window < 5 { return @check == :too_few_frames }
   match @check {
     :silent => is_fifth_highest(0, @peaks)
     :succeeded(noise, level) => @proposes(noise, level) and level <= @ceiling
@@ -100,7 +101,7 @@ pub fn Room.new(settings: Settings) -> Room {
   Room {
     lowest_level: settings.rest_level,
     span_frames: settings.frames_in(span_time),
-    quiet_frames: settings.frames_in(quiet_time),
+    window_frames: settings.frames_in(window_time),
   }
 }
 
@@ -112,7 +113,7 @@ pub fn Room.start(edit self, ceiling: RestLevel) {
     check: :listening,
     lowest_level: @lowest_level,
     span_frames: @span_frames,
-    quiet_frames: @quiet_frames,
+    window_frames: @window_frames,
     ceiling,
   }
 }
@@ -134,15 +135,15 @@ pub fn Room.hear(edit self, position: Position, samples: [i16]) {
   if not @is_listening() { return }
 
   if @frames == 0 { @first = position }
-  if position - @first < @quiet_frames {
+  if position - @first < @window_frames {
     span = @frames / @span_frames
     @peaks[span] = max(@peaks[span], peak_of(samples))
-    @quiet_spans = span + 1
+    @spans_in_window = span + 1
   }
 
   @frames += 1
   if @frames < span_count * @span_frames { return }
-  @check = if @quiet_spans <= ignored_spans {
+  @check = if @spans_in_window <= ignored_spans {
     :too_few_frames
   } else {
     outcome_for(noise_of(@peaks), @lowest_level, @ceiling)

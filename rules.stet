@@ -22,8 +22,9 @@ pub spec fn Buffer.frames_without_rest(self) -> Int { @rests.frames_without_rest
 // The ceiling that the last room check was given.
 pub spec fn Buffer.ceiling(self) -> Int { @room.ceiling }
 
-// The frames of delay that the stream started with, plus those added since and less those cut.
-pub spec fn Buffer.added_delay(self) -> Int { @allowance }
+// The longest transit with which a packet is in time. It's the frames that the stream's first
+// packet waited, plus those added since and less those cut.
+pub spec fn Buffer.allowance(self) -> Int { @allowance }
 
 // The frames of delay that the buffer reports, or a negative number if every packet is late.
 pub spec fn Buffer.delay_frames(self) -> Int { @allowance - @estimate.fastest }
@@ -44,9 +45,9 @@ spec fn Buffer.delay_at(self, position: Int) -> Int { @delay_frames() - (positio
 // The delay that the buffer aims for.
 spec fn Buffer.right_delay(self) -> Int { @limited(@estimate.target - @estimate.fastest) }
 
-// Whether no packet that the buffer remembers calls for more of that delay than a limit.
-pub spec fn Buffer.wants_at_most(self, limit: Int) -> Bool {
-  @estimate.stays_within(limit) and @slowdown.stays_within(limit - @settings.starting_delay())
+// Whether no packet that the buffer remembers calls for a longer allowance than this.
+pub spec fn Buffer.wants_at_most(self, most: Int) -> Bool {
+  @estimate.wants_at_most(most) and @slowdown.is_no_slower_than(most - @settings.starting_delay())
 }
 
 // Whether no frame is waiting.
@@ -256,7 +257,7 @@ spec fn serves_check(before: Buffer, after: Buffer, drawn: Drawn) -> Bool {
       after.room.frames == before.room.frames
         and after.room.peaks == before.room.peaks
         and after.room.first == before.room.first
-        and after.room.quiet_spans == before.room.quiet_spans
+        and after.room.spans_in_window == before.room.spans_in_window
     }
 }
 
@@ -308,8 +309,8 @@ spec fn cuts_only_spare(before: Buffer, after: Buffer, drawn: Drawn) -> Bool {
 
 // Time alone never makes the buffer want more delay.
 spec fn wants_no_more(before: Buffer, after: Buffer) -> Bool {
-  every limit: Int {
-    if before.wants_at_most(limit) { after.wants_at_most(limit) }
+  every most: Int {
+    if before.wants_at_most(most) { after.wants_at_most(most) }
   }
 }
 
@@ -446,27 +447,27 @@ spec fn drops_repeats(before: Buffer, after: Buffer, sequence: u16, arrival: Arr
   }
 }
 
-// A packet can make the buffer want no more delay than `delay_for` gives it.
+// A packet can make the buffer want no longer an allowance than `allowance_for` gives it.
 spec fn wants_what_is_needed(
   before: Buffer,
   after: Buffer,
   sequence: u16,
   arrival: Arrival,
 ) -> Bool {
-  needed = before.delay_for(sequence)
-  every limit: Int {
+  needed = before.allowance_for(sequence)
+  every most: Int {
     if before.starts_from(sequence) {
-      limit < before.settings.starting_delay() or after.wants_at_most(limit)
-    } else if before.wants_at_most(limit)
-        and (needed <= limit or arrival is :duplicate | :too_early) {
-      after.wants_at_most(limit)
+      most < before.settings.starting_delay() or after.wants_at_most(most)
+    } else if before.wants_at_most(most)
+        and (needed <= most or arrival is :duplicate | :too_early) {
+      after.wants_at_most(most)
     }
   }
 }
 
-// The delay with which a packet that arrived now would have had a frame to spare, or if it's
-// late, the starting delay.
-pub spec fn Buffer.delay_for(self, sequence: u16) -> Int {
+// The allowance with which a packet that arrived now would have had a frame to spare, or if it's
+// late, the starting delay to spare.
+pub spec fn Buffer.allowance_for(self, sequence: u16) -> Int {
   ahead = @position_of(sequence) - @due()
-  @added_delay() - ahead + if ahead < 0 { @settings.starting_delay() } else { 1 }
+  @allowance() - ahead + if ahead < 0 { @settings.starting_delay() } else { 1 }
 }

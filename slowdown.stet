@@ -49,8 +49,8 @@ pub type Slowdown {
 }
   claim @fastest <= @latest <= @slowest <= longest_transit
 
-// Whether every transit in the run is at most a limit.
-pub spec fn Slowdown.stays_within(self, limit: Int) -> Bool { @ticks == 0 or @slowest <= limit }
+// Whether every transit in the run is at most this.
+pub spec fn Slowdown.is_no_slower_than(self, most: Int) -> Bool { @ticks == 0 or @slowest <= most }
 
 pub fn Slowdown.new(settings: Settings) -> Slowdown {
   Slowdown { backlog_ticks: settings.frames_in(backlog_time) }
@@ -61,8 +61,8 @@ pub fn Slowdown.add(edit self, position: Position, now: Tick, newest_stored: Int
   proved require -longest_transit <= now - position <= longest_transit
 
   claim never panics
-  claim every limit: Int {
-    if (old self).stays_within(limit) and now - position <= limit { @stays_within(limit) }
+  claim every most: Int {
+    if (old self).is_no_slower_than(most) and now - position <= most { @is_no_slower_than(most) }
   }
 
   transit = now - position
