@@ -2,10 +2,12 @@
 //
 // Call `put` with each packet as it arrives, and `draw` on each tick of the sound card. Those ticks
 // are the buffer's only clock.
+//
+// This file has the buffer's state and its public calls, and its parts have the work behind them.
 
 pub module
 
-part rules
+part arrivals, playing, retuning, rules, short_path
 
 import ./conceal { Concealer, history_frames, is_blend }
 import ./estimate { Estimate, Tick, Transit }
@@ -112,20 +114,6 @@ pub type Buffer {
         or @rests.quiet_frames + @calm_until - @ring.next <= @rests.shortest_rest_frames)
   }
 
-// The position of the frame whose turn is next. Every earlier frame has had its turn.
-pub spec fn Buffer.due(self) -> Int { @ring.next }
-
-// The samples of a frame that has been stored, and is waiting for its turn.
-pub spec fn Buffer.held(self, position: Position) -> [i16]? { @ring.frame(position) }
-
-// Whether a draw has left the short path, and hasn't yet planned when to take it again.
-spec fn Buffer.is_deciding(self) -> Bool { @has_started and @calm_until == 0 }
-
-// Whether the buffer's counts have run out, which takes more than ten trillion draws.
-pub inline fn Buffer.is_worn_out(self) -> Bool {
-  @ring.next > count_limit or @allowance > count_limit
-}
-
 // Makes a buffer for one stream of packets. It trusts the first that it's given, so keep an older
 // stream's packets from it. No other call allocates.
 pub fn Buffer.new(settings: Settings = Settings {}) -> Buffer {
@@ -226,116 +214,6 @@ pub simd fn Buffer.put(edit self, sequence: u16, samples: [i16]) -> ignorable Ar
   :stored
 }
 
-// Takes a packet that may be late or too early. With two callers it isn't inlined, which keeps
-// `put` short.
-fn Buffer.put_with_care(edit self, sequence: u16, samples: [i16]) -> Arrival {
-  proved require @has_started and samples.size == @settings.frame_size and not @is_worn_out()
-
-  claim never panics
-  claim @ring.has_marked_levels(old @ring)
-  claim answers_truly(old self, self, sequence, result)
-  claim moves_only_to_start(old self, self, sequence, result)
-  claim tracks_overflow(old self, self, sequence, result)
-  claim drops_repeats(old self, self, sequence, result)
-  claim wants_what_is_needed(old self, self, sequence, result)
-
-  position = nearest_position(sequence, @ring.next)
-  if @should_jump_to(position) { @start_at(position) }
-  has_had = @ring.has_had(position)
-  arrival = @ring.store(position, samples)
-  if has_had { return arrival }
-
-  match arrival {
-    :stored => @count_stored(@now() - position)
-    :late => @count_late(position)
-    :too_early => @overflow.add(position)
-    :duplicate => {}
-  }
-
-  arrival
-}
-
-inline fn Buffer.count_stored(edit self, transit: Transit) {
-  @overflow.count_other()
-  @slowdown.end()
-  @late_since = none
-  @estimate.observe(transit)
-}
-
-fn Buffer.count_late(edit self, position: Position) {
-  proved require not @is_worn_out() and @ring.next - lap <= position < @ring.next
-
-  @overflow.count_other()
-  @late_since = @late_since else @now()
-
-  // A straggler that no delay could have saved is as good as lost.
-  if max(@ring.newest, @slowdown.newest) - position < @settings.longest_delay() {
-    @time_late(position)
-  }
-}
-
-// Adds a late packet to the estimate, and aims for the link as it is now if it has slowed.
-fn Buffer.time_late(edit self, position: Position) {
-  proved require not @is_worn_out() and @ring.next - lap <= position < @ring.next
-
-  claim never panics
-  claim identical(self, Buffer {
-    ..old self,
-    slowdown: @slowdown,
-    estimate: @estimate,
-    calm_until: @calm_until,
-    lag: @lag,
-  })
-
-  claim every most: Int {
-    if (old self).wants_at_most(most) and @now() - position + @settings.starting_delay() <= most {
-      @wants_at_most(most)
-    }
-  }
-
-  @estimate.observe(@now() - position)
-  @slowdown.add(position, @now(), @ring.newest, @estimate.slowest - @estimate.fastest)
-  if not @slowdown.is_certain(@allowance, wants_to_stretch: @allowance < @aim()) { return }
-
-  @calm_until = 0
-  @estimate.follow(@settings, @slowdown.fastest_now(), @slowdown.slowest)
-  @slowdown.end()
-  @plan()
-}
-
-// A voice that gets further ahead than the ring holds would be too early for ever. So once all
-// that's held has been played and has faded out, the buffer starts again from where the voice is.
-fn Buffer.should_jump_to(self, position: Position) -> Bool {
-  @ring.is_beyond(position)
-    and @overflow.leads_to(position)
-    and @ring.is_empty()
-    and @concealer.has_faded_out()
-}
-
-fn Buffer.start_at(edit self, position: Position) {
-  proved require @ring.is_empty() and @is_in_gap() and position <= count_limit + lap
-  proved require position - @settings.starting_delay() >= max(@ring.next, lap / 2)
-
-  claim never panics
-  claim @has_started and @due() == position - @first_wait()
-  claim @allowance == @first_wait()
-
-  wait = @first_wait()
-  @has_started = true
-  @ring.jump_to(position - wait)
-  @allowance = wait
-  @overflow.end()
-  @slowdown.end()
-  @estimate.restart(@settings, @now(), 0)
-  @plan()
-}
-
-// How many frames the first packet waits, and the first after a jump.
-fn Buffer.first_wait(self) -> Int {
-  limit = @limit else return @settings.starting_delay()
-  min(@settings.starting_delay(), limit.frames)
-}
-
 // Fills `out` with the next frame to play, and says what it is. Call it once on every tick.
 pub simd fn Buffer.draw(edit self, edit out: [i16]) -> ignorable Drawn {
   require out.size == @settings.frame_size, not @is_worn_out()
@@ -377,248 +255,6 @@ pub simd fn Buffer.draw(edit self, edit out: [i16]) -> ignorable Drawn {
   }
 
   if @room.is_listening() { @draw_for_check(edit out) } else { @draw_with_care(edit out) }
-}
-
-// Draws a frame while a room check is listening, and takes up the level if that completes it.
-fn Buffer.draw_for_check(edit self, edit out: [i16]) -> Drawn {
-  proved require out.size == @settings.frame_size and not @is_worn_out() and @room.is_listening()
-
-  drawn = @draw_with_care(edit out)
-  @room.count_draw()
-  if @room.check is :succeeded(_, level) { @change_level(level) }
-  drawn
-}
-
-// Draws a frame when there may be something to decide.
-simd fn Buffer.draw_with_care(edit self, edit out: [i16]) -> Drawn {
-  proved require out.size == @settings.frame_size and not @is_worn_out()
-
-  claim never panics
-  claim (result == :waiting) == not (old @has_started) and @has_started == old @has_started
-  claim ends_turn(old self, self, result)
-  claim plays_as_sung(old self, result, out)
-  claim cuts_no_singing(old self, self, result)
-  claim waits_for_missing(old self, self)
-  claim fades_out(old self, self, result, out)
-  claim is_remembered(old self, self, result, out)
-  claim is_no_louder(old self, self, result, out)
-  claim fades_in(old self, result, out)
-  claim counts_quiet(old self, self, result)
-  claim stretches_in_silence(old self, self, result)
-  claim stretches_within_limit(self, result)
-  claim cuts_only_spare(old self, self, result)
-  claim cuts_when_spare(old self, self)
-  claim wants_no_more(old self, self)
-  claim counts_time_without_rest(old self, self, result)
-  claim @rest_level() == (old self).rest_level() and keeps_lowest_levels(old self, self)
-  claim lets_check_hear(old self, self, result)
-
-  if not @has_started {
-    out.fill(0)
-    return :waiting
-  }
-
-  @calm_until = 0
-  drawn: Drawn = if @should_stretch() {
-    @cover(edit out)
-    @allowance += 1
-    :stretched
-  } else {
-    @close_up_overflow()
-    if @allowance > @aim() { @trim() }
-    @play_next(edit out)
-  }
-
-  @estimate.reach(@now())
-  @plan()
-  drawn
-}
-
-// Works out how many draws can go by before one has to end a gap, close a block of the estimate,
-// serve a room check or perhaps retune.
-fn Buffer.plan(edit self) {
-  proved require max(@ring.next, @allowance) <= count_limit + 2 * lap
-
-  claim never panics
-  claim identical(self, Buffer { ..old self, calm_until: @calm_until, lag: @lag })
-  claim @lag.micros() <= @settings.micros_in(max(@delay_frames(), 0))
-
-  var calm = if @concealer.is_in_gap or @room.is_listening() {
-    0
-  } else {
-    @estimate.closes_at - @now() - 1
-  }
-
-  if @allowance != @aim() { calm = min(calm, @rests.frames_to_rest()) }
-  @calm_until = @ring.next + calm
-  @lag = @settings.time_of(max(@allowance - @estimate.fastest, 0))
-}
-
-// The buffer's clock, which goes up by one with each draw.
-fn Buffer.now(self) -> Int { @ring.next + @allowance }
-
-// The allowance that retuning works toward.
-fn Buffer.aim(self) -> Int {
-  limit = @limit else return @estimate.target
-  min(@estimate.target, @estimate.fastest + limit.frames)
-}
-
-// Whether the voice is half a ring or more ahead of the frame that's due.
-fn Buffer.is_crowded(self) -> Bool {
-  @overflow.front(@ring.newest) - @ring.next >= @settings.longest_delay()
-}
-
-// A gap that has faded out is as good as a rest. When every packet is late, it's the only chance.
-// The estimate trails a link that has just sped up, so the ring is asked whether there's room.
-fn Buffer.should_stretch(self) -> Bool {
-  @allowance < @aim()
-    and (@rests.is_resting() or @concealer.has_faded_out())
-    and not @is_crowded()
-    and not @has_reached_limit()
-}
-
-// This counts packets that the estimate hasn't taken up yet, since the link may just have sped up.
-fn Buffer.has_reached_limit(self) -> Bool {
-  @limit is some(limit) and @allowance >= @estimate.fastest_so_far() + limit.frames
-}
-
-// How many frames the delay is over the limit.
-fn Buffer.excess(self) -> Int {
-  limit = @limit else return 0
-  max(@allowance - @estimate.fastest - limit.frames, 0)
-}
-
-// Cuts one frame, or all of the excess, as far as a rest can spare them.
-fn Buffer.trim(edit self) {
-  proved require @is_deciding() and @allowance > @aim() and @ring.newest <= count_limit + lap
-  proved require @ring.next <= count_limit + lap and -count_limit - lap <= @allowance <= count_limit
-
-  claim never panics
-  claim @now() == (old self).now()
-  claim old @ring.next <= @ring.next <= max(old @ring.next, @ring.newest)
-  claim every position: Position {
-    if old @ring.next <= position < @ring.next { (old self).is_spare(position) }
-  }
-
-  claim @due() == (old self).due() or @held(@ring.next) is not none
-  claim if (old self).is_spare(old @ring.next) {
-    (old self).stops_cutting_at(@ring.next)
-  } else {
-    @due() == (old self).due()
-  }
-
-  claim @ring.has_kept_frames(old @ring) and @ring.pool.has_same_history(old @ring.pool)
-
-  for done in 0..@rests.spare_frames(@ring, max(@excess(), 1)) {
-    invariant @due() == (old self).due() + done and @allowance == old @allowance - done
-
-    @skip()
-  }
-}
-
-// Frames that found no room are already lost. Concealing them would leave the ring just as full, so
-// that more would be lost, and passing over them makes room.
-fn Buffer.close_up_overflow(edit self) {
-  proved require @is_deciding() and not @is_worn_out()
-
-  claim never panics
-  claim @now() == (old self).now()
-  claim old @ring.next <= @ring.next <= max(old @ring.next, @front())
-  claim @ring.has_kept_frames(old @ring)
-  claim every position: Position {
-    if old @ring.next <= position < @ring.next {
-      (old @ring).is_lost_to_overflow(position) and @front() - position >= @settings.slot_count / 2
-    }
-  }
-
-  claim every position: Position {
-    if position >= @ring.next { @is_spare(position) == (old self).is_spare(position) }
-  }
-
-  claim @is_in_gap() == ((old self).is_in_gap() or @due() > (old self).due())
-  claim (old self).held(old @ring.next) is none or @due() == (old self).due()
-  claim @fade_left() == (old self).fade_left()
-  claim @ring.pool.has_same_history(old @ring.pool)
-  claim every level: Size {
-    if (old self).note_is_within(level) { @note_is_within(level) }
-  }
-
-  while @is_crowded() and @ring.is_lost_to_overflow(@ring.next) {
-    // Only frames that were too early are passed over.
-    invariant every position: Position {
-      if old @ring.next <= position < @ring.next {
-        (old @ring).is_lost_to_overflow(position)
-          and @front() - position >= @settings.slot_count / 2
-      }
-    }
-
-    decreases @front() - @ring.next
-
-    @concealer.break_off(@ring.pool)
-    @skip()
-  }
-}
-
-// Passes over the frame that's due, which takes a frame off the delay.
-fn Buffer.skip(edit self) {
-  proved require @is_deciding() and @ring.next <= count_limit + lap
-
-  claim never panics
-  claim @due() == (old self).due() + 1 and @allowance == old @allowance - 1
-  claim @ring.has_kept_frames(old @ring) and @ring.pool.has_same_history(old @ring.pool)
-
-  @ring.skip()
-  @allowance -= 1
-}
-
-inline fn Buffer.play_next(edit self, edit out: [i16]) -> Drawn {
-  proved require @is_deciding() and out.size == @settings.frame_size
-  proved require @ring.next <= count_limit + lap
-
-  claim never panics
-  claim @due() == (old self).due() + 1 and @ring.has_kept_frames(old @ring)
-  claim result is :received(_) or result is :concealed(_)
-  claim ends_turn(old self, self, result)
-  claim plays_as_sung(old self, result, out)
-  claim fades_out(old self, self, result, out)
-  claim is_remembered(old self, self, result, out)
-  claim is_no_louder(old self, self, result, out)
-  claim fades_in(old self, result, out)
-  claim counts_quiet(old self, self, result)
-  claim counts_time_without_rest(old self, self, result)
-  claim lets_check_hear(old self, self, result)
-
-  position = @ring.next
-  samples = @ring.frame(position) else {
-    @cover(edit out)
-    @ring.skip()
-    return :concealed(position)
-  }
-
-  @room.hear(position, samples)
-  @rests.play(samples, @ring.level_for(position), edit out)
-  if @concealer.is_in_gap {
-    @concealer.rejoin(edit out)
-    @ring.remember(out)
-    @ring.skip()
-  } else {
-    @ring.retire()
-  }
-
-  :received(position)
-}
-
-fn Buffer.cover(edit self, edit out: [i16]) {
-  proved require @is_deciding() and out.size == @settings.frame_size
-
-  claim never panics
-  claim @ring.has_kept_frames(old @ring)
-  claim fades_out(old self, self, :stretched, out)
-  claim is_remembered(old self, self, :stretched, out)
-  claim is_no_louder(old self, self, :stretched, out)
-
-  @concealer.cover(@ring.pool, edit out)
-  @ring.remember(out)
 }
 
 // How long the fastest packets wait for their turn, which is the lag that the buffer adds. It's
@@ -705,15 +341,6 @@ pub fn Buffer.set_rest_level(edit self, level: RestLevel) {
   @change_level(level)
 }
 
-fn Buffer.change_level(edit self, level: RestLevel) {
-  claim never panics
-  claim changes_only_level(old self, self, level) and identical(@room, old @room)
-
-  if level == @ring.rest_level { return }
-  @ring.set_rest_level(level)
-  @rests.end()
-}
-
 // Fits the rest level to the singer's next two seconds, counted from the first frame that's heard.
 // So start it once their quiet can be heard. The ceiling is the highest level that's safe for their
 // softest note. Any check that's listening is begun afresh.
@@ -752,4 +379,21 @@ pub fn Buffer.time_without_rest(self) -> Duration {
   // `time_of` overflows after some weeks of audio, so whole seconds are taken out first.
   (frames, rate) = (@rests.frames_without_rest, @settings.sample_rate)
   1s * (frames / rate) * @settings.frame_size + @settings.time_of(frames % rate)
+}
+
+// Whether the buffer's counts have run out, which takes more than ten trillion draws.
+pub inline fn Buffer.is_worn_out(self) -> Bool {
+  @ring.next > count_limit or @allowance > count_limit
+}
+
+// The buffer's clock, which goes up by one with each draw.
+fn Buffer.now(self) -> Int { @ring.next + @allowance }
+
+fn Buffer.change_level(edit self, level: RestLevel) {
+  claim never panics
+  claim changes_only_level(old self, self, level) and identical(@room, old @room)
+
+  if level == @ring.rest_level { return }
+  @ring.set_rest_level(level)
+  @rests.end()
 }

@@ -2,6 +2,12 @@
 // the buffer before a call and after it.
 part of jitter
 
+// The position of the frame whose turn is next. Every earlier frame has had its turn.
+pub spec fn Buffer.due(self) -> Int { @ring.next }
+
+// The samples of a frame that has been stored, and is waiting for its turn.
+pub spec fn Buffer.held(self, position: Position) -> [i16]? { @ring.frame(position) }
+
 // The lowest rest level that has been in force since a waiting frame was stored.
 pub spec fn Buffer.level_for(self, position: Position) -> Int { @ring.level_for(position) }
 
