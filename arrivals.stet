@@ -59,7 +59,7 @@ fn Buffer.time_late(edit self, position: Position) {
     ..old self,
     slowdown: @slowdown,
     estimate: @estimate,
-    calm_until: @calm_until,
+    short_path_end: @short_path_end,
     lag: @lag,
   })
 
@@ -73,7 +73,7 @@ fn Buffer.time_late(edit self, position: Position) {
   @slowdown.add(position, @now(), @ring.newest, @estimate.slowest - @estimate.fastest)
   if not @slowdown.is_certain(@allowance, wants_to_stretch: @allowance < @aim()) { return }
 
-  @calm_until = 0
+  @leave_short_path()
   @estimate.follow(@settings, @slowdown.fastest_now(), @slowdown.slowest)
   @slowdown.end()
   @plan()

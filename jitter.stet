@@ -67,7 +67,7 @@ pub type Buffer {
   allowance: Int = 0,
 
   // Until this position, a frame that has arrived just plays, since there's nothing to decide.
-  calm_until: Int = 0,
+  short_path_end: Int = 0,
 
   // The delay, which can't change until then either.
   lag: Duration = 0s,
@@ -107,11 +107,11 @@ pub type Buffer {
   claim @room.window_frames == (2 * @settings.sample_rate).ceil_div(@settings.frame_size)
 
   // The short path through `draw` never has a gap to end, a check to serve or a chance to retune.
-  claim if @ring.next < @calm_until {
+  claim if @is_on_short_path() {
     not @concealer.is_in_gap
       and not @room.is_listening()
       and (@allowance == @aim()
-        or @rests.quiet_frames + @calm_until - @ring.next <= @rests.shortest_rest_frames)
+        or @rests.quiet_frames + @short_path_end - @ring.next <= @rests.shortest_rest_frames)
   }
 
 // Makes a buffer for one stream of packets. It trusts the first that it's given, so keep an older
@@ -248,7 +248,7 @@ pub simd fn Buffer.draw(edit self, edit out: [i16]) -> ignorable Drawn {
 
   // Nearly every draw just plays the next frame.
   position = @ring.next
-  if position < @calm_until and @ring.frame(position) is some(samples) {
+  if @is_on_short_path() and @ring.frame(position) is some(samples) {
     @rests.play(samples, @ring.level_for(position), edit out)
     @ring.retire()
     return :received(position)
@@ -293,11 +293,12 @@ pub fn Buffer.set_delay_limit_ms(edit self, ms: DelayLimit) {
   claim never allocates
   claim never frees
   claim terminates
-  claim identical(self, Buffer { ..old self, limit: @limit, calm_until: 0 })
+  claim identical(self, Buffer { ..old self, limit: @limit, short_path_end: @short_path_end })
+  claim not @is_on_short_path()
   claim @delay_limit_ms() == ms and @limit_frames() == @settings.frames_allowed_by(ms)
 
+  @leave_short_path()
   @limit = Limit { ms, frames: @settings.frames_allowed_by(ms) }
-  @calm_until = 0
 }
 
 // Lets the delay follow the jitter again.
@@ -306,11 +307,12 @@ pub fn Buffer.remove_delay_limit(edit self) {
   claim never allocates
   claim never frees
   claim terminates
-  claim identical(self, Buffer { ..old self, limit: none, calm_until: 0 })
+  claim identical(self, Buffer { ..old self, limit: none, short_path_end: @short_path_end })
+  claim not @is_on_short_path()
   claim @delay_limit_ms() is none
 
+  @leave_short_path()
   @limit = none
-  @calm_until = 0
 }
 
 // The rest level that's in force. The settings keep the one that the buffer began with.
@@ -349,13 +351,14 @@ pub fn Buffer.start_room_check(edit self, ceiling: RestLevel) {
   claim never allocates
   claim never frees
   claim terminates
-  claim identical(self, Buffer { ..old self, room: @room, calm_until: 0 })
+  claim identical(self, Buffer { ..old self, room: @room, short_path_end: @short_path_end })
+  claim not @is_on_short_path()
   claim @room_check() == :listening and @room.ceiling == ceiling
   claim @room.frames == 0 and @room.draws == 0 and @room.peaks.all(peak => peak == 0)
   claim @room.spans_in_window == 0
 
+  @leave_short_path()
   @room.start(ceiling)
-  @calm_until = 0
 }
 
 // Whether a room check is listening, or how the last one ended.

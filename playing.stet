@@ -40,7 +40,7 @@ simd fn Buffer.draw_with_care(edit self, edit out: [i16]) -> Drawn {
     return :waiting
   }
 
-  @calm_until = 0
+  @leave_short_path()
   drawn: Drawn = if @should_stretch() {
     @cover(edit out)
     @allowance += 1
@@ -57,7 +57,7 @@ simd fn Buffer.draw_with_care(edit self, edit out: [i16]) -> Drawn {
 }
 
 inline fn Buffer.play_next(edit self, edit out: [i16]) -> Drawn {
-  proved require @is_deciding() and out.size == @settings.frame_size
+  proved require @has_started and not @is_on_short_path() and out.size == @settings.frame_size
   proved require @ring.next <= count_limit + lap
 
   claim never panics
@@ -94,7 +94,7 @@ inline fn Buffer.play_next(edit self, edit out: [i16]) -> Drawn {
 }
 
 fn Buffer.cover(edit self, edit out: [i16]) {
-  proved require @is_deciding() and out.size == @settings.frame_size
+  proved require @has_started and not @is_on_short_path() and out.size == @settings.frame_size
 
   claim never panics
   claim @ring.has_kept_frames(old @ring)

@@ -34,7 +34,8 @@ fn Buffer.excess(self) -> Int {
 
 // Cuts one frame, or all of the excess, as far as a rest can spare them.
 fn Buffer.trim(edit self) {
-  proved require @is_deciding() and @allowance > @aim() and @ring.newest <= count_limit + lap
+  proved require @has_started and not @is_on_short_path()
+  proved require @allowance > @aim() and @ring.newest <= count_limit + lap
   proved require @ring.next <= count_limit + lap and -count_limit - lap <= @allowance <= count_limit
 
   claim never panics
@@ -63,7 +64,7 @@ fn Buffer.trim(edit self) {
 // Frames that found no room are already lost. Concealing them would leave the ring just as full, so
 // that more would be lost, and passing over them makes room.
 fn Buffer.close_up_overflow(edit self) {
-  proved require @is_deciding() and not @is_worn_out()
+  proved require @has_started and not @is_on_short_path() and not @is_worn_out()
 
   claim never panics
   claim @now() == (old self).now()
@@ -105,7 +106,7 @@ fn Buffer.close_up_overflow(edit self) {
 
 // Passes over the frame that's due, which takes a frame off the delay.
 fn Buffer.skip(edit self) {
-  proved require @is_deciding() and @ring.next <= count_limit + lap
+  proved require @has_started and not @is_on_short_path() and @ring.next <= count_limit + lap
 
   claim never panics
   claim @due() == (old self).due() + 1 and @allowance == old @allowance - 1
