@@ -33,19 +33,27 @@ fn Buffer.put_with_care(edit self, sequence: u16, samples: [i16]) -> Arrival {
 
 inline fn Buffer.count_stored(edit self, transit: Transit) {
   @overflow.count_other()
-  @slowdown.end()
-  @late_since = none
   @estimate.observe(transit)
+  if @lateness.is_under_way() { @end_lateness() }
+}
+
+// The voice is in time again, so it has a delay to report, and may take the short path.
+fn Buffer.end_lateness(edit self) {
+  proved require max(@ring.next, @allowance) <= count_limit + 2 * lap
+
+  @lateness.end()
+  @plan()
 }
 
 fn Buffer.count_late(edit self, position: Position) {
   proved require not @is_worn_out() and @ring.next - lap <= position < @ring.next
 
+  @leave_short_path()
   @overflow.count_other()
-  @late_since = @late_since else @now()
+  @lateness.count(@now())
 
   // A straggler that no delay could have saved is as good as lost.
-  if max(@ring.newest, @slowdown.newest) - position < @settings.longest_delay() {
+  if max(@ring.newest, @lateness.newest) - position < @settings.longest_delay() {
     @time_late(position)
   }
 }
@@ -53,14 +61,15 @@ fn Buffer.count_late(edit self, position: Position) {
 // Adds a late packet to the estimate, and aims for the link as it is now if it has slowed.
 fn Buffer.time_late(edit self, position: Position) {
   proved require not @is_worn_out() and @ring.next - lap <= position < @ring.next
+  proved require @lateness.is_under_way()
 
   claim never panics
   claim identical(self, Buffer {
     ..old self,
-    slowdown: @slowdown,
+    lateness: @lateness,
     estimate: @estimate,
     short_path_end: @short_path_end,
-    lag: @lag,
+    reported_delay: @reported_delay,
   })
 
   claim every most: Int {
@@ -70,12 +79,11 @@ fn Buffer.time_late(edit self, position: Position) {
   }
 
   @estimate.observe(@now() - position)
-  @slowdown.add(position, @now(), @ring.newest, @estimate.slowest - @estimate.fastest)
-  if not @slowdown.is_certain(@allowance, wants_to_stretch: @allowance < @aim()) { return }
+  @lateness.add_to_run(position, @now(), @ring.newest, @estimate.slowest - @estimate.fastest)
+  if not @lateness.shows_slower_link(@allowance, wants_to_stretch: @allowance < @aim()) { return }
 
-  @leave_short_path()
-  @estimate.follow(@settings, @slowdown.fastest_now(), @slowdown.slowest)
-  @slowdown.end()
+  @estimate.follow(@settings, @lateness.fastest_now(), @lateness.slowest)
+  @lateness.end_run()
   @plan()
 }
 
@@ -101,7 +109,7 @@ fn Buffer.start_at(edit self, position: Position) {
   @ring.jump_to(position - wait)
   @allowance = wait
   @overflow.end()
-  @slowdown.end()
+  @lateness.end()
   @estimate.restart(@settings, @now(), 0)
   @plan()
 }

@@ -10,14 +10,14 @@ pub module
 part arrivals, playing, retuning, rules, short_path
 
 import ./conceal { Concealer, history_frames, is_blend }
-import ./estimate { Estimate, Tick, Transit }
+import ./estimate { Estimate, Transit }
 import ./frames { stays_within }
+import ./lateness { Lateness }
 import ./overflow { Overflow }
 import ./rests { Rests, has_singing }
 import ./ring { Ring, lap, nearest_position }
 import ./room { Room }
 import ./settings as tuning
-import ./slowdown { Slowdown }
 
 pub type Position = ring.Position
 
@@ -35,7 +35,7 @@ pub type RoomCheck = room.RoomCheck
 pub type Drawn =
   | received(position: Int)   // The frame that was sung.
   | concealed(position: Int)  // A faded continuation, for a frame that wasn't there in time.
-  | stretched                 // An extra frame of a rest, which adds to the delay.
+  | stretched                 // An extra frame in a rest or a faded gap, which adds delay.
   | waiting                   // Silence, since no packet has arrived yet.
 
 // A packet didn't have the settings' `frame_size` samples.
@@ -69,17 +69,14 @@ pub type Buffer {
   // Until this position, a frame that has arrived just plays, since there's nothing to decide.
   short_path_end: Int = 0,
 
-  // The delay, which can't change until then either.
-  lag: Duration = 0s,
+  // What `delay()` gives, which can't change until then either.
+  reported_delay: Duration = 0s,
 
   overflow: Overflow,
   has_started: Bool = false,
   rests: Rests,
   estimate: Estimate,
-  slowdown: Slowdown,
-
-  // The tick of the first packet to be late since one was stored.
-  late_since: Tick? = none,
+  lateness: Lateness,
 }
   claim @ring.slot_count == @settings.slot_count
   claim @concealer.join_size == @settings.sample_rate.ceil_div(1_000)
@@ -106,10 +103,12 @@ pub type Buffer {
   // Its window has just the frames that begin within two seconds.
   claim @room.window_frames == (2 * @settings.sample_rate).ceil_div(@settings.frame_size)
 
-  // The short path through `draw` never has a gap to end, a check to serve or a chance to retune.
+  // The short path through `draw` never has a gap to end, a check to serve, lateness to time or a
+  // chance to retune.
   claim if @is_on_short_path() {
     not @concealer.is_in_gap
       and not @room.is_listening()
+      and not @lateness.is_under_way()
       and (@allowance == @aim()
         or @rests.quiet_frames + @short_path_end - @ring.next <= @rests.shortest_rest_frames)
   }
@@ -140,7 +139,7 @@ pub fn Buffer.new(settings: Settings = Settings {}) -> Buffer {
     concealer: Concealer.new(settings),
     estimate: Estimate.new(settings, 0),
     overflow: Overflow.new(),
-    slowdown: Slowdown.new(settings),
+    lateness: Lateness.new(settings),
     rests: Rests.new(settings),
     room: Room.new(settings),
   }
@@ -258,17 +257,12 @@ pub simd fn Buffer.draw(edit self, edit out: [i16]) -> ignorable Drawn {
 }
 
 // How long the fastest packets wait for their turn, which is the lag that the buffer adds. It's
-// zero if even they are late, or none has arrived.
+// zero if none has arrived, if even they are late, or once only late packets have come for a
+// second.
 pub fn Buffer.delay(self) -> Duration {
   claim never panics
 
-  if @is_only_late() { 0s } else { @lag }
-}
-
-// Whether only late packets have come for a second. The estimate misses that if they're far behind
-// the newest frame, since it doesn't time those.
-fn Buffer.is_only_late(self) -> Bool {
-  @late_since is some(tick) and i128(@ring.next) + @allowance - tick >= @settings.frames_in(1s)
+  @reported_delay
 }
 
 // How much later than the fastest packets the slowest have been arriving, leaving out rare stalls.

@@ -32,7 +32,7 @@ pub spec fn Buffer.ceiling(self) -> Int { @room.ceiling }
 // packet waited, plus those added since and less those cut.
 pub spec fn Buffer.allowance(self) -> Int { @allowance }
 
-// The frames of delay that the buffer reports, or a negative number if every packet is late.
+// The frames of delay that the buffer estimates, or a negative number if every packet is late.
 pub spec fn Buffer.delay_frames(self) -> Int { @allowance - @estimate.fastest }
 
 // The frames that the delay limit counts as.
@@ -53,7 +53,7 @@ spec fn Buffer.right_delay(self) -> Int { @limited(@estimate.target - @estimate.
 
 // Whether no packet that the buffer remembers calls for a longer allowance than this.
 pub spec fn Buffer.wants_at_most(self, most: Int) -> Bool {
-  @estimate.wants_at_most(most) and @slowdown.is_no_slower_than(most - @settings.starting_delay())
+  @estimate.wants_at_most(most) and @lateness.is_no_slower_than(most - @settings.starting_delay())
 }
 
 // Whether no frame is waiting.

@@ -9,22 +9,33 @@ inline fn Buffer.is_on_short_path(self) -> Bool { @ring.next < @short_path_end }
 // allow for.
 inline fn Buffer.leave_short_path(edit self) { @short_path_end = 0 }
 
-// Works out how many draws can go by before one has to end a gap, close a block of the estimate,
-// serve a room check or perhaps retune.
+// Works out how far the short path goes, and the delay to report meanwhile.
 fn Buffer.plan(edit self) {
   proved require max(@ring.next, @allowance) <= count_limit + 2 * lap
 
   claim never panics
-  claim identical(self, Buffer { ..old self, short_path_end: @short_path_end, lag: @lag })
-  claim @lag.micros() <= @settings.micros_in(max(@delay_frames(), 0))
+  claim identical(self, Buffer {
+    ..old self,
+    short_path_end: @short_path_end,
+    reported_delay: @reported_delay,
+  })
 
-  var draws = if @concealer.is_in_gap or @room.is_listening() {
-    0
-  } else {
-    @estimate.closes_at - @now() - 1
-  }
+  claim @reported_delay.micros() <= @settings.micros_in(max(@delay_frames(), 0))
 
-  if @allowance != @aim() { draws = min(draws, @rests.frames_to_rest()) }
-  @short_path_end = @ring.next + draws
-  @lag = @settings.time_of(max(@allowance - @estimate.fastest, 0))
+  @short_path_end = @ring.next + @draws_without_decisions()
+  @reported_delay = @settings.time_of(@frames_to_report())
+}
+
+// How many draws can go by before one has to end a gap, serve a room check, see how long lateness
+// has lasted, close a block of the estimate or perhaps retune.
+fn Buffer.draws_without_decisions(self) -> Int {
+  if @concealer.is_in_gap or @room.is_listening() or @lateness.is_under_way() { return 0 }
+  draws = @estimate.closes_at - @now() - 1
+  if @allowance == @aim() { draws } else { min(draws, @rests.frames_to_rest()) }
+}
+
+// The estimate doesn't time late packets that are far behind the newest frame, so it alone can't
+// tell that the whole voice is late.
+fn Buffer.frames_to_report(self) -> Int {
+  if @lateness.has_lasted(@now()) { 0 } else { max(@allowance - @estimate.fastest, 0) }
 }
