@@ -229,12 +229,14 @@ pub simd fn Buffer.draw(edit self, edit out: [i16]) -> ignorable Drawn {
   claim plays_as_sung(old self, result, out)
   claim cuts_no_singing(old self, self, result)
   claim waits_for_missing(old self, self)
+  claim leaves_overflow_alone(old self, self)
   claim fades_out(old self, self, result, out)
   claim is_remembered(old self, self, result, out)
   claim is_no_louder(old self, self, result, out)
   claim fades_in(old self, result, out)
   claim counts_quiet(old self, self, result)
-  claim stretches_in_silence(old self, self, result)
+  claim stretches_in_silence(old self, result)
+  claim accounts_for_retuning(old self, self, result)
   claim stretches_within_limit(self, result)
   claim cuts_only_spare(old self, self, result)
   claim cuts_when_spare(old self, self)

@@ -127,18 +127,20 @@ spec fn cuts_no_singing(before: Buffer, after: Buffer, drawn: Drawn) -> Bool {
   }
 }
 
-// A frame that hasn't arrived keeps its turn, unless it has been too early already. A draw makes
-// nothing too early.
+// A frame that hasn't arrived keeps its turn, unless it has been too early already.
 spec fn waits_for_missing(before: Buffer, after: Buffer) -> Bool {
   every position: Position {
     if before.due() <= position < after.due() - 1 {
       before.held(position) is not none or before.was_too_early(position)
     }
   }
-    and identical(after.overflow, before.overflow)
-    and every position: Position {
-      after.was_too_early(position) == before.was_too_early(position)
-    }
+}
+
+// Only packets change an overflow, or which frames were too early.
+spec fn leaves_overflow_alone(before: Buffer, after: Buffer) -> Bool {
+  identical(after.overflow, before.overflow) and every position: Position {
+    after.was_too_early(position) == before.was_too_early(position)
+  }
 }
 
 // A gap is silent once it has lasted for 40 ms.
@@ -278,14 +280,18 @@ spec fn moves_level_only_by_check(before: Buffer, after: Buffer) -> Bool {
 
 // The delay grows just when it's too short, in a rest or a gap that has faded out, and while the
 // voice is less than half a ring ahead, unless packets that have just come would then wait beyond
-// the limit. It goes up by the frame that's added, and down by any that are cut.
-spec fn stretches_in_silence(before: Buffer, after: Buffer, drawn: Drawn) -> Bool {
+// the limit.
+spec fn stretches_in_silence(before: Buffer, drawn: Drawn) -> Bool {
   is_needed = before.has_started and before.delay_frames() < before.right_delay()
   is_silent = before.is_in_rest() or before.fade_left() == 0
   has_room = before.front() - before.due() < before.settings.slot_count / 2
   is_allowed = not before.is_over_limit(before.allowance + 1 - before.estimate.fastest_so_far())
   (drawn == :stretched) == (is_needed and is_silent and has_room and is_allowed)
-    and after.allowance - before.allowance == Int(drawn != :waiting) - (after.due() - before.due())
+}
+
+// The allowance goes up by a frame that's added, and down by any that are passed over.
+spec fn accounts_for_retuning(before: Buffer, after: Buffer, drawn: Drawn) -> Bool {
+  after.allowance - before.allowance == Int(drawn != :waiting) - (after.due() - before.due())
 }
 
 // The delay that's reported after a stretch is never over the limit.
