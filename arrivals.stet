@@ -32,6 +32,8 @@ fn Buffer.put_with_care(edit self, sequence: u16, samples: [i16]) -> Arrival {
 }
 
 inline fn Buffer.count_stored(edit self, transit: Transit) {
+  proved require max(@ring.next, @allowance) <= count_limit + 2 * lap
+
   @overflow.count_other()
   @estimate.observe(transit)
   if @lateness.is_under_way() { @end_lateness() }
@@ -40,6 +42,16 @@ inline fn Buffer.count_stored(edit self, transit: Transit) {
 // The voice is in time again, so it has a delay to report, and may take the short path.
 fn Buffer.end_lateness(edit self) {
   proved require max(@ring.next, @allowance) <= count_limit + 2 * lap
+
+  claim never panics
+  claim identical(self, Buffer {
+    ..old self,
+    lateness: @lateness,
+    short_path_end: @short_path_end,
+    reported_delay: @reported_delay,
+  })
+
+  claim not @lateness.is_under_way()
 
   @lateness.end()
   @plan()
