@@ -1,6 +1,6 @@
 // Rules about a buffer's whole life. This file is only here for its proofs.
 import ./frames { stays_within }
-import ./jitter { Buffer, DelayLimit, Position, RestLevel, Settings }
+import ./jitter { Arrival, Buffer, DelayLimit, Drawn, Position, RestLevel, Settings }
 import ./ring { lap }
 
 pub type Event =
@@ -10,6 +10,27 @@ pub type Event =
   | check_room(ceiling: RestLevel)
   | set_limit(DelayLimit)
   | remove_limit
+
+// What the buffer said. A packet of the wrong size gets `:nothing`, like a call with no result.
+type Answer = took(sequence: u16, arrival: Arrival) | drew(Drawn) | nothing
+
+// Makes the call that an event stands for. Every rule below goes through this, so they all cover a
+// call that's added here.
+fn apply(event: Event, edit buffer: Buffer, edit out: [i16]) -> ignorable Answer {
+  match event {
+    :packet(sequence, samples) => {
+      arrival = buffer.put(sequence, samples) catch _ { return :nothing }
+      return :took(sequence, arrival)
+    }
+    :tick => return :drew(buffer.draw(edit out))
+    :set_level(level) => buffer.set_rest_level(level)
+    :check_room(ceiling) => buffer.start_room_check(ceiling)
+    :set_limit(ms) => buffer.set_delay_limit_ms(ms)
+    :remove_limit => buffer.remove_delay_limit()
+  }
+
+  :nothing
+}
 
 // Returns the positions of the received frames that play, in the order that they do.
 pub fn play_through(edit buffer: Buffer, events: [Event]) -> List<Int> {
@@ -27,14 +48,7 @@ pub fn play_through(edit buffer: Buffer, events: [Event]) -> List<Int> {
     // So each frame that plays is later than all that have.
     invariant every i in 1..played.size { played[i - 1] < played[i] }
 
-    match event {
-      :set_limit(ms) => buffer.set_delay_limit_ms(ms)
-      :remove_limit => buffer.remove_delay_limit()
-      :set_level(rest_level) => buffer.set_rest_level(rest_level)
-      :check_room(ceiling) => buffer.start_room_check(ceiling)
-      :packet(sequence, samples) => _ = buffer.put(sequence, samples) catch _ { continue }
-      :tick => if buffer.draw(edit out) is :received(position) { played.push(position) }
-    }
+    if apply(event, edit buffer, edit out) is :drew(:received(position)) { played.push(position) }
   }
 
   played
@@ -53,14 +67,12 @@ pub fn cuts_singing(edit buffer: Buffer, position: Position, events: [Event]) ->
     spec is_singing = is_singing
       or (buffer.held(position) is some(frame)
         and frame.any(sample => Int(sample).abs() > buffer.rest_level()))
-    match event {
-      :set_limit(ms) => buffer.set_delay_limit_ms(ms)
-      :remove_limit => buffer.remove_delay_limit()
-      :set_level(rest_level) => buffer.set_rest_level(rest_level)
-      :check_room(ceiling) => buffer.start_room_check(ceiling)
-      :packet(sequence, samples) => _ = buffer.put(sequence, samples) catch _ { continue }
-      :tick => if buffer.draw(edit out) == :received(position) { return proof_only(false) }
+    prove if is_singing { buffer.holds_singing(position) }
+    if apply(event, edit buffer, edit out) == :drew(:received(position)) {
+      return proof_only(false)
     }
+
+    prove if is_singing { buffer.holds_singing(position) } by { cases event }
   }
 
   proof_only(is_singing and buffer.due() > position)
@@ -79,21 +91,9 @@ pub fn oversteps_a_check(settings: Settings, events: [Event]) -> Bool {
       allowed is some(ceiling) and ceiling == buffer.ceiling()
     }
 
-    match event {
-      :set_limit(ms) => buffer.set_delay_limit_ms(ms)
-      :remove_limit => buffer.remove_delay_limit()
-      :set_level(rest_level) => {
-        buffer.set_rest_level(rest_level)
-        (level, allowed) = (rest_level, none)
-      }
-      :check_room(ceiling) => {
-        buffer.start_room_check(ceiling)
-        allowed = ceiling
-      }
-      :packet(sequence, samples) => _ = buffer.put(sequence, samples) catch _ { continue }
-      :tick => buffer.draw(edit out)
-    }
-
+    apply(event, edit buffer, edit out)
+    if event is :set_level(by_hand) { (level, allowed) = (by_hand, none) }
+    if event is :check_room(ceiling) { allowed = ceiling }
     if buffer.rest_level() != level {
       ceiling = allowed else return true
       if buffer.rest_level() > ceiling { return true }
@@ -121,14 +121,7 @@ pub fn ignores_a_repeat(
   for event in between {
     invariant position >= 0 and buffer.has_had(position)
 
-    match event {
-      :set_limit(ms) => buffer.set_delay_limit_ms(ms)
-      :remove_limit => buffer.remove_delay_limit()
-      :set_level(rest_level) => buffer.set_rest_level(rest_level)
-      :check_room(ceiling) => buffer.start_room_check(ceiling)
-      :packet(other, sung) => _ = buffer.put(other, sung) catch _ { continue }
-      :tick => buffer.draw(edit out)
-    }
+    apply(event, edit buffer, edit out)
   }
 
   spec before = buffer
@@ -146,22 +139,13 @@ pub fn has_loud_gap(edit buffer: Buffer, level: Size, events: [Event]) -> Bool {
     invariant buffer.settings == settings and buffer.has_played_within(level, soft_frames)
     invariant soft_frames >= 0 and if was_note_soft { buffer.note_is_within(level) }
 
-    match event {
-      :set_limit(ms) => buffer.set_delay_limit_ms(ms)
-      :remove_limit => buffer.remove_delay_limit()
-      :set_level(rest_level) => buffer.set_rest_level(rest_level)
-      :check_room(ceiling) => buffer.start_room_check(ceiling)
-      :packet(sequence, samples) => _ = buffer.put(sequence, samples) catch _ { continue }
-      :tick => {
-        drawn = buffer.draw(edit out)
-        is_soft = out.all(sample => Int(sample).abs() <= level)
-        soft_frames = if is_soft and drawn != :waiting { soft_frames + 1 } else { 0 }
-        if drawn is :received(_) {
-          was_note_soft = soft_frames * settings.frame_size >= settings.sample_rate.ceil_div(40)
-        } else if was_note_soft and not is_soft {
-          return true
-        }
-      }
+    :drew(drawn) = apply(event, edit buffer, edit out) else continue
+    is_soft = out.all(sample => Int(sample).abs() <= level)
+    soft_frames = if is_soft and drawn != :waiting { soft_frames + 1 } else { 0 }
+    if drawn is :received(_) {
+      was_note_soft = soft_frames * settings.frame_size >= settings.sample_rate.ceil_div(40)
+    } else if was_note_soft and not is_soft {
+      return true
     }
   }
 
@@ -179,20 +163,14 @@ pub fn is_ever_louder(settings: Settings, level: Size, events: [Event]) -> Bool 
       if buffer.held(position) is some(frame) { stays_within(frame, level) }
     }
 
-    match event {
-      :set_limit(ms) => buffer.set_delay_limit_ms(ms)
-      :remove_limit => buffer.remove_delay_limit()
-      :set_level(rest_level) => buffer.set_rest_level(rest_level)
-      :check_room(ceiling) => buffer.start_room_check(ceiling)
-      :packet(sequence, samples) => {
-        if samples.any(sample => Int(sample).abs() > level) { return false }
-        _ = buffer.put(sequence, samples) catch _ { continue }
-      }
-      :tick => {
-        buffer.draw(edit out)
-        if out.any(sample => Int(sample).abs() > level) { return true }
-      }
+    if event is :packet(_, samples) and samples.any(sample => Int(sample).abs() > level) {
+      return false
     }
+
+    apply(event, edit buffer, edit out)
+    if event is :tick and out.any(sample => Int(sample).abs() > level) { return true }
+    prove buffer.has_played_within(level, lap) by { cases event }
+    prove buffer.note_is_within(level) by { cases event }
   }
 
   false
@@ -209,29 +187,20 @@ pub fn stretches_a_note(settings: Settings, events: [Event]) -> Bool {
   for event in events {
     invariant quiet_frames >= buffer.quiet_frames() and fade_left == buffer.fade_left()
 
-    match event {
-      :set_limit(ms) => buffer.set_delay_limit_ms(ms)
-      :remove_limit => buffer.remove_delay_limit()
-      :set_level(rest_level) => buffer.set_rest_level(rest_level)
-      :check_room(ceiling) => buffer.start_room_check(ceiling)
-      :packet(sequence, samples) => _ = buffer.put(sequence, samples) catch _ { continue }
-      :tick => {
-        // A rest's frames come to 100 ms or more.
-        prove if buffer.is_in_rest() { quiet_frames * size * 10 >= rate }
+    // A rest's frames come to 100 ms or more.
+    prove if buffer.is_in_rest() { quiet_frames * size * 10 >= rate }
 
-        level = buffer.rest_level()
-        drawn = buffer.draw(edit out)
-        if drawn == :stretched and fade_left > 0 and quiet_frames * size * 10 < rate { return true }
-        if drawn is :received(_) {
-          // The first millisecond may be partly a gap's.
-          sung = out[min(rate.ceil_div(1_000), size)..]
-          is_quiet = sung.all(sample => Int(sample).abs() <= level)
-          quiet_frames = if is_quiet { quiet_frames + 1 } else { 0 }
-          fade_left = rate.ceil_div(25)
-        } else {
-          fade_left = max(fade_left - size, 0)
-        }
-      }
+    level = buffer.rest_level()
+    :drew(drawn) = apply(event, edit buffer, edit out) else continue
+    if drawn == :stretched and fade_left > 0 and quiet_frames * size * 10 < rate { return true }
+    if drawn is :received(_) {
+      // The first millisecond may be partly a gap's.
+      sung = out[min(rate.ceil_div(1_000), size)..]
+      is_quiet = sung.all(sample => Int(sample).abs() <= level)
+      quiet_frames = if is_quiet { quiet_frames + 1 } else { 0 }
+      fade_left = rate.ceil_div(25)
+    } else {
+      fade_left = max(fade_left - size, 0)
     }
   }
 
@@ -248,21 +217,12 @@ pub fn delays_only_as_needed(settings: Settings, events: [Event]) -> ProofOnly<B
   for event in events {
     invariant buffer.allowance() <= needed and buffer.wants_at_most(needed)
 
-    match event {
-      :set_limit(ms) => buffer.set_delay_limit_ms(ms)
-      :remove_limit => buffer.remove_delay_limit()
-      :set_level(rest_level) => buffer.set_rest_level(rest_level)
-      :check_room(ceiling) => buffer.start_room_check(ceiling)
-      :packet(sequence, samples) => {
-        spec before = buffer
-        _ = buffer.put(sequence, samples) catch _ { continue }
-        spec needed = if before.starts_from(sequence) {
-          settings.starting_delay()
-        } else {
-          max(needed, before.allowance_for(sequence))
-        }
-      }
-      :tick => buffer.draw(edit out)
+    spec before = buffer
+    :took(sequence, _) = apply(event, edit buffer, edit out) else continue
+    spec needed = if before.starts_from(sequence) {
+      settings.starting_delay()
+    } else {
+      max(needed, before.allowance_for(sequence))
     }
   }
 
@@ -280,21 +240,10 @@ pub fn stretches_beyond_limit(settings: Settings, events: [Event]) -> Bool {
   for event in events {
     invariant if limit is some(ms) { buffer.limit_frames() == settings.frames_allowed_by(ms) }
 
-    match event {
-      :set_limit(ms) => {
-        buffer.set_delay_limit_ms(ms)
-        limit = ms
-      }
-      :remove_limit => {
-        buffer.remove_delay_limit()
-        limit = none
-      }
-      :set_level(rest_level) => buffer.set_rest_level(rest_level)
-      :check_room(ceiling) => buffer.start_room_check(ceiling)
-      :packet(sequence, samples) => _ = buffer.put(sequence, samples) catch _ { continue }
-      :tick => if buffer.draw(edit out) == :stretched and limit is some(ms) {
-        if buffer.delay().micros() > max(1_000 * ms, frame_micros) { return true }
-      }
+    if event is :set_limit(ms) { limit = ms }
+    if event is :remove_limit { limit = none }
+    if apply(event, edit buffer, edit out) == :drew(:stretched) and limit is some(ms) {
+      if buffer.delay().micros() > max(1_000 * ms, frame_micros) { return true }
     }
   }
 
@@ -313,26 +262,14 @@ pub fn loses_turns(settings: Settings, events: [Event]) -> Bool {
       and every position: Position { not buffer.was_too_early(position) }
     invariant if due is some(position) { position == buffer.due() and position > 0 }
 
-    match event {
-      :set_limit(ms) => buffer.set_delay_limit_ms(ms)
-      :remove_limit => buffer.remove_delay_limit()
-      :set_level(rest_level) => buffer.set_rest_level(rest_level)
-      :check_room(ceiling) => buffer.start_room_check(ceiling)
-      :packet(sequence, samples) => {
-        arrival = buffer.put(sequence, samples) catch _ { continue }
-        if arrival == :too_early { return false }
-      }
-      :tick => match buffer.draw(edit out) {
-        :received(position) => {
-          if position - (due else position) > 1 and buffer.delay_limit_ms() is none { return true }
-          due = position + 1
-        }
-        :concealed(position) => {
-          if position != (due else position) { return true }
-          due = position + 1
-        }
-        :stretched | :waiting => {}
-      }
+    answer = apply(event, edit buffer, edit out)
+    if answer is :took(_, :too_early) { return false }
+    if answer is :drew(:received(position)) {
+      if position - (due else position) > 1 and buffer.delay_limit_ms() is none { return true }
+      due = position + 1
+    } else if answer is :drew(:concealed(position)) {
+      if position != (due else position) { return true }
+      due = position + 1
     }
   }
 
@@ -351,24 +288,12 @@ pub fn follows_no_stray(settings: Settings, events: [Event]) -> ProofOnly<Bool> 
     invariant not has_strayed and (seen.is_empty() or buffer.due() > 0)
     invariant every frame in buffer.overflow_frames() { seen.has(frame) }
 
-    match event {
-      :set_limit(ms) => buffer.set_delay_limit_ms(ms)
-      :remove_limit => buffer.remove_delay_limit()
-      :set_level(rest_level) => buffer.set_rest_level(rest_level)
-      :check_room(ceiling) => buffer.start_room_check(ceiling)
-      :packet(sequence, samples) => {
-        spec before = buffer
-        _ = buffer.put(sequence, samples) catch _ { continue }
-        spec position = before.position_of(sequence)
-        spec has_company = any other: Int {
-          seen.has(other) and 1 <= (other - position).abs() <= 16
-        }
-
-        spec has_strayed = not seen.is_empty() and buffer.due() != before.due() and not has_company
-        spec seen = seen.with_key(position)
-      }
-      :tick => buffer.draw(edit out)
-    }
+    spec before = buffer
+    :took(sequence, _) = apply(event, edit buffer, edit out) else continue
+    spec position = before.position_of(sequence)
+    spec has_company = any other: Int { seen.has(other) and 1 <= (other - position).abs() <= 16 }
+    spec has_strayed = not seen.is_empty() and buffer.due() != before.due() and not has_company
+    spec seen = seen.with_key(position)
   }
 
   proof_only(not has_strayed)
@@ -389,17 +314,11 @@ pub fn lifetime(settings: Settings, events: [Event]) {
     invariant buffer.due() + (if buffer.is_empty() { lap / 2 } else { 0 }) <= (ticks + 3) * lap
     invariant buffer.allowance() <= lap + ticks and 0 <= ticks <= most_ticks
 
-    match event {
-      :set_limit(ms) => buffer.set_delay_limit_ms(ms)
-      :remove_limit => buffer.remove_delay_limit()
-      :set_level(rest_level) => buffer.set_rest_level(rest_level)
-      :check_room(ceiling) => buffer.start_room_check(ceiling)
-      :packet(sequence, samples) => _ = buffer.put(sequence, samples) catch _ { continue }
-      :tick => {
-        if ticks == most_ticks { return }
-        buffer.draw(edit out)
-        ticks += 1
-      }
+    if event is :tick {
+      if ticks == most_ticks { return }
+      ticks += 1
     }
+
+    apply(event, edit buffer, edit out)
   }
 }
