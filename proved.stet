@@ -62,16 +62,17 @@ pub fn cuts_singing(edit buffer: Buffer, position: Position, events: [Event]) ->
   var out = List.filled(buffer.settings.frame_size, i16(0))
   spec var is_singing = false
   for event in events {
+    // Once it has counted as singing, it's still waiting, and still counts.
     invariant if is_singing { buffer.holds_singing(position) }
 
     spec is_singing = is_singing
       or (buffer.held(position) is some(frame)
         and frame.any(sample => Int(sample).abs() > buffer.rest_level()))
-    prove if is_singing { buffer.holds_singing(position) }
     if apply(event, edit buffer, edit out) == :drew(:received(position)) {
       return proof_only(false)
     }
 
+    // Taking each kind of event by itself keeps the search short.
     prove if is_singing { buffer.holds_singing(position) } by { cases event }
   }
 
@@ -169,8 +170,7 @@ pub fn is_ever_louder(settings: Settings, level: Size, events: [Event]) -> Bool 
 
     apply(event, edit buffer, edit out)
     if event is :tick and out.any(sample => Int(sample).abs() > level) { return true }
-    prove buffer.has_played_within(level, lap) by { cases event }
-    prove buffer.note_is_within(level) by { cases event }
+    prove buffer.has_played_within(level, lap)
   }
 
   false
