@@ -27,23 +27,33 @@ None.
 - A repeat of a stored or late frame is reported as a duplicate until a later frame comes for its slot, and as late after that. A frame that was too early may still be stored if it comes again.
 - A late packet doesn't count as jitter if it's half a ring or more behind the newest frame that was stored or late, or if a later frame has come for its slot.
 
-### Retuning
-- A link counts as having slowed after 8 ticks, and not 16, if a stretch is wanted anyway, and with long frames after about 250 ms.
-- A missing frame neither ends a rest nor counts toward one.
-- A rest isn't stretched while the voice is half a ring or more ahead. While it is, frames that were too early are passed over and not concealed, which makes room.
+### Overflow
+- An overflow begins with a frame that's too early. It ends with a jump, or once it has outlasted two stored or late packets for each such frame, or 64 in a row.
+- The buffer jumps to a voice beyond the ring once nothing is waiting, the sound has faded out, three different frames of one overflow have been too early, and a fourth comes within 16 frames of one of the last three. It doesn't jump to a straggler, which is over 16 frames behind two of the last 16 that are that near each other.
+- While the voice is half a ring or more ahead, a rest isn't stretched, and frames that were too early are passed over and not concealed, which makes room. That's how a voice gets back in if its stragglers or repeats keep the ring from emptying.
 - If a repeat of every frame that was too early is stored, the whole voice plays, and rule 3 lets none of it be passed over. So first copies go on being too early until a rest is trimmed.
-- A draw that sheds stops at the limit, even if the aim is lower. Later draws go on from there a frame at a time.
+
+### Retuning
+- The delay aims to cover the third worst 125 ms of the last 8 s, plus one frame. So a stall costs no lag if its backlog arrives within about 125 ms.
+- Stretching never goes beyond the starting delay, or what would have given the slowest packet a frame to spare. A packet that was late may be given the starting delay to spare.
+- A link has slowed if new frames come about equally late in 16 ticks, with no packet in time meanwhile. Eight will do if a stretch is wanted anyway, and with long frames about 250 ms. If they're over two frames late, that also has to last for 125 ms. The buffer then forgets its faster packets.
+- A missing frame neither ends a rest nor counts toward one.
+- While the delay is too long, a rest loses every other frame. A frame is cut only if the next is there too, and no singing has arrived for the 20 ms after it.
+- A limit counts as whole frames, rounded down, but at least one. Setting or removing it ends no rest or room check.
+- A draw that sheds stops at a missing frame, and at the limit even if the aim is lower. Later draws shed what's left, and go on below the limit a frame at a time.
 - `delay()` takes up to 125 ms to show that a link has sped up. Meanwhile nothing is shed, but nor is there a stretch that would keep the faster packets waiting beyond the limit.
 
 ### The rest level
-- A room check carries on through gaps and jumps, and doesn't hear frames that are cut. One that's completed by the last draw that it's allowed is in time.
-- Setting the level by hand doesn't clear the outcome of a check that has ended. Canceling a check doesn't bring back the outcome of the one before.
-- A check may lower a level that was set by hand, as far as the settings' level. With a ceiling below the settings' level, it can't succeed.
-- A change of level doesn't clear the time without a rest. It ends the rest, so that time then reaches nearly 100 ms even in a quiet room.
+- A room check hears the received frames that play, in 20 spans of 100 ms, each rounded up to whole frames. Its two seconds are the singer's, from the first frame that it hears. It carries on through gaps and jumps.
+- The room's noise is the fifth highest of the spans' peaks, so a cough does no harm.
+- A check has too few frames if fewer than five spans have one from its two seconds, or if it isn't complete after twice as many draws as it needs frames. Draws before the first packet count, and the last one is in time.
+- Starting another check begins afresh. Setting the level by hand, even to the same value, cancels a check that's listening, and leaves the outcome of one that has ended. Canceling doesn't bring back the outcome of the one before.
+- A check may lower a level that was set by hand. With a ceiling below the settings' level, it can't succeed.
+- A change of level ends any rest, and setting the level that's in force doesn't. It doesn't clear the time without a rest, so that then reaches nearly 100 ms even in a quiet room.
 
 ### Settled by the owner
 - **A faded gap may be stretched** like a rest. If a link gets slower for good, every packet is late, and no rest is ever heard.
-- **Overflow is loss,** and not retuning, so the frames that it skips may have had singing in them.
+- **Overflow is loss,** and not retuning, so rule 3 doesn't cover the frames that it skips.
 - **Callers check who sent a packet.** Four forged ones in a row from beyond the ring, with the last near one of the others, look just like a voice, so the buffer jumps to them once the sound has faded. The real voice is then silent for twice as long as they were ahead, which is up to 3 minutes by default.
 - **Sequence numbers have 16 bits,** as in RTP. The rules hold for packets less than 32,768 frames from the one now due, which is 87 s by default, and 22 s with frames of 32 samples. A packet that's almost 65,536 frames late plays in place of the real one. If draws stop for over 32,768 frames, the voice can look late, and be silent for up to 3 minutes.
 - **Senders count frames while muted.** One that doesn't looks like a link that has slowed, so after a pause of a minute, it's silent for another minute.
