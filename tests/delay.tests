@@ -1,6 +1,7 @@
 // What `delay()` reads after a stray, in an outage and when draws are missed.
+import jitter { Settings }
 import random
-import ./trials { Trial, any_limit, frames, quiet }
+import ./trials { Trial, any_limit, frames, loud, quiet }
 
 test "the delay reads zero while a voice is far behind the packet that began the buffer" {
   var trial = Trial.new(:song)
@@ -62,4 +63,19 @@ test "a listener's missed draws count as jitter, and raise the delay for 8 s" {
     trial.run_to(tick)
     expect trial.buffer.delay() == frames(delay)
   }
+}
+
+// Frames of 25 ms, so the ring can hold enough to play on for over a second.
+test "the delay reads zero a second after a late packet, even while waiting frames play" {
+  var trial = Trial.new(loud, settings: Settings { sample_rate: 8_000, frame_size: 200 })
+  for frame in 0..100 { trial.put(frame) }
+  trial.run_to(each(10..15))
+  delay = trial.buffer.delay()
+  expect delay > 0s and trial.put(-1) == :late
+  trial.run_to(trial.tick + 39)
+  expect trial.buffer.delay() == delay
+  expect trial.run_to(trial.tick + 1) is :received(_) and trial.buffer.delay() == 0s
+
+  // It's back as soon as a packet is stored, with no draw.
+  expect trial.put(100) == :stored and trial.buffer.delay() == delay
 }
